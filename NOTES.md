@@ -1,0 +1,16 @@
+# Notes
+
+## Open questions about the spec
+- **Free space on which day?** The order is placed before the ship comes, and nobody knows what will be burned meanwhile. The program takes the free space at the school's latest reading, which is sure to be there. So an early reading can hold an order down, and a later one can raise it.
+- **Which ship may be late?** Both: the one that brings this order, and next year's, which the order has to last until. A ship that never comes isn't simulated.
+- **Which risk does the tolerance limit?** That of running short between those two ships, for each school by itself. No order can help before it arrives, so that risk is stated separately.
+- **When should staff warn?** When the chance of running short passes a second, higher tolerance. With the order's own tolerance, about half of all ordinary autumns would raise a warning.
+
+## Rules that must always hold
+1. An order never exceeds the tank's free space.
+2. Any remaining risk of running short is stated, and never as less than the simulation found.
+3. Fuel balances in whole liters: none appears, and none goes missing.
+4. Every winter comes out as it would in a plain run, one winter and one day at a time.
+5. A lower tolerance for risk never produces a smaller order.
+6. A school gets enough to meet the tolerance if its tank has room, and not a liter more.
+7. A tank that's at or above its warning level lasts until the ship, in all but the tolerated share of winters.
