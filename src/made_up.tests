@@ -3,6 +3,7 @@ import math { tau }
 import random
 import time { Date }
 import ./climate { Weather }
+import ./heating { Building, Reading }
 import ./timetable { Hours, MonthDay, Session, Weekdays }
 
 pub fn date(text: Str) -> Date { Date.parse(text) else panic("a test's date is valid") }
@@ -33,4 +34,45 @@ pub fn session(from: Str, to: Str, days: Str, opens: Hours, closes: Hours) -> Se
     opens,
     closes,
   }
+}
+
+pub fn building() -> Building {
+  sessions: List<Session> = [session("09-01", "05-31", "mon-fri", 8, 17)]
+  Building { day_celsius: 21.0, night_celsius: 15.0, sessions }
+}
+
+// What that building really burns in a day: 9 liters a degree-day, and 25 for hot water.
+pub fn liters_burned(day: Date, outside: F64) -> F64 {
+  is_school_day = day.weekday() <= 5 and day.month is not 6..=8
+  warm_hours = if is_school_day { 9.0 } else { 0.0 }
+  degree_hours =
+    warm_hours * max(21.0 - outside, 0.0) + (24.0 - warm_hours) * max(15.0 - outside, 0.0)
+  25.0 + 9.0 * degree_hours / 24.0
+}
+
+// Its readings, from a gauge whose errors have this spread. The tank is filled each September.
+pub fn readings(days: Weather, days_apart: Int, gauge_spread: F64 = 0.0) -> List<Reading> {
+  var rng = random.new(7), taken = List<Reading>()
+  var level = 150_000.0, delivered = 0, days_passed = 0
+  for day, outside in days {
+    if day.month == 9 and day.day == 1 {
+      room = (150_000.0 - level).to_int() else panic("the level is finite")
+      delivered += room
+      level += F64(room)
+    }
+
+    if days_passed % days_apart == 0 {
+      shown = (level + gauge_spread * rng.normal()).to_int() else panic("the level is finite")
+      taken.push(Reading {
+        date: day,
+        level: i32(shown),
+        delivered: i32(replace(edit delivered, 0)),
+      })
+    }
+
+    level -= liters_burned(day, outside)
+    days_passed += 1
+  }
+
+  taken
 }

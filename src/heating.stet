@@ -1,0 +1,149 @@
+// Fits a building's heat loss to its past fuel readings, by least squares:
+//
+//     liters a day = base load + heat loss * degree-days
+import time { Date }
+import ./climate { Celsius, Climate, Weather }
+import ./fuel { Liters }
+import ./timetable { Session }
+
+// The thermostat is at `day_celsius` during the sessions, and is set back at all other times.
+pub data Building { day_celsius: Celsius, night_celsius: Celsius, sessions: List<Session> }
+
+// The tank's level at the start of a day, and the fuel that was put in since the reading before.
+pub data Reading { date: Date, level: Liters, delivered: Liters }
+
+pub data Heating {
+  heat_loss: F64,  // liters for each degree-day
+  base_load: F64,  // liters a day in any weather, as for hot water
+  error: F64,      // the standard error of a year's burn, as a share of it
+}
+
+// `days_skipped` lie between readings, but had too little weather to be used.
+pub data Fit { heating: Heating, days_used: Int, days_skipped: Int }
+
+pub table Unfit    | message: Str {
+  too_few_readings | "it needs four readings at least four weeks apart, with the weather between them"
+  no_heating       | "its readings show no fuel burned in cold weather"
+}
+
+// Readings that are closer than this are pooled, or the gauge's error would drown what was burned.
+const min_period_days = 28
+
+// Two periods settle the two unknowns, and it takes a third to see the error.
+const min_periods = 3
+
+// Between two readings, normal weather may stand in for this share of the days.
+const max_percent_missing = 10
+
+// The base load can only be told from heat loss if the periods differ by about this many degrees.
+const min_seasonal_spread = 3.0
+
+pub fn Building.open_share(self, date: Date) -> F64 {
+  F64(timetable.open_hours(@sessions, date)) / 24.0
+}
+
+fn Building.degree_days(self, date: Date, outside: F64) -> F64 {
+  open = @open_share(date)
+  open * max(@day_celsius - outside, 0.0) + (1.0 - open) * max(@night_celsius - outside, 0.0)
+}
+
+// This can be a little below zero, since a gauge isn't exact.
+pub fn burned_between(earlier: Reading, later: Reading) -> Int {
+  earlier.level + later.delivered - later.level
+}
+
+data Period { days: Int = 0, degree_days: F64 = 0.0, liters: Int = 0 }
+
+fn Period.add(edit self, other: Period) {
+  @days += other.days
+  @degree_days += other.degree_days
+  @liters += other.liters
+}
+
+fn Period.daily_cold(self) -> F64 { @degree_days / F64(@days) }
+fn Period.daily_liters(self) -> F64 { F64(@liters) / F64(@days) }
+
+pub fn fit(building: Building, readings: [Reading], weather: Weather, local: Climate) -> Fit {
+  require every at in 1..readings.size { readings[at - 1].date < readings[at].date }
+
+  var periods = List<Period>(), pool = Period {}, days_skipped = 0
+  for at in 1..readings.size {
+    (earlier, later) = (readings[at - 1], readings[at])
+    dates = earlier.date.through(later.date)
+    days = dates[..dates.size - 1]
+    if days.count(day => not weather.has(day)) * 100 > days.size * max_percent_missing {
+      days_skipped += days.size
+      continue
+    }
+
+    var degree_days = 0.0
+    for day in days {
+      degree_days += building.degree_days(day, weather.get(day) else local.normal(day).mean)
+    }
+
+    pool.add(Period { days: days.size, degree_days, liters: burned_between(earlier, later) })
+    if pool.days >= min_period_days { periods.push(replace(edit pool, Period {})) }
+  }
+
+  if periods.size < min_periods { fail Unfit.too_few_readings }
+  periods[periods.size - 1].add(pool)
+
+  normal_cold = normal_daily_cold(building, local)
+  heating = fit_with_base_load(periods, normal_cold)
+    else fit_heat_loss_alone(periods, normal_cold)
+    else fail Unfit.no_heating
+  Fit { heating, days_used: periods.sum(period => period.days), days_skipped }
+}
+
+// The degree-days of an average day, in a year of normal weather. Any year's calendar will do.
+fn normal_daily_cold(building: Building, local: Climate) -> F64 {
+  var total = 0.0
+  for number in 0..365 {
+    day = Date.from_day_number(number)
+    total += building.degree_days(day, local.normal(day).mean)
+  }
+
+  total / 365.0
+}
+
+// A long period says more than a short one, so each counts once for each of its days.
+fn sum_over_days(periods: [Period], value: fn(Period) -> F64) -> F64 {
+  var total = 0.0
+  for period in periods { total += F64(period.days) * value(period) }
+  total
+}
+
+fn squared_misses(periods: [Period], heat_loss: F64, base_load: F64) -> F64 {
+  sum_over_days(periods, p => (p.daily_liters() - base_load - heat_loss * p.daily_cold()).powi(2))
+}
+
+// Returns none if the periods are too alike, or if no real building would give this line.
+fn fit_with_base_load(periods: [Period], normal_cold: F64) -> Heating? {
+  days = sum_over_days(periods, _ => 1.0)
+  mean_cold = sum_over_days(periods, p => p.daily_cold()) / days
+  mean_liters = sum_over_days(periods, p => p.daily_liters()) / days
+  squares = sum_over_days(periods, p => (p.daily_cold() - mean_cold).powi(2))
+  if (squares / days).sqrt() < min_seasonal_spread { return none }
+
+  heat_loss = sum_over_days(periods, p => (p.daily_cold() - mean_cold) * p.daily_liters()) / squares
+  base_load = mean_liters - heat_loss * mean_cold
+  normal_liters = base_load + heat_loss * normal_cold
+  if heat_loss <= 0.0 or base_load < 0.0 or normal_liters <= 0.0 { return none }
+
+  // A new year has noise of its own, and the line's height and slope are both uncertain.
+  noise = squared_misses(periods, heat_loss, base_load) / F64(periods.size - 2)
+  variance = noise * (1.0 / 365.0 + 1.0 / days + (normal_cold - mean_cold).powi(2) / squares)
+  Heating { heat_loss, base_load, error: variance.sqrt() / normal_liters }
+}
+
+// Puts all of the fuel down to the cold, which errs toward more fuel for a cold winter.
+fn fit_heat_loss_alone(periods: [Period], normal_cold: F64) -> Heating? {
+  squares = sum_over_days(periods, p => p.daily_cold().powi(2))
+  products = sum_over_days(periods, p => p.daily_cold() * p.daily_liters())
+  if squares <= 0.0 or products <= 0.0 or normal_cold <= 0.0 { return none }
+
+  heat_loss = products / squares
+  noise = squared_misses(periods, heat_loss, 0.0) / F64(periods.size - 1)
+  variance = noise * (1.0 / 365.0 + normal_cold.powi(2) / squares)
+  Heating { heat_loss, base_load: 0.0, error: variance.sqrt() / (heat_loss * normal_cold) }
+}
