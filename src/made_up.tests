@@ -2,8 +2,9 @@
 import math { tau }
 import random
 import time { Date }
-import ./climate { Weather }
-import ./heating { Building, Reading }
+import ./climate { Anomalies, Climate, Normal, Weather }
+import ./heating { Building, Heating, Reading }
+import ./outlook { Outlook, Ship }
 import ./timetable { Hours, MonthDay, Session, Weekdays }
 
 pub fn date(text: Str) -> Date { Date.parse(text) else panic("a test's date is valid") }
@@ -75,4 +76,27 @@ pub fn readings(days: Weather, days_apart: Int, gauge_spread: F64 = 0.0) -> List
   }
 
   taken
+}
+
+pub fn ship() -> Ship {
+  Ship { due: date("2027-09-10"), late_percent: 30, max_days_late: 40 }
+}
+
+// The outlook that a perfect fit would give.
+pub fn true_outlook(start: Date, supply: Ship) -> Outlook {
+  local = Climate {
+    normals: List.filled_by(366, at => Normal {
+      mean: normal_celsius(Date.from_day_number(at)),
+      spread: 5.0,
+    }),
+    anomalies: Anomalies { persistence: 0.8, spell_spread: 1.0, year_spread: 0.3 },
+  }
+
+  Outlook.new(
+    start,
+    supply,
+    building(),
+    Heating { heat_loss: 9.0, base_load: 25.0, error: 0.0 },
+    local,
+  )
 }

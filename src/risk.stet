@@ -1,7 +1,7 @@
 // Turns what each simulated winter needs into one amount, by how much risk is tolerated.
 import ./fuel { Liters, max_liters }
 
-type Hundredths = Decimal(2)
+pub type Hundredths = Decimal(2)
 pub type Percent = Hundredths where 0 <= it <= 100
 
 pub const max_winters = 10_000_000
