@@ -1,0 +1,67 @@
+// Decides a school's order from its simulated winters, and counts the risk that remains.
+import ./fuel { Burn, Liters, Tank }
+import ./risk { Percent, Risk, max_winters }
+
+pub data Order {
+  liters: Liters,
+  wanted: Liters,  // what the order would be if the tank had room
+  risk_before_ship: Risk,
+  risk_after_ship: Risk,
+}
+
+spec fn winters_short(tank: Tank, burns: [Burn], liters: Int) -> Int {
+  burns.count(burn => tank.need(burn) > liters)
+}
+
+spec fn is_tolerated(short: Int, winters: Int, tolerance: Percent) -> Bool {
+  short * 10_000 <= tolerance.units * winters
+}
+
+pub fn decide(tank: Tank, burns: [Burn], tolerance: Percent) -> Order {
+  require 1 <= burns.size <= max_winters
+
+  // An order never exceeds the tank's free space.
+  claim tank.level + result.liters <= tank.capacity
+
+  // It meets the tolerance unless it fills the tank, and a liter less wouldn't.
+  claim is_tolerated(winters_short(tank, burns, result.liters), burns.size, tolerance)
+    or tank.level + result.liters == tank.capacity
+  claim result.liters == 0
+    or not is_tolerated(winters_short(tank, burns, result.liters - 1), burns.size, tolerance)
+
+  // The risks are those of the order that's placed, and not of the one that was wanted.
+  claim result.risk_after_ship.short == winters_short(tank, burns, result.liters)
+  claim result.risk_before_ship.short == burns.count(burn => burn.before_ship > tank.level)
+  claim result.risk_after_ship.winters == burns.size == result.risk_before_ship.winters
+
+  // No winter needs an emergency delivery without being counted.
+  claim burns.count(burn => tank.balance(result.liters, burn).emergency > 0)
+    <= result.risk_before_ship.short + result.risk_after_ship.short
+
+  needs = burns.map(burn => tank.need(burn))
+  wanted = risk.least_enough(needs, tolerance)
+  liters = min(wanted, tank.free_space())
+  Order {
+    liters,
+    wanted,
+    risk_before_ship: risk.with_liters(tank.level, burns.map(burn => burn.before_ship)),
+    risk_after_ship: risk.with_liters(liters, needs),
+  }
+}
+
+pub proof fn lower_tolerance_never_orders_less(
+  tank: Tank,
+  burns: [Burn],
+  lower: Percent,
+  higher: Percent,
+) {
+  require 1 <= burns.size <= max_winters, lower <= higher
+
+  claim decide(tank, burns, lower).liters >= decide(tank, burns, higher).liters
+
+  risk.more_fuel_is_never_riskier(
+    burns.map(burn => tank.need(burn)),
+    decide(tank, burns, lower).liters,
+    decide(tank, burns, higher).liters - 1,
+  )
+}
