@@ -3,8 +3,10 @@ import math { tau }
 import random
 import time { Date }
 import ./climate { Anomalies, Climate, Normal, Weather }
+import ./fuel { Tank }
 import ./heating { Building, Heating, Reading }
 import ./outlook { Outlook, Ship }
+import ./plan { Community, School }
 import ./timetable { Hours, MonthDay, Session, Weekdays }
 
 pub fn date(text: Str) -> Date { Date.parse(text) else panic("a test's date is valid") }
@@ -99,4 +101,16 @@ pub fn true_outlook(start: Date, supply: Ship) -> Outlook {
     Heating { heat_loss: 9.0, base_load: 25.0, error: 0.0 },
     local,
   )
+}
+
+// A school with this weather on record, which has to end on 30 June 2027, and readings to match.
+pub fn school(days: Weather, tank: Tank) -> School {
+  School {
+    name: "Aurora",
+    community: Frozen.of(Community { ship: ship(), weather: days, climate: climate.fit(days) }),
+    building: building(),
+    readings: readings(days, 30, gauge_spread: 100.0),
+    tank,
+    read_on: date("2027-07-01"),
+  }
 }

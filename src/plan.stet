@@ -1,0 +1,100 @@
+// Puts one school's plan together: its fit, its order, its warning levels and some sample winters.
+import time { Date }
+import ./climate { Climate, Weather }
+import ./fuel { Balance, Burn, Liters, Tank }
+import ./heating { Building, Fit, Reading }
+import ./order { Order }
+import ./outlook { Outlook, Ship }
+import ./risk { Percent, Winters }
+import ./winters { Meters }
+
+pub data Community { ship: Ship, weather: Weather, climate: Climate }
+
+// `readings` are in order of date, and `tank` is as the last of them found it, on `read_on`.
+pub data School {
+  name: Text,
+  community: Frozen<Community>,
+  building: Building,
+  readings: List<Reading>,
+  tank: Tank,
+  read_on: Date,
+}
+
+pub data Settings { tolerance: Percent, warning_tolerance: Percent, winters: Winters, seed: Int }
+
+// Staff should raise a warning if the tank holds less than `warn_below` at the start of this day.
+pub data Month { date: Date, is_before_ship: Bool, warn_below: Liters, typical_level: Liters }
+
+// The winters whose books are shown, each with the share of winters that burn more.
+pub table Sample | title: Str | burn_more: Percent {
+  typical        | "Typical"  | 50
+  hard           | "1 in 100" | 1
+  hardest        | "Hardest"  | 0
+}
+
+pub data Plan { fit: Fit, order: Order, months: List<Month>, balances: List<(Sample, Balance)> }
+
+pub fn make(school: School, settings: Settings) -> Plan {
+  place = school.community
+  fit = heating.fit(school.building, school.readings, place.weather, place.climate)
+  ahead = Outlook.new(school.read_on, place.ship, school.building, fit.heating, place.climate)
+
+  // The tolerance mustn't reach the simulation. A lower one is only sure to order no less because
+  // it's applied to the same winters.
+  meters = winters.simulate(ahead, settings.winters, settings.seed)
+  burns = List.filled_by(settings.winters, winter => meters.burn(winter))
+  placed = order.decide(school.tank, burns, settings.tolerance)
+
+  var months = List<Month>()
+  for month, start in ahead.month_starts {
+    is_before_ship = start.day < ahead.due_day
+    so_far = meters.at_month_starts[month]
+    at_relief = if is_before_ship { meters.at_ship[..] } else { meters.at_next_ship[..] }
+    delivered: Liters = if is_before_ship { 0 } else { placed.liters }
+    months.push(Month {
+      date: start.date,
+      is_before_ship,
+      warn_below: warning_level(so_far, at_relief, settings.warning_tolerance),
+      typical_level: typical_level(school.tank, delivered, so_far, meters),
+    })
+  }
+
+  balances = Sample.all.map(sample => {
+    (sample, school.tank.balance(placed.liters, burns[sample.winter(meters)]))
+  })
+
+  Plan { fit, order: placed, months, balances }
+}
+
+// The lowest level that lasts until the ship, given each winter's meter now and when it comes.
+fn warning_level(so_far: [Liters], at_ship: [Liters], tolerance: Percent) -> Liters {
+  require 1 <= so_far.size <= risk.max_winters, at_ship.size == so_far.size
+
+  spec tolerated = tolerance.units * so_far.size
+  claim winters_run_dry(result, so_far, at_ship) * 10_000 <= tolerated
+  claim result == 0 or winters_run_dry(result - 1, so_far, at_ship) * 10_000 > tolerated
+
+  still_to_burn = List.filled_by(so_far.size, winter => Liters(at_ship[winter] - so_far[winter]))
+  risk.least_enough(still_to_burn, tolerance)
+}
+
+spec fn winters_run_dry(level: Int, so_far: [Liters], at_ship: [Liters]) -> Int {
+  require at_ship.size == so_far.size
+
+  range_list(0, so_far.size).count(winter => so_far[winter] + level < at_ship[winter])
+}
+
+// The median level, if `delivered` has arrived by now.
+fn typical_level(tank: Tank, delivered: Liters, so_far: [Liters], meters: Meters) -> Liters {
+  levels = List.filled_by(so_far.size, winter => {
+    before_ship = min(so_far[winter], meters.at_ship[winter])
+    tank.balance(delivered, Burn { before_ship, after_ship: so_far[winter] - before_ship }).closing
+  })
+
+  risk.least_enough(levels, 50)
+}
+
+fn Sample.winter(self, meters: Meters) -> Int {
+  burned = risk.least_enough(meters.at_next_ship, @burn_more)
+  meters.at_next_ship.find(burned) else panic("the least that's enough is what some winter burned")
+}

@@ -1,0 +1,89 @@
+import random
+import ./made_up { date }
+import ./plain
+
+const few_winters = Settings { tolerance: 5, warning_tolerance: 10, winters: 60, seed: 1 }
+
+fn outlook_of(school: School, made: Plan) -> Outlook {
+  place = school.community
+  Outlook.new(school.read_on, place.ship, school.building, made.fit.heating, place.climate)
+}
+
+test "a plan's risks, books and warning levels are those of plain runs" {
+  tank = each(
+    Tank { capacity: 200_000, level: 40_000 },  // roomy
+    Tank { capacity: 110_000, level: 40_000 },  // too small
+    Tank { capacity: 200_000, level: 9000 },    // nearly empty
+  )
+  school = made_up.school(made_up.weather("2024-07-01", "2027-06-30", seed: 2), tank)
+  made = make(school, few_winters)
+  ahead = outlook_of(school, made)
+  lucks = List.filled_by(60, winter => ahead.luck(1, winter))
+  runs = lucks.map(luck => plain.run(ahead, luck, tank, made.order.liters))
+
+  expect made.order.risk_before_ship.short == runs.count(run => run.is_short_before_ship)
+  expect made.order.risk_after_ship.short == runs.count(run => run.is_short_after_ship)
+  expect made.order.risk_after_ship.short == 3 or made.order.liters == 110_000 - 40_000
+
+  books = runs.map(run => run.balance).sorted_by(balance => balance.burned)
+  expect made.balances == [(:typical, books[29]), (:hard, books[59]), (:hardest, books[59])]
+
+  daily = lucks.map(luck => plain.daily_liters(ahead, luck))
+  expect made.months.size == 14
+  for month in made.months {
+    today = time.days_between(school.read_on, month.date)
+    still_to_burn = List.filled_by(60, at => {
+      end = if month.date < made_up.ship().due {
+        lucks[at].ship_day
+      } else {
+        lucks[at].next_ship_day
+      }
+
+      daily[at][today..end].sum()
+    })
+
+    expect month.warn_below == still_to_burn.sorted()[53]
+
+    // October's typical level supposes that the ship has come, and in some runs it hasn't.
+    if month.date != date("2027-10-01") {
+      expect month.typical_level == runs.map(run => run.levels[today]).sorted()[29]
+    }
+  }
+}
+
+test "a lower tolerance never orders less" {
+  tank = Tank { capacity: 125_000, level: 30_000 }
+  school = made_up.school(made_up.weather("2025-07-01", "2027-06-30", seed: 2), tank)
+  tolerances: List<Percent> = [100, 99.99, 50, 20, 5, 1.67, 1.66, 0]
+  orders =
+    tolerances.map(tolerance => make(school, Settings { ..few_winters, tolerance }).order.liters)
+  expect orders.is_sorted()
+  expect orders[0] == 0 < orders[1] < orders[2] < orders[3]
+  expect orders[7] == tank.free_space()
+}
+
+// This uses none of the program's simulation, so it would notice a fit or a model that's too
+// hopeful.
+test "in new years of the made-up Arctic, an order is as safe as stated, and not much larger" {
+  set_time_limit(120s)
+  tank = Tank { capacity: 200_000, level: 40_000 }
+  school = made_up.school(made_up.weather("1997-07-01", "2027-06-30", seed: 2), tank)
+  made = make(school, Settings { ..few_winters, tolerance: 10, winters: 1000 })
+
+  var rng = random.new(3), burns = List<F64>()
+  for year in 0..500 {
+    delay = if rng.chance(0.3) { min(rng.between(1, 40), rng.between(1, 40)) } else { 0 }
+    last_day = date("2028-09-09").plus_days(delay) else panic("it's in 2028")
+    var burned = 0.0
+    for day, outside in made_up.weather("2027-07-01", "{last_day}", seed: 100 + year) {
+      burned += made_up.liters_burned(day, outside)
+    }
+
+    burns.push(burned)
+  }
+
+  // The fit is cautious on purpose, but with 3% less fuel the risk would be above the tolerance.
+  supply = F64(tank.level + made.order.liters)
+  expect burns.count(burned => burned > supply) <= 50
+  expect burns.count(burned => burned > 0.97 * supply) > 50
+}
