@@ -2,6 +2,7 @@
 import math { tau }
 import random
 import time { Date }
+import ./board
 import ./climate { Anomalies, Climate, Normal, Weather }
 import ./fuel { Tank }
 import ./heating { Building, Heating, Reading }
@@ -112,5 +113,20 @@ pub fn school(days: Weather, tank: Tank) -> School {
     readings: readings(days, 30, gauge_spread: 100.0),
     tank,
     read_on: date("2027-07-01"),
+  }
+}
+
+// A board with one school, and two years of records.
+pub fn files() -> board.Files {
+  days = weather("2025-07-01", "2027-06-30", seed: 2)
+  weather_rows = days.map((day, celsius) => "Cape,{day},{celsius.to_fixed(1)}\n")
+  reading_rows =
+    readings(days, 60).map(taken => "Aurora,{taken.date},{taken.level},{taken.delivered}\n")
+  board.Files {
+    schools: "school,community,tank_liters,day_c,night_c\nAurora,Cape,200000,21,15\n",
+    timetables: "school,from,to,days,opens,closes\nAurora,09-01,05-31,mon-fri,8,17\n",
+    readings: "school,date,level_liters,delivered_liters\n" + reading_rows.join(""),
+    weather: "community,date,mean_c\n" + weather_rows.join(""),
+    ships: "community,due,late_percent,max_days_late\nCape,2027-09-10,30,40\n",
   }
 }
