@@ -1,0 +1,123 @@
+// Writes the plans for people to read: every order first, and then a page for each school.
+import unicode
+import ./fuel { Liters }
+import ./order { Order }
+import ./plan { Month, Plan, School, Settings }
+import ./risk { Percent, Risk }
+
+pub fn write(schools: [School], plans: [Plan], settings: Settings) -> Text {
+  require plans.size == schools.size
+
+  var text = summary(schools, plans, settings)
+  for at, school in schools { text.add("\n\n{page(school, plans[at], settings)}") }
+  text
+}
+
+fn summary(schools: [School], plans: [Plan], settings: Settings) -> Text {
+  var rows: List<List<Text>> = [["School", "Order", "Free space", "Risk before ship", "Risk after"]]
+  for at, school in schools {
+    placed = plans[at].order
+    var row: List<Text> = [
+      school.name,
+      liters(placed.liters),
+      liters(school.tank.free_space()),
+      stated(placed.risk_before_ship),
+      stated(placed.risk_after_ship),
+    ]
+    if not alerts(placed, settings.tolerance).is_empty() { row.push("AT RISK") }
+    rows.push(row)
+  }
+
+  rows.push(["Total", plans.sum(made => Int(made.order.liters)).with_commas()])
+  "Fuel orders in liters, tolerating a {percent(settings.tolerance)} risk of running short\n"
+    + "Winters simulated for each school: {settings.winters.with_commas()} (seed {settings.seed})\n\n"
+    + unicode.format_table(rows, [:left, :right, :right, :right, :right])
+}
+
+// Says why each risk that's above the tolerance couldn't be brought within it.
+fn alerts(placed: Order, tolerance: Percent) -> List<Text> {
+  var lines = List<Text>()
+  if placed.risk_before_ship.percent() > tolerance {
+    lines.push("the tank may run dry before the ship comes, whatever is ordered")
+  }
+
+  if placed.wanted > placed.liters {
+    more = liters(placed.wanted - placed.liters)
+    lines.push("a {percent(tolerance)} risk takes {more} L more than the free space")
+  }
+
+  lines
+}
+
+fn page(school: School, made: Plan, settings: Settings) -> Text {
+  "{facts(school, made, settings.tolerance)}\n{balances(made)}\n"
+    + "Raise a warning below these levels, where the risk passes {percent(settings.warning_tolerance)}.\n"
+    + warning_levels(made.months, school.tank.capacity)
+}
+
+fn facts(school: School, made: Plan, tolerance: Percent) -> Text {
+  Plan { fit, order: placed, .. } = made
+  (tank, ship) = (school.tank, school.community.ship)
+  skipped = if fit.days_skipped > 0 { " ({fit.days_skipped} more lack weather)" } else { "" }
+  (heat_loss, base_load) = (fit.heating.heat_loss.to_fixed(2), fit.heating.base_load.to_fixed(0))
+  error = (100.0 * fit.heating.error).to_fixed(1)
+
+  var rows: List<List<Text>> = [
+    ["School", school.name],
+    ["Order", "{liters(placed.liters)} L, on the ship that's due {ship.due}"],
+    ["Tank", "{liters(tank.level)} of {liters(tank.capacity)} L on {school.read_on}"],
+    ["Heat loss", "{heat_loss} L a degree-day, plus {base_load} L a day"],
+    ["Fit", "{error}% error, from {fit.days_used} days of readings{skipped}"],
+    [
+      "Risk",
+      "{stated(placed.risk_before_ship)} before the ship, {stated(placed.risk_after_ship)} after",
+    ],
+  ]
+  for alert in alerts(placed, tolerance) { rows.push(["AT RISK", alert]) }
+  unicode.format_table(rows, [])
+}
+
+fn balances(made: Plan) -> Text {
+  var rows: List<List<Text>> = [
+    ["Winter", "In tank", "+ Order", "+ Emergency", "- Burned", "= Left"],
+  ]
+  for (sample, books) in made.balances {
+    amounts = [books.opening, books.delivered, books.emergency, books.burned, books.closing]
+    var row: List<Text> = [sample.title]
+    for amount in amounts { row.push(liters(amount)) }
+    rows.push(row)
+  }
+
+  unicode.format_table(rows, [:left, :right, :right, :right, :right, :right])
+}
+
+fn warning_levels(months: [Month], capacity: Liters) -> Text {
+  var rows: List<List<Text>> = [["Date", "Warn below", "Typical", "To last until"]]
+  for month in months {
+    until = if month.is_before_ship { "this ship" } else { "the next ship" }
+    var row: List<Text> = [
+      "{month.date}",
+      liters(month.warn_below),
+      liters(month.typical_level),
+      until,
+    ]
+    if month.warn_below > capacity {
+      row.push("even a full tank is too low")
+    } else if month.warn_below > month.typical_level {
+      row.push("expect a warning")
+    }
+
+    rows.push(row)
+  }
+
+  unicode.format_table(rows, [:left, :right, :right])
+}
+
+fn liters(amount: Liters) -> Text { Int(amount).with_commas() }
+
+fn percent(share: Percent) -> Text { "{share.text().without_trailing_zeros()}%" }
+
+// No number of simulated winters can show that a risk is zero.
+fn stated(found: Risk) -> Text {
+  if found.short == 0 { "none seen" } else { "{found.percent()}%" }
+}

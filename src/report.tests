@@ -1,0 +1,23 @@
+import ./made_up { date }
+
+test "a risk is only called unseen if no winter ran short" {
+  expect stated(Risk { short: 0, winters: 1_000_000 }) == "none seen"
+  expect stated(Risk { short: 1, winters: 1_000_000 }) == "0.01%"
+}
+
+test "each risk above the tolerance gets an alert" {
+  (within, above) = (Risk { short: 15, winters: 1000 }, Risk { short: 16, winters: 1000 })
+  safe = Order { liters: 500, wanted: 500, risk_before_ship: within, risk_after_ship: within }
+  expect alerts(safe, 1.5).is_empty()
+  expect alerts(Order { ..safe, risk_before_ship: above }, 1.5)
+    == ["the tank may run dry before the ship comes, whatever is ordered"]
+  expect alerts(Order { ..safe, wanted: 2000, risk_after_ship: above }, 1.5)
+    == ["a 1.5% risk takes 1,500 L more than the free space"]
+}
+
+test "a warning level that a school is unlikely to keep is pointed out" {
+  (warn_below, ending) =
+    each((i32(50), "this ship"), (51, "a warning"), (100, "a warning"), (101, "too low"))
+  month = Month { date: date("2027-08-01"), is_before_ship: true, warn_below, typical_level: 50 }
+  expect warning_levels([month], 100).ends_with("{ending}\n")
+}
