@@ -136,13 +136,16 @@ fn fit_with_base_load(periods: [Period], normal_cold: F64) -> Heating? {
   Heating { heat_loss, base_load, error: variance.sqrt() / normal_liters }
 }
 
-// Puts all of the fuel down to the cold, which errs toward more fuel for a cold winter.
+// Puts all of the fuel down to the cold.
 fn fit_heat_loss_alone(periods: [Period], normal_cold: F64) -> Heating? {
   squares = sum_over_days(periods, p => p.daily_cold().powi(2))
   products = sum_over_days(periods, p => p.daily_cold() * p.daily_liters())
   if squares <= 0.0 or products <= 0.0 or normal_cold <= 0.0 { return none }
 
-  heat_loss = products / squares
+  // The best line through zero can add up to less fuel than the school really burned.
+  total_ratio =
+    sum_over_days(periods, p => p.daily_liters()) / sum_over_days(periods, p => p.daily_cold())
+  heat_loss = max(products / squares, total_ratio)
   noise = squared_misses(periods, heat_loss, 0.0) / F64(periods.size - 1)
   variance = noise * (1.0 / 365.0 + normal_cold.powi(2) / squares)
   Heating { heat_loss, base_load: 0.0, error: variance.sqrt() / (heat_loss * normal_cold) }

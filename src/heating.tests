@@ -51,3 +51,23 @@ test "a stuck gauge doesn't make a building that needs no fuel" {
     made_up.readings(weather, 30).map(reading => Reading { ..reading, level: 500, delivered: 0 })
   expect fit_to(stuck, weather) fails :no_heating
 }
+
+test "a school that burns most in summer isn't fitted to burn less than it did" {
+  weather = four_years()
+  readings = made_up.readings(weather, 30).map(reading => {
+    Reading {
+      ..reading,
+      level: 500,
+      delivered: if reading.date.month is 6..=8 { 3100 } else { 3000 },
+    }
+  })
+
+  found = fit_to(readings, weather).heating
+  var fitted = 0.0
+  for day, outside in weather {
+    if day >= readings[readings.size - 1].date { break }
+    fitted += found.base_load + found.heat_loss * made_up.building().degree_days(day, outside)
+  }
+
+  expect (fitted - F64(readings[1..].sum(reading => Int(reading.delivered)))).abs() < 1.0
+}
