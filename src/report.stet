@@ -30,8 +30,18 @@ fn summary(schools: [School], plans: [Plan], settings: Settings) -> Text {
 
   rows.push(["Total", plans.sum(made => Int(made.order.liters)).with_commas()])
   "Fuel orders in liters, tolerating a {percent(settings.tolerance)} risk of running short\n"
-    + "Winters simulated for each school: {settings.winters.with_commas()} (seed {settings.seed})\n\n"
+    + "Winters simulated for each school: {settings.winters.with_commas()} (seed {settings.seed})\n"
+    + "{caution(settings)}\n"
     + unicode.format_table(rows, [:left, :right, :right, :right, :right])
+}
+
+// A risk that rests on fewer short winters than this is mostly chance.
+const min_short_winters = 10
+
+fn caution(settings: Settings) -> Str {
+  smallest = min(settings.tolerance, settings.warning_tolerance)
+  if settings.winters * smallest.units >= min_short_winters * 10_000 { return "" }
+  "That's too few to measure so small a risk, so the true risk may be well above it.\n"
 }
 
 // Says why each risk that's above the tolerance couldn't be brought within it.

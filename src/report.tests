@@ -21,3 +21,10 @@ test "a warning level that a school is unlikely to keep is pointed out" {
   month = Month { date: date("2027-08-01"), is_before_ship: true, warn_below, typical_level: 50 }
   expect warning_levels([month], 100).ends_with("{ending}\n")
 }
+
+test "the report says when there are too few winters for a tolerance" {
+  enough = Settings { tolerance: 1, warning_tolerance: 10, winters: 1000, seed: 1 }
+  expect not summary([], [], enough).contains("too few")
+  expect summary([], [], Settings { ..enough, winters: 999 }).contains("too few")
+  expect summary([], [], Settings { ..enough, warning_tolerance: 0 }).contains("too few")
+}
