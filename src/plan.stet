@@ -34,15 +34,35 @@ pub table Sample | title: Str | burn_more: Percent {
 
 pub data Plan { fit: Fit, order: Order, months: List<Month>, balances: List<(Sample, Balance)> }
 
-pub fn make(school: School, settings: Settings) -> Plan {
+// A school's simulated winters. No tolerance goes into them, so every tolerance gets the same ones.
+data Forecast { fit: Fit, ahead: Outlook, meters: Meters, burns: List<Burn> }
+
+fn forecast(school: School, count: Winters, seed: Int) -> Forecast {
+  claim if succeeds { result.burns.size == count }
+
   place = school.community
+
+  // allow(slow-guard): the order of the readings is checked once for each school.
   fit = heating.fit(school.building, school.readings, place.weather, place.climate)
   ahead = Outlook.new(school.read_on, place.ship, school.building, fit.heating, place.climate)
+  meters = winters.simulate(ahead, count, seed)
+  Forecast { fit, ahead, burns: List.filled_by(count, winter => meters.burn(winter)), meters }
+}
 
-  // The tolerance mustn't reach the simulation. A lower one is only sure to order no less because
-  // it's applied to the same winters.
-  meters = winters.simulate(ahead, settings.winters, settings.seed)
-  burns = List.filled_by(settings.winters, winter => meters.burn(winter))
+pub fn make(school: School, settings: Settings) -> Plan {
+  claim if succeeds {
+    school.tank.level + result.order.liters <= school.tank.capacity
+  }
+
+  claim if succeeds {
+    result.order == order.decide(
+      school.tank,
+      forecast(school, settings.winters, settings.seed).burns,
+      settings.tolerance,
+    )
+  }
+
+  Forecast { fit, ahead, meters, burns } = forecast(school, settings.winters, settings.seed)
   placed = order.decide(school.tank, burns, settings.tolerance)
 
   var months = List<Month>()
@@ -64,6 +84,28 @@ pub fn make(school: School, settings: Settings) -> Plan {
   })
 
   Plan { fit, order: placed, months, balances }
+}
+
+// This covers the fit and the simulation too, where order.stet's lemma takes the winters as given.
+pub proof fn lower_tolerance_never_plans_less(school: School, settings: Settings, lower: Percent) {
+  require lower <= settings.tolerance
+
+  spec stricter = Settings { ..settings, tolerance: lower }
+  spec are_planned = forecast(school, settings.winters, settings.seed) returns _
+    and make(school, stricter) succeeds
+    and make(school, settings) succeeds
+  claim if are_planned {
+    make(school, stricter).order.liters >= make(school, settings).order.liters
+  }
+
+  if are_planned {
+    order.lower_tolerance_never_orders_less(
+      school.tank,
+      forecast(school, settings.winters, settings.seed).burns,
+      lower,
+      settings.tolerance,
+    )
+  }
 }
 
 // The lowest level that lasts until the ship, given each winter's meter now and when it comes.
