@@ -14,3 +14,16 @@
 5. A lower tolerance for risk never produces a smaller order.
 6. A school gets enough to meet the tolerance if its tank has room, and not a liter more.
 7. A tank that's at or above its warning level lasts until the ship, in all but the tolerated share of winters.
+
+## Other rules
+- One mistake in the records stops the whole run, and no orders are printed.
+- Next year's ship is due on the same date as this year's. Each is late independently, and a short delay is likelier than a long one.
+- A school's latest reading can't be after the ship is due, or more than 366 days before.
+- A school has at most one reading a day. A level can't be above the tank's size, or rise by more than 2% of it with no delivery.
+- The days between two readings are left out of the fit if over 10% of them lack weather, and the report counts them. Smaller gaps are filled with normal weather.
+- If the readings can't tell a base load from heat loss, as yearly ones can't, all of the fuel is put down to the cold.
+- A school that runs short gets just the emergency fuel that it burns, and none to store.
+- Warning levels are for the first of each month. From the day that the ship is due, they and the typical levels suppose that it has come.
+- A warning level is worked out over all of the simulated winters, whatever the weather has been so far.
+- The report cautions if a tolerance allows fewer than ten of the simulated winters to run short.
+- A community that has no school may be in weather.csv and ships.csv. An unknown school in another file is a mistake.
