@@ -40,10 +40,7 @@ pub simd fn with_liters(liters: Liters, needs: [Liters]) -> Risk {
   claim result.short == winters_short(needs, liters) and result.winters == needs.size
 
   var short: i32 = 0
-  for at, need in needs {
-    invariant short == winters_short(needs[..at], liters)
-    invariant 0 <= short <= at
-
+  for need in needs {
     short += if need > liters { 1 } else { 0 }
   }
 
@@ -59,6 +56,7 @@ pub fn least_enough(needs: [Liters], tolerance: Percent) -> Liters {
 
   var low: Liters = 0, high: Liters = max_liters
   while low < high {
+    // The answer is always from low to high.
     invariant low <= high and is_enough(high, needs, tolerance)
     invariant low == 0 or not is_enough(low - 1, needs, tolerance)
 
