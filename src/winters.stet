@@ -4,7 +4,7 @@
 // plain.tests runs the same winters one at a time. Floats round by the order of their operations,
 // so a change to the arithmetic here has to be made there too.
 import ./fuel { Burn, Liters, max_liters }
-import ./outlook { Outlook, mean_of_four_bytes }
+import ./outlook { Luck, Outlook, mean_of_four_bytes }
 import ./risk { Winters }
 
 const lanes = 16
@@ -33,19 +33,59 @@ pub fn simulate(ahead: Outlook, count: Winters, seed: Int) -> Meters {
 
   for first in 0..count by lanes {
     used = min(lanes, count - first)
-    var batch = Batch.new(ahead, seed, first, used)
+    var batch = Batch.new(used, k => ahead.luck(seed, first + k))
     for month, start in ahead.month_starts {
       batch.run_until(start.day, ahead)
       read_meters(batch.meter[..used], edit meters.at_month_starts[month])
     }
 
-    batch.run_until(batch.next_ship_day.max() else panic("a batch has lanes"), ahead)
+    batch.run_until(last_of(batch.next_ship_day), ahead)
     read_meters(batch.meter_at_ship[..used], edit meters.at_ship)
     read_meters(batch.meter[..used], edit meters.at_next_ship)
   }
 
   meters
 }
+
+// A part of each winter. It ends on a day that's no later than next year's ship is due, or when a
+// ship comes, and never before it starts.
+pub data Stretch { start: Start, end: End }
+
+pub type Start =
+  | day(Size)
+  | order_in_use(level: Liters)  // once the ship has come, and the tank's own fuel has been burned
+
+pub type End = day(Size) | ship | next_ship
+
+// The liters that each of these winters burns in one stretch. If that ends before the order is in
+// use, they're below zero by what the tank still has of its own.
+pub fn measure(ahead: Outlook, stretch: Stretch, numbers: [u32], seed: Int) -> List<i32> {
+  var burned = List<i32>()
+  for some_numbers in numbers.chunks(lanes) {
+    var batch = Batch.new(some_numbers.size, k => ahead.luck(seed, some_numbers[k]))
+    if stretch.start is :day(day) { batch.run_until(day, ahead) }
+    at_start = copy batch.meter
+    match stretch.end {
+      :day(day) => batch.run_until(day, ahead)
+      :ship => batch.run_until(last_of(batch.ship_day), ahead)
+      :next_ship => batch.run_until(last_of(batch.next_ship_day), ahead)
+    }
+
+    for k in 0..some_numbers.size {
+      before = match stretch.start {
+        :day(_) => read_meter(at_start[k])
+        :order_in_use(level) => max(level, read_meter(batch.meter_at_ship[k]))
+      }
+
+      after = if stretch.end is :ship { batch.meter_at_ship[k] } else { batch.meter[k] }
+      burned.push(read_meter(after) - before)
+    }
+  }
+
+  burned
+}
+
+fn last_of(days: [i32; lanes]) -> Size { days.max() else panic("a batch has lanes") }
 
 // Each array holds one field of Luck, or one meter, for every lane. A lane with no winter keeps its
 // zeros, and burns nothing.
@@ -62,10 +102,10 @@ data Batch {
   meter_at_ship: [F32; lanes] = [0.0; lanes],
 }
 
-fn Batch.new(ahead: Outlook, seed: Int, first_winter: Int, used: Int) -> Batch {
+fn Batch.new(used: Int, luck_in_lane: fn(Int) -> Luck) -> Batch {
   var batch = Batch {}
   for k in 0..used {
-    luck = ahead.luck(seed, first_winter + k)
+    luck = luck_in_lane(k)
     batch.counter[k] = luck.counter
     batch.spell[k] = luck.spell
     batch.year_offset[k] = luck.year_offset
@@ -107,13 +147,13 @@ simd fn Batch.run_until(edit self, end: Size, ahead: Outlook) {
   @today = end
 }
 
-// Scrambles the counter with the lowbias32 hash, and adds up the four bytes, two at a time.
-inline fn shock(counter: u32) -> i32 {
+// Scrambles the counter with the lowbias32 hash, and adds up the four bytes.
+pub inline fn shock(counter: u32) -> i32 {
   var bits = (counter ^ (counter >> 16)) *% 0x7feb_352d
   bits = (bits ^ (bits >> 15)) *% 0x846c_a68b
   bits ^= bits >> 16
-  pairs = (bits & 0x00ff_00ff) + ((bits >> 8) & 0x00ff_00ff)
-  i32((pairs & 0xffff) + (pairs >> 16)) - mean_of_four_bytes
+  sum = (bits & 0xff) + ((bits >> 8) & 0xff) + ((bits >> 16) & 0xff) + (bits >> 24)
+  i32(sum) - mean_of_four_bytes
 }
 
 inline fn degrees_below(inside: F32, outside: F32) -> F32 {
@@ -122,8 +162,8 @@ inline fn degrees_below(inside: F32, outside: F32) -> F32 {
 }
 
 // A meter shows whole liters and keeps the fraction, so no fuel is lost to rounding day after day.
+fn read_meter(meter: F32) -> Liters { i32(meter.to_int(0, max_liters) else fail TooMuchFuel {}) }
+
 fn read_meters(row: [F32], edit readings: List<Liters>) {
-  for meter in row {
-    readings.push(i32(meter.to_int(0, max_liters) else fail TooMuchFuel {}))
-  }
+  for meter in row { readings.push(read_meter(meter)) }
 }

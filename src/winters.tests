@@ -40,6 +40,30 @@ test "the lanes match a plain run of any school" (
   expect simulate(ahead, lanes + 1, seed) == plain_meters(ahead, lanes + 1, seed)
 }
 
+test "a stretch of chosen winters is what a plain run burns in it" {
+  ahead = true_outlook(date("2027-07-01"), made_up.ship())
+  numbers = List.filled_by(lanes + 3, at => u32(9_999_999 - 7 * at))
+  start = each(Start.day(0), :day(31), :order_in_use(0), :order_in_use(14_000))
+  end = each(End.day(31), :day(80), :ship, :next_ship)
+  expected = numbers.map(number => {
+    luck = ahead.luck(5, number)
+    days = plain.daily_liters(ahead, luck)
+    last = match end {
+      :day(day) => day
+      :ship => luck.ship_day
+      :next_ship => luck.next_ship_day
+    }
+
+    i32(match start {
+      :day(day) => days[day..last].sum()
+      :order_in_use(level) =>
+        days[..last].sum() - max(level, days[..min(last, luck.ship_day)].sum())
+    })
+  })
+
+  expect measure(ahead, Stretch { start, end }, numbers, 5) == expected
+}
+
 test "steady cold burns what a calculation by hand says" {
   start = date("2027-09-10")
   var ahead = true_outlook(start, Ship { due: start, late_percent: 100, max_days_late: 1 })
