@@ -9,6 +9,9 @@ import ./risk { Winters }
 
 const lanes = 16
 
+// A winter's counter moves on by this much each day.
+pub const counter_step = 0x9e37_79b9
+
 // The liters burned from the school's latest reading until each event. Every list has one item for
 // each winter.
 pub data Meters {
@@ -132,7 +135,7 @@ simd fn Batch.run_until(edit self, end: Size, ahead: Outlook) {
     (today, day) = (i32(at), ahead.days[at])
     closed_share = 1.0 - day.open_share
     for k in 0..lanes {
-      counter[k] = counter[k] +% 0x9e37_79b9
+      counter[k] = counter[k] +% counter_step
       spell[k] = persistence * spell[k] + shock_scale * F32(shock(counter[k]))
       outside = day.mean + day.spread * (spell[k] + @year_offset[k])
       degree_days = day.open_share * degrees_below(day_celsius, outside)
