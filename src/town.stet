@@ -22,12 +22,13 @@ pub fn Town.suits(self, ahead: Outlook) -> Bool {
     and ahead.ship.max_days_late == @ahead.ship.max_days_late
 }
 
-pub fn Town.add(edit self, ahead: Outlook, take laid_out: Course) {
-  require @suits(ahead), @courses.all(other => other.warm == laid_out.warm)
+// The school gets room for this many meters, which begin with its course's.
+pub fn Town.add(edit self, ahead: Outlook, take laid_out: Course, marks: Size) {
+  require @suits(ahead), marks >= laid_out.marks, @courses.all(other => other.warm == laid_out.warm)
 
   for leg in laid_out.legs { @schedule.push((@courses.size, leg)) }
   @schedule.sort_by(((_, leg)) => leg.end)
-  @meters_each = max(@meters_each, laid_out.marks)
+  @meters_each = max(@meters_each, marks)
   @misfit_scales.push(F32(ahead.heating.error))
   @courses.push(laid_out)
 }
@@ -39,8 +40,7 @@ pub type Recent = [Block<F32>; max_leg_days]
 // A block that stays in registers.
 type Rows = [[F32; lanes]; rows]
 
-// Fills in every school's meters, at `school * meters_each + mark`. Each school's first has to be
-// zero already.
+// Fills in every school's meters, at `school * meters_each + mark`.
 pub simd fn Town.estimate(
   self,
   drawn: Draws,
@@ -52,6 +52,7 @@ pub simd fn Town.estimate(
   latest = delays.ship.max() else panic("a block has lanes")
   latest_next = delays.next_ship.max() else panic("a block has lanes")
   var spells = Spells.new(@ahead, drawn, @courses[0].warm, edit recent)
+  for school in 0..@courses.size { meters[school * @meters_each + course.at_reading].fill(0.0) }
   for (school, leg) in @schedule {
     laid_out = @courses[school]
     end = match leg.kind {

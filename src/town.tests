@@ -9,7 +9,8 @@ import ./heating
 fn expect_estimates_within_errors(outlooks: [Outlook], warm: F32, seed: Int) -> F64 {
   var town = Town.new(outlooks[0]), largest = 0.0
   for ahead in outlooks {
-    town.add(ahead, Course.new(ahead, warm) else panic("it's ordinary"))
+    laid_out = Course.new(ahead, warm) else panic("it's ordinary")
+    town.add(ahead, laid_out, laid_out.marks)
   }
 
   count = 40
