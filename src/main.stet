@@ -7,6 +7,7 @@ import ./board { Sheet }
 import ./fuel
 import ./heating
 import ./plan { Plan, School, Settings }
+import ./quick_plan
 import ./report
 import ./risk { Percent, Winters }
 import ./winters
@@ -41,6 +42,19 @@ fn plan_for(school: School, settings: Settings) -> Plan {
   }
 }
 
+// With fewer winters than this, it's quicker to run them all.
+const min_winters_to_survey = 1000
+
+fn plan_all(schools: [School], settings: Settings) -> List<Plan> {
+  quick = if settings.winters >= min_winters_to_survey {
+    quick_plan.make_all(schools, settings)
+  } else {
+    List<Plan?>.filled(schools.size, none)
+  }
+
+  parallel.filled_by(schools.size, at => quick[at] else plan_for(schools[at], settings))
+}
+
 fn run(options: Options) -> Text {
   folder = options.folder.path()
   schools = board.read(board.Files {
@@ -58,7 +72,7 @@ fn run(options: Options) -> Text {
     seed: options.seed,
   }
 
-  report.write(schools, parallel.map(schools, school => plan_for(school, settings)), settings)
+  report.write(schools, plan_all(schools, settings), settings)
 }
 
 fn complain(exit_code: u8, message: Str) -> u8 {

@@ -34,17 +34,21 @@ pub table Sample | title: Str | burn_more: Percent {
 
 pub data Plan { fit: Fit, order: Order, months: List<Month>, balances: List<(Sample, Balance)> }
 
+pub fn look_ahead(school: School) -> (Fit, Outlook) {
+  place = school.community
+
+  // allow(slow-guard): the order of the readings is checked once for each school.
+  fit = heating.fit(school.building, school.readings, place.weather, place.climate)
+  (fit, Outlook.new(school.read_on, place.ship, school.building, fit.heating, place.climate))
+}
+
 // A school's simulated winters. No tolerance goes into them, so every tolerance gets the same ones.
 data Forecast { fit: Fit, ahead: Outlook, meters: Meters, burns: List<Burn> }
 
 fn forecast(school: School, count: Winters, seed: Int) -> Forecast {
   claim if succeeds { result.burns.size == count }
 
-  place = school.community
-
-  // allow(slow-guard): the order of the readings is checked once for each school.
-  fit = heating.fit(school.building, school.readings, place.weather, place.climate)
-  ahead = Outlook.new(school.read_on, place.ship, school.building, fit.heating, place.climate)
+  (fit, ahead) = look_ahead(school)
   meters = winters.simulate(ahead, count, seed)
   Forecast { fit, ahead, burns: List.filled_by(count, winter => meters.burn(winter)), meters }
 }
