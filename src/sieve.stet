@@ -125,8 +125,7 @@ pub simd fn Sieve.sift(
 
   last = meters[@at_next_ship]
   highest = haul.highest
-  if (masks.bitmask_x64(k => last[k] > highest) | masks.bitmask_x64(k => last[half + k] > highest))
-      != 0 {
+  if (mask_of_half(k => last[k] > highest) | mask_of_half(k => last[half + k] > highest)) != 0 {
     haul.highest = last.max() else panic("a block has lanes")
   }
 
@@ -138,8 +137,8 @@ pub simd fn Sieve.sift(
     (start, end, low, high) = (meters[gauge.start], meters[gauge.end], gauge.low, gauge.high)
     var above = 0
     for side in 0..2 {
-      over = masks.bitmask_x64(k => end[side * half + k] - start[side * half + k] > high)
-      not_under = masks.bitmask_x64(k => end[side * half + k] - start[side * half + k] >= low)
+      over = mask_of_half(k => end[side * half + k] - start[side * half + k] > high)
+      not_under = mask_of_half(k => end[side * half + k] - start[side * half + k] >= low)
       within = not_under & ~over & in_use[side]
       above += (over & in_use[side]).count_ones()
       (inside[count], places[count]) = (within, u8(2 * question + side))
@@ -165,6 +164,16 @@ pub simd fn Sieve.sift(
 
     count = left
   }
+}
+
+// This takes a third of the instructions that `masks.bitmask_x64` does, for a test of floats.
+inline fn mask_of_half(is_set: fn(masks.Lane64) -> Bool) -> u64 {
+  var mask: u64 = 0
+  for r in 0..half / lanes {
+    mask |= u64(masks.bitmask_x16(k => is_set(r * lanes + k))) << (r * lanes)
+  }
+
+  mask
 }
 
 inline fn low_bits(count: Int) -> u64 {

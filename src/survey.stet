@@ -19,8 +19,8 @@ pub data Inquiry { ahead: Outlook, questions: List<Question> }
 
 // These only affect the time and the memory that a survey takes.
 pub data Tuning {
-  max_group: Size = 64,     // Memory grows with a group, and the work for each school shrinks.
-  max_town: Size = 12,      // A town's meters should stay in the cache.
+  max_group: Size = 64,  // Memory grows with a group, and the work for each school shrinks.
+  max_town: Size = town.max_schools,
   first_round: Size = 512,  // Every winter of this round is inside every bracket.
   caution: F64 = 4.5,       // With this, a bracket misses for about one school in 500.
 }

@@ -3,8 +3,11 @@
 // instructions a day where its true meter takes 36.
 import masks
 import ./course { Course, DayBurn, Leg, Shortcut, Term, max_leg_days }
-import ./draws { Block, Draws, lanes, rows }
+import ./draws { Block, Draws, block_size, lanes, rows }
 import ./outlook { Outlook }
+
+// More would crowd the cache.
+pub const max_schools = 12
 
 pub type Town {
   ahead: Outlook,  // the first school's, for what they all share
@@ -52,7 +55,17 @@ pub simd fn Town.estimate(
   latest = delays.ship.max() else panic("a block has lanes")
   latest_next = delays.next_ship.max() else panic("a block has lanes")
   var spells = Spells.new(@ahead, drawn, @courses[0].warm, edit recent)
-  for school in 0..@courses.size { meters[school * @meters_each + course.at_reading].fill(0.0) }
+  var thirsts = [[F32(0.0); block_size]; max_schools]
+  for school, scale in @misfit_scales {
+    meters[school * @meters_each + course.at_reading].fill(0.0)
+    edit thirst = thirsts[school]
+    for r in 0..rows {
+      for k in 0..lanes {
+        thirst[r * lanes + k] = larger(1.0 + scale * drawn.misfit[r * lanes + k], 0.0)
+      }
+    }
+  }
+
   for (school, leg) in @schedule {
     laid_out = @courses[school]
     end = match leg.kind {
@@ -74,22 +87,22 @@ pub simd fn Town.estimate(
       :until_next_ship(late) => add_days(edit burned, days, recent, delays.next_ship, late)
     }
 
-    (scale, first) = (@misfit_scales[school], school * @meters_each)
-    (from, to) = (first + leg.from, first + leg.to)
+    first = school * @meters_each
+    (thirst, before) = (thirsts[school], meters[first + leg.from])
     for r in 0..rows {
       for k in 0..lanes {
-        thirst = larger(1.0 + scale * drawn.misfit[r * lanes + k], 0.0)
-        burned[r][k] = thirst.mul_add(burned[r][k], meters[from][r * lanes + k])
+        burned[r][k] = thirst[r * lanes + k].mul_add(burned[r][k], before[r * lanes + k])
       }
     }
 
+    edit after = meters[first + leg.to]
     for r in 0..rows {
-      for k in 0..lanes { meters[to][r * lanes + k] = burned[r][k] }
+      for k in 0..lanes { after[r * lanes + k] = burned[r][k] }
     }
   }
 }
 
-const never_comes: Block<i32> = [i32.max_value(); draws.block_size]
+const never_comes: Block<i32> = [i32.max_value(); block_size]
 
 data Spells {
   pull: Block<F32>,  // what keeps each anomaly near its year's offset as the rest fades
@@ -105,7 +118,7 @@ inline fn Spells.new(ahead: Outlook, drawn: Draws, warm: F32, edit recent: Recen
   (spell_spread, year_spread) =
     (F32(ahead.anomalies.spell_spread), F32(ahead.anomalies.year_spread))
   var spells = Spells {
-    pull: [0.0; draws.block_size],
+    pull: [0.0; block_size],
     persistence,
     shock_scale: ahead.shock_scale(),
     warm,
@@ -136,14 +149,16 @@ inline fn Spells.run_until(edit self, end: Size, shocks: [Block<F32>], edit rece
     }
   }
 
-  for day in @today..end {
+  for at, shock in shocks[@today..end] {
+    edit today = recent[(@today + at) & (max_leg_days - 1)]
     for r in 0..rows {
       for k in 0..lanes {
-        push = shock_scale.mul_add(shocks[day][r * lanes + k], pull[r][k])
+        push = shock_scale.mul_add(shock[r * lanes + k], pull[r][k])
         anomaly[r][k] = persistence.mul_add(anomaly[r][k], push)
-        recent[day % max_leg_days][r * lanes + k] = anomaly[r][k]
         warmest[r % 4][k] = larger(warmest[r % 4][k], anomaly[r][k])
       }
+
+      for k in 0..lanes { today[r * lanes + k] = anomaly[r][k] }
     }
   }
 
