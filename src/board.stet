@@ -1,7 +1,8 @@
 // Reads the board's five CSV files, and checks them against each other.
 import csv
+import parallel
 import time { Date }
-import ./climate { Celsius, Weather }
+import ./climate { Celsius, Daily, Weather }
 import ./fuel { Liters, Tank }
 import ./heating { Building, Reading }
 import ./outlook { DaysLate, DueDate, Ship }
@@ -188,17 +189,28 @@ fn check_latest(latest: Numbered<Reading>, ship: Ship) {
 // Only those that have a school are kept.
 fn read_communities(files: Files, listed: Listed) -> Map<Text, Frozen<Community>> {
   ships = read_ships(files.ships)
-  var records = read_weather(files.weather), communities = Map<Text, Frozen<Community>>()
+  var records = read_weather(files.weather), first_lines = Map<Text, Int>()
   for _, entry in listed {
-    name = entry.row.community
-    if communities.has(name) { continue }
-    ship = ships.get(name) else fail Sheet.schools.mistake(entry.line, "{name} isn't in ships.csv")
-    weather = records.swap_remove(name)
-      else fail Sheet.schools.mistake(entry.line, "{name} has no temperatures in weather.csv")
+    _ = first_lines.get_or_insert(entry.row.community, entry.line)
+  }
+
+  places = first_lines.entry_list()
+  fitted = parallel.map(places, place => {
+    MapEntry { key: name, value: line } = place
+    ship = ships.get(name) else fail Sheet.schools.mistake(line, "{name} isn't in ships.csv")
+    weather = records.get(name)
+      else fail Sheet.schools.mistake(line, "{name} has no temperatures in weather.csv")
     local = climate.fit(weather) catch e {
       fail Mistake { sheet: :weather, message: "{name}: {e}" }
     }
 
+    (ship, local)
+  })
+
+  var communities = Map<Text, Frozen<Community>>()
+  for at, (ship, local) in take fitted {
+    name = places[at].key
+    weather = climate.in_order(records.swap_remove(name) else panic("it was fitted"))
     communities[name] = Frozen.of(Community { ship, weather, climate: local })
   }
 
@@ -224,15 +236,16 @@ fn read_ships(text: Str) -> Map<Text, Ship> {
 }
 
 fn read_weather(text: Str) -> Map<Text, Weather> {
-  var records = Map<Text, Weather>()
+  var records = Map<Text, Weather>(), seen = Map<Text, Set<Date>>()
   each_row<WeatherRow>(:weather, text, (line, row) => {
     celsius = row.mean_c else return
-    edit days = records.get_or_insert(row.community, Map())
+    edit days = seen.get_or_insert(row.community, Set())
     if days.has(row.date) {
       fail Sheet.weather.mistake(line, "{row.community} has {row.date} twice")
     }
 
-    days[row.date] = celsius
+    days.add(row.date)
+    records.get_or_insert(row.community, []).push(Daily.on(row.date, celsius))
   })
 
   records

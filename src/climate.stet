@@ -1,11 +1,29 @@
 // Learns a community's seasons from its daily weather, and how long the cold lingers there.
 import time { Date }
+import ./calendar { DayOfYear, Years, days_in_leap_year }
 
 // A little beyond the world's records, so that a code for "missing" such as -99 is refused.
 pub type Celsius = F64 where -90.0 <= it <= 60.0
 
-// Each day's mean temperature. Days may be missing.
-pub type Weather = Map<Date, Celsius>
+// One day's mean temperature, by the day's number.
+pub data Daily { celsius: Celsius, day: i32 }
+
+pub fn Daily.on(date: Date, celsius: Celsius) -> Daily {
+  Daily { celsius, day: i32(date.day_number()) }
+}
+
+// Days may be missing, but none comes twice.
+pub type Weather = List<Daily>
+
+pub fn is_in_order(weather: [Daily]) -> Bool {
+  every at in 1..weather.size { weather[at - 1].day < weather[at].day }
+}
+
+pub fn in_order(take weather: Weather) -> Weather {
+  var sorted = weather
+  if not is_in_order(sorted) { sorted.sort_by_int(daily => daily.day) }
+  sorted
+}
 
 // The mean and the standard deviation of the temperature at one time of year.
 pub data Normal { mean: F64, spread: F64 }
@@ -32,7 +50,7 @@ TooLittleWeather is Shown {
   }
 }
 
-const days_in_year = 366
+const days_in_year = days_in_leap_year
 
 // A normal is taken from the days this near to its own, in every year.
 const half_window = 15
@@ -49,9 +67,16 @@ const max_persistence = 0.98
 
 pub fn Climate.normal(self, date: Date) -> Normal { @normals[slot(date)] }
 
-pub fn fit(weather: Weather) -> Climate {
+// The days may be in any order, which decides how their sums are rounded.
+pub fn fit(weather: [Daily]) -> Climate {
   normals = fit_normals(weather)
-  Climate { anomalies: fit_anomalies(weather, normals), normals }
+  series = if is_in_order(weather) {
+    Series.new(weather, normals)
+  } else {
+    Series.new(in_order(weather), normals)
+  }
+
+  Climate { anomalies: fit_anomalies(series), normals }
 }
 
 fn slot(date: Date) -> Int { date.day_of_year() - 1 }
@@ -59,47 +84,66 @@ fn slot(date: Date) -> Int { date.day_of_year() - 1 }
 // Day 730 is the first of 1972, a leap year.
 fn month_of_slot(at: Int) -> time.Month { Date.from_day_number(730 + at).month }
 
-fn fit_normals(weather: Weather) -> List<Normal> {
-  means = seasonal_means(weather, (_, celsius) => celsius)
-  variances = seasonal_means(weather, (date, celsius) => (celsius - means[slot(date)]).powi(2))
-  List.filled_by(days_in_year, at => Normal { mean: means[at], spread: variances[at].sqrt() })
-}
-
-// For each day of the year, the mean of `value` over its window.
-fn seasonal_means(weather: Weather, value: fn(Date, F64) -> F64) -> List<F64> {
-  var sums = [0.0; days_in_year], counts = [0; days_in_year]
-  for date, celsius in weather {
-    (center, amount) = (slot(date), value(date, celsius))
+fn fit_normals(weather: [Daily]) -> List<Normal> {
+  var years = Years.new(), on_day = [0; days_in_year]
+  for daily in weather { on_day[years.day_of_year(daily.day)] += 1 }
+  counts = List.filled_by(days_in_year, at => {
+    var count = 0
     for offset in -half_window..=half_window {
-      at = (center + offset).floor_mod(days_in_year)
-      sums[at] += amount
-      counts[at] += 1
+      count += on_day[(at + offset).floor_mod(days_in_year)]
     }
-  }
+
+    count
+  })
 
   if counts.find_min_by(count => count) is some(at) and counts[at] < min_window_days {
     fail TooLittleWeather.near(month_of_slot(at))
   }
 
+  means = seasonal_means(weather, counts, (_, celsius) => celsius)
+  variances = seasonal_means(weather, counts, (at, celsius) => (celsius - means[at]).powi(2))
+  List.filled_by(days_in_year, at => Normal { mean: means[at], spread: variances[at].sqrt() })
+}
+
+// For each day of the year, the mean of `value` over its window.
+fn seasonal_means(weather: [Daily], counts: [Int], value: fn(DayOfYear, F64) -> F64) -> List<F64> {
+  var years = Years.new(), sums = [0.0; days_in_year]
+  for daily in weather {
+    center = years.day_of_year(daily.day)
+    amount = value(center, daily.celsius)
+    if half_window <= center < days_in_year - half_window {
+      for at in 0..=2 * half_window { sums[center - half_window + at] += amount }
+    } else {
+      for offset in -half_window..=half_window {
+        sums[(center + offset).floor_mod(days_in_year)] += amount
+      }
+    }
+  }
+
   List.filled_by(days_in_year, at => sums[at] / F64(counts[at]))
 }
 
-// Winters run from July to June, and are numbered by the year that they start in.
-fn winter_of(date: Date) -> Int {
-  if date.month >= 7 { date.year } else { date.year - 1 }
+// Winters run from July to June. This is the first day of the one after this day's.
+fn next_winter(day: time.DayNumber) -> Int {
+  date = Date.from_day_number(day)
+  july = Date.of(date.year + Int(date.month >= 7), 7, 1) else return Int.max_value()
+  july.day_number()
 }
 
-data Anomaly { day: Int, winter: Int, size: F64 }
+// The days in order, and each one's anomaly.
+data Series { days: List<i32>, sizes: List<F64> }
 
-fn fit_anomalies(weather: Weather, normals: [Normal]) -> Anomalies {
-  var series = weather.map((date, celsius) => {
-    normal = normals[slot(date)]
-    size = if normal.spread > 0.0 { (celsius - normal.mean) / normal.spread } else { 0.0 }
-    Anomaly { day: date.day_number(), winter: winter_of(date), size }
+fn Series.new(weather: [Daily], normals: [Normal]) -> Series {
+  var years = Years.new()
+  sizes = weather.map(daily => {
+    normal = normals[years.day_of_year(daily.day)]
+    if normal.spread > 0.0 { (daily.celsius - normal.mean) / normal.spread } else { 0.0 }
   })
 
-  series.sort_by_int(anomaly => anomaly.day)
+  Series { days: weather.map(daily => daily.day), sizes }
+}
 
+fn fit_anomalies(series: Series) -> Anomalies {
   next_day = correlation(series, 1, 1) else fail TooLittleWeather.scattered
   months_apart =
     correlation(series, min_year_lag, max_year_lag) else fail TooLittleWeather.scattered
@@ -108,7 +152,7 @@ fn fit_anomalies(weather: Weather, normals: [Normal]) -> Anomalies {
   year_share = months_apart.clamp(0.0, max_persistence)
   persistence = ((next_day - year_share) / (1.0 - year_share)).clamp(0.0, max_persistence)
 
-  years = max(F64(weather.size) / 365.25, 2.0)
+  years = max(F64(series.days.size) / 365.25, 2.0)
   Anomalies {
     persistence,
     spell_spread: (1.0 - year_share).sqrt(),
@@ -127,16 +171,16 @@ fn cautious_year_spread(year_share: F64, persistence: F64, years: F64) -> F64 {
 
 // How alike two days of one winter are, if they're from `min_lag` to `max_lag` days apart. Returns
 // none if there's no such pair.
-fn correlation(series: [Anomaly], min_lag: Int, max_lag: Int) -> F64? {
-  var sum = 0.0, pairs = 0
-  for at, earlier in series {
-    for later in series[at + 1..] {
-      lag = later.day - earlier.day
-      if lag > max_lag or later.winter != earlier.winter { break }
-      if lag < min_lag { continue }
-      sum += earlier.size * later.size
-      pairs += 1
-    }
+fn correlation(series: Series, min_lag: Int, max_lag: Int) -> F64? {
+  Series { days, sizes } = series
+  var sum = 0.0, pairs = 0, first = 0, end = 0, winter_end = Int.min_value()
+  for at, day in days {
+    // This day pairs with those from `first` up to `end`.
+    if day >= winter_end { winter_end = next_winter(day) }
+    while end < days.size and days[end] <= day + max_lag and days[end] < winter_end { end += 1 }
+    while first < end and days[first] < day + min_lag { first += 1 }
+    for later in sizes[first..end] { sum += sizes[at] * later }
+    pairs += end - first
   }
 
   if pairs == 0 { none } else { sum / F64(pairs) }

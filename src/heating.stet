@@ -2,7 +2,8 @@
 //
 //     liters a day = base load + heat loss * degree-days
 import time { Date }
-import ./climate { Celsius, Climate, Weather }
+import ./calendar { Years }
+import ./climate { Celsius, Climate, Daily }
 import ./fuel { Liters }
 import ./timetable { Session }
 
@@ -43,8 +44,17 @@ pub fn Building.open_share(self, date: Date) -> F64 {
 }
 
 fn Building.degree_days(self, date: Date, outside: F64) -> F64 {
-  open = @open_share(date)
-  open * max(@day_celsius - outside, 0.0) + (1.0 - open) * max(@night_celsius - outside, 0.0)
+  @degree_days_if_open(@open_share(date), outside)
+}
+
+inline fn Building.degree_days_if_open(self, share: F64, outside: F64) -> F64 {
+  share * degrees_below(@day_celsius, outside)
+    + (1.0 - share) * degrees_below(@night_celsius, outside)
+}
+
+inline fn degrees_below(inside: F64, outside: F64) -> F64 {
+  gap = inside - outside
+  if gap > 0.0 { gap } else { 0.0 }
 }
 
 // This can be a little below zero, since a gauge isn't exact.
@@ -63,28 +73,60 @@ fn Period.add(edit self, other: Period) {
 fn Period.daily_cold(self) -> F64 { @degree_days / F64(@days) }
 fn Period.daily_liters(self) -> F64 { F64(@liters) / F64(@days) }
 
-pub fn fit(building: Building, readings: [Reading], weather: Weather, local: Climate) -> Fit {
-  require every at in 1..readings.size { readings[at - 1].date < readings[at].date }
+// The periods that are long enough, the days that are left over after them, and the days skipped.
+data Periods { periods: List<Period>, pool: Period, days_skipped: Int }
 
-  var periods = List<Period>(), pool = Period {}, days_skipped = 0
+fn periods_of(
+  building: Building,
+  readings: [Reading],
+  weather: [Daily],
+  local: Climate,
+) -> Periods {
+  hours = timetable.Table.new(building.sessions)
+  var periods = List<Period>(), pool = Period {}, days_skipped = 0, years = Years.new(), next = 0
   for at in 1..readings.size {
     (earlier, later) = (readings[at - 1], readings[at])
-    dates = earlier.date.through(later.date)
-    days = dates[..dates.size - 1]
-    if days.count(day => not weather.has(day)) * 100 > days.size * max_percent_missing {
-      days_skipped += days.size
+    (start, end) = (earlier.date.day_number(), later.date.day_number())
+    days = end - start
+
+    // Its weather runs from `next` for `known` days.
+    if at == 1 { next = weather.partition_point(daily => daily.day < start) }
+    known = weather[next..].first_items(days).partition_point(daily => daily.day < end)
+    if (days - known) * 100 > days * max_percent_missing {
+      days_skipped += days
+      next += known
       continue
     }
 
-    var degree_days = 0.0
-    for day in days {
-      degree_days += building.degree_days(day, weather.get(day) else local.normal(day).mean)
+    var degree_days = 0.0, weekday = calendar.weekday(start)
+    for day in start..end {
+      is_known = next < weather.size and weather[next].day == day
+      outside = if is_known {
+        weather[next].celsius
+      } else {
+        local.normals[years.day_of_year(day)].mean
+      }
+
+      open_share = F64(hours.open_hours(years.day_of_leap_year(day), weekday)) / 24.0
+      degree_days += building.degree_days_if_open(open_share, outside)
+      next += Int(is_known)
+      weekday = if weekday == 6 { 0 } else { weekday + 1 }
     }
 
-    pool.add(Period { days: days.size, degree_days, liters: burned_between(earlier, later) })
+    pool.add(Period { days, degree_days, liters: burned_between(earlier, later) })
     if pool.days >= min_period_days { periods.push(replace(edit pool, Period {})) }
   }
 
+  Periods { periods, pool, days_skipped }
+}
+
+// The weather has to be in order too.
+pub fn fit(building: Building, readings: [Reading], weather: [Daily], local: Climate) -> Fit {
+  require every at in 1..readings.size { readings[at - 1].date < readings[at].date }
+
+  found = periods_of(building, readings, weather, local)
+  (pool, days_skipped) = (found.pool, found.days_skipped)
+  var periods = take found.periods
   if periods.size < min_periods { fail Unfit.too_few_readings }
   periods[periods.size - 1].add(pool)
 

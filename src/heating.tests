@@ -1,9 +1,11 @@
-import ./made_up { date }
+import random
+import ./made_up { Days, date }
 
-fn four_years() -> Weather { made_up.weather("2023-07-01", "2027-06-30", seed: 2) }
+fn four_years() -> Days { made_up.weather("2023-07-01", "2027-06-30", seed: 2) }
 
-fn fit_to(readings: [Reading], weather: Weather) -> Fit {
-  fit(made_up.building(), readings, weather, climate.fit(weather))
+fn fit_to(readings: [Reading], weather: Days) -> Fit {
+  record = made_up.record(weather)
+  fit(made_up.building(), readings, record, climate.fit(record))
 }
 
 test "exact readings give the building's true numbers" {
@@ -70,4 +72,47 @@ test "a school that burns most in summer isn't fitted to burn less than it did" 
   }
 
   expect (fitted - F64(readings[1..].sum(reading => Int(reading.delivered)))).abs() < 1.0
+}
+
+// The plain way, which looks up each date.
+fn plain_periods(
+  building: Building,
+  readings: [Reading],
+  weather: Days,
+  local: Climate,
+) -> Periods {
+  var periods = List<Period>(), pool = Period {}, days_skipped = 0
+  for at in 1..readings.size {
+    (earlier, later) = (readings[at - 1], readings[at])
+    dates = earlier.date.through(later.date)
+    days = dates[..dates.size - 1]
+    if days.count(day => not weather.has(day)) * 100 > days.size * max_percent_missing {
+      days_skipped += days.size
+      continue
+    }
+
+    var degree_days = 0.0
+    for day in days {
+      (open, outside) = (building.open_share(day), weather.get(day) else local.normal(day).mean)
+      degree_days += open * max(building.day_celsius - outside, 0.0)
+        + (1.0 - open) * max(building.night_celsius - outside, 0.0)
+    }
+
+    pool.add(Period { days: days.size, degree_days, liters: burned_between(earlier, later) })
+    if pool.days >= min_period_days { periods.push(replace(edit pool, Period {})) }
+  }
+
+  Periods { periods, pool, days_skipped }
+}
+
+test "the periods are the plain ones to the last bit, whatever is missing" (seed: Int) {
+  var rng = random.new(seed), weather = four_years()
+  taken = made_up.readings(weather, days_apart: rng.between(1, 100))
+  readings = taken[rng.below(3)..]
+  local = climate.fit(made_up.record(weather))
+  (first, last) = (19_500 + rng.below(200), 21_050 - rng.below(200))
+  weather.retain((day, _) => first <= day.day_number() <= last and rng.chance(0.93))
+  building = Building { ..made_up.building(), night_celsius: F64(rng.between(-10, 15)) }
+  expect periods_of(building, readings, made_up.record(weather), local)
+    == plain_periods(building, readings, weather, local)
 }

@@ -3,7 +3,7 @@ import math { tau }
 import random
 import time { Date }
 import ./board
-import ./climate { Anomalies, Climate, Normal, Weather }
+import ./climate { Anomalies, Celsius, Climate, Daily, Normal, Weather }
 import ./fuel { Tank }
 import ./heating { Building, Heating, Reading }
 import ./outlook { Outlook, Ship }
@@ -16,10 +16,14 @@ pub fn normal_celsius(day: Date) -> F64 {
   -12.0 - 18.0 * (tau * F64(day.day_of_year() - 30) / 365.25).cos()
 }
 
+pub type Days = Map<Date, Celsius>
+
+pub fn record(days: Days) -> Weather { days.map((day, celsius) => Daily.on(day, celsius)) }
+
 // Spells have a spread of 5 degrees, and keep 0.8 of themselves from day to day. Each year from
 // July has its own offset, with a spread of `year_spread` degrees.
-pub fn weather(first: Str, last: Str, seed: Int, year_spread: F64 = 1.5) -> Weather {
-  var rng = random.new(seed), days: Weather = Map()
+pub fn weather(first: Str, last: Str, seed: Int, year_spread: F64 = 1.5) -> Days {
+  var rng = random.new(seed), days: Days = Map()
   var spell = 5.0 * rng.normal(), offset = year_spread * rng.normal()
   for day in date(first).through(date(last)) {
     if day.month == 7 and day.day == 1 { offset = year_spread * rng.normal() }
@@ -55,7 +59,7 @@ pub fn liters_burned(day: Date, outside: F64) -> F64 {
 }
 
 // Its readings, from a gauge whose errors have this spread. The tank is filled each September.
-pub fn readings(days: Weather, days_apart: Int, gauge_spread: F64 = 0.0) -> List<Reading> {
+pub fn readings(days: Days, days_apart: Int, gauge_spread: F64 = 0.0) -> List<Reading> {
   var rng = random.new(7), taken = List<Reading>()
   var level = 150_000.0, delivered = 0, days_passed = 0
   for day, outside in days {
@@ -105,10 +109,14 @@ pub fn true_outlook(start: Date, supply: Ship) -> Outlook {
 }
 
 // A school with this weather on record, which has to end on 30 June 2027, and readings to match.
-pub fn school(days: Weather, tank: Tank) -> School {
+pub fn school(days: Days, tank: Tank) -> School {
   School {
     name: "Aurora",
-    community: Frozen.of(Community { ship: ship(), weather: days, climate: climate.fit(days) }),
+    community: Frozen.of(Community {
+      ship: ship(),
+      weather: record(days),
+      climate: climate.fit(record(days)),
+    }),
     building: building(),
     readings: readings(days, 30, gauge_spread: 100.0),
     tank,

@@ -8,6 +8,7 @@ import ./outlook { Outlook, Ship }
 import ./risk { Percent, Winters }
 import ./winters { Meters }
 
+// The weather is in order of date.
 pub data Community { ship: Ship, weather: Weather, climate: Climate }
 
 // `readings` are in order of date, and `tank` is as the last of them found it, on `read_on`.

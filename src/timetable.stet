@@ -1,6 +1,8 @@
 // When a school is in use, and so kept at its day temperature. A timetable repeats every year, so
 // it covers past readings and the wait for a late ship alike.
+import arrays
 import time { Date }
+import ./calendar { DayOfYear, days_in_leap_year }
 
 // A day of any year, written as 08-20.
 pub data MonthDay { month: time.Month, day: time.Day }
@@ -69,4 +71,34 @@ pub fn open_hours(sessions: [Session], date: Date) -> Hours {
   }
 
   hours.count_ones()
+}
+
+// The open hours of every day, for when there are years of days to look up.
+pub type Table { hours: [[u8; 7]; days_in_leap_year] }
+
+pub fn Table.new(sessions: [Session]) -> Table {
+  var open = [[u32(0); 7]; days_in_leap_year]
+  for session in sessions {
+    var week = [u32(0); 7]
+    for weekday in 0..7 {
+      if not is_within<Int>(weekday, session.days.first, session.days.last) { continue }
+      for hour in session.opens..session.closes { week[weekday] |= u32(1) << hour }
+    }
+
+    (first, last) = (session.from.day_of_leap_year(), session.to.day_of_leap_year())
+    for day in 0..days_in_leap_year {
+      if not is_within(day, first, last) { continue }
+      for weekday in 0..7 { open[day][weekday] |= week[weekday] }
+    }
+  }
+
+  Table { hours: arrays.map(open, week => arrays.map(week, hours => u8(hours.count_ones()))) }
+}
+
+fn MonthDay.day_of_leap_year(self) -> Int {
+  (Date.of(2000, @month, @day) else panic("it was read as a day of 2000")).day_of_year() - 1
+}
+
+pub inline fn Table.open_hours(self, day_of_leap_year: DayOfYear, weekday: Int) -> Int {
+  @hours[day_of_leap_year][weekday]
 }

@@ -26,3 +26,18 @@ test "days are read as a timetable writes them" {
   expect MonthDay.read("02-29") == MonthDay { month: 2, day: 29 }
   expect MonthDay.read(each("", "02-30", "20-08", "2027-08-20")) is none
 }
+
+test "a table has every day's open hours" {
+  sessions = [
+    session("08-20", "02-29", "mon-fri", 8, 17),
+    session("02-29", "06-10", "fri-mon", 15, 24),
+    session("03-01", "03-01", "wed", 0, 9),
+  ]
+  var years = calendar.Years.new()
+  hours = Table.new(sessions)
+  for day in date("2027-01-01").through(date("2028-12-31")) {
+    number = day.day_number()
+    expect hours.open_hours(years.day_of_leap_year(number), calendar.weekday(number))
+      == open_hours(sessions, day)
+  }
+}
