@@ -2,10 +2,11 @@
 import csv
 import parallel
 import time { Date }
-import ./climate { Celsius, Daily, Weather }
+import ./climate { Celsius, Daily }
 import ./fuel { Liters, Tank }
 import ./heating { Building, Reading }
 import ./outlook { DaysLate, DueDate, Ship }
+import ./pieces { ByName }
 import ./plan { Community, School }
 import ./risk { Percent }
 import ./timetable { Hours, MonthDay, Session, Weekdays }
@@ -57,8 +58,12 @@ ReadingRow is csv.Csv
 WeatherRow is csv.Csv
 ShipRow is csv.Csv
 
+fn ReadingRow.reading(self) -> Reading {
+  Reading { date: @date, level: @level_liters, delivered: @delivered_liters else 0 }
+}
+
 // Something from a file, with its line number for messages.
-data Numbered<T> { line: Int, row: T }
+pub data Numbered<T> { line: Int, row: T }
 
 type Listed = Map<Text, Numbered<SchoolRow>>
 
@@ -67,7 +72,77 @@ pub fn read(files: Files) -> List<School> {
   listed = read_schools(files.schools)
   timetables = read_timetables(files.timetables, listed)
   readings = read_readings(files.readings, listed)
-  communities = read_communities(files, listed)
+  ships = read_ships(files.ships)
+  put_together(listed, timetables, readings, ships, read_weather(files.weather))
+}
+
+// The same, if the two long files have been read in pieces. Those lose their line numbers, so it
+// only returns none for a mistake, and `read` has to say what that is.
+pub fn read_with_pieces(
+  schools: Str,
+  timetables: Str,
+  ships: Str,
+  take readings: ByName<Numbered<Reading>>,
+  take weather: ByName<Daily>,
+) -> List<School>? {
+  listed = read_schools(schools) catch _ { return none }
+  if readings.any((school, _) => not listed.has(school)) { return none }
+  if weather.any((_, days) => has_a_day_twice(days)) { return none }
+  put_together(
+    listed,
+    read_timetables(timetables, listed),
+    readings,
+    read_ships(ships),
+    weather,
+  ) catch _ {
+    none
+  }
+}
+
+fn has_a_day_twice(days: [Daily]) -> Bool {
+  not climate.is_in_order(days) and not climate.is_in_order(climate.in_order(days))
+}
+
+pub fn readings_in_piece(header: [u8], lines: [u8]) -> ByName<Numbered<Reading>>? {
+  var readings = ByName<Numbered<Reading>>()
+  each_row<ReadingRow>(:readings, try piece_text(header, lines), (_, row) => {
+    readings.get_or_insert(row.school, []).push(Numbered { line: 0, row: row.reading() })
+  }) catch _ {
+    return none
+  }
+
+  readings
+}
+
+pub fn weather_in_piece(header: [u8], lines: [u8]) -> ByName<Daily>? {
+  var records = ByName<Daily>()
+  each_row<WeatherRow>(:weather, try piece_text(header, lines), (_, row) => {
+    celsius = row.mean_c else return
+    records.get_or_insert(row.community, []).push(Daily.on(row.date, celsius))
+  }) catch _ {
+    return none
+  }
+
+  records
+}
+
+// Returns none unless the file's first line is all of its header.
+fn piece_text(header: [u8], lines: [u8]) -> Text? {
+  top = csv.named_reader(try header.utf8(), ',') catch _ { return none }
+  if top.names.is_empty() { return none }
+  concat([header, lines]).into_text()
+}
+
+fn put_together(
+  listed: Listed,
+  timetables: ByName<Session>,
+  take unsorted: ByName<Numbered<Reading>>,
+  ships: Map<Text, Ship>,
+  take weather: ByName<Daily>,
+) -> List<School> {
+  communities = fit_communities(listed, ships, weather)
+  var readings = unsorted
+  for _, edit history in readings { history.sort_by(reading => reading.row.date) }
 
   listed.map((name, entry) => {
     row = entry.row
@@ -114,9 +189,9 @@ fn read_schools(text: Str) -> Listed {
   listed
 }
 
-fn read_timetables(text: Str, listed: Listed) -> Map<Text, List<Session>> {
+fn read_timetables(text: Str, listed: Listed) -> ByName<Session> {
   sheet = Sheet.timetables
-  var timetables = Map<Text, List<Session>>()
+  var timetables = ByName<Session>()
   each_row<SessionRow>(sheet, text, (line, row) => {
     SessionRow { school, from, to, days, opens, closes } = row
     if not listed.has(school) { fail sheet.mistake(line, "{school} isn't in schools.csv") }
@@ -130,25 +205,17 @@ fn read_timetables(text: Str, listed: Listed) -> Map<Text, List<Session>> {
   timetables
 }
 
-// Returns each school's readings in order of date.
-fn read_readings(text: Str, listed: Listed) -> Map<Text, List<Numbered<Reading>>> {
+fn read_readings(text: Str, listed: Listed) -> ByName<Numbered<Reading>> {
   sheet = Sheet.readings
-  var readings = Map<Text, List<Numbered<Reading>>>()
+  var readings = ByName<Numbered<Reading>>()
   each_row<ReadingRow>(sheet, text, (line, row) => {
     if not listed.has(row.school) {
       fail sheet.mistake(line, "{row.school} isn't in schools.csv")
     }
 
-    reading = Reading {
-      date: row.date,
-      level: row.level_liters,
-      delivered: row.delivered_liters else 0,
-    }
-
-    readings.get_or_insert(row.school, []).push(Numbered { line, row: reading })
+    readings.get_or_insert(row.school, []).push(Numbered { line, row: row.reading() })
   })
 
-  for _, edit history in readings { history.sort_by(reading => reading.row.date) }
   readings
 }
 
@@ -187,9 +254,12 @@ fn check_latest(latest: Numbered<Reading>, ship: Ship) {
 }
 
 // Only those that have a school are kept.
-fn read_communities(files: Files, listed: Listed) -> Map<Text, Frozen<Community>> {
-  ships = read_ships(files.ships)
-  var records = read_weather(files.weather), first_lines = Map<Text, Int>()
+fn fit_communities(
+  listed: Listed,
+  ships: Map<Text, Ship>,
+  take all_weather: ByName<Daily>,
+) -> Map<Text, Frozen<Community>> {
+  var records = all_weather, first_lines = Map<Text, Int>()
   for _, entry in listed {
     _ = first_lines.get_or_insert(entry.row.community, entry.line)
   }
@@ -235,8 +305,8 @@ fn read_ships(text: Str) -> Map<Text, Ship> {
   ships
 }
 
-fn read_weather(text: Str) -> Map<Text, Weather> {
-  var records = Map<Text, Weather>(), seen = Map<Text, Set<Date>>()
+fn read_weather(text: Str) -> ByName<Daily> {
+  var records = ByName<Daily>(), seen = Map<Text, Set<Date>>()
   each_row<WeatherRow>(:weather, text, (line, row) => {
     celsius = row.mean_c else return
     edit days = seen.get_or_insert(row.community, Set())

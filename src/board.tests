@@ -15,8 +15,31 @@ fn with_row(sheet: Sheet, row: Str) -> Files {
   files
 }
 
+fn in_pieces(files: Files) -> List<School>? {
+  (readings_header, readings) = after_header(files.readings)
+  (weather_header, weather) = after_header(files.weather)
+  read_with_pieces(
+    files.schools,
+    files.timetables,
+    files.ships,
+    try readings_in_piece(readings_header, readings),
+    try weather_in_piece(weather_header, weather),
+  )
+}
+
+fn after_header(text: [u8]) -> ([u8], [u8]) {
+  end = min(text.find_or_end('\n') + 1, text.size)
+  (text[..end], text[end..])
+}
+
+// It also checks that reading in pieces gives the same schools, or gives up.
 fn mistake_in(files: Files) -> Text {
-  _ = read(files) catch e { return "{e}" }
+  schools = read(files) catch e {
+    expect in_pieces(files) is none
+    return "{e}"
+  }
+
+  expect in_pieces(files) == schools
   "none"
 }
 

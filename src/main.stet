@@ -1,4 +1,4 @@
-// The command. This is the only module that reads files or prints.
+// The command. Only this module prints, and only it and pieces.stet read files.
 import cli
 import io
 import parallel
@@ -6,6 +6,7 @@ import system
 import ./board { Sheet }
 import ./fuel
 import ./heating
+import ./pieces
 import ./plan { Plan, School, Settings }
 import ./quick_plan
 import ./report
@@ -28,7 +29,28 @@ Options is cli.Cli {
 
 data CannotPlan { school: Text, reason: Text }
 
-fn read_sheet(folder: Path, sheet: Sheet) -> Text { io.read_text("{folder}/{sheet.name}.csv") }
+fn path_of(folder: Path, sheet: Sheet) -> Path { "{folder}/{sheet.name}.csv" }
+
+fn read_sheet(folder: Path, sheet: Sheet) -> Text { io.read_text(path_of(folder, sheet)) }
+
+// Returns none if anything is wrong or unusual. A pipe is left alone, as it can only be read once.
+fn read_in_pieces(folder: Path) -> List<School>? {
+  {
+    for sheet in Sheet.all {
+      if io.stat(path_of(folder, sheet))?.kind is not some(:file) { return none }
+    }
+
+    board.read_with_pieces(
+      read_sheet(folder, :schools),
+      read_sheet(folder, :timetables),
+      read_sheet(folder, :ships),
+      try pieces.read(path_of(folder, :readings), board.readings_in_piece),
+      try pieces.read(path_of(folder, :weather), board.weather_in_piece),
+    )
+  } catch _ {
+    none
+  }
+}
 
 fn plan_for(school: School, settings: Settings) -> Plan {
   plan.make(school, settings) catch failure {
@@ -57,7 +79,7 @@ fn plan_all(schools: [School], settings: Settings) -> List<Plan> {
 
 fn run(options: Options) -> Text {
   folder = options.folder.path()
-  schools = board.read(board.Files {
+  schools = read_in_pieces(folder) else board.read(board.Files {
     schools: read_sheet(folder, :schools),
     timetables: read_sheet(folder, :timetables),
     readings: read_sheet(folder, :readings),

@@ -76,3 +76,11 @@ test "output that's lost exits with 3" with scenarios {
     expect process.wait_for_exit(1m) == 3
   })
 }
+
+test "a file that can't be read in pieces is read whole" with scenarios {
+  with_board(() => {
+    write_file("board/weather.csv", "\n" + sample.weather)
+    expect run_command("board --winters 100 --risk 10 --warn-risk 20")
+      == CommandResult { stdout: expected_report.utf8_lossy() }
+  })
+}
