@@ -9,6 +9,7 @@ import ./outlook { DaysLate, DueDate, Ship }
 import ./pieces { ByName }
 import ./plan { Community, School }
 import ./risk { Percent }
+import ./simple_csv
 import ./timetable { Hours, MonthDay, Session, Weekdays }
 
 pub type Sheet = schools | timetables | readings | weather | ships
@@ -104,6 +105,27 @@ fn has_a_day_twice(days: [Daily]) -> Bool {
 }
 
 pub fn readings_in_piece(header: [u8], lines: [u8]) -> ByName<Numbered<Reading>>? {
+  simple_readings(header, lines) else any_readings(header, lines)
+}
+
+fn simple_readings(header: [u8], lines: [u8]) -> ByName<Numbered<Reading>>? {
+  columns = ["date", "level_liters", "delivered_liters"]
+  simple_csv.read<Numbered<Reading>, 3>(header, lines, "school", columns, cells => {
+    date = Date.parse(cells[0]) else return :unusual
+    level = simple_liters(cells[1]) else return :unusual
+    delivered: Liters = if cells[2].is_empty() {
+      0
+    } else {
+      simple_liters(cells[2]) else return :unusual
+    }
+
+    :row(Numbered { line: 0, row: Reading { date, level, delivered } })
+  })
+}
+
+fn simple_liters(cell: [u8]) -> Liters? { Liters.of(try cell.parse_digits(10)) }
+
+fn any_readings(header: [u8], lines: [u8]) -> ByName<Numbered<Reading>>? {
   var readings = ByName<Numbered<Reading>>()
   each_row<ReadingRow>(:readings, try piece_text(header, lines), (_, row) => {
     readings.get_or_insert(row.school, []).push(Numbered { line: 0, row: row.reading() })
@@ -115,6 +137,19 @@ pub fn readings_in_piece(header: [u8], lines: [u8]) -> ByName<Numbered<Reading>>
 }
 
 pub fn weather_in_piece(header: [u8], lines: [u8]) -> ByName<Daily>? {
+  simple_weather(header, lines) else any_weather(header, lines)
+}
+
+fn simple_weather(header: [u8], lines: [u8]) -> ByName<Daily>? {
+  simple_csv.read<Daily, 2>(header, lines, "community", ["date", "mean_c"], cells => {
+    date = Date.parse(cells[0]) else return :unusual
+    if cells[1].is_empty() { return :nothing }
+    number = simple_csv.decimal(cells[1]) else return :unusual
+    :row(Daily.on(date, Celsius.of(number) else return :unusual))
+  })
+}
+
+fn any_weather(header: [u8], lines: [u8]) -> ByName<Daily>? {
   var records = ByName<Daily>()
   each_row<WeatherRow>(:weather, try piece_text(header, lines), (_, row) => {
     celsius = row.mean_c else return

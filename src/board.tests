@@ -1,3 +1,4 @@
+import sim
 import ./made_up { date }
 
 const sample = made_up.files()
@@ -125,4 +126,65 @@ test "records that are missing or stale are refused" {
 
   expect mistake_in(Files { ..sample, ships: sample.ships.replace("2027", "2028") })
     == "readings.csv: line 14: the latest reading is over a year before the ship's date, 2028-09-10"
+}
+
+test "ordinary files take the simple way, with any order of columns and either line ending" {
+  end = each("\n", "\r\n")
+  (header, lines) = (
+    "\u{feff}mean_c,note,date,community{end}",
+    "-0.5,,2027-01-01,Cap é{end},x,2027-01-02,Cove" + each("", end),
+  )
+  expect simple_weather(header, lines) == any_weather(header, lines)
+    and any_weather(header, lines) is not none
+  (top, readings) = after_header(sample.readings.replace("\n", end))
+  expect simple_readings(top, readings) == any_readings(top, readings)
+    and any_readings(top, readings) is not none
+}
+
+// Mostly sound lines, in which a byte may be changed, added or dropped.
+fn nearly_sound(choices: [Str]) -> List<u8> {
+  end = sim.one_of(["\n", "\r\n"])
+  var text = concat([choices[0], end])
+  for _ in 0..Sim.below(4) { text.extend("{sim.one_of(choices[1..])}{end}") }
+  for _ in 0..Sim.below(3) {
+    (at, byte) =
+      (Sim.below(text.size), sim.one_of(concat(["\",,\n\r \t.-+e09x", [0, 11, 12, 0xc3]])))
+    match Sim.below(3) {
+      0 => text[at] = byte
+      1 => text.insert(at, byte)
+      else => _ = text.remove(at)
+    }
+  }
+
+  text
+}
+
+test "whatever the simple way accepts, the library reads the same" (_run: u16) {
+  for _ in 0..30 {
+    weather = nearly_sound([
+      "community,date,mean_c,note",
+      "Cape,2028-02-29,-12.5,",
+      "Cape,0000-01-01,60,ok",
+      "Cove,9999-12-31,,",
+      "é,2027-03-01,-0.0,",
+      "Cove,2027-03-02,1.500,",
+      "Cove,2027-03-03,-8.30000000000001,",
+      "Cove,2027-03-04,17.299999999999997,",
+    ])
+    (header, lines) = after_header(weather)
+    if simple_weather(header, lines) is some(found) { expect any_weather(header, lines) == found }
+
+    readings = nearly_sound([
+      "date,level_liters,delivered_liters,school",
+      "2027-01-01,5,,Aurora",
+      "2027-01-31,16000000,007,Sila Bay",
+    ])
+    (top, rest) = after_header(readings)
+    if simple_readings(top, rest) is some(found) { expect any_readings(top, rest) == found }
+  }
+}
+
+test "a file that ends in half of a line ending is refused" {
+  expect mistake_in(with_row(:weather, "Cape,2027-07-01,4\r"))
+    == "weather.csv: a CR isn't followed by an LF, on line 732 (a line has to end in LF or CRLF)"
 }
