@@ -4,6 +4,7 @@
 //
 // A bracket is a guess, and may miss. The answer is only given if it can be shown not to have.
 
+import ./packed { Packed, ticks_in_liter }
 import ./risk
 
 pub type Target =
@@ -17,30 +18,43 @@ pub data Answer { liters: i32, winters_above: Size?, first_winter: u32? }
 // one meter's whole liters, or the difference of two, which can also be up to a liter higher.
 pub data Accuracy { error: F64, is_one_meter: Bool }
 
-// Estimates that are this far from an answer's can't change it.
-fn Accuracy.margin(self, target: Target) -> F64 {
-  2.0 * @error + if @is_one_meter and target is :rank(_) { 0.0 } else { 2.0 }
+// Estimates that are this many ticks from an answer's can't change it.
+fn Accuracy.margin(self, target: Target) -> Int {
+  ticks_over(2.0 * @error + if @is_one_meter and target is :rank(_) { 0.0 } else { 2.0 })
 }
 
-// Of the winters so far, `above` had estimates over `high`. It holds those from `low` to `high`.
-pub type Bracket {
-  pub readonly low: F32 = -F32.infinity(),
-  pub readonly high: F32 = F32.infinity(),
-  above: Size = 0,
-  estimates: List<F32> = [],
-  winters: List<u32> = [],
+fn ticks_over(liters: F64) -> Int { whole((liters * F64(ticks_in_liter)).ceil()) }
+
+fn in_liters(ticks: Int) -> F64 { F64(ticks) / F64(ticks_in_liter) }
+
+// No estimate of a winter that can be metered is this far from zero, in ticks.
+const no_limit: i32 = 17_000_000 * ticks_in_liter
+
+pub inline fn in_ticks(estimate: F32) -> i32 {
+  i32((estimate * F32(ticks_in_liter)).to_int(-no_limit, no_limit) else panic("it can be metered"))
 }
+
+// Of the winters so far, `above` had estimates over the range. It holds those that are in it.
+data Range { low: i32 = -no_limit, high: i32 = no_limit, above: Size = 0 }
+
+pub type Bracket { range: Range = Range {}, held: Packed = Packed.new() }
 
 pub fn Bracket.new() -> Bracket { Bracket {} }
 
-pub fn Bracket.size(self) -> Size { @estimates.size }
+pub fn Bracket.size(self) -> Size { @held.size() }
 
-pub fn Bracket.count_above(edit self, winters: Size) { @above += winters }
-
-pub inline fn Bracket.hold(edit self, winter: u32, estimate: F32) {
-  @estimates.push(estimate)
-  @winters.push(winter)
+// The lowest estimate that it wants, and the highest.
+pub fn Bracket.ends(self) -> (F32, F32) {
+  (F32(in_liters(@range.low)), F32(in_liters(@range.high)))
 }
+
+// An estimate loses up to a tick when it's counted in them, and more when it's packed.
+fn Bracket.blurred(self, accuracy: Accuracy) -> Accuracy {
+  Accuracy { ..accuracy, error: accuracy.error + in_liters(1 + @held.blur) }
+}
+
+// The winters of one round: how many were above a bracket's ends, and those that were within them.
+pub data Round { above: Size, ticks: [i32], winters: [u32] }
 
 // How far a survey has got. A bracket allows for `caution` standard deviations of chance in the
 // winters that are still to come.
@@ -59,104 +73,152 @@ fn Progress.likely_ranks(self, rank: Size) -> (Int, Int) {
 
 fn whole(number: F64) -> Int { number.to_int() else panic("it's finite") }
 
-pub fn Bracket.narrow(edit self, target: Target, accuracy: Accuracy, progress: Progress) {
-  margin = accuracy.margin(target)
+pub fn Bracket.narrow(
+  edit self,
+  round: Round,
+  target: Target,
+  accuracy: Accuracy,
+  progress: Progress,
+) {
+  all = @held.unpack_with(round.ticks, round.winters)
+  spread = Spread.new(all.ticks)
+  @range.above += round.above
   (low, high) = match target {
-    :liters(liters) => (F64(liters), F64(liters))
+    :liters(liters) => (Int(liters) * ticks_in_liter, Int(liters) * ticks_in_liter)
     :rank(rank) | :rank_with_ties(rank) => {
       (first, last) = progress.likely_ranks(rank)
+      (top, bottom) = (first - @range.above, last - @range.above)
+      (ticks, slack) = (all.ticks[..], 1 + (last - first) / 24)
       (
-        @locate(last, steps: 7).map(place => place.0) else -F64.infinity(),
-        @locate(first, steps: 7).map(place => place.1) else F64.infinity(),
+        if 1 <= bottom <= ticks.size {
+          cut(ticks, spread, bottom, bottom + slack)
+        } else {
+          Int(@range.low)
+        },
+        if 1 <= top <= ticks.size {
+          cut(ticks, spread, top - 1 - slack, top - 1)
+        } else {
+          Int(@range.high)
+        },
       )
     }
   }
 
-  @close_in(low - margin, high + margin)
+  // The estimates may take up much less than the range, and are packed more finely for it.
+  next_blur =
+    packed.blur(max(min(high, spread.greatest) - max(low, spread.least), 0), progress.seen)
+  margin = @blurred(accuracy).margin(target) + 2 * next_blur
+  @range = @range.within(low - margin, high + margin, all.ticks)
+  lowest = spread.least.clamp(@range.low, @range.high)
+  @held.pack(all, lowest, spread.greatest.clamp(lowest, @range.high), progress.seen)
 }
 
-// Two numbers that the estimate of this rank is between, if the bracket holds it. Each step halves
-// the distance between them.
-simd fn Bracket.locate(self, rank: Int, steps: Int) -> (F64, F64)? {
-  place = rank - @above
-  if not (1 <= place <= @estimates.size) { return none }
-  var low = if @low.is_finite() { @low } else { try @estimates.min() }
-  var high = if @high.is_finite() { @high } else { try @estimates.max() }
-  for _ in 0..steps {
-    middle = (low + high) / 2.0
-    if count_over(middle, @estimates) >= place { low = middle } else { high = middle }
+data Spread { least: i32, greatest: i32 }
+
+simd fn Spread.new(ticks: [i32]) -> Spread {
+  var least = no_limit, greatest = -no_limit
+  for tick in ticks { (least, greatest) = (min(least, tick), max(greatest, tick)) }
+  Spread { least, greatest }
+}
+
+// A range can only shrink, since the winters outside it are gone.
+fn Range.within(self, new_low: Int, new_high: Int, ticks: [i32]) -> Range {
+  low = i32(new_low.clamp(@low, @high))
+  high = i32(new_high.clamp(low, @high))
+  Range { low, high, above: @above + count_over(high, ticks) }
+}
+
+// A number that has from `fewest` to `most` of the ticks over it. If there's none, it returns the
+// lowest that has fewer.
+simd fn cut(ticks: [i32], spread: Spread, fewest: Int, most: Int) -> Int {
+  var low = Int(spread.least) - 1, over_low = ticks.size
+  var high = Int(spread.greatest), over_high = 0, tries = 0
+  if over_low <= most { return low }
+  if over_high >= fewest { return high }
+
+  // The ticks are spread about evenly, so a guess by proportion is usually right. Every third guess
+  // is halfway, in case they aren't.
+  while high - low > 1 {
+    tries += 1
+    share = if tries % 3 == 0 {
+      0.5
+    } else {
+      (F64(over_low) - F64(fewest + most) / 2.0) / F64(over_low - over_high)
+    }
+
+    guess = (low + whole(share * F64(high - low))).clamp(low + 1, high - 1)
+    over = count_over(i32(guess), ticks)
+    if fewest <= over <= most { return guess }
+    if over > most { (low, over_low) = (guess, over) } else { (high, over_high) = (guess, over) }
   }
 
-  (F64(low), F64(high))
+  high
 }
 
-inline fn count_over(limit: F32, estimates: [F32]) -> Size {
-  require estimates.size <= risk.max_winters
+simd fn count_over(limit: i32, ticks: [i32]) -> Size {
+  require ticks.size <= risk.max_winters
 
   var count: i32 = 0
-  for estimate in estimates {
-    count += if estimate > limit { 1 } else { 0 }
+  for tick in ticks {
+    count += if tick > limit { 1 } else { 0 }
   }
 
   count
 }
 
-// It rounds the new ends outward, and never lets them cross.
-simd fn Bracket.close_in(edit self, new_low: F64, new_high: F64) {
-  low = F32(new_low).nextafter(-F32.infinity()).clamp(@low, @high)
-  high = F32(new_high).nextafter(F32.infinity()).clamp(low, @high)
-  @above += count_over(high, @estimates)
-
-  var kept: Size = 0
-  for at in 0..@estimates.size {
-    (estimate, winter) = (@estimates[at], @winters[at])
-    (@estimates[kept], @winters[kept]) = (estimate, winter)
-    kept += Int((low <= estimate) & (estimate <= high))
-  }
-
-  @estimates.truncate(kept)
-  @winters.truncate(kept)
-  (@low, @high) = (low, high)
-}
-
 // Call it once every winter has been seen. `measure` gives the true amounts of some of them.
 pub fn Bracket.settle<E>(
-  take self,
+  self,
   target: Target,
-  accuracy: Accuracy,
+  unblurred: Accuracy,
   measure: fn([u32]) -> List<i32> fails E,
 ) -> Answer? {
-  var near = self
-  (low, high) = match target {
-    :liters(liters) => (F64(liters), F64(liters))
-    :rank(rank) | :rank_with_ties(rank) => try near.locate(rank, steps: 12)
+  (all, accuracy) = (@held.unpack_with([], []), @blurred(unblurred))
+  center = match target {
+    :liters(liters) => Int(liters) * ticks_in_liter
+    :rank(rank) | :rank_with_ties(rank) => {
+      place = rank - @range.above
+      if not (1 <= place <= all.ticks.size) { return none }
+      cut(all.ticks, Spread.new(all.ticks), place, place - 1)
+    }
   }
 
-  margin = accuracy.margin(target)
-  near.close_in(low - margin, high + margin)
+  // The margin is for the worst case. Half of it is nearly always enough, and half the work.
+  (margin, error) = (accuracy.margin(target), ticks_over(accuracy.error))
+  liter_below = center.floor_div(ticks_in_liter) * ticks_in_liter
+  likely = (
+    max(liter_below, center - margin / 2) - error,
+    min(liter_below + ticks_in_liter, center + margin / 2) + error,
+  )
+  for attempt, (low, high) in [likely, (center - margin, center + margin)] {
+    if attempt == 0 and target is not :rank(_) { continue }
+    near = @range.within(low, high, all.ticks)
+    var winters = List<u32>()
+    for at, tick in all.ticks {
+      if near.low <= tick <= near.high { winters.push(all.winters[at]) }
+    }
 
-  // That margin is for the worst case. Half of it is nearly always enough, and half the work.
-  if target is :rank(_) {
-    var nearest = copy near
-    nearest.close_in(
-      max(low.floor(), low - margin / 2.0) - accuracy.error,
-      min(high.ceil(), high + margin / 2.0) + accuracy.error,
-    )
-    if nearest.answer(target, accuracy, measure(nearest.winters)) is some(found) { return found }
+    if near.answer(target, accuracy, winters, measure(winters)) is some(found) { return found }
   }
 
-  near.answer(target, accuracy, measure(near.winters))
+  none
 }
 
-// Returns none unless the winters outside the bracket are sure to be on their own sides of it.
-fn Bracket.answer(self, target: Target, accuracy: Accuracy, amounts: [i32]) -> Answer? {
+// Returns none unless the winters outside the range are sure to be on their own sides of it.
+fn Range.answer(
+  self,
+  target: Target,
+  accuracy: Accuracy,
+  winters: [u32],
+  amounts: [i32],
+) -> Answer? {
   liters = match target {
     :liters(liters) => liters
     :rank(rank) | :rank_with_ties(rank) => try amounts.sorted().get(amounts.size - (rank - @above))
   }
 
-  least_above = (F64(@high) - accuracy.error).floor()
-  edge = F64(@low) + accuracy.error
+  least_above = (in_liters(@high) - accuracy.error).floor()
+  edge = in_liters(@low) + accuracy.error
   most_below = if accuracy.is_one_meter { edge.floor() } else { edge.ceil() }
   if not (most_below <= F64(liters) <= least_above) { return none }
   if target is :rank(_) {
@@ -170,7 +232,7 @@ fn Bracket.answer(self, target: Target, accuracy: Accuracy, amounts: [i32]) -> A
   if F64(liters) == most_below { return none }
   var tied = List<u32>()
   for at, amount in amounts {
-    if amount == liters { tied.push(@winters[at]) }
+    if amount == liters { tied.push(winters[at]) }
   }
 
   Answer { liters, winters_above, first_winter: tied.min() }

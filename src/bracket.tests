@@ -19,17 +19,19 @@ fn trial(count: Size, spread: F64, accuracy: Accuracy, seed: Int) -> Trial {
 // Also returns how many winters it measured.
 fn Trial.answer(self, target: Target, caution: F64) -> (Answer?, Int) {
   var bracket = Bracket.new(), measured = 0
-  for winter, estimate in @estimates {
-    if estimate > bracket.high {
-      bracket.count_above(1)
-    } else if estimate >= bracket.low {
-      bracket.hold(u32(winter), estimate)
-    }
-
-    (seen, total) = (winter + 1, @estimates.size)
-    if seen % 50 == 0 or seen == total {
-      bracket.narrow(target, @accuracy, Progress { seen, total, caution })
-    }
+  total = @estimates.size
+  for first in 0..total by 50 {
+    (seen, (low, high)) = (min(first + 50, total), bracket.ends())
+    winters = List
+      .filled_by(seen - first, at => u32(first + at))
+      .filter(winter => low <= @estimates[winter] <= high)
+    ticks = winters.map(winter => in_ticks(@estimates[winter]))
+    above = @estimates[first..seen].count(estimate => estimate > high)
+    bracket.narrow(Round { above, ticks, winters }, target, @accuracy, Progress {
+      seen,
+      total,
+      caution,
+    })
   }
 
   found = bracket.settle(target, @accuracy, winters => {

@@ -10,7 +10,7 @@ import ./town { larger, smaller }
 import ./winters { Stretch }
 
 // Two for each of up to 25 months, and a few more.
-const max_questions = 64
+pub const max_questions = 64
 
 // An amount is the difference between two meters.
 data Gauge { start: Mark, end: Mark, low: F32 = -F32.infinity(), high: F32 = F32.infinity() }
@@ -81,12 +81,14 @@ pub fn Sieve.accuracies(self, errors: [F64], highest: F64) -> List<Accuracy> {
 }
 
 pub fn Sieve.follow(edit self, brackets: [Bracket]) {
-  for at, edit gauge in @gauges {
-    (gauge.low, gauge.high) = (brackets[at].low, brackets[at].high)
-  }
+  for at, edit gauge in @gauges { (gauge.low, gauge.high) = brackets[at].ends() }
 }
 
-pub data Catch { question: u8, winter: u32, estimate: F32 }
+// The top byte of `label` is the question, and the rest is the winter.
+pub type Catch { pub readonly estimate: F32, label: u32 }
+
+pub inline fn Catch.question(self) -> Int { Int(@label >> 24) % max_questions }
+pub inline fn Catch.winter(self) -> u32 { @label & 0xff_ffff }
 
 // What a sieve has found in some winters.
 pub data Haul {
@@ -155,7 +157,7 @@ pub simd fn Sieve.sift(
       (question, lane) = (place / 2, Int(place % 2) * half + masks.first_set_bit(mask))
       gauge = @gauges[question]
       estimate = meters[gauge.end][lane] - meters[gauge.start][lane]
-      haul.inside.push(Catch { question, winter: numbers[lane], estimate })
+      haul.inside.push(Catch { estimate, label: (u32(question) << 24) | numbers[lane] })
 
       rest = masks.clear_first_set_bit(mask)
       (inside[left], places[left]) = (rest, place)

@@ -4,13 +4,13 @@
 // It takes a group of schools at a time, which share the cost of drawing each winter. The winters
 // come in rounds, which the cores share, and after each round the brackets close in.
 import parallel
-import ./bracket { Accuracy, Answer, Bracket, Progress, Target }
+import ./bracket { Accuracy, Answer, Bracket, Progress, Round, Target }
 import ./course { Course, max_leg_days }
 import ./draws { Draws, block_size }
 import ./fuel { max_liters }
 import ./outlook { Outlook, Ship }
 import ./risk { Winters }
-import ./sieve { Haul, Sieve }
+import ./sieve { Haul, Sieve, max_questions }
 import ./town { Town }
 import ./winters { Stretch }
 
@@ -120,37 +120,57 @@ const sorted_run = 8192
 // A round is shared out in this many jobs, if it has the blocks, so that no core waits long.
 const jobs_in_round = 32
 
+// A round's finds wait until it ends, so it stops at about this many for each bracket.
+const finds_in_round = 400
+
+// The winters so far are doubled, unless that would find too many.
+fn Group.round_size(self, seen: Size, tuning: Tuning) -> Size {
+  held = @cases.sum(case => case.held())
+  brackets = @cases.sum(case => case.brackets.size)
+  max(min(seen, seen * finds_in_round * brackets / max(held, 1)), tuning.first_round)
+}
+
+fn Case.held(self) -> Int { @brackets.sum(bracket => bracket.size()) }
+
 fn Group.run(edit self, total: Winters, seed: Int, tuning: Tuning) {
   most_punctual = @ships.min_by(ship => ship.late_percent) else return
   least_punctual = @ships.max_by(ship => ship.late_percent) else return
   var seen = 0
   while seen < total and @cases.any(case => not case.is_hopeless) {
-    size = min(max(min(seen, total / 8), tuning.first_round).round_up(block_size), total - seen)
+    size = min(@round_size(seen, tuning).round_up(block_size), total - seen)
     var numbers = List.filled_by(size, at => u32(seen + at))
     numbers.parallel_chunks(sorted_run, (_, edit run) => {
       draws.sort_by_lateness(edit run, seed, most_punctual, least_punctual)
     })
 
     job_size = size.ceil_div(jobs_in_round).round_up(block_size)
-    hauls = parallel.map(numbers.chunks(job_size).list(), job => @sift(job, seed))
+    hauls = parallel.map(numbers.chunks(job_size).list(), job => @sift(job, seed, seen))
     seen += size
 
     progress = Progress { seen, total, caution: tuning.caution }
     towns = @towns[..]
-    @cases.parallel_each((at, edit case) => {
-      for haul in hauls { case.add(haul[at]) }
-      case.narrow(towns, progress)
-    })
+    @cases.parallel_each((at, edit case) => case.narrow(hauls, at, towns, progress))
   }
 }
 
 // Returns a haul for each case.
-fn Group.sift(self, numbers: [u32], seed: Int) -> List<Haul> {
+fn Group.sift(self, numbers: [u32], seed: Int, seen: Size) -> List<Haul> {
   most_meters = @towns.map(town => town.courses.size * town.meters_each).max() else 0
   var shocks = List.filled(@days, [F32(0.0); block_size])
   var meters = List.filled(most_meters, [F32(0.0); block_size])
   var recent = [[F32(0.0); block_size]; max_leg_days]
-  var hauls = List.filled(@cases.size, Haul {})
+  var hauls = @cases.map(case => {
+    var haul = Haul {}
+    expected = if seen == 0 {
+      case.brackets.size * numbers.size
+    } else {
+      case.held() * numbers.size / seen
+    }
+
+    haul.inside.reserve(expected + 4 * expected.isqrt())
+    haul
+  })
+
   for block in numbers.chunks(block_size) {
     drawn = Draws.new(seed, block)
     drawn.fill_shocks(edit shocks)
@@ -168,10 +188,37 @@ fn Group.sift(self, numbers: [u32], seed: Int) -> List<Haul> {
   hauls
 }
 
-fn Case.add(edit self, haul: Haul) {
-  @highest = max(@highest, haul.highest)
-  for at, edit bracket in @brackets { bracket.count_above(haul.above[at]) }
-  for found in haul.inside { @brackets[found.question].hold(found.winter, found.estimate) }
+// A round's catches for one case, in order of their questions.
+data Finds {
+  above: [i32; max_questions],
+  ends: [Size; max_questions],
+  ticks: List<i32>,
+  winters: List<u32>,
+}
+
+fn Finds.new(jobs: [List<Haul>], own: Int) -> Finds {
+  var above = [i32(0); max_questions], next = [Size(0); max_questions], total: Size = 0
+  for hauls in jobs {
+    for at in 0..max_questions { above[at] += hauls[own].above[at] }
+    for found in hauls[own].inside { next[found.question()] += 1 }
+  }
+
+  for edit place in next { (place, total) = (total, total + place) }
+  var ticks = List.filled(total, i32(0)), winters = List.filled(total, u32(0))
+  for hauls in jobs {
+    for found in hauls[own].inside {
+      place = next[found.question()]
+      (ticks[place], winters[place]) = (bracket.in_ticks(found.estimate), found.winter())
+      next[found.question()] = place + 1
+    }
+  }
+
+  Finds { above, ends: next, ticks, winters }
+}
+
+fn Finds.round(self, question: Int) -> Round {
+  (start, end) = (@ends.get(question - 1) else 0, @ends[question])
+  Round { above: @above[question], ticks: @ticks[start..end], winters: @winters[start..end] }
 }
 
 // Returns none if a winter may have burned more than a meter can show.
@@ -182,16 +229,23 @@ fn Case.accuracies(self, towns: [Town]) -> List<Accuracy>? {
   @sieve.accuracies(errors, highest)
 }
 
-fn Case.narrow(edit self, towns: [Town], progress: Progress) {
+// Each job has a haul for this case, at `own`.
+fn Case.narrow(edit self, jobs: [List<Haul>], own: Int, towns: [Town], progress: Progress) {
   if @is_hopeless { return }
+  for hauls in jobs { @highest = max(@highest, hauls[own].highest) }
   accuracies = @accuracies(towns) else return @give_up()
-  for at, edit bracket in @brackets { bracket.narrow(@targets[at], accuracies[at], progress) }
+
+  finds = Finds.new(jobs, own)
+  for at, edit bracket in @brackets {
+    bracket.narrow(finds.round(at), @targets[at], accuracies[at], progress)
+  }
+
   @sieve.follow(@brackets)
 
   // Chance alone keeps no more than this in a bracket. If they hold half of the winters besides,
   // too many are alike, and it's cheaper to run them all.
   by_chance = 16.0 + 1.25 * progress.caution * (2.0 + F64(progress.seen).sqrt())
-  held = F64(@brackets.sum(bracket => bracket.size()))
+  held = F64(@held())
   if held > by_chance * F64(@brackets.size) + F64(progress.seen) / 2.0 { @give_up() }
 }
 
