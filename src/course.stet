@@ -179,9 +179,9 @@ fn Limits.new(ahead: Outlook) -> Limits? {
   year = max_normal * ahead.anomalies.year_spread.abs()
   anomaly = safety * (spell + year)
 
-  // Each day the true run rounds a faded spell, a shock and their sum. The estimate rounds a shock,
-  // an anomaly, and three times the part of the year's offset that has faded. Old errors fade too.
-  anomaly_rounding = (2.0 * spell + 2.0 * shock + anomaly) / (1.0 - persistence) + 3.0 * year
+  // Each day the true run rounds a faded spell, a shock and their sum. The estimate rounds its
+  // anomaly twice, and twice the part of the year's offset that has faded. Old errors fade too.
+  anomaly_rounding = (2.0 * spell + shock + 2.0 * anomaly) / (1.0 - persistence) + 2.0 * year
   Limits { thirst: 1.0 + max_normal * ahead.heating.error.abs(), anomaly, anomaly_rounding }
 }
 

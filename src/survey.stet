@@ -21,7 +21,7 @@ pub data Inquiry { ahead: Outlook, questions: List<Question> }
 pub data Tuning {
   max_group: Size = 64,  // Memory grows with a group, and the work for each school shrinks.
   max_town: Size = town.max_schools,
-  first_round: Size = 512,  // Every winter of this round is inside every bracket.
+  first_round: Size = 256,  // Every winter of this round is inside every bracket.
   caution: F64 = 4.5,       // With this, a bracket misses for about one school in 500.
 }
 
@@ -117,8 +117,20 @@ fn Group.new(inquiries: [Inquiry], members: [Int], max_town: Size) -> Group {
 // A round's winters are sorted by their ships in runs of this many.
 const sorted_run = 8192
 
-// A round is shared out in this many jobs, if it has the blocks, so that no core waits long.
-const jobs_in_round = 32
+// A job takes this share of the winters that are left in its round. The last jobs are then small,
+// and no core waits long for another.
+const job_share = 8
+
+fn split_into_jobs(numbers: [u32]) -> List<[u32]> {
+  var jobs = List<[u32]>(), left = numbers
+  while not left.is_empty() {
+    job = left.first_items(left.size.ceil_div(job_share).round_up(block_size))
+    jobs.push(job)
+    left = left[job.size..]
+  }
+
+  jobs
+}
 
 // A round's finds wait until it ends, so it stops at about this many for each bracket.
 const finds_in_round = 400
@@ -143,8 +155,7 @@ fn Group.run(edit self, total: Winters, seed: Int, tuning: Tuning) {
       draws.sort_by_lateness(edit run, seed, most_punctual, least_punctual)
     })
 
-    job_size = size.ceil_div(jobs_in_round).round_up(block_size)
-    hauls = parallel.map(numbers.chunks(job_size).list(), job => @sift(job, seed, seen))
+    hauls = parallel.map(split_into_jobs(numbers), job => @sift(job, seed, seen))
     seen += size
 
     progress = Progress { seen, total, caution: tuning.caution }

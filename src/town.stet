@@ -153,8 +153,8 @@ inline fn Spells.run_until(edit self, end: Size, shocks: [Block<F32>], edit rece
     edit today = recent[(@today + at) & (max_leg_days - 1)]
     for r in 0..rows {
       for k in 0..lanes {
-        push = shock_scale.mul_add(shock[r * lanes + k], pull[r][k])
-        anomaly[r][k] = persistence.mul_add(anomaly[r][k], push)
+        faded = anomaly[r][k].mul_add(persistence, pull[r][k])
+        anomaly[r][k] = shock_scale.mul_add(shock[r * lanes + k], faded)
         warmest[r % 4][k] = larger(warmest[r % 4][k], anomaly[r][k])
       }
 
