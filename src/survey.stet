@@ -209,6 +209,13 @@ data Finds {
 
 fn Finds.new(jobs: [List<Haul>], own: Int) -> Finds {
   var above = [i32(0); max_questions], next = [Size(0); max_questions], total: Size = 0
+
+  // Other cores wrote these short lists, so it's much quicker to ask for them all at once.
+  for hauls in jobs {
+    inside = hauls[own].inside[..]
+    for at in 0..inside.size by 8 { inside.prefetch(at) }
+  }
+
   for hauls in jobs {
     for at in 0..max_questions { above[at] += hauls[own].above[at] }
     for found in hauls[own].inside { next[found.question()] += 1 }
