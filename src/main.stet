@@ -5,9 +5,8 @@ import parallel
 import system
 import ./board { Sheet }
 import ./fuel
-import ./heating
 import ./pieces
-import ./plan { Plan, School, Settings }
+import ./plan { Plan, School, Settings, Site }
 import ./quick_plan
 import ./report
 import ./risk { Percent, Winters }
@@ -52,41 +51,59 @@ fn read_in_pieces(folder: Path) -> List<School>? {
   }
 }
 
-fn plan_for(school: School, settings: Settings) -> Plan {
-  plan.make(school, settings) catch failure {
-    reason: Text = match failure {
-      heating.Unfit(unfit) => unfit.message
-      winters.TooMuchFuel(_) =>
-        "by its readings, it could burn over {fuel.max_liters.with_commas()} liters"
-    }
-
-    fail CannotPlan { school: school.name, reason }
-  }
-}
-
-// With fewer winters than this, it's quicker to run them all.
-const min_winters_to_survey = 1000
-
-fn plan_all(schools: [School], settings: Settings) -> List<Plan> {
-  quick = if settings.winters >= min_winters_to_survey {
-    quick_plan.make_all(schools, settings)
-  } else {
-    List<Plan?>.filled(schools.size, none)
-  }
-
-  parallel.filled_by(schools.size, at => quick[at] else plan_for(schools[at], settings))
-}
-
-fn run(options: Options) -> Text {
-  folder = options.folder.path()
-  schools = read_in_pieces(folder) else board.read(board.Files {
+fn read_board(folder: Path) -> List<School> {
+  read_in_pieces(folder) else board.read(board.Files {
     schools: read_sheet(folder, :schools),
     timetables: read_sheet(folder, :timetables),
     readings: read_sheet(folder, :readings),
     weather: read_sheet(folder, :weather),
     ships: read_sheet(folder, :ships),
   })
+}
 
+type Fitted = site(Site) | unfit(CannotPlan)
+
+// Returns the sites before the first school that can't be fitted, and why that one can't.
+fn fit_all(take schools: List<School>) -> (List<Site>, CannotPlan?) {
+  fitted = parallel.map(schools, school => {
+    Fitted.site(Site.new(school) catch unfit {
+      return Fitted.unfit(CannotPlan { school: school.name, reason: unfit.message })
+    })
+  })
+
+  var sites = List<Site>()
+  for one in take fitted {
+    match take one {
+      :site(site) => sites.push(site)
+      :unfit(why) => return (sites, why)
+    }
+  }
+
+  (sites, none)
+}
+
+fn plan_for(site: Site, settings: Settings) -> Plan {
+  plan.make(site, settings) catch winters.TooMuchFuel(_) {
+    reason = "by its readings, it could burn over {fuel.max_liters.with_commas()} liters"
+    fail CannotPlan { school: site.name, reason }
+  }
+}
+
+// With fewer winters than this, it's quicker to run them all.
+const min_winters_to_survey = 1000
+
+fn plan_all(sites: [Site], settings: Settings) -> List<Plan> {
+  quick = if settings.winters >= min_winters_to_survey {
+    quick_plan.make_all(sites, settings)
+  } else {
+    List<Plan?>.filled(sites.size, none)
+  }
+
+  parallel.filled_by(sites.size, at => quick[at] else plan_for(sites[at], settings))
+}
+
+fn run(options: Options) -> Text {
+  (sites, unfit) = fit_all(read_board(options.folder.path()))
   settings = Settings {
     tolerance: options.risk,
     warning_tolerance: options.warn_risk,
@@ -94,7 +111,10 @@ fn run(options: Options) -> Text {
     seed: options.seed,
   }
 
-  report.write(schools, plan_all(schools, settings), settings)
+  // The first school that can't be planned is the one to name, whatever the reason.
+  plans = plan_all(sites, settings)
+  if unfit is some(why) { fail why }
+  report.write(sites, plans, settings)
 }
 
 fn complain(exit_code: u8, message: Str) -> u8 {

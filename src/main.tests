@@ -1,5 +1,6 @@
 // These tests run the real main on a simulated machine.
 import server/scenarios { CommandResult, run_command, start_command, write_file }
+import ./heating
 import ./made_up
 
 const sample = made_up.files()
@@ -57,6 +58,21 @@ test "records that can't be planned from exit with 1, and print no orders" with 
     vast = [1, 2, 3, 4].map(month => "Aurora,2027-0{month}-01,5,16000000\n")
     write_file("board/readings.csv", header + vast.join(""))
     expect_refusal("board", 1, "Aurora: by its readings, it could burn over 16,000,000 liters")
+  })
+}
+
+test "the first school that can't be planned is named, whatever the reason" with scenarios {
+  (first, second) = each(("Vast", "Unread"), ("Unread", "Vast"))
+  with_board(() => {
+    rows = [first, second].map(name => "{name},Cape,200000,21,15\n")
+    write_file("board/schools.csv", sample.schools + rows.join(""))
+    write_file(
+      "board/timetables.csv",
+      sample.timetables + "Vast,01-01,01-02,sat,8,9\nUnread,01-01,01-02,sat,8,9\n",
+    )
+    vast = [1, 2, 3, 4].map(month => "Vast,2027-0{month}-01,5,16000000\n")
+    write_file("board/readings.csv", sample.readings + vast.join("") + "Unread,2027-07-01,5,\n")
+    expect run_command("board --winters 1000").stderr.starts_with("fuel-order: {first}: ")
   })
 }
 

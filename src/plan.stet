@@ -21,6 +21,18 @@ pub data School {
   read_on: Date,
 }
 
+// All that's needed of a school once it's been fitted, so that its records can be dropped.
+pub data Site { name: Text, tank: Tank, read_on: Date, fit: Fit, ahead: Outlook }
+
+pub fn Site.new(school: School) -> Site {
+  place = school.community
+
+  // allow(slow-guard): the order of the readings is checked once for each school.
+  fit = heating.fit(school.building, school.readings, place.weather, place.climate)
+  ahead = Outlook.new(school.read_on, place.ship, school.building, fit.heating, place.climate)
+  Site { name: school.name, tank: school.tank, read_on: school.read_on, fit, ahead }
+}
+
 pub data Settings { tolerance: Percent, warning_tolerance: Percent, winters: Winters, seed: Int }
 
 // Staff should raise a warning if the tank holds less than `warn_below` at the start of this day.
@@ -33,46 +45,35 @@ pub table Sample | title: Str | burn_more: Percent {
   hardest        | "Hardest"  | 0
 }
 
-pub data Plan { fit: Fit, order: Order, months: List<Month>, balances: List<(Sample, Balance)> }
-
-pub fn look_ahead(school: School) -> (Fit, Outlook) {
-  place = school.community
-
-  // allow(slow-guard): the order of the readings is checked once for each school.
-  fit = heating.fit(school.building, school.readings, place.weather, place.climate)
-  (fit, Outlook.new(school.read_on, place.ship, school.building, fit.heating, place.climate))
-}
+pub data Plan { order: Order, months: List<Month>, balances: List<(Sample, Balance)> }
 
 // A school's simulated winters. No tolerance goes into them, so every tolerance gets the same ones.
-data Forecast { fit: Fit, ahead: Outlook, meters: Meters, burns: List<Burn> }
+data Forecast { meters: Meters, burns: List<Burn> }
 
-fn forecast(school: School, count: Winters, seed: Int) -> Forecast {
+fn forecast(site: Site, count: Winters, seed: Int) -> Forecast {
   claim if succeeds { result.burns.size == count }
 
-  (fit, ahead) = look_ahead(school)
-  meters = winters.simulate(ahead, count, seed)
-  Forecast { fit, ahead, burns: List.filled_by(count, winter => meters.burn(winter)), meters }
+  meters = winters.simulate(site.ahead, count, seed)
+  Forecast { burns: List.filled_by(count, winter => meters.burn(winter)), meters }
 }
 
-pub fn make(school: School, settings: Settings) -> Plan {
-  claim if succeeds {
-    school.tank.level + result.order.liters <= school.tank.capacity
-  }
+pub fn make(site: Site, settings: Settings) -> Plan {
+  claim if succeeds { site.tank.level + result.order.liters <= site.tank.capacity }
 
   claim if succeeds {
     result.order == order.decide(
-      school.tank,
-      forecast(school, settings.winters, settings.seed).burns,
+      site.tank,
+      forecast(site, settings.winters, settings.seed).burns,
       settings.tolerance,
     )
   }
 
-  Forecast { fit, ahead, meters, burns } = forecast(school, settings.winters, settings.seed)
-  placed = order.decide(school.tank, burns, settings.tolerance)
+  Forecast { meters, burns } = forecast(site, settings.winters, settings.seed)
+  placed = order.decide(site.tank, burns, settings.tolerance)
 
   var months = List<Month>()
-  for month, start in ahead.month_starts {
-    is_before_ship = start.day < ahead.due_day
+  for month, start in site.ahead.month_starts {
+    is_before_ship = start.day < site.ahead.due_day
     so_far = meters.at_month_starts[month]
     at_relief = if is_before_ship { meters.at_ship[..] } else { meters.at_next_ship[..] }
     delivered: Liters = if is_before_ship { 0 } else { placed.liters }
@@ -80,33 +81,33 @@ pub fn make(school: School, settings: Settings) -> Plan {
       date: start.date,
       is_before_ship,
       warn_below: warning_level(so_far, at_relief, settings.warning_tolerance),
-      typical_level: typical_level(school.tank, delivered, so_far, meters),
+      typical_level: typical_level(site.tank, delivered, so_far, meters),
     })
   }
 
   balances = Sample.all.map(sample => {
-    (sample, school.tank.balance(placed.liters, burns[sample.winter(meters)]))
+    (sample, site.tank.balance(placed.liters, burns[sample.winter(meters)]))
   })
 
-  Plan { fit, order: placed, months, balances }
+  Plan { order: placed, months, balances }
 }
 
-// This covers the fit and the simulation too, where order.stet's lemma takes the winters as given.
-pub proof fn lower_tolerance_never_plans_less(school: School, settings: Settings, lower: Percent) {
+// This covers the simulation too, where order.stet's lemma takes the winters as given.
+pub proof fn lower_tolerance_never_plans_less(site: Site, settings: Settings, lower: Percent) {
   require lower <= settings.tolerance
 
   spec stricter = Settings { ..settings, tolerance: lower }
-  spec are_planned = forecast(school, settings.winters, settings.seed) returns _
-    and make(school, stricter) succeeds
-    and make(school, settings) succeeds
+  spec are_planned = forecast(site, settings.winters, settings.seed) returns _
+    and make(site, stricter) succeeds
+    and make(site, settings) succeeds
   claim if are_planned {
-    make(school, stricter).order.liters >= make(school, settings).order.liters
+    make(site, stricter).order.liters >= make(site, settings).order.liters
   }
 
   if are_planned {
     order.lower_tolerance_never_orders_less(
-      school.tank,
-      forecast(school, settings.winters, settings.seed).burns,
+      site.tank,
+      forecast(site, settings.winters, settings.seed).burns,
       lower,
       settings.tolerance,
     )

@@ -4,11 +4,6 @@ import ./plain
 
 const few_winters = Settings { tolerance: 5, warning_tolerance: 10, winters: 60, seed: 1 }
 
-fn outlook_of(school: School, made: Plan) -> Outlook {
-  place = school.community
-  Outlook.new(school.read_on, place.ship, school.building, made.fit.heating, place.climate)
-}
-
 test "a plan's risks, books and warning levels are those of plain runs" {
   tank = each(
     Tank { capacity: 200_000, level: 40_000 },  // roomy
@@ -16,8 +11,8 @@ test "a plan's risks, books and warning levels are those of plain runs" {
     Tank { capacity: 200_000, level: 9000 },    // nearly empty
   )
   school = made_up.school(made_up.weather("2024-07-01", "2027-06-30", seed: 2), tank)
-  made = make(school, few_winters)
-  ahead = outlook_of(school, made)
+  made = make(Site.new(school), few_winters)
+  ahead = Site.new(school).ahead
   lucks = List.filled_by(60, winter => ahead.luck(1, winter))
   runs = lucks.map(luck => plain.run(ahead, luck, tank, made.order.liters))
 
@@ -55,8 +50,9 @@ test "a lower tolerance never orders less" {
   tank = Tank { capacity: 125_000, level: 30_000 }
   school = made_up.school(made_up.weather("2025-07-01", "2027-06-30", seed: 2), tank)
   tolerances: List<Percent> = [100, 99.99, 50, 20, 5, 1.67, 1.66, 0]
-  orders =
-    tolerances.map(tolerance => make(school, Settings { ..few_winters, tolerance }).order.liters)
+  orders = tolerances.map(
+    tolerance => make(Site.new(school), Settings { ..few_winters, tolerance }).order.liters
+  )
   expect orders.is_sorted()
   expect orders[0] == 0 < orders[1] < orders[2] < orders[3]
   expect orders[7] == tank.free_space()
@@ -68,7 +64,7 @@ test "in new years of the made-up Arctic, an order is as safe as stated, and not
   set_time_limit(120s)
   tank = Tank { capacity: 200_000, level: 40_000 }
   school = made_up.school(made_up.weather("1997-07-01", "2027-06-30", seed: 2), tank)
-  made = make(school, Settings { ..few_winters, tolerance: 10, winters: 1000 })
+  made = make(Site.new(school), Settings { ..few_winters, tolerance: 10, winters: 1000 })
 
   var rng = random.new(3), burns = List<F64>()
   for year in 0..500 {

@@ -3,41 +3,30 @@
 import parallel
 import ./bracket { Answer, Target }
 import ./fuel { Burn, Liters, Tank }
-import ./heating { Fit }
 import ./order { Order }
 import ./outlook { MonthStart, Outlook }
-import ./plan { Month, Plan, Sample, School, Settings }
+import ./plan { Month, Plan, Sample, Settings, Site }
 import ./risk { Percent, Risk, Winters }
 import ./survey { Inquiry, Question, Tuning }
 import ./winters { End, Stretch }
 
 // A school gets none if a survey can't plan it. `plan.make` then can, or says why not.
-pub fn make_all(schools: [School], settings: Settings, tuning: Tuning = Tuning {}) -> List<Plan?> {
-  claim result.size == schools.size
+pub fn make_all(sites: [Site], settings: Settings, tuning: Tuning = Tuning {}) -> List<Plan?> {
+  claim result.size == sites.size
   tested claim every at, found in result {
-    if found is some(made) { made == plan.make(schools[at], settings) }
+    if found is some(made) { made == plan.make(sites[at], settings) }
   }
 
-  var asked = List<(Size, Fit)>(), inquiries = List<Inquiry>()
-  for at, found in take parallel.map(schools, school => inquiry_for(school, settings)) {
-    (fit, inquiry) = take found else continue
-    asked.push((at, fit))
-    inquiries.push(inquiry)
-  }
-
-  var plans = List<Plan?>.filled(schools.size, none)
-  for place, found in survey.answer(inquiries, settings.winters, settings.seed, tuning) {
-    answers = found else continue
-    (at, fit) = asked[place]
-    plans[at] = from_answers(schools[at].tank, fit, inquiries[place], answers, settings)
-  }
-
-  plans
+  inquiries =
+    sites.map(site => Inquiry { ahead: site.ahead, questions: questions_for(site, settings) })
+  answers = survey.answer(inquiries, settings.winters, settings.seed, tuning)
+  parallel.filled_by(sites.size, at => {
+    answers[at].map(found => from_answers(sites[at].tank, inquiries[at], found, settings))
+  })
 }
 
-fn inquiry_for(school: School, settings: Settings) -> (Fit, Inquiry)? {
-  (fit, ahead) = plan.look_ahead(school) catch _ { return none }
-  (tank, count) = (school.tank, settings.winters)
+fn questions_for(site: Site, settings: Settings) -> List<Question> {
+  (tank, ahead, count) = (site.tank, site.ahead, settings.winters)
   var questions: List<Question> = [
     short_before_ship(tank),
     short_with(0, tank),
@@ -52,7 +41,7 @@ fn inquiry_for(school: School, settings: Settings) -> (Fit, Inquiry)? {
     }
   }
 
-  (fit, Inquiry { ahead, questions })
+  questions
 }
 
 // The rank of the hardest winter that has to be covered, or none if they may all run short.
@@ -98,13 +87,7 @@ fn answer_to(question: Question, inquiry: Inquiry, answers: [Answer]) -> Answer 
   answers[inquiry.questions.find(question) else panic("it was asked")]
 }
 
-fn from_answers(
-  tank: Tank,
-  fit: Fit,
-  inquiry: Inquiry,
-  answers: [Answer],
-  settings: Settings,
-) -> Plan {
+fn from_answers(tank: Tank, inquiry: Inquiry, answers: [Answer], settings: Settings) -> Plan {
   (ahead, count) = (inquiry.ahead, settings.winters)
   placed = order_from(tank, inquiry, answers, settings)
   months = ahead.month_starts.map(month => {
@@ -134,7 +117,7 @@ fn from_answers(
     (sample, tank.balance(placed.liters, burn))
   })
 
-  Plan { fit, order: placed, months, balances }
+  Plan { order: placed, months, balances }
 }
 
 fn order_from(tank: Tank, inquiry: Inquiry, answers: [Answer], settings: Settings) -> Order {

@@ -1,13 +1,14 @@
 import sim
 import ./made_up { date }
 import ./outlook { Ship }
-import ./plan { Community }
+import ./plan { Community, School }
 
 const two_years = made_up.weather("2025-07-01", "2027-06-30", seed: 2)
 const small = Tuning { first_round: 128, caution: 20.0 }
 
 fn expect_plain_plan(school: School, settings: Settings) {
-  expect make_all([school], settings, small) == [plan.make(school, settings)]
+  site = Site.new(school)
+  expect make_all([site], settings, small) == [plan.make(site, settings)]
 }
 
 test "a quick plan is the plain one, whatever the tank" {
@@ -50,9 +51,10 @@ test "a quick plan is the plain one, whatever the dates and the tolerances" (see
   expect_plain_plan(school, settings)
 }
 
-test "a school that can't be fitted is left out, and the rest keep their places" {
-  school = made_up.school(two_years, Tank { capacity: 200_000, level: 40_000 })
+test "a school that burns too much to meter is left out, and the rest keep their places" {
+  site = Site.new(made_up.school(two_years, Tank { capacity: 200_000, level: 40_000 }))
+  var vast = copy site
+  vast.ahead.heating.heat_loss = 2000.0
   settings = Settings { tolerance: 5, warning_tolerance: 10, winters: 20, seed: 1 }
-  expect make_all([School { ..school, readings: [] }, school], settings)
-    == [none, plan.make(school, settings)]
+  expect make_all([vast, site], settings) == [none, plan.make(site, settings)]
 }

@@ -1,26 +1,30 @@
 // Writes the plans for people to read: every order first, and then a page for each school.
+import parallel
 import unicode
 import ./fuel { Liters }
 import ./order { Order }
-import ./plan { Month, Plan, School, Settings }
+import ./plan { Month, Plan, Settings, Site }
 import ./risk { Percent, Risk }
 
-pub fn write(schools: [School], plans: [Plan], settings: Settings) -> Text {
-  require plans.size == schools.size
+pub fn write(sites: [Site], plans: [Plan], settings: Settings) -> Text {
+  require plans.size == sites.size
 
-  var text = summary(schools, plans, settings)
-  for at, school in schools { text.add("\n\n{page(school, plans[at], settings)}") }
+  var text = summary(sites, plans, settings)
+  for one in parallel.filled_by(sites.size, at => page(sites[at], plans[at], settings)) {
+    text.add("\n\n{one}")
+  }
+
   text
 }
 
-fn summary(schools: [School], plans: [Plan], settings: Settings) -> Text {
+fn summary(sites: [Site], plans: [Plan], settings: Settings) -> Text {
   var rows: List<List<Text>> = [["School", "Order", "Free space", "Risk before ship", "Risk after"]]
-  for at, school in schools {
+  for at, site in sites {
     placed = plans[at].order
     var row: List<Text> = [
-      school.name,
+      site.name,
       liters(placed.liters),
-      liters(school.tank.free_space()),
+      liters(site.tank.free_space()),
       stated(placed.risk_before_ship),
       stated(placed.risk_after_ship),
     ]
@@ -59,23 +63,23 @@ fn alerts(placed: Order, tolerance: Percent) -> List<Text> {
   lines
 }
 
-fn page(school: School, made: Plan, settings: Settings) -> Text {
-  "{facts(school, made, settings.tolerance)}\n{balances(made)}\n"
+fn page(site: Site, made: Plan, settings: Settings) -> Text {
+  "{facts(site, made, settings.tolerance)}\n{balances(made)}\n"
     + "Raise a warning below these levels, where the risk passes {percent(settings.warning_tolerance)}.\n"
-    + warning_levels(made.months, school.tank.capacity)
+    + warning_levels(made.months, site.tank.capacity)
 }
 
-fn facts(school: School, made: Plan, tolerance: Percent) -> Text {
-  Plan { fit, order: placed, .. } = made
-  (tank, ship) = (school.tank, school.community.ship)
+fn facts(site: Site, made: Plan, tolerance: Percent) -> Text {
+  (fit, placed) = (site.fit, made.order)
+  (tank, ship) = (site.tank, site.ahead.ship)
   skipped = if fit.days_skipped > 0 { " ({fit.days_skipped} more lack weather)" } else { "" }
   (heat_loss, base_load) = (fit.heating.heat_loss.to_fixed(2), fit.heating.base_load.to_fixed(0))
   error = (100.0 * fit.heating.error).to_fixed(1)
 
   var rows: List<List<Text>> = [
-    ["School", school.name],
+    ["School", site.name],
     ["Order", "{liters(placed.liters)} L, on the ship that's due {ship.due}"],
-    ["Tank", "{liters(tank.level)} of {liters(tank.capacity)} L on {school.read_on}"],
+    ["Tank", "{liters(tank.level)} of {liters(tank.capacity)} L on {site.read_on}"],
     ["Heat loss", "{heat_loss} L a degree-day, plus {base_load} L a day"],
     ["Fit", "{error}% error, from {fit.days_used} days of readings{skipped}"],
     [

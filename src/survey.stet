@@ -15,7 +15,7 @@ import ./town { Town }
 import ./winters { Stretch }
 
 pub data Question { stretch: Stretch, target: Target }
-pub data Inquiry { ahead: Outlook, questions: List<Question> }
+pub data Inquiry { ahead: read Outlook, questions: List<Question> }
 
 // These only affect the time and the memory that a survey takes.
 pub data Tuning {

@@ -1,14 +1,17 @@
-import time
 import ./made_up { date, true_outlook }
 import ./heating
 
 const count = 300
 const small = Tuning { max_group: 3, max_town: 2, first_round: 128 }
 
-fn inquiry(start: Str, ship: Ship) -> Inquiry {
+fn outlook_from(start: Str, ship: Ship) -> Outlook {
   var ahead = true_outlook(date(start), ship)
   ahead.heating.error = 0.02
-  (first, october) = (ahead.month_starts[0].day, time.days_between(date(start), date("2027-10-01")))
+  ahead
+}
+
+fn inquiry(ahead: Outlook) -> Inquiry {
+  (first, october) = (ahead.month_starts[0].day, ahead.due_day + 21)
   asked = [
     (Stretch { start: :day(0), end: :day(first) }, Target.rank(150)),
     (Stretch { start: :day(first), end: :ship }, Target.rank(31)),
@@ -42,30 +45,32 @@ fn plain_answers(asked: Inquiry) -> List<Answer> {
 test "schools in several towns and groups get the answers of running every winter" {
   set_time_limit(120s)
   (usual, punctual) = (made_up.ship(), Ship { ..made_up.ship(), late_percent: 0, max_days_late: 0 })
-  inquiries = [
-    inquiry("2027-06-17", usual),
-    inquiry("2027-07-01", punctual),
-    inquiry("2027-07-20", usual),
-    inquiry("2027-08-02", usual),
+  outlooks = [
+    outlook_from("2027-06-17", usual),
+    outlook_from("2027-07-01", punctual),
+    outlook_from("2027-07-20", usual),
+    outlook_from("2027-08-02", usual),
   ]
+  inquiries = outlooks.map(ahead => inquiry(ahead))
   for at, found in answer(inquiries, count, 1, small) {
     expect found == plain_answers(inquiries[at])
   }
 }
 
 test "a school whose bracket misses is asked again" {
-  asked = inquiry("2027-07-01", made_up.ship())
+  ahead = outlook_from("2027-07-01", made_up.ship())
+  asked = inquiry(ahead)
   expect answer([asked], count, 1, Tuning { ..small, caution: 0.0 }) == [none]
   expect answer([asked], count, 1, Tuning { ..small, caution: 0.5 }) == [plain_answers(asked)]
 }
 
 test "winters that are all alike, or that burn too much to meter, get no answer" {
-  var asked = inquiry("2027-07-01", Ship { ..made_up.ship(), late_percent: 0 })
-  asked.ahead.heating = heating.Heating {
+  var ahead = outlook_from("2027-07-01", Ship { ..made_up.ship(), late_percent: 0 })
+  ahead.heating = heating.Heating {
     heat_loss: each(0.0, 2000.0, 1e300),
     base_load: 1.0,
     error: 0.0,
   }
 
-  expect answer([asked], count, 1, small) == [none]
+  expect answer([inquiry(ahead)], count, 1, small) == [none]
 }
