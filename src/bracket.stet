@@ -37,9 +37,18 @@ pub inline fn in_ticks(estimate: F32) -> i32 {
 // Of the winters so far, `above` had estimates over the range. It holds those that are in it.
 data Range { low: i32 = -no_limit, high: i32 = no_limit, above: Size = 0 }
 
-pub type Bracket { range: Range = Range {}, held: Packed = Packed.new() }
+pub type Bracket { range: Range = Range {}, held: Packed }
 
-pub fn Bracket.new() -> Bracket { Bracket {} }
+// It holds the most when half of the winters are in. Half as much again allows for its margins.
+pub fn Bracket.new(target: Target, total: Size, caution: F64) -> Bracket {
+  (first, last) = match target {
+    :liters(_) => (0, 0)
+    :rank(rank) | :rank_with_ties(rank) =>
+      Progress { seen: total / 2, total, caution }.likely_ranks(rank)
+  }
+
+  Bracket { held: Packed.new(room: (last - first) * 3 / 2) }
+}
 
 pub fn Bracket.size(self) -> Size { @held.size() }
 

@@ -18,7 +18,7 @@ fn trial(count: Size, spread: F64, accuracy: Accuracy, seed: Int) -> Trial {
 
 // Also returns how many winters it measured.
 fn Trial.answer(self, target: Target, caution: F64) -> (Answer?, Int) {
-  var bracket = Bracket.new(), measured = 0
+  var bracket = Bracket.new(target, @estimates.size, caution), measured = 0
   total = @estimates.size
   for first in 0..total by 50 {
     (seen, (low, high)) = (min(first + 50, total), bracket.ends())

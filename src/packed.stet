@@ -23,7 +23,13 @@ pub type Packed {
   pub readonly blur: Int = 0,  // no estimate has ever been lowered by more ticks than this
 }
 
-pub fn Packed.new() -> Packed { Packed {} }
+// Lists that grow round after round leave as much memory unused as they take, so it starts with
+// room.
+pub fn Packed.new(room: Size = 0) -> Packed {
+  var packed = Packed {}
+  packed.keys.reserve_exact(room)
+  packed
+}
 
 pub fn Packed.size(self) -> Size { @keys.size }
 
@@ -87,11 +93,9 @@ pub simd fn Packed.pack(edit self, take all: Unpacked, low: i32, high: i32, coun
     kept += Int(key != left_out)
   }
 
-  self = Packed {
-    keys: copy keys[..kept],
-    base,
-    dropped_bits,
-    winter_bits,
-    blur: max(@blur, (1 << dropped_bits) - 1),
-  }
+  @keys.clear()
+  @keys.reserve_exact(kept)
+  @keys.extend(keys[..kept])
+  (@base, @dropped_bits, @winter_bits) = (base, dropped_bits, winter_bits)
+  @blur = max(@blur, (1 << dropped_bits) - 1)
 }

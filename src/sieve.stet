@@ -5,12 +5,10 @@ import ./bracket { Accuracy, Bracket }
 import ./course { Course, Mark }
 import ./draws { Block, block_size, lanes, rows }
 import ./fuel { Liters }
+import ./haul { Haul, max_questions }
 import ./outlook { Outlook }
 import ./town { larger, smaller }
 import ./winters { Stretch }
-
-// Two for each of up to 25 months, and a few more.
-pub const max_questions = 64
 
 // An amount is the difference between two meters.
 data Gauge { start: Mark, end: Mark, low: F32 = -F32.infinity(), high: F32 = F32.infinity() }
@@ -84,19 +82,6 @@ pub fn Sieve.follow(edit self, brackets: [Bracket]) {
   for at, edit gauge in @gauges { (gauge.low, gauge.high) = brackets[at].ends() }
 }
 
-// The top byte of `label` is the question, and the rest is the winter.
-pub type Catch { pub readonly estimate: F32, label: u32 }
-
-pub inline fn Catch.question(self) -> Int { Int(@label >> 24) % max_questions }
-pub inline fn Catch.winter(self) -> u32 { @label & 0xff_ffff }
-
-// What a sieve has found in some winters.
-pub data Haul {
-  above: [i32; max_questions] = [0; max_questions],
-  inside: List<Catch> = [],
-  highest: F32 = 0.0,  // of the meters when the next ship comes
-}
-
 // The masks of half a block.
 const half = block_size / 2
 
@@ -106,7 +91,8 @@ pub simd fn Sieve.sift(
   edit meters: [Block<F32>],
   numbers: Block<u32>,
   used: Size,
-  edit haul: Haul,
+  school: Size,
+  edit found: Haul,
 ) {
   require 1 <= used <= block_size
 
@@ -126,15 +112,16 @@ pub simd fn Sieve.sift(
   }
 
   last = meters[@at_next_ship]
-  highest = haul.highest
+  highest = found.tallies[school].highest
   if (mask_of_half(k => last[k] > highest) | mask_of_half(k => last[half + k] > highest)) != 0 {
-    haul.highest = last.max() else panic("a block has lanes")
+    found.tallies[school].highest = last.max() else panic("a block has lanes")
   }
 
   // A branch on each mask would be a toss-up, so this lists the masks that have a bit, and then
   // takes one bit from each in turn.
   in_use = [low_bits(min(used, half)), low_bits(max(used - half, 0))]
   var inside = [u64(0); 2 * max_questions], places = [u8(0); 2 * max_questions], count: Size = 0
+  edit counts = found.tallies[school].above
   for question, gauge in @gauges {
     (start, end, low, high) = (meters[gauge.start], meters[gauge.end], gauge.low, gauge.high)
     var above = 0
@@ -147,7 +134,7 @@ pub simd fn Sieve.sift(
       count += Int(within != 0)
     }
 
-    haul.above[question] += i32(above)
+    counts[question] += i32(above)
   }
 
   while count > 0 {
@@ -157,7 +144,7 @@ pub simd fn Sieve.sift(
       (question, lane) = (place / 2, Int(place % 2) * half + masks.first_set_bit(mask))
       gauge = @gauges[question]
       estimate = meters[gauge.end][lane] - meters[gauge.start][lane]
-      haul.inside.push(Catch { estimate, label: (u32(question) << 24) | numbers[lane] })
+      found.add(question, numbers[lane], estimate)
 
       rest = masks.clear_first_set_bit(mask)
       (inside[left], places[left]) = (rest, place)

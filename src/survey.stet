@@ -4,13 +4,14 @@
 // It takes a group of schools at a time, which share the cost of drawing each winter. The winters
 // come in rounds, which the cores share, and after each round the brackets close in.
 import parallel
-import ./bracket { Accuracy, Answer, Bracket, Progress, Round, Target }
+import ./bracket { Accuracy, Answer, Bracket, Progress, Target }
 import ./course { Course, max_leg_days }
 import ./draws { Draws, block_size }
 import ./fuel { max_liters }
+import ./haul { Finds, Haul }
 import ./outlook { Outlook, Ship }
 import ./risk { Winters }
-import ./sieve { Haul, Sieve, max_questions }
+import ./sieve { Sieve }
 import ./town { Town }
 import ./winters { Stretch }
 
@@ -21,7 +22,7 @@ pub data Inquiry { ahead: read Outlook, questions: List<Question> }
 pub data Tuning {
   max_group: Size = 64,  // Memory grows with a group, and the work for each school shrinks.
   max_town: Size = town.max_schools,
-  first_round: Size = 256,  // Every winter of this round is inside every bracket.
+  first_round: Size = 128,  // Every winter of this round is inside every bracket.
   caution: F64 = 4.5,       // With this, a bracket misses for about one school in 500.
 }
 
@@ -34,6 +35,7 @@ pub fn answer(
   tuning: Tuning = Tuning {},
 ) -> List<List<Answer>?> {
   var answers = List<List<Answer>?>.filled(inquiries.size, none)
+  var hauls = List<Haul>()
   var open = List.filled_by(inquiries.size, at => at)
   open.sort_by(at => {
     Outlook { anomalies, ship, .. } = inquiries[at].ahead
@@ -45,8 +47,8 @@ pub fn answer(
     if open.is_empty() { break }
     var missed = List<Int>()
     for members in open.chunks(open.size.ceil_div(open.size.ceil_div(tuning.max_group))) {
-      var group = Group.new(inquiries, members, tuning.max_town)
-      group.run(count, seed, Tuning { ..tuning, caution })
+      var group = Group.new(inquiries, members, count, Tuning { ..tuning, caution })
+      group.run(count, seed, Tuning { ..tuning, caution }, edit hauls)
       for (at, outcome) in group.settle(inquiries, seed) {
         match outcome {
           :answered(found) => answers[at] = found
@@ -82,7 +84,7 @@ data Group {
   ships: List<Ship> = [],
 }
 
-fn Group.new(inquiries: [Inquiry], members: [Int], max_town: Size) -> Group {
+fn Group.new(inquiries: [Inquiry], members: [Int], total: Winters, tuning: Tuning) -> Group {
   var group = Group {}
   courses = parallel.map(members, at => {
     ahead = inquiries[at].ahead
@@ -93,7 +95,7 @@ fn Group.new(inquiries: [Inquiry], members: [Int], max_town: Size) -> Group {
     laid_out = take found else continue
     Inquiry { ahead, questions } = inquiries[members[place]]
     has_town =
-      group.towns.last() is some(last) and last.suits(ahead) and last.courses.size < max_town
+      group.towns.last() is some(last) and last.suits(ahead) and last.courses.size < tuning.max_town
     if not has_town { group.towns.push(Town.new(ahead)) }
     edit town = group.towns[group.towns.size - 1]
     sieve = Sieve.new(ahead, laid_out, questions.map(question => question.stretch))
@@ -104,7 +106,7 @@ fn Group.new(inquiries: [Inquiry], members: [Int], max_town: Size) -> Group {
       place_in_town: town.courses.size - 1,
       sieve,
       targets: questions.map(question => question.target),
-      brackets: questions.map(_ => Bracket.new()),
+      brackets: questions.map(question => Bracket.new(question.target, total, tuning.caution)),
     })
 
     group.days = max(group.days, ahead.days.size)
@@ -119,7 +121,7 @@ const sorted_run = 8192
 
 // A job takes this share of the winters that are left in its round. The last jobs are then small,
 // and no core waits long for another.
-const job_share = 8
+const job_share = 6
 
 fn split_into_jobs(numbers: [u32]) -> List<[u32]> {
   var jobs = List<[u32]>(), left = numbers
@@ -133,18 +135,18 @@ fn split_into_jobs(numbers: [u32]) -> List<[u32]> {
 }
 
 // A round's finds wait until it ends, so it stops at about this many for each bracket.
-const finds_in_round = 400
+const finds_in_round = 250
 
 // The winters so far are doubled, unless that would find too many.
 fn Group.round_size(self, seen: Size, tuning: Tuning) -> Size {
-  held = @cases.sum(case => case.held())
-  brackets = @cases.sum(case => case.brackets.size)
-  max(min(seen, seen * finds_in_round * brackets / max(held, 1)), tuning.first_round)
+  max(min(seen, seen * finds_in_round * @brackets() / max(@held(), 1)), tuning.first_round)
 }
 
+fn Group.brackets(self) -> Int { @cases.sum(case => case.brackets.size) }
+fn Group.held(self) -> Int { @cases.sum(case => case.held()) }
 fn Case.held(self) -> Int { @brackets.sum(bracket => bracket.size()) }
 
-fn Group.run(edit self, total: Winters, seed: Int, tuning: Tuning) {
+fn Group.run(edit self, total: Winters, seed: Int, tuning: Tuning, edit all_hauls: List<Haul>) {
   most_punctual = @ships.min_by(ship => ship.late_percent) else return
   least_punctual = @ships.max_by(ship => ship.late_percent) else return
   var seen = 0
@@ -155,7 +157,10 @@ fn Group.run(edit self, total: Winters, seed: Int, tuning: Tuning) {
       draws.sort_by_lateness(edit run, seed, most_punctual, least_punctual)
     })
 
-    hauls = parallel.map(split_into_jobs(numbers), job => @sift(job, seed, seen))
+    jobs = split_into_jobs(numbers)
+    while all_hauls.size < jobs.size { all_hauls.push(Haul.new()) }
+    edit hauls = all_hauls[..jobs.size]
+    hauls.parallel_each((at, edit found) => @sift(jobs[at], seed, seen, edit found))
     seen += size
 
     progress = Progress { seen, total, caution: tuning.caution }
@@ -164,79 +169,34 @@ fn Group.run(edit self, total: Winters, seed: Int, tuning: Tuning) {
   }
 }
 
-// Returns a haul for each case.
-fn Group.sift(self, numbers: [u32], seed: Int, seen: Size) -> List<Haul> {
+fn Group.sift(self, numbers: [u32], seed: Int, seen: Size, edit found: Haul) {
   most_meters = @towns.map(town => town.courses.size * town.meters_each).max() else 0
   var shocks = List.filled(@days, [F32(0.0); block_size])
   var meters = List.filled(most_meters, [F32(0.0); block_size])
   var recent = [[F32(0.0); block_size]; max_leg_days]
-  var hauls = @cases.map(case => {
-    var haul = Haul {}
-    expected = if seen == 0 {
-      case.brackets.size * numbers.size
-    } else {
-      case.held() * numbers.size / seen
-    }
-
-    haul.inside.reserve(expected + 4 * expected.isqrt())
-    haul
-  })
-
+  found.reset(@cases.size, @likely_catches(numbers.size, seen))
   for block in numbers.chunks(block_size) {
     drawn = Draws.new(seed, block)
     drawn.fill_shocks(edit shocks)
     var estimated: Int? = none
     for at, case in @cases {
-      if case.is_hopeless { continue }
-      town = @towns[case.town]
-      if estimated != case.town { town.estimate(drawn, shocks, edit recent, edit meters) }
-      estimated = case.town
-      edit own = meters.chunk(case.place_in_town, town.meters_each)
-      case.sieve.sift(edit own, drawn.numbers, block.size, edit hauls[at])
+      if not case.is_hopeless {
+        town = @towns[case.town]
+        if estimated != case.town { town.estimate(drawn, shocks, edit recent, edit meters) }
+        estimated = case.town
+        edit own = meters.chunk(case.place_in_town, town.meters_each)
+        case.sieve.sift(edit own, drawn.numbers, block.size, at, edit found)
+      }
+
+      found.end_run()
     }
   }
-
-  hauls
 }
 
-// A round's catches for one case, in order of their questions.
-data Finds {
-  above: [i32; max_questions],
-  ends: [Size; max_questions],
-  ticks: List<i32>,
-  winters: List<u32>,
-}
-
-fn Finds.new(jobs: [List<Haul>], own: Int) -> Finds {
-  var above = [i32(0); max_questions], next = [Size(0); max_questions], total: Size = 0
-
-  // Other cores wrote these short lists, so it's much quicker to ask for them all at once.
-  for hauls in jobs {
-    inside = hauls[own].inside[..]
-    for at in 0..inside.size by 8 { inside.prefetch(at) }
-  }
-
-  for hauls in jobs {
-    for at in 0..max_questions { above[at] += hauls[own].above[at] }
-    for found in hauls[own].inside { next[found.question()] += 1 }
-  }
-
-  for edit place in next { (place, total) = (total, total + place) }
-  var ticks = List.filled(total, i32(0)), winters = List.filled(total, u32(0))
-  for hauls in jobs {
-    for found in hauls[own].inside {
-      place = next[found.question()]
-      (ticks[place], winters[place]) = (bracket.in_ticks(found.estimate), found.winter())
-      next[found.question()] = place + 1
-    }
-  }
-
-  Finds { above, ends: next, ticks, winters }
-}
-
-fn Finds.round(self, question: Int) -> Round {
-  (start, end) = (@ends.get(question - 1) else 0, @ends[question])
-  Round { above: @above[question], ticks: @ticks[start..end], winters: @winters[start..end] }
+// It allows a fifth more than the winters so far would suggest.
+fn Group.likely_catches(self, winters: Size, seen: Size) -> Size {
+  if seen == 0 { return winters * @brackets() }
+  @held() * winters / seen * 6 / 5
 }
 
 // Returns none if a winter may have burned more than a meter can show.
@@ -247,13 +207,13 @@ fn Case.accuracies(self, towns: [Town]) -> List<Accuracy>? {
   @sieve.accuracies(errors, highest)
 }
 
-// Each job has a haul for this case, at `own`.
-fn Case.narrow(edit self, jobs: [List<Haul>], own: Int, towns: [Town], progress: Progress) {
+// `own` is the case's place in its group.
+fn Case.narrow(edit self, hauls: [Haul], own: Size, towns: [Town], progress: Progress) {
   if @is_hopeless { return }
-  for hauls in jobs { @highest = max(@highest, hauls[own].highest) }
+  for found in hauls { @highest = max(@highest, found.tallies[own].highest) }
   accuracies = @accuracies(towns) else return @give_up()
 
-  finds = Finds.new(jobs, own)
+  finds = Finds.new(hauls, own)
   for at, edit bracket in @brackets {
     bracket.narrow(finds.round(at), @targets[at], accuracies[at], progress)
   }
