@@ -300,21 +300,27 @@ fn fit_communities(
   }
 
   places = first_lines.entry_list()
-  fitted = parallel.map(places, place => {
-    MapEntry { key: name, value: line } = place
-    ship = ships.get(name) else fail Sheet.schools.mistake(line, "{name} isn't in ships.csv")
-    weather = records.get(name)
-      else fail Sheet.schools.mistake(line, "{name} has no temperatures in weather.csv")
-    local = climate.fit(weather) catch e {
-      fail Mistake { sheet: :weather, message: "{name}: {e}" }
-    }
+  fitted = parallel
+    .map(places.chunks(climate.fitted_together).list(), some_places => {
+      climate.finish(some_places.map(place => {
+        MapEntry { key: name, value: line } = place
+        if not ships.has(name) {
+          fail Sheet.schools.mistake(line, "{name} isn't in ships.csv")
+        }
 
-    (ship, local)
-  })
+        weather = records.get(name)
+          else fail Sheet.schools.mistake(line, "{name} has no temperatures in weather.csv")
+        climate.Study.new(weather) catch e {
+          fail Mistake { sheet: :weather, message: "{name}: {e}" }
+        }
+      }))
+    })
+    .flatten()
 
   var communities = Map<Text, Frozen<Community>>()
-  for at, (ship, local) in take fitted {
+  for at, local in take fitted {
     name = places[at].key
+    ship = ships.get(name) else panic("it was looked for")
     weather = climate.in_order(records.swap_remove(name) else panic("it was fitted"))
     communities[name] = Frozen.of(Community { ship, weather, climate: local })
   }

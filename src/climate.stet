@@ -67,8 +67,16 @@ const max_persistence = 0.98
 
 pub fn Climate.normal(self, date: Date) -> Normal { @normals[slot(date)] }
 
+// The part of a fit that can fail. `finish` does the rest.
+pub type Study {
+  normals: List<Normal>,
+  series: Series,
+  pairs_next_day: Int,
+  pairs_months_apart: Int,
+}
+
 // The days may be in any order, which decides how their sums are rounded.
-pub fn fit(weather: [Daily]) -> Climate {
+pub fn Study.new(weather: [Daily]) -> Study {
   normals = fit_normals(weather)
   series = if is_in_order(weather) {
     Series.new(weather, normals)
@@ -76,7 +84,31 @@ pub fn fit(weather: [Daily]) -> Climate {
     Series.new(in_order(weather), normals)
   }
 
-  Climate { anomalies: fit_anomalies(series), normals }
+  pairs_next_day = series.count_pairs(1, 1)
+  pairs_months_apart = series.count_pairs(min_year_lag, max_year_lag)
+  if pairs_next_day == 0 or pairs_months_apart == 0 { fail TooLittleWeather.scattered }
+  Study { normals, series, pairs_next_day, pairs_months_apart }
+}
+
+// Most of a fit is one long sum, in which each addition waits for the last. So this many
+// communities take no longer than one.
+pub const fitted_together = 4
+
+pub fn finish(studies: [Study]) -> List<Climate> {
+  require studies.size <= fitted_together
+
+  next_day = sum_of_pairs(studies, 1, 1)
+  months_apart = sum_of_pairs(studies, min_year_lag, max_year_lag)
+  List.filled_by(studies.size, at => {
+    study = studies[at]
+    anomalies = fit_anomalies(
+      next_day[at] / F64(study.pairs_next_day),
+      months_apart[at] / F64(study.pairs_months_apart),
+      study.series.days.size,
+    )
+
+    Climate { normals: study.normals, anomalies }
+  })
 }
 
 fn slot(date: Date) -> Int { date.day_of_year() - 1 }
@@ -106,7 +138,11 @@ fn fit_normals(weather: [Daily]) -> List<Normal> {
 }
 
 // For each day of the year, the mean of `value` over its window.
-fn seasonal_means(weather: [Daily], counts: [Int], value: fn(DayOfYear, F64) -> F64) -> List<F64> {
+simd fn seasonal_means(
+  weather: [Daily],
+  counts: [Int],
+  value: fn(DayOfYear, F64) -> F64,
+) -> List<F64> {
   var years = Years.new(), sums = [0.0; days_in_year]
   for daily in weather {
     center = years.day_of_year(daily.day)
@@ -114,9 +150,8 @@ fn seasonal_means(weather: [Daily], counts: [Int], value: fn(DayOfYear, F64) -> 
     if half_window <= center < days_in_year - half_window {
       for at in 0..=2 * half_window { sums[center - half_window + at] += amount }
     } else {
-      for offset in -half_window..=half_window {
-        sums[(center + offset).floor_mod(days_in_year)] += amount
-      }
+      for edit sum in sums[(center - half_window).floor_mod(days_in_year)..] { sum += amount }
+      for edit sum in sums[..(center + half_window) % days_in_year + 1] { sum += amount }
     }
   }
 
@@ -130,8 +165,8 @@ fn next_winter(day: time.DayNumber) -> Int {
   july.day_number()
 }
 
-// The days in order, and each one's anomaly.
-data Series { days: List<i32>, sizes: List<F64> }
+// The days in order, each one's anomaly, and where each winter's days end.
+data Series { days: List<i32>, sizes: List<F64>, winter_ends: List<Size> }
 
 fn Series.new(weather: [Daily], normals: [Normal]) -> Series {
   var years = Years.new()
@@ -140,19 +175,31 @@ fn Series.new(weather: [Daily], normals: [Normal]) -> Series {
     if normal.spread > 0.0 { (daily.celsius - normal.mean) / normal.spread } else { 0.0 }
   })
 
-  Series { days: weather.map(daily => daily.day), sizes }
+  days = weather.map(daily => daily.day)
+  var winter_ends = List<Size>(), start = 0
+  while days.get(start) is some(first) {
+    end = next_winter(first)
+    start = days.partition_point(day => day < end)
+    winter_ends.push(start)
+  }
+
+  Series { days, sizes, winter_ends }
 }
 
-fn fit_anomalies(series: Series) -> Anomalies {
-  next_day = correlation(series, 1, 1) else fail TooLittleWeather.scattered
-  months_apart =
-    correlation(series, min_year_lag, max_year_lag) else fail TooLittleWeather.scattered
+// The positions of the days of one of its winters, which has none if the record ends before it.
+fn Series.winter(self, number: Size) -> (Size, Size) {
+  end = @winter_ends.get(number) else return (0, 0)
+  (@winter_ends.get(number - 1) else 0, end)
+}
 
+// It's given how alike two days of one winter are, if they're a day apart, and if they're months
+// apart.
+fn fit_anomalies(next_day: F64, months_apart: F64, days: Size) -> Anomalies {
   // By chance, an estimate can fall outside the range of what it estimates.
   year_share = months_apart.clamp(0.0, max_persistence)
   persistence = ((next_day - year_share) / (1.0 - year_share)).clamp(0.0, max_persistence)
 
-  years = max(F64(series.days.size) / 365.25, 2.0)
+  years = max(F64(days) / 365.25, 2.0)
   Anomalies {
     persistence,
     spell_spread: (1.0 - year_share).sqrt(),
@@ -169,19 +216,42 @@ fn cautious_year_spread(year_share: F64, persistence: F64, years: F64) -> F64 {
   ((year_share + standard_error) * (years + 1.0) / (years - 1.0)).sqrt()
 }
 
-// How alike two days of one winter are, if they're from `min_lag` to `max_lag` days apart. Returns
-// none if there's no such pair.
-fn correlation(series: Series, min_lag: Int, max_lag: Int) -> F64? {
-  Series { days, sizes } = series
-  var sum = 0.0, pairs = 0, first = 0, end = 0, winter_end = Int.min_value()
-  for at, day in days {
-    // This day pairs with those from `first` up to `end`.
-    if day >= winter_end { winter_end = next_winter(day) }
-    while end < days.size and days[end] <= day + max_lag and days[end] < winter_end { end += 1 }
-    while first < end and days[first] < day + min_lag { first += 1 }
-    for later in sizes[first..end] { sum += sizes[at] * later }
-    pairs += end - first
+// A pair is two days of one winter that are from `min_lag` to `max_lag` days apart.
+fn Series.count_pairs(self, min_lag: Int, max_lag: Int) -> Int {
+  var pairs = 0
+  for number in 0..@winter_ends.size {
+    (start, end) = @winter(number)
+    days = @days[start..end]
+    var too_near = 0, near_enough = 0
+    for day in days {
+      while too_near < days.size and days[too_near] < day + min_lag { too_near += 1 }
+      while near_enough < days.size and days[near_enough] <= day + max_lag { near_enough += 1 }
+      pairs += near_enough - too_near
+    }
   }
 
-  if pairs == 0 { none } else { sum / F64(pairs) }
+  pairs
+}
+
+// Adds up the products of each pair's anomalies, with one study in each lane. A missing day has an
+// anomaly of zero, which leaves a sum exactly as it was.
+simd fn sum_of_pairs(studies: [Study], min_lag: Size, max_lag: Size) -> [F64; fitted_together] {
+  var sums = [0.0; fitted_together]
+  for number in 0..(studies.map(study => study.series.winter_ends.size).max() else 0) {
+    var winter = [[0.0; fitted_together]; days_in_year]
+    for lane, study in studies {
+      Series { days, sizes, .. } = study.series
+      (start, end) = study.series.winter(number)
+      for at in start..end { winter[days[at] - days[start]][lane] = sizes[at] }
+    }
+
+    for at in 0..days_in_year - min_lag {
+      earlier = winter[at]
+      for later in winter[at + min_lag..min(at + max_lag + 1, days_in_year)] {
+        for lane in 0..fitted_together { sums[lane] += earlier[lane] * later[lane] }
+      }
+    }
+  }
+
+  sums
 }

@@ -1,7 +1,7 @@
 import random
 import ./made_up { Days, date }
 
-fn fit_to(days: Days) -> Climate { fit(made_up.record(days)) }
+fn fit_to(days: Days) -> Climate { made_up.climate_of(made_up.record(days)) }
 
 test "the fit finds the seasons, the spells and the difference between years" {
   climate = fit_to(made_up.weather("1997-07-01", "2027-06-30", seed: 1))
@@ -105,28 +105,31 @@ fn plain_correlation(series: [Anomaly], min_lag: Int, max_lag: Int) -> F64? {
   if pairs == 0 { none } else { sum / F64(pairs) }
 }
 
-test "the fit is the plain one's to the last bit, with gaps and in any order" (
-  seed: Int,
-  is_shuffled: Bool,
-) {
-  var rng = random.new(seed)
-  first_year = rng.choice([0, 1898, 2022, 9996]) else panic("it has choices")
+fn patchy_weather(edit rng: random.Rng) -> Days {
+  first_year = rng.choice([0, 1898, 2022, 9995]) else panic("it has choices")
+  last_year = first_year + rng.between(3, 4)
   var entries = made_up.weather(
     "{first_year.zero_pad(4)}-01-01",
-    "{(first_year + 3).zero_pad(4)}-12-31",
-    seed,
+    "{last_year.zero_pad(4)}-12-31",
+    rng.below(99),
   ).map((day, celsius) => (day, celsius))
   gap = rng.below(1200)
   entries.remove_range(gap, gap + rng.below(200))
   entries.retain(_ => rng.chance(0.9))
-  if is_shuffled { rng.shuffle(edit entries) }
+  if rng.chance(0.5) { rng.shuffle(edit entries) }
+  Map.of_pairs(entries)
+}
 
-  days = Map.of_pairs(entries)
-  normals = plain_normals(days)
-  expect fit_to(days).normals == normals
-  series = Series.new(in_order(made_up.record(days)), normals)
-  for (min_lag, max_lag) in [(1, 1), (min_year_lag, max_year_lag)] {
-    expect correlation(series, min_lag, max_lag)
-      == plain_correlation(plain_series(days, normals), min_lag, max_lag)
-  }
+test "the fits are the plain one's to the last bit, with gaps and in any order" (seed: Int) {
+  var rng = random.new(seed)
+  records = List.filled_by(rng.between(1, fitted_together), _ => patchy_weather(edit rng))
+  expected = records.map(days => {
+    normals = plain_normals(days)
+    series = plain_series(days, normals)
+    next_day = plain_correlation(series, 1, 1) else panic("it has pairs")
+    months_apart = plain_correlation(series, min_year_lag, max_year_lag) else panic("it has pairs")
+    Climate { normals, anomalies: fit_anomalies(next_day, months_apart, days.size) }
+  })
+
+  expect finish(records.map(days => Study.new(made_up.record(days)))) == expected
 }

@@ -1,6 +1,7 @@
 // Fits a building's heat loss to its past fuel readings, by least squares:
 //
 //     liters a day = base load + heat loss * degree-days
+import hint
 import time { Date }
 import ./calendar { Years }
 import ./climate { Celsius, Climate, Daily }
@@ -76,7 +77,7 @@ fn Period.daily_liters(self) -> F64 { F64(@liters) / F64(@days) }
 // The periods that are long enough, the days that are left over after them, and the days skipped.
 data Periods { periods: List<Period>, pool: Period, days_skipped: Int }
 
-fn periods_of(
+simd fn periods_of(
   building: Building,
   readings: [Reading],
   weather: [Daily],
@@ -100,16 +101,17 @@ fn periods_of(
 
     var degree_days = 0.0, weekday = calendar.weekday(start)
     for day in start..end {
-      is_known = next < weather.size and weather[next].day == day
-      outside = if is_known {
-        weather[next].celsius
+      var outside = 0.0
+      if weather.get(next) is some(daily) and daily.day == day {
+        outside = daily.celsius
+        next += 1
       } else {
-        local.normals[years.day_of_year(day)].mean
+        hint.cold_path()
+        outside = local.normals[years.day_of_year(day)].mean
       }
 
       open_share = F64(hours.open_hours(years.day_of_leap_year(day), weekday)) / 24.0
       degree_days += building.degree_days_if_open(open_share, outside)
-      next += Int(is_known)
       weekday = if weekday == 6 { 0 } else { weekday + 1 }
     }
 

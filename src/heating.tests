@@ -5,7 +5,7 @@ fn four_years() -> Days { made_up.weather("2023-07-01", "2027-06-30", seed: 2) }
 
 fn fit_to(readings: [Reading], weather: Days) -> Fit {
   record = made_up.record(weather)
-  fit(made_up.building(), readings, record, climate.fit(record))
+  fit(made_up.building(), readings, record, made_up.climate_of(record))
 }
 
 test "exact readings give the building's true numbers" {
@@ -109,7 +109,7 @@ test "the periods are the plain ones to the last bit, whatever is missing" (seed
   var rng = random.new(seed), weather = four_years()
   taken = made_up.readings(weather, days_apart: rng.between(1, 100))
   readings = taken[rng.below(3)..]
-  local = climate.fit(made_up.record(weather))
+  local = made_up.climate_of(made_up.record(weather))
   (first, last) = (19_500 + rng.below(200), 21_050 - rng.below(200))
   weather.retain((day, _) => first <= day.day_number() <= last and rng.chance(0.93))
   building = Building { ..made_up.building(), night_celsius: F64(rng.between(-10, 15)) }

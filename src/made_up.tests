@@ -20,6 +20,8 @@ pub type Days = Map<Date, Celsius>
 
 pub fn record(days: Days) -> Weather { days.map((day, celsius) => Daily.on(day, celsius)) }
 
+pub fn climate_of(weather: Weather) -> Climate { climate.finish([climate.Study.new(weather)])[0] }
+
 // Spells have a spread of 5 degrees, and keep 0.8 of themselves from day to day. Each year from
 // July has its own offset, with a spread of `year_spread` degrees.
 pub fn weather(first: Str, last: Str, seed: Int, year_spread: F64 = 1.5) -> Days {
@@ -115,7 +117,7 @@ pub fn school(days: Days, tank: Tank) -> School {
     community: Frozen.of(Community {
       ship: ship(),
       weather: record(days),
-      climate: climate.fit(record(days)),
+      climate: climate_of(record(days)),
     }),
     building: building(),
     readings: readings(days, 30, gauge_spread: 100.0),
