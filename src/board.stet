@@ -60,7 +60,7 @@ WeatherRow is csv.Csv
 ShipRow is csv.Csv
 
 fn ReadingRow.reading(self) -> Reading {
-  Reading { date: @date, level: @level_liters, delivered: @delivered_liters else 0 }
+  Reading.on(@date, @level_liters, @delivered_liters else 0)
 }
 
 // Something from a file, with its line number for messages.
@@ -83,12 +83,12 @@ pub fn read_with_pieces(
   schools: Str,
   timetables: Str,
   ships: Str,
-  take readings: ByName<Numbered<Reading>>,
+  readings: ByName<Numbered<Reading>>,
   take weather: ByName<Daily>,
 ) -> List<School>? {
   listed = read_schools(schools) catch _ { return none }
   if readings.any((school, _) => not listed.has(school)) { return none }
-  if weather.any((_, days) => has_a_day_twice(days)) { return none }
+  if has_a_day_twice(weather) { return none }
   put_together(
     listed,
     read_timetables(timetables, listed),
@@ -100,8 +100,12 @@ pub fn read_with_pieces(
   }
 }
 
-fn has_a_day_twice(days: [Daily]) -> Bool {
-  not climate.is_in_order(days) and not climate.is_in_order(climate.in_order(days))
+fn has_a_day_twice(weather: ByName<Daily>) -> Bool {
+  var records = List<[Daily]>()
+  for _, days in weather { records.push(days) }
+  parallel.find_where(records, days => {
+    not climate.is_in_order(days) and not climate.is_in_order(climate.in_order(days))
+  }) is not none
 }
 
 pub fn readings_in_piece(header: [u8], lines: [u8]) -> ByName<Numbered<Reading>>? {
@@ -119,7 +123,7 @@ fn simple_readings(header: [u8], lines: [u8]) -> ByName<Numbered<Reading>>? {
       simple_liters(cells[2]) else return :unusual
     }
 
-    :row(Numbered { line: 0, row: Reading { date, level, delivered } })
+    :row(Numbered { line: 0, row: Reading.on(date, level, delivered) })
   })
 }
 
@@ -171,21 +175,20 @@ fn piece_text(header: [u8], lines: [u8]) -> Text? {
 fn put_together(
   listed: Listed,
   timetables: ByName<Session>,
-  take unsorted: ByName<Numbered<Reading>>,
+  readings: ByName<Numbered<Reading>>,
   ships: Map<Text, Ship>,
   take weather: ByName<Daily>,
 ) -> List<School> {
   communities = fit_communities(listed, ships, weather)
-  var readings = unsorted
-  for _, edit history in readings { history.sort_by(reading => reading.row.date) }
-
-  listed.map((name, entry) => {
+  parallel.map(listed.entry_list(), listing => {
+    MapEntry { key: name, value: entry } = listing
     row = entry.row
     sessions = timetables.get(name)
       else fail Sheet.schools.mistake(entry.line, "{name} isn't in timetables.csv")
-    history =
+    unsorted =
       readings.get(name) else fail Sheet.schools.mistake(entry.line, "{name} isn't in readings.csv")
     community = communities.get(row.community) else panic("each school's community was read")
+    history = unsorted.sorted_by(reading => reading.row.day)
     latest = history[history.size - 1]
     check_history(history, row.tank_liters)
     check_latest(latest, community.ship)
@@ -195,7 +198,7 @@ fn put_together(
       building: Building { day_celsius: row.day_c, night_celsius: row.night_c, sessions },
       readings: history.map(reading => reading.row),
       tank: Tank { capacity: row.tank_liters, level: latest.row.level },
-      read_on: latest.row.date,
+      read_on: latest.row.date(),
     }
   })
 }
@@ -263,7 +266,7 @@ fn check_history(history: [Numbered<Reading>], capacity: Liters) {
     }
 
     before = history.get(at - 1) else continue
-    if before.row.date == row.date {
+    if before.row.day == row.day {
       fail sheet.mistake(line, "line {before.line} has the same school and date")
     }
 
@@ -279,7 +282,7 @@ fn check_history(history: [Numbered<Reading>], capacity: Liters) {
 
 // The free space is taken from the latest reading, so no ship may come between it and this one.
 fn check_latest(latest: Numbered<Reading>, ship: Ship) {
-  days_to_ship = time.days_between(latest.row.date, ship.due)
+  days_to_ship = time.days_between(latest.row.date(), ship.due)
   if 0 <= days_to_ship <= 366 { return }
   when = if days_to_ship < 0 { "after" } else { "over a year before" }
   fail Sheet.readings.mistake(
@@ -317,11 +320,13 @@ fn fit_communities(
     })
     .flatten()
 
+  var used = places.map(place => records.swap_remove(place.key) else panic("it was fitted"))
+  used.parallel_each((_, edit weather) => { weather = climate.in_order(replace(edit weather, [])) })
+
   var communities = Map<Text, Frozen<Community>>()
-  for at, local in take fitted {
-    name = places[at].key
+  for at, weather in take used {
+    (name, local) = (places[at].key, fitted[at])
     ship = ships.get(name) else panic("it was looked for")
-    weather = climate.in_order(records.swap_remove(name) else panic("it was fitted"))
     communities[name] = Frozen.of(Community { ship, weather, climate: local })
   }
 

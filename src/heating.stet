@@ -12,7 +12,14 @@ import ./timetable { Session }
 pub data Building { day_celsius: Celsius, night_celsius: Celsius, sessions: List<Session> }
 
 // The tank's level at the start of a day, and the fuel that was put in since the reading before.
-pub data Reading { date: Date, level: Liters, delivered: Liters }
+// It has the day's number, since a Date is six times the size.
+pub data Reading { day: i32, level: Liters, delivered: Liters }
+
+pub fn Reading.on(date: Date, level: Liters, delivered: Liters) -> Reading {
+  Reading { day: i32(date.day_number()), level, delivered }
+}
+
+pub fn Reading.date(self) -> Date { Date.from_day_number(@day) }
 
 pub data Heating {
   heat_loss: F64,  // liters for each degree-day
@@ -87,12 +94,12 @@ simd fn periods_of(
   var periods = List<Period>(), pool = Period {}, days_skipped = 0, years = Years.new(), next = 0
   for at in 1..readings.size {
     (earlier, later) = (readings[at - 1], readings[at])
-    (start, end) = (earlier.date.day_number(), later.date.day_number())
+    (start, end) = (Int(earlier.day), Int(later.day))
     days = end - start
 
     // Its weather runs from `next` for `known` days.
     if at == 1 { next = weather.partition_point(daily => daily.day < start) }
-    known = weather[next..].first_items(days).partition_point(daily => daily.day < end)
+    known = weather[next..].first_items(days).count(daily => daily.day < end)
     if (days - known) * 100 > days * max_percent_missing {
       days_skipped += days
       next += known
@@ -124,7 +131,7 @@ simd fn periods_of(
 
 // The weather has to be in order too.
 pub fn fit(building: Building, readings: [Reading], weather: [Daily], local: Climate) -> Fit {
-  require every at in 1..readings.size { readings[at - 1].date < readings[at].date }
+  require every at in 1..readings.size { readings[at - 1].day < readings[at].day }
 
   found = periods_of(building, readings, weather, local)
   (pool, days_skipped) = (found.pool, found.days_skipped)

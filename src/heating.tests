@@ -60,14 +60,14 @@ test "a school that burns most in summer isn't fitted to burn less than it did" 
     Reading {
       ..reading,
       level: 500,
-      delivered: if reading.date.month is 6..=8 { 3100 } else { 3000 },
+      delivered: if reading.date().month is 6..=8 { 3100 } else { 3000 },
     }
   })
 
   found = fit_to(readings, weather).heating
   var fitted = 0.0
   for day, outside in weather {
-    if day >= readings[readings.size - 1].date { break }
+    if day >= readings[readings.size - 1].date() { break }
     fitted += found.base_load + found.heat_loss * made_up.building().degree_days(day, outside)
   }
 
@@ -84,7 +84,7 @@ fn plain_periods(
   var periods = List<Period>(), pool = Period {}, days_skipped = 0
   for at in 1..readings.size {
     (earlier, later) = (readings[at - 1], readings[at])
-    dates = earlier.date.through(later.date)
+    dates = earlier.date().through(later.date())
     days = dates[..dates.size - 1]
     if days.count(day => not weather.has(day)) * 100 > days.size * max_percent_missing {
       days_skipped += days.size

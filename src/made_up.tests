@@ -73,11 +73,7 @@ pub fn readings(days: Days, days_apart: Int, gauge_spread: F64 = 0.0) -> List<Re
 
     if days_passed % days_apart == 0 {
       shown = (level + gauge_spread * rng.normal()).to_int() else panic("the level is finite")
-      taken.push(Reading {
-        date: day,
-        level: i32(shown),
-        delivered: i32(replace(edit delivered, 0)),
-      })
+      taken.push(Reading.on(day, i32(shown), i32(replace(edit delivered, 0))))
     }
 
     level -= liters_burned(day, outside)
@@ -131,7 +127,7 @@ pub fn files() -> board.Files {
   days = weather("2025-07-01", "2027-06-30", seed: 2)
   weather_rows = days.map((day, celsius) => "Cape,{day},{celsius.to_fixed(1)}\n")
   reading_rows =
-    readings(days, 60).map(taken => "Aurora,{taken.date},{taken.level},{taken.delivered}\n")
+    readings(days, 60).map(taken => "Aurora,{taken.date()},{taken.level},{taken.delivered}\n")
   board.Files {
     schools: "school,community,tank_liters,day_c,night_c\nAurora,Cape,200000,21,15\n",
     timetables: "school,from,to,days,opens,closes\nAurora,09-01,05-31,mon-fri,8,17\n",
