@@ -4,7 +4,7 @@
 //
 // A bracket is a guess, and may miss. The answer is only given if it can be shown not to have.
 
-import ./packed { Packed, ticks_in_liter }
+import ./packed { Packed, Unpacked, ticks_in_liter }
 import ./risk
 
 pub type Target =
@@ -21,6 +21,14 @@ pub data Accuracy { error: F64, is_one_meter: Bool }
 // Estimates that are this many ticks from an answer's can't change it.
 fn Accuracy.margin(self, target: Target) -> Int {
   ticks_over(2.0 * @error + if @is_one_meter and target is :rank(_) { 0.0 } else { 2.0 })
+}
+
+// Only a mistake in course.stet could make this false. Then no estimate can be trusted.
+fn Accuracy.holds_for(self, ticks: [i32], amounts: [i32]) -> Bool {
+  most_added = if @is_one_meter { 0.0 } else { 1.0 }
+  every at in 0..ticks.size {
+    -1.0 - @error <= F64(amounts[at]) - in_liters(ticks[at]) <= most_added + @error
+  }
 }
 
 fn ticks_over(liters: F64) -> Int { whole((liters * F64(ticks_in_liter)).ceil()) }
@@ -202,12 +210,14 @@ pub fn Bracket.settle<E>(
   for attempt, (low, high) in [likely, (center - margin, center + margin)] {
     if attempt == 0 and target is not :rank(_) { continue }
     near = @range.within(low, high, all.ticks)
-    var winters = List<u32>()
+    var nearest = Unpacked {}
     for at, tick in all.ticks {
-      if near.low <= tick <= near.high { winters.push(all.winters[at]) }
+      if near.low <= tick <= near.high { nearest.push(tick, all.winters[at]) }
     }
 
-    if near.answer(target, accuracy, winters, measure(winters)) is some(found) { return found }
+    amounts = measure(nearest.winters)
+    if not accuracy.holds_for(nearest.ticks, amounts) { return none }
+    if near.answer(target, accuracy, nearest.winters, amounts) is some(found) { return found }
   }
 
   none

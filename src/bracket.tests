@@ -92,3 +92,9 @@ test "a bracket that the first winters mislead gives no answer" {
   rising = Trial { ..made, amounts: made.amounts.sorted(), estimates: made.estimates.sorted() }
   expect rising.answer(:rank(1000), caution: 4.5).0 is none
 }
+
+test "estimates that are worse than they're said to be give no answer" {
+  made = trial(200, 50.0, Accuracy { error: 3.0, is_one_meter: true }, 1)
+  flattered = Trial { ..made, accuracy: Accuracy { error: 0.5, is_one_meter: true } }
+  expect flattered.answer(:rank(100), caution: 30.0).0 is none
+}

@@ -12,6 +12,11 @@ pub const ticks_in_liter = 64
 pub data Unpacked { ticks: List<i32> = [], winters: List<u32> = [] }
   where ticks.size == winters.size
 
+pub fn Unpacked.push(edit self, tick: i32, winter: u32) {
+  @ticks.push(tick)
+  @winters.push(winter)
+}
+
 type Shift = Int where 0 <= it < 32
 
 // An estimate is kept as its distance from `base`, less the last `dropped_bits` of that.
