@@ -23,7 +23,7 @@ pub data Tuning {
   max_group: Size = 64,  // Memory grows with a group, and the work for each school shrinks.
   max_town: Size = town.max_schools,
   first_round: Size = 128,  // Every winter of this round is inside every bracket.
-  caution: F64 = 4.5,       // With this, a bracket misses for about one school in 500.
+  caution: F64 = 4.5,       // With this, about one school in 10,000 has a bracket that misses.
 }
 
 // A school gets none if its estimates can't tell its winters apart, or it may burn too much to
@@ -199,11 +199,16 @@ fn Group.likely_catches(self, winters: Size, seen: Size) -> Size {
   @held() * winters / seen * 6 / 5
 }
 
-// Returns none if a winter may have burned more than a meter can show.
+// Estimates that may be this many liters out can't tell any school's winters apart, and could be
+// too far below zero for a bracket to count.
+const useless_error = 100_000.0
+
+// Returns none for those, or if a winter may have burned more than a meter can show.
 fn Case.accuracies(self, towns: [Town]) -> List<Accuracy>? {
   (laid_out, highest) = (towns[@town].courses[@place_in_town], F64(@highest))
   errors = laid_out.errors(highest)
-  if highest + errors[laid_out.at_next_ship] > F64(max_liters) { return none }
+  worst = errors[laid_out.at_next_ship]
+  if worst > useless_error or highest + worst > F64(max_liters) { return none }
   @sieve.accuracies(errors, highest)
 }
 

@@ -74,3 +74,10 @@ test "winters that are all alike, or that burn too much to meter, get no answer"
 
   expect answer([inquiry(ahead)], count, 1, small) == [none]
 }
+
+test "a vast heat loss in a climate that never needs heat gets no answer, and no panic" {
+  var ahead = outlook_from("2027-07-01", made_up.ship())
+  ahead.heating.heat_loss = each(1e6, 1e7, 1e12)
+  for edit day in ahead.days { day.mean = 55.0 }
+  expect answer([inquiry(ahead)], count, 1, small) == [none]
+}
