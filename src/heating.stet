@@ -1,7 +1,6 @@
 // Fits a building's heat loss to its past fuel readings, by least squares:
 //
 //     liters a day = base load + heat loss * degree-days
-import hint
 import time { Date }
 import ./calendar { Years }
 import ./climate { Celsius, Climate, Daily }
@@ -113,7 +112,6 @@ simd fn periods_of(
         outside = daily.celsius
         next += 1
       } else {
-        hint.cold_path()
         outside = local.normals[years.day_of_year(day)].mean
       }
 

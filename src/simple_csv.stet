@@ -1,6 +1,5 @@
 // Reads the CSV that most programs write, many times as fast as the library: no quotes, no blank
 // lines, and no spaces around the cells that are used. It gives up on anything else.
-import arrays
 import masks
 import ./pieces { ByName }
 
@@ -112,7 +111,7 @@ inline fn find_breaks(lines: [u8]) -> Breaks? {
 // An F64 holds every whole number of this many digits.
 const max_exact_digits = 15
 
-const powers_of_ten: [F64; max_exact_digits + 1] = arrays.filled_by(places => F64(10.pow(places)))
+const powers_of_ten = List.filled_by(max_exact_digits + 1, places => F64(10.pow(places)))
 
 // A number such as 7 or -12.5. Dividing two exact numbers rounds just as reading the digits would.
 pub inline fn decimal(text: [u8]) -> F64? {

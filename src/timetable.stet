@@ -1,6 +1,5 @@
 // When a school is in use, and so kept at its day temperature. A timetable repeats every year, so
 // it covers past readings and the wait for a late ship alike.
-import arrays
 import time { Date }
 import ./calendar { DayOfYear, days_in_leap_year }
 
@@ -76,7 +75,7 @@ pub fn open_hours(sessions: [Session], date: Date) -> Hours {
 // The open hours of every day, for when there are years of days to look up.
 pub type Table { hours: [[u8; 7]; days_in_leap_year] }
 
-pub fn Table.new(sessions: [Session]) -> Table {
+pub simd fn Table.new(sessions: [Session]) -> Table {
   var open = [[u32(0); 7]; days_in_leap_year]
   for session in sessions {
     var week = [u32(0); 7]
@@ -92,7 +91,12 @@ pub fn Table.new(sessions: [Session]) -> Table {
     }
   }
 
-  Table { hours: arrays.map(open, week => arrays.map(week, hours => u8(hours.count_ones()))) }
+  var hours = [[u8(0); 7]; days_in_leap_year]
+  for day, week in open {
+    for weekday in 0..7 { hours[day][weekday] = u8(week[weekday].count_ones()) }
+  }
+
+  Table { hours }
 }
 
 fn MonthDay.day_of_leap_year(self) -> Int {
