@@ -13,6 +13,14 @@ import ./winters { End, Stretch }
 // A school gets none if a survey can't plan it. `plan.make` then can, or says why not.
 pub fn make_all(sites: [Site], settings: Settings, tuning: Tuning = Tuning {}) -> List<Plan?> {
   claim result.size == sites.size
+
+  // An order never exceeds the tank's free space.
+  claim every at, found in result {
+    if found is some(made) {
+      sites[at].tank.level + made.order.liters <= sites[at].tank.capacity
+    }
+  }
+
   tested claim every at, found in result {
     if found is some(made) { made == plan.make(sites[at], settings) }
   }
