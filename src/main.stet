@@ -32,13 +32,9 @@ fn path_of(folder: Path, sheet: Sheet) -> Path { "{folder}/{sheet.name}.csv" }
 
 fn read_sheet(folder: Path, sheet: Sheet) -> Text { io.read_text(path_of(folder, sheet)) }
 
-// Returns none if anything is wrong or unusual. A pipe is left alone, as it can only be read once.
+// Returns none if anything is wrong or unusual.
 fn read_in_pieces(folder: Path) -> List<School>? {
   {
-    for sheet in Sheet.all {
-      if io.stat(path_of(folder, sheet))?.kind is not some(:file) { return none }
-    }
-
     board.read_with_pieces(
       read_sheet(folder, :schools),
       read_sheet(folder, :timetables),
