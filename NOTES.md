@@ -14,6 +14,7 @@
 5. A lower tolerance for risk never produces a smaller order.
 6. A school gets enough to meet the tolerance if its tank has room, and not a liter more.
 7. A tank that's at or above its warning level lasts until the ship, in all but the tolerated share of winters.
+8. A plan is exactly the one that running every winter in full gives. An estimate may pick which winters to run, but never supplies a figure.
 
 ## Other rules
 - One mistake in the records stops the whole run, and no orders are printed.

@@ -79,31 +79,55 @@ count only the fuel that the burner can draw, up to the tank's safe filling line
 A stated risk is the share of these winters that ran short, so it's only as good as the model and the
 records. A few years of them give a rough figure. Supply all that you have.
 
-On four cores, 200 schools with 30 years of records take 2.4 s with AVX-512, and 2.9 s with AVX2.
-Ten million winters take about 7 s and 800 MB for each school, with one school on each core.
+## Speed
+
+These are for four cores, on the board that bench/make_board.py writes: 200 schools in 50
+communities, with 30 years of records. The output is the same on any processor.
+
+| Winters | AVX-512 | AVX2 | Memory |
+|-|-|-|-|
+| 100,000 | 0.3 s | 0.45 s | 29 MB |
+| 1,000,000 | 2.1 s | 3.5 s | 47 MB |
+
+A plan rests on a few dozen ranks and counts, such as the winter that 1% of winters exceed. So from
+1,000 winters up, the program makes a *survey* (src/survey.stet). It estimates every winter, one in
+each lane, to within a known error of a few liters, and runs in full only those that are too near an
+answer to tell. No estimate is printed: the plan is the one that a *full run* of every winter gives.
+
+A school gets a full run if there are fewer winters than that, or if too many of its winters are
+alike, as they are if it burns very little. That takes about 0.5 s and 80 MB for each million winters,
+with one school on each core.
 
 ## What's proved, and what's tested
 
-Proved, whenever a plan is made:
+Proved of every plan:
 
 - An order never exceeds the tank's free space.
-- A lower tolerance never gives a smaller order, for the same records, seed and number of winters.
-- An order meets the tolerance in the simulated winters unless it fills the tank, and a liter less
-  wouldn't meet it.
-- Every simulated winter that needs emergency fuel is counted in one of the two risks or both, and
-  their percentages are rounded up.
 - A winter's fuel balances in whole liters. Given what's burned before the ship and after it, the
   books are those of a tank that's run day by day, and nothing spills.
+- A risk's percentage is rounded up.
+
+Proved of a full run, and so only tested of a survey, which is how most plans are made:
+
+- A lower tolerance never gives a smaller order, for the same fit, seed and number of winters.
+- An order meets the tolerance in the simulated winters unless it fills the tank, and a liter less
+  wouldn't meet it.
+- Every simulated winter that needs emergency fuel is counted in one of the two risks or both.
 - A warning level is the lowest that lasts in all but the tolerated share of winters, given what each
   has left to burn. Picking those amounts for each month is only tested.
 
 Only tested:
 
-- The SIMD lanes burn exactly the liters that a plain run does, one winter and one day at a time
-  (src/plain.tests).
+- A survey gives exactly the plan of a full run (src/quick_plan.tests and test/same_plans.stet). That
+  rests on the bound on an estimate's error, which src/course.stet works out.
+- The SIMD lanes of a full run burn exactly the liters that a plain run does, one winter and one day
+  at a time (src/plain.tests).
 - The fits find the true numbers of a made-up Arctic, and an order is as safe as stated in its new
-  years.
-- Reading the files, which includes finding the latest reading, and printing the report.
+  years. They also match plain versions to the last bit.
+- Reading the files, which includes finding the latest reading, and printing the report. The quick
+  reader for simple CSV is compared with the library's.
 
 Checked as it runs: the range of each number in the files, and that no winter burns more than 16
-million liters, near where a lane would stop counting whole liters.
+million liters, near where a lane would stop counting whole liters. A survey also checks that each
+winter that it runs in full was within its estimate's error, and that the winters that it dropped
+can't change an answer if theirs were too. If not, the school is surveyed again or gets a full run.
