@@ -67,9 +67,12 @@ fn ReadingRow.reading(self) -> Reading {
 pub data Numbered<T> { line: Int, row: T }
 
 type Listed = Map<Text, Numbered<SchoolRow>>
+type Listing = MapEntry<Text, Numbered<SchoolRow>>
 
 // Returns the schools in the order of schools.csv, or fails with the first mistake.
 pub fn read(files: Files) -> List<School> {
+  claim if succeeds { result.all(school => plan.is_current(school)) }
+
   listed = read_schools(files.schools)
   timetables = read_timetables(files.timetables, listed)
   readings = read_readings(files.readings, listed)
@@ -86,6 +89,8 @@ pub fn read_with_pieces(
   readings: ByName<Numbered<Reading>>,
   take weather: ByName<Daily>,
 ) -> List<School>? {
+  claim if result is some(found) { found.all(school => plan.is_current(school)) }
+
   listed = read_schools(schools) catch _ { return none }
   if readings.any((school, _) => not listed.has(school)) { return none }
   if has_a_day_twice(weather) { return none }
@@ -172,6 +177,21 @@ fn piece_text(header: [u8], lines: [u8]) -> Text? {
   concat([header, lines]).into_text()
 }
 
+// The tank that limits a school's order has the size that it's listed with, and the level and the
+// date of that school's latest reading.
+spec fn is_as_recorded(
+  school: School,
+  listing: Listing,
+  readings: ByName<Numbered<Reading>>,
+) -> Bool {
+  last_day = time.epoch_day(school.read_on)
+  school.name == listing.key
+    and school.tank.capacity == listing.value.row.tank_liters
+    and readings.get(listing.key) is some(own)
+    and own.all(reading => reading.row.day <= last_day)
+    and own.any(reading => reading.row.day == last_day and reading.row.level == school.tank.level)
+}
+
 fn put_together(
   listed: Listed,
   timetables: ByName<Session>,
@@ -179,28 +199,50 @@ fn put_together(
   ships: Map<Text, Ship>,
   take weather: ByName<Daily>,
 ) -> List<School> {
+  claim if succeeds {
+    result.size == listed.size and result.all(school => plan.is_current(school))
+  }
+
+  claim if succeeds {
+    every at, school in result { is_as_recorded(school, listed.entry_list()[at], readings) }
+  }
+
   communities = fit_communities(listed, ships, weather)
   parallel.map(listed.entry_list(), listing => {
-    MapEntry { key: name, value: entry } = listing
-    row = entry.row
-    sessions = timetables.get(name)
-      else fail Sheet.schools.mistake(entry.line, "{name} isn't in timetables.csv")
-    unsorted =
-      readings.get(name) else fail Sheet.schools.mistake(entry.line, "{name} isn't in readings.csv")
-    community = communities.get(row.community) else panic("each school's community was read")
-    history = unsorted.sorted_by(reading => reading.row.day)
-    latest = history[history.size - 1]
-    check_history(history, row.tank_liters)
-    check_latest(latest, community.ship)
-    School {
-      name,
-      community,
-      building: Building { day_celsius: row.day_c, night_celsius: row.night_c, sessions },
-      readings: history.map(reading => reading.row),
-      tank: Tank { capacity: row.tank_liters, level: latest.row.level },
-      read_on: latest.row.date(),
-    }
+    school_from(listing, timetables, readings, communities)
   })
+}
+
+fn school_from(
+  listing: Listing,
+  timetables: ByName<Session>,
+  readings: ByName<Numbered<Reading>>,
+  communities: Map<Text, Frozen<Community>>,
+) -> School {
+  claim if succeeds {
+    is_as_recorded(result, listing, readings) and plan.is_current(result)
+  }
+
+  MapEntry { key: name, value: entry } = listing
+  row = entry.row
+  sessions = timetables.get(name)
+    else fail Sheet.schools.mistake(entry.line, "{name} isn't in timetables.csv")
+  unsorted =
+    readings.get(name) else fail Sheet.schools.mistake(entry.line, "{name} isn't in readings.csv")
+  community = communities.get(row.community) else panic("each school's community was read")
+  history = unsorted.sorted_by(reading => reading.row.day)
+  latest = history[history.size - 1]
+  check_history(history, row.tank_liters)
+  check_latest(latest, community.ship)
+  proof time.date_round_trip_from_day(latest.row.day)
+  School {
+    name,
+    community,
+    building: Building { day_celsius: row.day_c, night_celsius: row.night_c, sessions },
+    readings: history.map(reading => reading.row),
+    tank: Tank { capacity: row.tank_liters, level: latest.row.level },
+    read_on: latest.row.date(),
+  }
 }
 
 fn each_row<T: csv.Csv + Owned>(sheet: Sheet, text: Str, handle: fn(Int, T) fails Mistake) {
@@ -283,7 +325,7 @@ fn check_history(history: [Numbered<Reading>], capacity: Liters) {
 // The free space is taken from the latest reading, so no ship may come between it and this one.
 fn check_latest(latest: Numbered<Reading>, ship: Ship) {
   days_to_ship = time.days_between(latest.row.date(), ship.due)
-  if 0 <= days_to_ship <= 366 { return }
+  if 0 <= days_to_ship <= outlook.max_days_to_ship { return }
   when = if days_to_ship < 0 { "after" } else { "over a year before" }
   fail Sheet.readings.mistake(
     latest.line,

@@ -59,12 +59,30 @@ pub fn rare_anomaly(ahead: Outlook) -> F32 {
 
 // Returns none if an estimate might overflow.
 pub fn Course.new(ahead: Outlook, warm: F32) -> Course? {
+  claim never panics
+
+  // There's a meter for each day that a plan asks about.
+  claim if result is some(made) {
+    ahead.month_starts.all(month => made.has_meter_on(month.day))
+      and made.has_meter_on(ahead.due_day)
+      and made.has_meter_on(ahead.next_due_day)
+  }
+
+  // An estimate only remembers `max_leg_days` of weather, so a longer leg would use the wrong
+  // days'.
+  claim if result is some(made) { made.legs.all(leg => leg.fits(ahead)) }
+
   limits = try Limits.new(ahead)
   days = List.filled_by(ahead.days.size, day => day_burn(ahead, day, limits.anomaly))
   var course = Course { days, warm }, start = 0, from = at_reading
 
-  ends = ahead.month_starts.map(month => month.day) + [ahead.due_day, ahead.next_due_day]
-  for end in ends.sorted() {
+  ends = leg_ends(ahead)
+  for at, end in ends {
+    invariant start == (if at == 0 { 0 } else { ends[at - 1] }) and course.marks <= at + 1
+    invariant course.days.size == ahead.days.size and course.slips.size == course.legs.size
+    invariant every done in 0..at { course.has_meter_on(ends[done]) }
+    invariant course.legs.all(leg => leg.fits(ahead))
+
     if end == start { continue }
     (shortcut, rounding) = course.add_shortcut(start, end, limits.anomaly)
     leg = Leg { start, end, from, to: Mark(course.marks), kind: :whole(shortcut) }
@@ -76,6 +94,34 @@ pub fn Course.new(ahead: Outlook, warm: F32) -> Course? {
   course.at_next_ship =
     course.add_wait(ahead.next_due_day, ahead, limits, late => :until_next_ship(late))
   if course.slips.all(slip => slip.ceiling < 1e30) { course } else { none }
+}
+
+fn leg_ends(ahead: Outlook) -> List<Size> {
+  claim never panics
+  claim result.size <= 29 and result.all(end => end <= ahead.next_due_day)
+  claim ahead.month_starts.all(month => result.has(month.day))
+  claim result.has(ahead.due_day) and result.has(ahead.next_due_day)
+  claim result[0] <= 31 and every at in 1..result.size { 0 <= result[at] - result[at - 1] <= 31 }
+
+  ends = ahead.month_starts.map(month => month.day) + [ahead.due_day, ahead.next_due_day]
+  in_order = ends.sorted()
+  prove ahead.month_starts.all(month => in_order.has(month.day))
+  prove in_order.all(end => end <= ahead.next_due_day)
+  prove every at in 1..in_order.size { in_order[at] - in_order[at - 1] <= 31 } by {
+    outlook.a_month_soon_starts(ahead.month_starts, ahead.next_due_day, in_order[at - 1])
+    prove in_order[at] <= ahead.next_due_day
+    prove every end in in_order { end <= in_order[at - 1] or end >= in_order[at] }
+  }
+
+  in_order
+}
+
+spec fn Leg.fits(self, ahead: Outlook) -> Bool {
+  @start < @end <= ahead.days.size and @end - @start <= max_leg_days
+}
+
+pub spec fn Course.has_meter_on(self, day: Int) -> Bool {
+  day == 0 or @legs.any(leg => leg.end == day)
 }
 
 // The meter at the start of the first day, of a month, or of a day that a ship is due.

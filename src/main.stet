@@ -34,6 +34,8 @@ fn read_sheet(folder: Path, sheet: Sheet) -> Text { io.read_text(path_of(folder,
 
 // Returns none if anything is wrong or unusual.
 fn read_in_pieces(folder: Path) -> List<School>? {
+  claim if result is some(schools) { schools.all(school => plan.is_current(school)) }
+
   {
     board.read_with_pieces(
       read_sheet(folder, :schools),
@@ -48,6 +50,8 @@ fn read_in_pieces(folder: Path) -> List<School>? {
 }
 
 fn read_board(folder: Path) -> List<School> {
+  claim if succeeds { result.all(school => plan.is_current(school)) }
+
   read_in_pieces(folder) else board.read(board.Files {
     schools: read_sheet(folder, :schools),
     timetables: read_sheet(folder, :timetables),
@@ -61,6 +65,12 @@ type Fitted = site(Site) | unfit(CannotPlan)
 
 // Returns the sites before the first school that can't be fitted, and why that one can't.
 fn fit_all(take schools: List<School>) -> (List<Site>, CannotPlan?) {
+  proved require schools.all(school => plan.is_current(school))
+
+  // Each site is its own school's, and none is left out without a reason.
+  claim result.0.size <= schools.size and (result.1 is none) == (result.0.size == schools.size)
+  claim every at, site in result.0 { plan.is_site_of(site, schools[at]) }
+
   fitted = parallel.map(schools, school => {
     Fitted.site(Site.new(school) catch unfit {
       return Fitted.unfit(CannotPlan { school: school.name, reason: unfit.message })

@@ -15,7 +15,12 @@ pub type DueDate = Date where it.year <= 9997, "must be before the year 9998"
 // Next year's ship is due on the same date, and is as likely to be late.
 pub data Ship { due: DueDate, late_percent: Percent, max_days_late: DaysLate }
 
-pub fn Ship.next_due(self) -> Date { @due.plus_months(12) else panic("a DueDate leaves room") }
+pub fn Ship.next_due(self) -> Date {
+  claim 365 <= days_from(@due, result) <= 366
+
+  proof time.year_length(@due.year)
+  @due.plus_months(12) else panic("a DueDate leaves room")
+}
 
 // A short delay is likelier than a long one.
 fn Ship.draw_delay(self, edit rng: random.Rng) -> DaysLate {
@@ -27,16 +32,112 @@ pub data Day { mean: F32, spread: F32, open_share: F32 }
 
 pub data MonthStart { date: Date, day: Size }
 
-pub data Outlook {
-  days: List<Day>,                 // enough for the latest that next year's ship can be
-  month_starts: List<MonthStart>,  // those after the reading, and before next year's ship is due
-  ship: Ship,
-  due_day: Size,
-  next_due_day: Size,
-  day_celsius: F32,
-  night_celsius: F32,
-  heating: Heating,
-  anomalies: Anomalies,
+// A school's latest reading is at most this many days before its ship is due.
+pub const max_days_to_ship = 366
+
+pub type Outlook {
+  pub days: List<Day>,  // enough for the latest that next year's ship can be
+  pub readonly read_on: Date,
+  pub readonly month_starts: List<MonthStart>,  // after the reading, and before `next_due_day`
+  pub readonly ship: Ship,
+  pub readonly due_day: Size,
+  pub readonly next_due_day: Size,
+  pub day_celsius: F32,
+  pub night_celsius: F32,
+  pub heating: Heating,
+  pub anomalies: Anomalies,
+} where days.size == next_due_day + ship.max_days_late
+  claim @due_day == days_from(@read_on, @ship.due) and @due_day <= max_days_to_ship
+  claim 365 <= @next_due_day - @due_day <= 366
+
+  // A month's date and its place among the days agree.
+  claim every month in @month_starts {
+    month.date.day == 1 and month.day == days_from(@read_on, month.date)
+  }
+
+  claim are_months_until(@month_starts, @next_due_day)
+
+pub spec fn days_from(since: Date, to: Date) -> Int { time.epoch_day(to) - time.epoch_day(since) }
+
+// They're in order between day 0 and `end`, and none of those is over a month from the next.
+pub spec fn are_months_until(months: [MonthStart], end: Int) -> Bool {
+  1 <= months.size <= 27
+    and months[0].day <= 31
+    and end - months[months.size - 1].day <= 31
+    and (every month in months { 0 < month.day < end })
+    and every at in 1..months.size { 28 <= months[at].day - months[at - 1].day <= 31 }
+}
+
+pub proof fn a_month_soon_starts(months: [MonthStart], end: Int, day: Int) {
+  require are_months_until(months, end), day >= 0
+  claim end <= day + 31 or months.any(month => day < month.day <= day + 31)
+
+  if months.find_where(month => month.day > day) is some(at) { prove months[at].day <= day + 31 }
+}
+
+spec fn date_after(start: Date, days: Int) -> Date {
+  time.date_of_epoch_day(time.epoch_day(start) + days)
+}
+
+proof fn tomorrow_follows(start: Date, day: Int) {
+  require 0 <= day, time.epoch_day(start) + day < 2_932_896
+
+  spec today = date_after(start, day)
+  spec tomorrow = date_after(start, day + 1)
+  claim tomorrow.day == today.day + 1 or (tomorrow.day == 1 and today.day >= 28)
+
+  time.epoch_day_round_trip(start)
+  time.date_round_trip_from_day(time.epoch_day(start) + day)
+  if today.day < time.month_length(today.year, today.month) {
+    time.epoch_day_round_trip(Date { ..today, day: today.day + 1 })
+  } else if today.month < 12 {
+    time.epoch_day_round_trip(Date { year: today.year, month: today.month + 1, day: 1 })
+  } else {
+    time.year_length(today.year)
+    time.epoch_day_round_trip(Date { year: today.year + 1, month: 1, day: 1 })
+  }
+}
+
+fn month_starts_until(start: Date, end: Size) -> List<MonthStart> {
+  proved require 365 <= end <= 732, time.epoch_day(start) + end <= 2_932_896
+  claim are_months_until(result, end)
+  claim every month in result {
+    month.date.day == 1 and month.day == days_from(start, month.date)
+  }
+
+  // None is left out.
+  claim every day in 1..end {
+    if date_after(start, day).day == 1 { result.any(month => month.day == day) }
+  }
+
+  var months = List<MonthStart>()
+  proof time.epoch_day_round_trip(start)
+  for day in 1..end {
+    spec yesterday = date_after(start, day - 1)
+
+    invariant if months.last() is some(last) {
+      yesterday.day == day - last.day and months[0].day <= 31 and last.day > 28 * (months.size - 1)
+    } else {
+      yesterday.day >= day
+    }
+
+    invariant every month in months { 0 < month.day < day }
+    invariant every month in months {
+      month.date.day == 1 and month.day == days_from(start, month.date)
+    }
+
+    invariant every at in 1..months.size { 28 <= months[at].day - months[at - 1].day <= 31 }
+    invariant every past in 1..day {
+      if date_after(start, past).day == 1 { months.any(month => month.day == past) }
+    }
+
+    proof tomorrow_follows(start, day - 1)
+    proof time.date_round_trip_from_day(time.epoch_day(start) + day)
+    date = start.plus_days(day) else panic("a DueDate leaves room")
+    if date.day == 1 { months.push(MonthStart { date, day }) }
+  }
+
+  months
 }
 
 pub fn Outlook.new(
@@ -46,21 +147,28 @@ pub fn Outlook.new(
   fitted: Heating,
   local: Climate,
 ) -> Outlook {
-  require start <= ship.due
+  proved require 0 <= days_from(start, ship.due) <= max_days_to_ship
+  claim result.read_on == start and result.ship == ship
+  claim result.next_due_day == days_from(start, ship.next_due())
 
+  // Every month that begins before next year's ship is due is listed.
+  claim every day in 1..result.next_due_day {
+    if date_after(start, day).day == 1 { result.month_starts.any(month => month.day == day) }
+  }
+
+  proof time.epoch_day_round_trip(ship.next_due())
   next_due_day = time.days_between(start, ship.next_due())
-  var days = List<Day>(), month_starts = List<MonthStart>()
-  for day in 0..next_due_day + ship.max_days_late {
+  days = List.filled_by(next_due_day + ship.max_days_late, day => {
     date = start.plus_days(day) else panic("a DueDate leaves room")
     normal = local.normal(date)
     open_share = F32(building.open_share(date))
-    days.push(Day { mean: F32(normal.mean), spread: F32(normal.spread), open_share })
-    if date.day == 1 and 0 < day < next_due_day { month_starts.push(MonthStart { date, day }) }
-  }
+    Day { mean: F32(normal.mean), spread: F32(normal.spread), open_share }
+  })
 
   Outlook {
     days,
-    month_starts,
+    read_on: start,
+    month_starts: month_starts_until(start, next_due_day),
     ship,
     due_day: time.days_between(start, ship.due),
     next_due_day,

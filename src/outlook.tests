@@ -14,6 +14,19 @@ test "a ship can be due on a leap day, or near the end of the calendar" {
   expect (ahead.due_day, ahead.next_due_day) == (0, 365)
 }
 
+type DaysToShip = Int where 0 <= it <= max_days_to_ship
+
+test "the months are those of the calendar, whenever the reading is" (
+  later: u16,
+  days: DaysToShip,
+) {
+  start = date("2027-01-31").plus_days(later) else panic("it's in range")
+  ship = Ship { ..made_up.ship(), due: start.plus_days(days) else panic("it's in range") }
+  dates = start.through(ship.next_due())
+  firsts = dates[1..dates.size - 1].filter(day => day.day == 1)
+  expect true_outlook(start, ship).month_starts.map(month => dates[month.day]) == firsts
+}
+
 test "each ship is late as often as the board says, and no later than it says" {
   ahead = true_outlook(date("2027-07-01"), made_up.ship())
   winters = List.filled_by(4000, winter => ahead.luck(1, winter))

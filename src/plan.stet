@@ -22,15 +22,30 @@ pub data School {
 }
 
 // All that's needed of a school once it's been fitted, so that its records can be dropped.
-pub data Site { name: Text, tank: Tank, read_on: Date, fit: Fit, ahead: Outlook }
+pub data Site { name: Text, tank: Tank, fit: Fit, ahead: Outlook }
+
+pub spec fn is_site_of(site: Site, school: School) -> Bool {
+  site.name == school.name
+    and site.tank == school.tank
+    and site.ahead.read_on == school.read_on
+    and site.ahead.ship == school.community.ship
+}
+
+// The ship is due within a year of the latest reading, and not before it.
+pub spec fn is_current(school: School) -> Bool {
+  0 <= outlook.days_from(school.read_on, school.community.ship.due) <= outlook.max_days_to_ship
+}
 
 pub fn Site.new(school: School) -> Site {
+  proved require is_current(school)
+  claim if succeeds { is_site_of(result, school) }
+
   place = school.community
 
   // allow(slow-guard): the order of the readings is checked once for each school.
   fit = heating.fit(school.building, school.readings, place.weather, place.climate)
   ahead = Outlook.new(school.read_on, place.ship, school.building, fit.heating, place.climate)
-  Site { name: school.name, tank: school.tank, read_on: school.read_on, fit, ahead }
+  Site { name: school.name, tank: school.tank, fit, ahead }
 }
 
 pub data Settings { tolerance: Percent, warning_tolerance: Percent, winters: Winters, seed: Int }

@@ -79,7 +79,7 @@ fn facts(site: Site, made: Plan, tolerance: Percent) -> Text {
   var rows: List<List<Text>> = [
     ["School", site.name],
     ["Order", "{liters(placed.liters)} L, on the ship that's due {ship.due}"],
-    ["Tank", "{liters(tank.level)} of {liters(tank.capacity)} L on {site.read_on}"],
+    ["Tank", "{liters(tank.level)} of {liters(tank.capacity)} L on {site.ahead.read_on}"],
     ["Heat loss", "{heat_loss} L a degree-day, plus {base_load} L a day"],
     ["Fit", "{error}% error, from {fit.days_used} days of readings{skipped}"],
     [

@@ -67,7 +67,6 @@ fn any_site(edit rng: random.Rng, local: Climate, ship: Ship) -> Site {
   Site {
     name: "{heat_loss}",
     tank: Tank { capacity: i32(capacity), level: i32(rng.below(capacity / [1, 4][rng.below(2)])) },
-    read_on,
     fit: Fit { heating: fitted, days_used: 1000, days_skipped: 0 },
     ahead: Outlook.new(read_on, ship, building, fitted, local),
   }
