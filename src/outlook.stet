@@ -202,6 +202,13 @@ pub data Luck {
 
 // A winter's luck depends only on the seed and its number, and not on which lane runs it.
 pub fn Outlook.luck(self, seed: Int, winter: Int) -> Luck {
+  claim never panics
+  claim terminates
+
+  // Neither ship is early, or later than the board says.
+  claim 0 <= result.ship_day - @due_day <= @ship.max_days_late
+  claim 0 <= result.next_ship_day - @next_due_day <= @ship.max_days_late
+
   var rng = random.stream(seed, winter)
   (spell, year) = rng.normal32_pair()
   (misfit, _) = rng.normal32_pair()

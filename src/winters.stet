@@ -1,10 +1,11 @@
 // Runs a school's winters side by side, one in each SIMD lane. The lanes only meter what's burned,
 // which is the same whatever the order, so one run can answer for every order and tolerance.
 //
-// plain.tests runs the same winters one at a time. Floats round by the order of their operations,
-// so a change to the arithmetic here has to be made there too.
+// They're proved to burn what plain_run.stet says. Floats round by the order of their operations,
+// so a change to the arithmetic here has to be made there, and in plain.tests.
 import ./fuel { Burn, Liters, max_liters }
 import ./outlook { Luck, Outlook, mean_of_four_bytes }
+import ./plain_run { Winter, morning }
 import ./risk { Winters }
 
 const lanes = 16
@@ -27,17 +28,55 @@ pub fn Meters.burn(self, winter: Int) -> Burn {
 // A winter burned more than `max_liters`.
 pub data TooMuchFuel {}
 
+// They're the meters of a plain run of each of the first `count` winters.
+pub spec fn Meters.are_plain(self, ahead: Outlook, count: Int, seed: Int) -> Bool {
+  @at_ship.size == count
+    and @at_next_ship.size == count
+    and @at_month_starts.size == ahead.month_starts.size
+    and (every at, liters in @at_ship { liters == plain_run.winter(ahead, seed, at).by_ship() })
+    and (every at, liters in @at_next_ship {
+      liters == plain_run.winter(ahead, seed, at).by_next_ship()
+    })
+    and every month, start in ahead.month_starts {
+      are_plain_by_day(@at_month_starts[month], start.day, ahead, count, seed)
+    }
+}
+
+pub spec fn are_plain_by_day(
+  meters: [Liters],
+  day: Int,
+  ahead: Outlook,
+  count: Int,
+  seed: Int,
+) -> Bool {
+  meters.size == count
+    and every at, liters in meters { liters == plain_run.winter(ahead, seed, at).by_day(day) }
+}
+
 pub fn simulate(ahead: Outlook, count: Winters, seed: Int) -> Meters {
+  claim if succeeds { result.are_plain(ahead, count, seed) }
+
   var meters = Meters {
     at_ship: [],
     at_next_ship: [],
     at_month_starts: ahead.month_starts.map(_ => List<Liters>()),
   }
 
-  for first in 0..count by lanes {
+  var first = 0
+  while first < count {
+    invariant 0 <= first <= count and meters.are_plain(ahead, first, seed)
+
     used = min(lanes, count - first)
-    var batch = Batch.new(used, k => ahead.luck(seed, first + k))
+    var batch = Batch.new(used, ahead, seed, k => first + k)
+    spec lucks = batch.lucks
     for month, start in ahead.month_starts {
+      invariant identical(batch.lucks, lucks) and batch.is_plain(ahead)
+      invariant meters.at_month_starts.size == ahead.month_starts.size
+      invariant every at, other in ahead.month_starts {
+        done = if at < month { first + used } else { first }
+        are_plain_by_day(meters.at_month_starts[at], other.day, ahead, done, seed)
+      }
+
       batch.run_until(start.day, ahead)
       read_meters(batch.meter[..used], edit meters.at_month_starts[month])
     }
@@ -45,6 +84,7 @@ pub fn simulate(ahead: Outlook, count: Winters, seed: Int) -> Meters {
     batch.run_until(last_of(batch.next_ship_day), ahead)
     read_meters(batch.meter_at_ship[..used], edit meters.at_ship)
     read_meters(batch.meter[..used], edit meters.at_next_ship)
+    first += used
   }
 
   meters
@@ -60,29 +100,76 @@ pub type Start =
 
 pub type End = day(Size) | ship | next_ship
 
-// The liters that each of these winters burns in one stretch. If that ends before the order is in
-// use, they're below zero by what the tank still has of its own.
+// What a plain run burns in it. If it ends before the order is in use, that's below zero by what
+// the tank still has of its own.
+pub spec fn Stretch.liters(self, winter: Winter) -> Int {
+  last_day: Int = match @end {
+    :day(day) => min(day, winter.luck.next_ship_day)
+    :ship => winter.luck.ship_day
+    :next_ship => winter.luck.next_ship_day
+  }
+
+  winter.by_day(last_day) - match @start {
+    :day(day) => winter.by_day(min(day, winter.luck.next_ship_day))
+    :order_in_use(level) => max(level, winter.by_day(min(last_day, winter.luck.ship_day)))
+  }
+}
+
+// The liters that each of these winters burns in one stretch.
 pub fn measure(ahead: Outlook, stretch: Stretch, numbers: [u32], seed: Int) -> List<i32> {
+  claim if succeeds { result.size == numbers.size }
+  claim if succeeds {
+    every at, number in numbers {
+      result[at] == stretch.liters(plain_run.winter(ahead, seed, number))
+    }
+  }
+
   var burned = List<i32>()
-  for some_numbers in numbers.chunks(lanes) {
-    var batch = Batch.new(some_numbers.size, k => ahead.luck(seed, some_numbers[k]))
-    if stretch.start is :day(day) { batch.run_until(day, ahead) }
-    at_start = copy batch.meter
-    match stretch.end {
-      :day(day) => batch.run_until(day, ahead)
-      :ship => batch.run_until(last_of(batch.ship_day), ahead)
-      :next_ship => batch.run_until(last_of(batch.next_ship_day), ahead)
+  while burned.size < numbers.size {
+    invariant burned.size <= numbers.size
+    invariant every at, liters in burned {
+      liters == stretch.liters(plain_run.winter(ahead, seed, numbers[at]))
     }
 
-    for k in 0..some_numbers.size {
-      before = match stretch.start {
-        :day(_) => read_meter(at_start[k])
-        :order_in_use(level) => max(level, read_meter(batch.meter_at_ship[k]))
-      }
+    some_numbers = numbers[burned.size..].first_items(lanes)
+    burned.append(measure_batch(ahead, stretch, some_numbers, seed))
+  }
 
-      after = if stretch.end is :ship { batch.meter_at_ship[k] } else { batch.meter[k] }
-      burned.push(read_meter(after) - before)
+  burned
+}
+
+fn measure_batch(ahead: Outlook, stretch: Stretch, some_numbers: [u32], seed: Int) -> List<i32> {
+  require some_numbers.size <= lanes
+  claim if succeeds { result.size == some_numbers.size }
+  claim if succeeds {
+    every at, number in some_numbers {
+      result[at] == stretch.liters(plain_run.winter(ahead, seed, number))
     }
+  }
+
+  var burned = List<i32>()
+  var batch = Batch.new(some_numbers.size, ahead, seed, k => some_numbers[k])
+  if stretch.start is :day(day) { batch.run_until(day, ahead) }
+  at_start = copy batch.meter
+  match stretch.end {
+    :day(day) => batch.run_until(day, ahead)
+    :ship => batch.run_until(last_of(batch.ship_day), ahead)
+    :next_ship => batch.run_until(last_of(batch.next_ship_day), ahead)
+  }
+
+  for k in 0..some_numbers.size {
+    invariant burned.size == k
+    invariant every at, liters in burned {
+      liters == stretch.liters(plain_run.winter(ahead, seed, some_numbers[at]))
+    }
+
+    before = match stretch.start {
+      :day(_) => read_meter(at_start[k])
+      :order_in_use(level) => max(level, read_meter(batch.meter_at_ship[k]))
+    }
+
+    after = if stretch.end is :ship { batch.meter_at_ship[k] } else { batch.meter[k] }
+    burned.push(read_meter(after) - before)
   }
 
   burned
@@ -103,12 +190,59 @@ data Batch {
   next_ship_day: [i32; lanes] = [0; lanes],
   meter: [F32; lanes] = [0.0; lanes],
   meter_at_ship: [F32; lanes] = [0.0; lanes],
+  lucks: ProofOnly<List<Luck>> = proof_only([]),  // one for each lane that has a winter
 }
 
-fn Batch.new(used: Int, luck_in_lane: fn(Int) -> Luck) -> Batch {
+// The lane holds this winter as a plain run has it today, with each meter stopped by its ship.
+spec fn Batch.has_winter(self, k: Int, luck: Luck, ahead: Outlook) -> Bool {
+  0 <= k < lanes
+    and @has_luck(k, luck)
+    and is_lane(@counter[k], @spell[k], @meter[k], @meter_at_ship[k], ahead, luck, @today)
+}
+
+spec fn Batch.has_luck(self, k: Int, luck: Luck) -> Bool {
+  0 <= k < lanes
+    and identical(@year_offset[k], luck.year_offset)
+    and identical(@heat_loss[k], luck.heat_loss)
+    and identical(@base_load[k], luck.base_load)
+    and @ship_day[k] == luck.ship_day
+    and @next_ship_day[k] == luck.next_ship_day
+    and 0 <= luck.ship_day <= luck.next_ship_day
+}
+
+spec fn is_lane(
+  counter: u32,
+  spell: F32,
+  meter: F32,
+  meter_at_ship: F32,
+  ahead: Outlook,
+  luck: Luck,
+  today: Int,
+) -> Bool {
+  counter == morning(ahead, luck, today).counter
+    and identical(spell, morning(ahead, luck, today).spell)
+    and identical(meter, morning(ahead, luck, min(today, luck.next_ship_day)).meter)
+    and identical(meter_at_ship, morning(ahead, luck, min(today, luck.ship_day)).meter)
+}
+
+spec fn Batch.is_plain(self, ahead: Outlook) -> Bool {
+  @lucks.size <= lanes and every k, luck in @lucks { @has_winter(k, luck, ahead) }
+}
+
+fn Batch.new(used: Size, ahead: Outlook, seed: Int, winter_in_lane: fn(Int) -> Int) -> Batch {
+  require used <= lanes
+  claim result.today == 0 and result.lucks.size == used and result.is_plain(ahead)
+  claim every k, luck in result.lucks { identical(luck, ahead.luck(seed, winter_in_lane(k))) }
+
   var batch = Batch {}
   for k in 0..used {
-    luck = luck_in_lane(k)
+    invariant batch.today == 0 and batch.lucks.size == k and batch.is_plain(ahead)
+    invariant every at, luck in batch.lucks {
+      identical(luck, ahead.luck(seed, winter_in_lane(at)))
+    }
+
+    luck = ahead.luck(seed, winter_in_lane(k))
+    batch.lucks = proof_only(batch.lucks + [luck])
     batch.counter[k] = luck.counter
     batch.spell[k] = luck.spell
     batch.year_offset[k] = luck.year_offset
@@ -124,6 +258,8 @@ fn Batch.new(used: Int, luck_in_lane: fn(Int) -> Luck) -> Batch {
 // The hot loop. A lane whose next ship has come keeps running with its meter stopped.
 simd fn Batch.run_until(edit self, end: Size, ahead: Outlook) {
   require @today <= end <= ahead.days.size
+  proved require @is_plain(ahead)
+  claim @today == end and identical(@lucks, old @lucks) and @is_plain(ahead)
   claim never allocates
 
   (persistence, shock_scale) = (F32(ahead.anomalies.persistence), ahead.shock_scale())
@@ -132,9 +268,18 @@ simd fn Batch.run_until(edit self, end: Size, ahead: Outlook) {
   // Local rows stay in registers.
   var counter = @counter, spell = @spell, meter = @meter, meter_at_ship = @meter_at_ship
   for at in @today..end {
+    invariant every lane, luck in @lucks {
+      is_lane(counter[lane], spell[lane], meter[lane], meter_at_ship[lane], ahead, luck, at)
+    }
+
     (today, day) = (i32(at), ahead.days[at])
     closed_share = 1.0 - day.open_share
     for k in 0..lanes {
+      invariant every lane, luck in @lucks {
+        reached = if lane < k { at + 1 } else { at }
+        is_lane(counter[lane], spell[lane], meter[lane], meter_at_ship[lane], ahead, luck, reached)
+      }
+
       counter[k] = counter[k] +% counter_step
       spell[k] = persistence * spell[k] + shock_scale * F32(shock(counter[k]))
       outside = day.mean + day.spread * (spell[k] + @year_offset[k])
@@ -152,6 +297,8 @@ simd fn Batch.run_until(edit self, end: Size, ahead: Outlook) {
 
 // Scrambles the counter with the lowbias32 hash, and adds up the four bytes.
 pub inline fn shock(counter: u32) -> i32 {
+  claim result == plain_run.shock(counter)
+
   var bits = (counter ^ (counter >> 16)) *% 0x7feb_352d
   bits = (bits ^ (bits >> 15)) *% 0x846c_a68b
   bits ^= bits >> 16
@@ -168,5 +315,9 @@ inline fn degrees_below(inside: F32, outside: F32) -> F32 {
 fn read_meter(meter: F32) -> Liters { i32(meter.to_int(0, max_liters) else fail TooMuchFuel {}) }
 
 fn read_meters(row: [F32], edit readings: List<Liters>) {
+  claim if succeeds {
+    readings == old readings + row.map(meter => plain_run.shown(meter))
+  }
+
   for meter in row { readings.push(read_meter(meter)) }
 }
