@@ -24,7 +24,7 @@ pub data Heating {
   heat_loss: F64,  // liters for each degree-day
   base_load: F64,  // liters a day in any weather, as for hot water
   error: F64,      // the standard error of a year's burn, as a share of it
-}
+} where not (heat_loss < 0.0 or base_load < 0.0)
 
 // `days_skipped` lie between readings, but had too little weather to be used.
 pub data Fit { heating: Heating, days_used: Int, days_skipped: Int }

@@ -28,7 +28,7 @@ fn Ship.draw_delay(self, edit rng: random.Rng) -> DaysLate {
   1 + min(rng.below(@max_days_late), rng.below(@max_days_late))
 }
 
-pub data Day { mean: F32, spread: F32, open_share: F32 }
+pub data Day { mean: F32, spread: F32, open_share: F32 } where 0.0 <= open_share <= 1.0
 
 pub data MonthStart { date: Date, day: Size }
 
@@ -205,6 +205,8 @@ pub fn Outlook.luck(self, seed: Int, winter: Int) -> Luck {
   claim never panics
   claim terminates
 
+  claim not (result.heat_loss < 0.0) and not (result.base_load < 0.0)
+
   // Neither ship is early, or later than the board says.
   claim 0 <= result.ship_day - @due_day <= @ship.max_days_late
   claim 0 <= result.next_ship_day - @next_due_day <= @ship.max_days_late
@@ -215,6 +217,8 @@ pub fn Outlook.luck(self, seed: Int, winter: Int) -> Luck {
 
   // The building may burn more or less than its fit says, but it can't make fuel.
   thirst = max(1.0 + F32(@heating.error) * misfit, 0.0)
+  proof scaling_keeps_sign(@heating.heat_loss, 1.0 + F32(@heating.error) * misfit)
+  proof scaling_keeps_sign(@heating.base_load, 1.0 + F32(@heating.error) * misfit)
   Luck {
     counter: u32(rng.next() >> 32),
     spell: F32(@anomalies.spell_spread) * spell,
@@ -224,4 +228,9 @@ pub fn Outlook.luck(self, seed: Int, winter: Int) -> Luck {
     ship_day: i32(@due_day + @ship.draw_delay(edit rng)),
     next_ship_day: i32(@next_due_day + @ship.draw_delay(edit rng)),
   }
+}
+
+proof fn scaling_keeps_sign(amount: F64, factor: F32) {
+  require not (amount < 0.0)
+  claim not (F32(amount) * max(factor, 0.0) < 0.0)
 }
