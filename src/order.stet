@@ -9,16 +9,43 @@ pub data Order {
   risk_after_ship: Risk,
 }
 
-spec fn winters_short(tank: Tank, burns: [Burn], liters: Int) -> Int {
+pub spec fn winters_short(tank: Tank, burns: [Burn], liters: Int) -> Int {
   burns.count(burn => tank.need(burn) > liters)
 }
 
-spec fn is_tolerated(short: Int, winters: Int, tolerance: Percent) -> Bool {
+pub spec fn is_tolerated(short: Int, winters: Int, tolerance: Percent) -> Bool {
   short * 10_000 <= tolerance.units * winters
+}
+
+pub spec fn needs(tank: Tank, burns: [Burn]) -> List<Int> {
+  burns.map(burn => Int(tank.need(burn)))
+}
+
+pub spec fn is_decided(placed: Order, tank: Tank, burns: [Burn], tolerance: Percent) -> Bool {
+  risk.is_least_enough(placed.wanted, needs(tank, burns), tolerance)
+    and placed.liters == min(placed.wanted, tank.capacity - tank.level)
+    and placed.risk_before_ship.short == burns.count(burn => burn.before_ship > tank.level)
+    and placed.risk_after_ship.short == winters_short(tank, burns, placed.liters)
+    and placed.risk_before_ship.winters == burns.size
+    and placed.risk_after_ship.winters == burns.size
+}
+
+pub proof fn there_is_one_order(
+  one: Order,
+  other: Order,
+  tank: Tank,
+  burns: [Burn],
+  tolerance: Percent,
+) {
+  require is_decided(one, tank, burns, tolerance), is_decided(other, tank, burns, tolerance)
+  claim one == other
+
+  risk.one_amount_is_least(one.wanted, other.wanted, needs(tank, burns), tolerance)
 }
 
 pub fn decide(tank: Tank, burns: [Burn], tolerance: Percent) -> Order {
   require 1 <= burns.size <= max_winters
+  claim is_decided(result, tank, burns, tolerance)
 
   // An order never exceeds the tank's free space.
   claim tank.level + result.liters <= tank.capacity
@@ -38,14 +65,14 @@ pub fn decide(tank: Tank, burns: [Burn], tolerance: Percent) -> Order {
   claim burns.count(burn => tank.balance(result.liters, burn).emergency > 0)
     <= result.risk_before_ship.short + result.risk_after_ship.short
 
-  needs = burns.map(burn => tank.need(burn))
-  wanted = risk.least_enough(needs, tolerance)
+  needed = burns.map(burn => tank.need(burn))
+  wanted = risk.least_enough(needed, tolerance)
   liters = min(wanted, tank.free_space())
   Order {
     liters,
     wanted,
     risk_before_ship: risk.with_liters(tank.level, burns.map(burn => burn.before_ship)),
-    risk_after_ship: risk.with_liters(liters, needs),
+    risk_after_ship: risk.with_liters(liters, needed),
   }
 }
 

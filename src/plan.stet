@@ -5,7 +5,9 @@ import ./fuel { Balance, Burn, Liters, Tank }
 import ./heating { Building, Fit, Reading }
 import ./order { Order }
 import ./outlook { Outlook, Ship }
+import ./plain_run
 import ./risk { Percent, Winters }
+import ./rules
 import ./winters { Meters }
 
 // The weather is in order of date.
@@ -65,67 +67,62 @@ pub data Plan { order: Order, months: List<Month>, balances: List<(Sample, Balan
 // A school's simulated winters. No tolerance goes into them, so every tolerance gets the same ones.
 data Forecast { meters: Meters, burns: List<Burn> }
 
-fn forecast(site: Site, count: Winters, seed: Int) -> Forecast {
-  claim if succeeds { result.burns.size == count }
+fn forecast(site: Site, settings: Settings) -> Forecast {
+  claim if succeeds {
+    result.meters.are_plain(site.ahead, settings.winters, settings.seed)
+  }
 
-  meters = winters.simulate(site.ahead, count, seed)
-  Forecast { burns: List.filled_by(count, winter => meters.burn(winter)), meters }
+  claim if succeeds { result.burns == rules.burns(site, settings) }
+
+  meters = winters.simulate(site.ahead, settings.winters, settings.seed)
+  Forecast { burns: List.filled_by(settings.winters, winter => meters.burn(winter)), meters }
 }
 
 pub fn make(site: Site, settings: Settings) -> Plan {
   claim if succeeds { site.tank.level + result.order.liters <= site.tank.capacity }
+  claim if succeeds { rules.is_plan_for(result, site, settings) }
 
-  claim if succeeds {
-    result.order == order.decide(
-      site.tank,
-      forecast(site, settings.winters, settings.seed).burns,
-      settings.tolerance,
-    )
-  }
-
-  Forecast { meters, burns } = forecast(site, settings.winters, settings.seed)
+  Forecast { meters, burns } = forecast(site, settings)
   placed = order.decide(site.tank, burns, settings.tolerance)
-
-  var months = List<Month>()
-  for month, start in site.ahead.month_starts {
-    is_before_ship = start.day < site.ahead.due_day
-    so_far = meters.at_month_starts[month]
-    at_relief = if is_before_ship { meters.at_ship[..] } else { meters.at_next_ship[..] }
-    delivered: Liters = if is_before_ship { 0 } else { placed.liters }
-    months.push(Month {
-      date: start.date,
-      is_before_ship,
-      warn_below: warning_level(so_far, at_relief, settings.warning_tolerance),
-      typical_level: typical_level(site.tank, delivered, so_far, meters),
-    })
-  }
-
-  balances = Sample.all.map(sample => {
-    (sample, site.tank.balance(placed.liters, burns[sample.winter(meters)]))
+  months = List.filled_by(site.ahead.month_starts.size, at => {
+    month_from(meters, at, placed.liters, site, settings)
   })
 
+  balances = Sample.all.map(sample => (sample, sample.books(meters, placed.liters, site, settings)))
   Plan { order: placed, months, balances }
 }
 
-// This covers the simulation too, where order.stet's lemma takes the winters as given.
-pub proof fn lower_tolerance_never_plans_less(site: Site, settings: Settings, lower: Percent) {
-  require lower <= settings.tolerance
+fn month_from(meters: Meters, at: Size, ordered: Liters, site: Site, settings: Settings) -> Month {
+  proved require meters.are_plain(site.ahead, settings.winters, settings.seed)
+  require at < site.ahead.month_starts.size
+  claim rules.is_month_for(result, site.ahead.month_starts[at].date, ordered, site, settings)
 
-  spec stricter = Settings { ..settings, tolerance: lower }
-  spec are_planned = forecast(site, settings.winters, settings.seed) returns _
-    and make(site, stricter) succeeds
-    and make(site, settings) succeeds
-  claim if are_planned {
-    make(site, stricter).order.liters >= make(site, settings).order.liters
+  (start, so_far) = (site.ahead.month_starts[at], meters.at_month_starts[at])
+  is_before_ship = start.day < site.ahead.due_day
+  at_relief = if is_before_ship { meters.at_ship[..] } else { meters.at_next_ship[..] }
+  delivered: Liters = if is_before_ship { 0 } else { ordered }
+  prove every winter in 0..settings.winters {
+    run = plain_run.winter(site.ahead, settings.seed, winter)
+    run.by_day(min(start.day, run.luck.ship_day)) == min(so_far[winter], meters.at_ship[winter])
+  } by {
+    ship_day = site.ahead.luck(settings.seed, winter).ship_day
+    plain_run.meter_never_falls(
+      site.ahead,
+      settings.seed,
+      winter,
+      min(start.day, ship_day),
+      max(start.day, ship_day),
+    )
   }
 
-  if are_planned {
-    order.lower_tolerance_never_orders_less(
-      site.tank,
-      forecast(site, settings.winters, settings.seed).burns,
-      lower,
-      settings.tolerance,
-    )
+  prove differences(so_far, at_relief) == rules.left_to_burn(start.date, site, settings)
+  prove levels(site.tank, delivered, so_far, meters.at_ship)
+    == rules.levels(start.date, ordered, site, settings)
+  Month {
+    date: start.date,
+    is_before_ship,
+    warn_below: warning_level(so_far, at_relief, settings.warning_tolerance),
+    typical_level: typical_level(site.tank, delivered, so_far, meters.at_ship),
   }
 }
 
@@ -136,8 +133,10 @@ fn warning_level(so_far: [Liters], at_ship: [Liters], tolerance: Percent) -> Lit
   spec tolerated = tolerance.units * so_far.size
   claim winters_run_dry(result, so_far, at_ship) * 10_000 <= tolerated
   claim result == 0 or winters_run_dry(result - 1, so_far, at_ship) * 10_000 > tolerated
+  claim risk.is_least_enough(result, differences(so_far, at_ship), tolerance)
 
   still_to_burn = List.filled_by(so_far.size, winter => Liters(at_ship[winter] - so_far[winter]))
+  prove still_to_burn == differences(so_far, at_ship)
   risk.least_enough(still_to_burn, tolerance)
 }
 
@@ -147,17 +146,42 @@ spec fn winters_run_dry(level: Int, so_far: [Liters], at_ship: [Liters]) -> Int 
   range_list(0, so_far.size).count(winter => so_far[winter] + level < at_ship[winter])
 }
 
+spec fn differences(so_far: [Liters], later: [Liters]) -> List<Int> {
+  require later.size == so_far.size
+
+  range_list(0, so_far.size).map(winter => Int(later[winter]) - so_far[winter])
+}
+
+spec fn levels(tank: Tank, delivered: Liters, so_far: [Liters], at_ship: [Liters]) -> List<Int> {
+  require at_ship.size == so_far.size
+
+  range_list(0, so_far.size).map(winter => {
+    before_ship = Int(min(so_far[winter], at_ship[winter]))
+    max(max(tank.level - before_ship, 0) + delivered - (so_far[winter] - before_ship), 0)
+  })
+}
+
 // The median level, if `delivered` has arrived by now.
-fn typical_level(tank: Tank, delivered: Liters, so_far: [Liters], meters: Meters) -> Liters {
-  levels = List.filled_by(so_far.size, winter => {
-    before_ship = min(so_far[winter], meters.at_ship[winter])
+fn typical_level(tank: Tank, delivered: Liters, so_far: [Liters], at_ship: [Liters]) -> Liters {
+  require at_ship.size == so_far.size
+  claim risk.is_least_enough(result, levels(tank, delivered, so_far, at_ship), 50)
+
+  closing = List.filled_by(so_far.size, winter => {
+    before_ship = min(so_far[winter], at_ship[winter])
     tank.balance(delivered, Burn { before_ship, after_ship: so_far[winter] - before_ship }).closing
   })
 
-  risk.least_enough(levels, 50)
+  prove closing == levels(tank, delivered, so_far, at_ship)
+  risk.least_enough(closing, 50)
 }
 
-fn Sample.winter(self, meters: Meters) -> Int {
+fn Sample.books(self, meters: Meters, ordered: Liters, site: Site, settings: Settings) -> Balance {
+  proved require meters.are_plain(site.ahead, settings.winters, settings.seed)
+  claim rules.are_books_for(result, self, ordered, site, settings)
+
+  prove meters.at_next_ship == rules.totals(site, settings)
   burned = risk.least_enough(meters.at_next_ship, @burn_more)
-  meters.at_next_ship.find(burned) else panic("the least that's enough is what some winter burned")
+  winter = meters.at_next_ship.find(burned)
+    else panic("the least that's enough is what some winter burned")
+  site.tank.balance(ordered, meters.burn(winter))
 }

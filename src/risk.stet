@@ -17,21 +17,32 @@ pub fn Risk.percent(self) -> Percent {
   Hundredths.units((@short * 10_000).ceil_div(@winters))
 }
 
-pub spec fn winters_short(needs: [Liters], liters: Int) -> Int {
-  needs.count(need => need > liters)
-}
+pub spec fn winters_short(needs: [Int], liters: Int) -> Int { needs.count(need => need > liters) }
 
 // Whether the share of winters that need more than `liters` is within the tolerance.
-pub spec fn is_enough(liters: Int, needs: [Liters], tolerance: Percent) -> Bool {
+pub spec fn is_enough(liters: Int, needs: [Int], tolerance: Percent) -> Bool {
   winters_short(needs, liters) * 10_000 <= tolerance.units * needs.size
 }
 
-pub proof fn more_fuel_is_never_riskier(needs: [Liters], less: Int, more: Int) {
+pub proof fn more_fuel_is_never_riskier(needs: [Int], less: Int, more: Int) {
   claim if less <= more { winters_short(needs, more) <= winters_short(needs, less) }
 
   if needs.size > 0 {
     more_fuel_is_never_riskier(needs[..needs.size - 1], less, more)
   }
+}
+
+pub spec fn is_least_enough(liters: Int, needs: [Int], tolerance: Percent) -> Bool {
+  liters >= 0
+    and is_enough(liters, needs, tolerance)
+    and (liters == 0 or not is_enough(liters - 1, needs, tolerance))
+}
+
+pub proof fn one_amount_is_least(one: Int, other: Int, needs: [Int], tolerance: Percent) {
+  require is_least_enough(one, needs, tolerance), is_least_enough(other, needs, tolerance)
+  claim one == other
+
+  more_fuel_is_never_riskier(needs, min(one, other), max(one, other) - 1)
 }
 
 // The risk of running short with this many liters.
