@@ -4,6 +4,7 @@
 //
 // A bracket is a guess, and may miss. The answer is only given if it can be shown not to have.
 
+import ./guesses { Guess }
 import ./packed { Packed, Unpacked, ticks_in_liter }
 import ./risk
 
@@ -45,10 +46,31 @@ pub inline fn in_ticks(estimate: F32) -> i32 {
 // Of the winters so far, `above` had estimates over the range. It holds those that are in it.
 data Range { low: i32 = -no_limit, high: i32 = no_limit, above: Size = 0 }
 
-pub type Bracket { range: Range = Range {}, held: Packed }
+spec fn Range.leaves_out(self, over: [Guess], under: [Guess], blur: Int) -> Bool {
+  -no_limit <= @low <= @high <= no_limit
+    and @above == over.size
+    and over.all(guess => guess.tick >= @high)
+    and under.all(guess => guess.tick <= @low + blur)
+}
+
+pub type Bracket {
+  range: Range = Range {},
+  held: Packed,
+  over: ProofOnly<List<Guess>> = proof_only([]),
+  under: ProofOnly<List<Guess>> = proof_only([]),
+}
+  claim @range.leaves_out(@over, @under, @held.blur)
+
+// All that it's been given, whether or not it still holds them.
+pub spec fn Bracket.guesses(self) -> List<Guess> { @over + @held.guesses + @under }
+
+pub spec fn Bracket.low(self) -> i32 { @range.low }
+pub spec fn Bracket.high(self) -> i32 { @range.high }
 
 // It holds the most when half of the winters are in. Half as much again allows for its margins.
 pub fn Bracket.new(target: Target, total: Size, caution: F64) -> Bracket {
+  claim result.guesses().is_empty()
+
   (first, last) = match target {
     :liters(_) => (0, 0)
     :rank(rank) | :rank_with_ties(rank) =>
@@ -71,7 +93,21 @@ fn Bracket.blurred(self, accuracy: Accuracy) -> Accuracy {
 }
 
 // The winters of one round: how many were above a bracket's ends, and those that were within them.
-pub data Round { above: Size, ticks: [i32], winters: [u32] }
+pub data Round {
+  above: Size,
+  ticks: [i32],
+  winters: [u32],
+  over: ProofOnly<List<Guess>> = proof_only([]),
+  under: ProofOnly<List<Guess>> = proof_only([]),
+} where ticks.size == winters.size
+
+pub spec fn Round.guesses(self) -> List<Guess> { @over + guesses.zipped(@ticks, @winters) + @under }
+
+pub spec fn Round.suits(self, bracket: Bracket) -> Bool {
+  @above == @over.size
+    and @over.all(guess => guess.tick >= bracket.high())
+    and @under.all(guess => guess.tick <= bracket.low())
+}
 
 // How far a survey has got. A bracket allows for `caution` standard deviations of chance in the
 // winters that are still to come.
@@ -97,42 +133,68 @@ pub fn Bracket.narrow(
   accuracy: Accuracy,
   progress: Progress,
 ) {
+  proved require round.suits(self)
+  proved require (@guesses() + round.guesses()).all(guess => guess.winter < progress.seen)
+
+  // No winter is lost or counted twice.
+  claim is_permutation(@guesses(), old @guesses() + round.guesses())
+
   all = @held.unpack_with(round.ticks, round.winters)
   spread = Spread.new(all.ticks)
-  @range.above += round.above
-  (low, high) = match target {
-    :liters(liters) => (Int(liters) * ticks_in_liter, Int(liters) * ticks_in_liter)
-    :rank(rank) | :rank_with_ties(rank) => {
-      (first, last) = progress.likely_ranks(rank)
-      (top, bottom) = (first - @range.above, last - @range.above)
-      (ticks, slack) = (all.ticks[..], 1 + (last - first) / 24)
-      (
-        if 1 <= bottom <= ticks.size {
-          cut(ticks, spread, bottom, bottom + slack)
-        } else {
-          Int(@range.low)
-        },
-        if 1 <= top <= ticks.size {
-          cut(ticks, spread, top - 1 - slack, top - 1)
-        } else {
-          Int(@range.high)
-        },
-      )
-    }
-  }
+  wide = Range { ..@range, above: @range.above + round.above }
+  (low, high) = wide.likely_ends(all.ticks, spread, target, progress)
 
   // The estimates may take up much less than the range, and are packed more finely for it.
   next_blur =
     packed.blur(max(min(high, spread.greatest) - max(low, spread.least), 0), progress.seen)
   margin = @blurred(accuracy).margin(target) + 2 * next_blur
-  @range = @range.within(low - margin, high + margin, all.ticks)
-  lowest = spread.least.clamp(@range.low, @range.high)
-  @held.pack(all, lowest, spread.greatest.clamp(lowest, @range.high), progress.seen)
+  range = wide.within(low - margin, high + margin, all.ticks)
+  lowest = spread.least.clamp(range.low, range.high)
+  highest = spread.greatest.clamp(lowest, range.high)
+
+  proof packed.a_range_splits(all, range.low, range.high, @held.blur)
+  proof guesses.same_between(all.guesses, all.ticks, (lowest, highest), (range.low, range.high))
+  @range = range
+  @over = proof_only(@over + round.over + all.over(range.high))
+  @under = proof_only(@under + round.under + all.under(range.low))
+  @held.pack(all, lowest, highest, progress.seen)
+}
+
+// Any ends would be safe. If they're wrong, the bracket misses.
+fn Range.likely_ends(
+  self,
+  ticks: [i32],
+  spread: Spread,
+  target: Target,
+  progress: Progress,
+) -> (Int, Int) {
+  match target {
+    :liters(liters) => (Int(liters) * ticks_in_liter, Int(liters) * ticks_in_liter)
+    :rank(rank) | :rank_with_ties(rank) => {
+      (first, last) = progress.likely_ranks(rank)
+      (top, bottom) = (first - @above, last - @above)
+      slack = 1 + (last - first) / 24
+      (
+        if 1 <= bottom <= ticks.size {
+          cut(ticks, spread, bottom, bottom + slack)
+        } else {
+          Int(@low)
+        },
+        if 1 <= top <= ticks.size {
+          cut(ticks, spread, top - 1 - slack, top - 1)
+        } else {
+          Int(@high)
+        },
+      )
+    }
+  }
 }
 
 data Spread { least: i32, greatest: i32 }
 
 simd fn Spread.new(ticks: [i32]) -> Spread {
+  claim ticks.all(tick => result.least <= tick <= result.greatest)
+
   var least = no_limit, greatest = -no_limit
   for tick in ticks { (least, greatest) = (min(least, tick), max(greatest, tick)) }
   Spread { least, greatest }
@@ -140,6 +202,9 @@ simd fn Spread.new(ticks: [i32]) -> Spread {
 
 // A range can only shrink, since the winters outside it are gone.
 fn Range.within(self, new_low: Int, new_high: Int, ticks: [i32]) -> Range {
+  claim @low <= result.low <= result.high <= @high
+  claim result.above == @above + ticks.count(tick => tick > result.high)
+
   low = i32(new_low.clamp(@low, @high))
   high = i32(new_high.clamp(low, @high))
   Range { low, high, above: @above + count_over(high, ticks) }
@@ -174,6 +239,7 @@ simd fn cut(ticks: [i32], spread: Spread, fewest: Int, most: Int) -> Int {
 
 simd fn count_over(limit: i32, ticks: [i32]) -> Size {
   require ticks.size <= risk.max_winters
+  claim result == ticks.count(tick => tick > limit)
 
   var count: i32 = 0
   for tick in ticks {

@@ -3,14 +3,69 @@
 // A winter's number takes the low bits, and its estimate has the rest. As more winters are run
 // their numbers need more bits, but their estimates are kept over a narrower range, and need fewer.
 
+import ./guesses { Guess }
 import ./risk
 
 // Estimates are counted in ticks, and the most that a meter can show still fits an i32.
 pub const ticks_in_liter = 64
 
 // Item by item, a winter and its estimate.
-pub data Unpacked { ticks: List<i32> = [], winters: List<u32> = [] }
-  where ticks.size == winters.size
+pub data Unpacked {
+  ticks: List<i32> = [],
+  winters: List<u32> = [],
+  guesses: ProofOnly<List<Guess>> = proof_only([]),  // each as it was before it was ever packed
+} where ticks.size == winters.size
+
+pub spec fn Unpacked.is_within(self, blur: Int) -> Bool {
+  @guesses.size == @ticks.size and every at, guess in @guesses {
+    @winters[at] == guess.winter and is_lowered(@ticks[at], guess.tick, blur)
+  }
+}
+
+// Only the bits of `blur` can have been cleared, however often it's been packed.
+pub spec fn is_lowered(kept: Int, exact: i32, blur: Int) -> Bool {
+  0 <= blur < 1 << 31 and exact & ~i32(blur) <= kept <= exact
+}
+
+// Sorts the guesses by where their ticks are now, beside a range.
+pub spec fn Unpacked.over(self, high: i32) -> List<Guess> {
+  require @guesses.size == @ticks.size
+
+  guesses.between(@guesses, @ticks, high + 1, i32.max_value())
+}
+
+pub spec fn Unpacked.under(self, low: i32) -> List<Guess> {
+  require @guesses.size == @ticks.size
+
+  guesses.between(@guesses, @ticks, i32.min_value(), low - 1)
+}
+
+pub spec fn Unpacked.inside(self, low: i32, high: i32) -> List<Guess> {
+  require @guesses.size == @ticks.size
+
+  guesses.between(@guesses, @ticks, low, high)
+}
+
+pub proof fn a_range_splits(all: Unpacked, low: i32, high: i32, blur: Int) {
+  require all.is_within(blur), low <= high
+  claim is_permutation(all.over(high) + all.inside(low, high) + all.under(low), all.guesses)
+  claim all.over(high).size == all.ticks.count(tick => tick > high)
+  claim all.over(high).all(guess => guess.tick >= high)
+  claim all.under(low).all(guess => guess.tick <= low + blur)
+
+  prove every at, guess in all.guesses { guess.tick - blur <= all.ticks[at] <= guess.tick } by {
+    blur_limits_lowering(all.ticks[at], guess.tick, blur)
+  }
+
+  guesses.three_parts_make_all(all.guesses, all.ticks, low, high)
+  guesses.stay_near_their_range(all.guesses, all.ticks, high + 1, i32.max_value(), blur)
+  guesses.stay_near_their_range(all.guesses, all.ticks, i32.min_value(), low - 1, blur)
+}
+
+pub proof fn blur_limits_lowering(kept: Int, exact: i32, blur: Int) {
+  require is_lowered(kept, exact, blur)
+  claim exact - blur <= kept <= exact
+}
 
 pub fn Unpacked.push(edit self, tick: i32, winter: u32) {
   @ticks.push(tick)
@@ -26,11 +81,36 @@ pub type Packed {
   dropped_bits: Shift = 0,
   winter_bits: Shift = 0,
   pub readonly blur: Int = 0,  // no estimate has ever been lowered by more ticks than this
+  pub readonly guesses: ProofOnly<List<Guess>> = proof_only([]),
+}
+  claim 0 <= @blur < 1 << 31 and @blur & (@blur + 1) == 0
+  claim @guesses.size == @keys.size
+  claim every at, key in @keys {
+    holds(key, @guesses[at], @base, @dropped_bits, @winter_bits, @blur)
+  }
+
+spec fn holds(
+  key: u32,
+  guess: Guess,
+  base: i32,
+  dropped_bits: Shift,
+  winter_bits: Shift,
+  blur: Int,
+) -> Bool {
+  key & ((u32(1) << winter_bits) - 1) == guess.winter
+    and is_lowered(tick_in(key, base, dropped_bits, winter_bits), guess.tick, blur)
+}
+
+// The distance may not fit an i32, but the sum does.
+inline fn tick_in(key: u32, base: i32, dropped_bits: Shift, winter_bits: Shift) -> i32 {
+  base +% i32.wrap((key >> winter_bits) <<% dropped_bits)
 }
 
 // Lists that grow round after round leave as much memory unused as they take, so it starts with
 // room.
 pub fn Packed.new(room: Size = 0) -> Packed {
+  claim result.guesses.is_empty()
+
   var packed = Packed {}
   packed.keys.reserve_exact(room)
   packed
@@ -41,6 +121,7 @@ pub fn Packed.size(self) -> Size { @keys.size }
 // Returns its own winters, and then these.
 pub simd fn Packed.unpack_with(self, ticks: [i32], winters: [u32]) -> Unpacked {
   require ticks.size == winters.size
+  claim result.guesses == @guesses + guesses.zipped(ticks, winters) and result.is_within(@blur)
 
   (base, dropped_bits, winter_bits) = (@base, @dropped_bits, @winter_bits)
   winter_mask = (u32(1) << winter_bits) - 1
@@ -49,14 +130,22 @@ pub simd fn Packed.unpack_with(self, ticks: [i32], winters: [u32]) -> Unpacked {
   edit own_ticks = all_ticks[..@keys.size]
   edit own_winters = all_winters[..@keys.size]
   for at, key in @keys {
-    // The distance may not fit an i32, but the sum does.
-    own_ticks[at] = base +% i32.wrap((key >> winter_bits) <<% dropped_bits)
+    invariant every done in 0..at {
+      own_winters[done] == @guesses[done].winter
+        and is_lowered(own_ticks[done], @guesses[done].tick, @blur)
+    }
+
+    own_ticks[at] = tick_in(key, base, dropped_bits, winter_bits)
     own_winters[at] = key & winter_mask
   }
 
   all_ticks[@keys.size..].copy_from(ticks)
   all_winters[@keys.size..].copy_from(winters)
-  Unpacked { ticks: all_ticks, winters: all_winters }
+  Unpacked {
+    ticks: all_ticks,
+    winters: all_winters,
+    guesses: proof_only(@guesses + guesses.zipped(ticks, winters)),
+  }
 }
 
 // It leaves one bit spare, as the base may be below the lowest estimate.
@@ -73,6 +162,8 @@ const left_out = u32.max_value()
 // Replaces what it holds by those from `low` to `high`. Every winter's number is below `count`.
 pub simd fn Packed.pack(edit self, take all: Unpacked, low: i32, high: i32, count: risk.Winters) {
   require low <= high
+  proved require all.is_within(@blur), all.guesses.all(guess => guess.winter < count)
+  claim @guesses == all.inside(low, high) and @blur >= old @blur
 
   // The base is a multiple of the step, so an estimate only ever falls to a multiple of the
   // largest.
@@ -80,9 +171,27 @@ pub simd fn Packed.pack(edit self, take all: Unpacked, low: i32, high: i32, coun
   dropped_bits = bits_to_drop(Int(high) - low, count)
   base = i32((Int(low) >> dropped_bits) * (1 << dropped_bits))
 
+  new_blur = max(@blur, (1 << dropped_bits) - 1)
+
+  spec given = all
   ticks = all.ticks
   var keys = take all.winters
   for at, edit key in keys {
+    invariant keys.size == ticks.size
+      and every later in at..keys.size { keys[later] == given.winters[later] }
+    invariant every done in 0..at {
+      if low <= ticks[done] <= high {
+        keys[done] != left_out
+          and holds(keys[done], given.guesses[done], base, dropped_bits, winter_bits, new_blur)
+      } else {
+        keys[done] == left_out
+      }
+    }
+
+    proof if low <= ticks[at] <= high {
+      key_holds(given.guesses[at], ticks[at], low, high, count, @blur)
+    }
+
     distance = u32.wrap(ticks[at] -% base) >> dropped_bits
     key = if (low <= ticks[at]) & (ticks[at] <= high) {
       (distance <<% winter_bits) | key
@@ -92,7 +201,16 @@ pub simd fn Packed.pack(edit self, take all: Unpacked, low: i32, high: i32, coun
   }
 
   var kept: Size = 0
+  spec all_keys = keys
   for at in 0..keys.size {
+    spec so_far = guesses.between(given.guesses[..at], ticks[..at], low, high)
+
+    invariant kept == so_far.size and kept <= at and keys.size == all_keys.size
+    invariant every later in at..keys.size { keys[later] == all_keys[later] }
+    invariant every done in 0..kept {
+      holds(keys[done], so_far[done], base, dropped_bits, winter_bits, new_blur)
+    }
+
     key = keys[at]
     keys[kept] = key
     kept += Int(key != left_out)
@@ -102,5 +220,74 @@ pub simd fn Packed.pack(edit self, take all: Unpacked, low: i32, high: i32, coun
   @keys.reserve_exact(kept)
   @keys.extend(keys[..kept])
   (@base, @dropped_bits, @winter_bits) = (base, dropped_bits, winter_bits)
-  @blur = max(@blur, (1 << dropped_bits) - 1)
+  @blur = new_blur
+  @guesses = proof_only(guesses.between(given.guesses, ticks, low, high))
+}
+
+proof fn key_holds(guess: Guess, tick: i32, low: i32, high: i32, count: risk.Winters, blur: Int) {
+  require low <= tick <= high, guess.winter < count
+  require is_lowered(tick, guess.tick, blur), blur & (blur + 1) == 0
+
+  spec winter_bits = Shift(count.bit_width())
+  spec dropped_bits = bits_to_drop(Int(high) - low, count)
+  spec base = i32((Int(low) >> dropped_bits) * (1 << dropped_bits))
+  spec key = ((u32.wrap(tick -% base) >> dropped_bits) <<% winter_bits) | guess.winter
+  claim key != left_out
+  claim holds(key, guess, base, dropped_bits, winter_bits, max(blur, (1 << dropped_bits) - 1))
+
+  bits_suffice(Int(high) - low, count)
+  base_is_near(low, dropped_bits)
+  distance_fits(low, tick, base, dropped_bits, winter_bits)
+  distance = u32.wrap(tick -% base) >> dropped_bits
+  key_splits(distance, guess.winter, winter_bits)
+  distance_restores(tick, base, dropped_bits)
+  blurs_merge(tick, guess.tick, blur, dropped_bits)
+}
+
+proof fn bits_suffice(width: Size, count: risk.Winters) {
+  require width < 1 << 32
+
+  spec dropped_bits = bits_to_drop(width, count)
+  claim 1 <= count.bit_width() <= 24 and count < 1 << count.bit_width()
+  claim dropped_bits <= 25 and width < 1 << (31 - count.bit_width() + dropped_bits)
+}
+
+proof fn base_is_near(low: i32, dropped_bits: Shift) {
+  require dropped_bits <= 25
+  claim (Int(low) >> dropped_bits) * (1 << dropped_bits) == low & ~i32((1 << dropped_bits) - 1)
+
+  cases dropped_bits
+}
+
+proof fn distance_fits(low: i32, tick: i32, base: i32, dropped_bits: Shift, winter_bits: Shift) {
+  require dropped_bits <= 25, 1 <= winter_bits <= 24
+  require base == low & ~i32((1 << dropped_bits) - 1)
+  require 0 <= Int(tick) - low < 1 << (31 - winter_bits + dropped_bits)
+  claim u32.wrap(tick -% base) >> dropped_bits < 1 << (32 - winter_bits) by bits
+}
+
+proof fn key_splits(distance: u32, winter: u32, winter_bits: Shift) {
+  require 1 <= winter_bits <= 24,
+    distance < 1 << (32 - winter_bits),
+    winter < (1 << winter_bits) - 1
+
+  spec key = (distance <<% winter_bits) | winter
+  claim key != left_out
+    and key >> winter_bits == distance
+    and key & ((u32(1) << winter_bits) - 1) == winter by bits
+}
+
+proof fn distance_restores(tick: i32, base: i32, dropped_bits: Shift) {
+  require dropped_bits <= 25, base & i32((1 << dropped_bits) - 1) == 0
+  claim base +% i32.wrap((u32.wrap(tick -% base) >> dropped_bits) <<% dropped_bits)
+    == tick & ~i32((1 << dropped_bits) - 1) by bits
+}
+
+proof fn blurs_merge(tick: i32, exact: i32, blur: Int, dropped_bits: Shift) {
+  require dropped_bits <= 25, is_lowered(tick, exact, blur), blur & (blur + 1) == 0
+  claim is_lowered(
+    tick & ~i32((1 << dropped_bits) - 1),
+    exact,
+    max(blur, (1 << dropped_bits) - 1),
+  ) by bits
 }
