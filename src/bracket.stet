@@ -6,7 +6,7 @@
 
 import ./guesses { Guess }
 import ./packed { Packed, Unpacked, ticks_in_liter }
-import ./risk
+import ./risk { winters_short }
 
 pub type Target =
   | rank(Size)            // the amount that's this far from the top, where 1 is the largest
@@ -15,20 +15,52 @@ pub type Target =
 
 pub data Answer { liters: i32, winters_above: Size?, first_winter: u32? }
 
-// An estimate is within `error` of an amount that hasn't been cut to whole liters. A true amount is
-// one meter's whole liters, or the difference of two, which can also be up to a liter higher.
-pub data Accuracy { error: F64, is_one_meter: Bool }
+// `amounts` has every winter's true amount, in order.
+pub spec fn Answer.is_exact(self, target: Target, amounts: [Int]) -> Bool {
+  above = winters_short(amounts, @liters)
+  match target {
+    :rank(rank) => above < rank <= winters_short(amounts, @liters - 1)
+    :rank_with_ties(rank) => above < rank <= winters_short(amounts, @liters - 1)
+      and @winters_above is some(counted)
+      and counted == above
+      and @first_winter is some(first)
+      and amounts.find(@liters) == Int(first)
+    :liters(liters) => @liters == liters and @winters_above is some(counted) and counted == above
+  }
+}
+
+// An estimate, once it's counted in ticks, is less than `error` ticks from an amount that hasn't
+// been cut to whole liters. A true amount is one meter's whole liters, or the difference of two,
+// which can also be up to a liter higher.
+pub data Accuracy { error: Size, is_one_meter: Bool }
+
+// An estimate loses up to a tick when it's counted in them.
+pub fn Accuracy.new(liters: F64, is_one_meter: Bool) -> Accuracy {
+  Accuracy { error: ticks_over(liters) + 1, is_one_meter }
+}
+
+pub spec fn Accuracy.allows(self, tick: Int, amount: Int) -> Bool {
+  most_added = if @is_one_meter { 0 } else { ticks_in_liter }
+  -ticks_in_liter - @error < amount * ticks_in_liter - tick < most_added + @error
+}
+
+pub spec fn Accuracy.allows_all(self, guesses: [Guess], amounts: [Int]) -> Bool {
+  guesses.all(guess => guess.winter < amounts.size and @allows(guess.tick, amounts[guess.winter]))
+}
 
 // Estimates that are this many ticks from an answer's can't change it.
 fn Accuracy.margin(self, target: Target) -> Int {
-  ticks_over(2.0 * @error + if @is_one_meter and target is :rank(_) { 0.0 } else { 2.0 })
+  2 * @error + if @is_one_meter and target is :rank(_) { 0 } else { 2 * ticks_in_liter }
 }
 
-// Only a mistake in course.stet could make this false. Then no estimate can be trusted.
-fn Accuracy.holds_for(self, ticks: [i32], amounts: [i32]) -> Bool {
-  most_added = if @is_one_meter { 0.0 } else { 1.0 }
+// Only a mistake in the estimates or their bound could make this false. Then none can be trusted.
+pub fn Accuracy.holds_for(self, ticks: [i32], amounts: [i32]) -> Bool {
+  require amounts.size == ticks.size
+  claim result == every at, tick in ticks { @allows(tick, amounts[at]) }
+
+  most_added = if @is_one_meter { 0 } else { ticks_in_liter }
   every at in 0..ticks.size {
-    -1.0 - @error <= F64(amounts[at]) - in_liters(ticks[at]) <= most_added + @error
+    -ticks_in_liter - @error < Int(amounts[at]) * ticks_in_liter - ticks[at] < most_added + @error
   }
 }
 
@@ -87,9 +119,9 @@ pub fn Bracket.ends(self) -> (F32, F32) {
   (F32(in_liters(@range.low)), F32(in_liters(@range.high)))
 }
 
-// An estimate loses up to a tick when it's counted in them, and more when it's packed.
+// An estimate is lowered when it's packed.
 fn Bracket.blurred(self, accuracy: Accuracy) -> Accuracy {
-  Accuracy { ..accuracy, error: accuracy.error + in_liters(1 + @held.blur) }
+  Accuracy { ..accuracy, error: accuracy.error + @held.blur }
 }
 
 // The winters of one round: how many were above a bracket's ends, and those that were within them.
@@ -253,10 +285,25 @@ simd fn count_over(limit: i32, ticks: [i32]) -> Size {
 pub fn Bracket.settle<E>(
   self,
   target: Target,
-  unblurred: Accuracy,
+  accuracy: Accuracy,
+  amounts: ProofOnly<List<Int>>,
   measure: fn([u32]) -> List<i32> fails E,
 ) -> Answer? {
-  (all, accuracy) = (@held.unpack_with([], []), @blurred(unblurred))
+  spec measures_truly = every numbers: List<u32> {
+    if measure(numbers) returns measured { are_amounts_of(measured, numbers, amounts) }
+  }
+
+  // If it's had every winter once, and their estimates were as good as they're said to be, then an
+  // answer is exact.
+  claim if succeeds and result is some(found) {
+    if measures_truly
+        and guesses.cover(@guesses(), amounts.size)
+        and accuracy.allows_all(@guesses(), amounts) {
+      found.is_exact(target, amounts)
+    }
+  }
+
+  (all, blurred) = (@held.unpack_with([], []), @blurred(accuracy))
   center = match target {
     :liters(liters) => Int(liters) * ticks_in_liter
     :rank(rank) | :rank_with_ties(rank) => {
@@ -267,26 +314,137 @@ pub fn Bracket.settle<E>(
   }
 
   // The margin is for the worst case. Half of it is nearly always enough, and half the work.
-  (margin, error) = (accuracy.margin(target), ticks_over(accuracy.error))
+  margin = blurred.margin(target)
   liter_below = center.floor_div(ticks_in_liter) * ticks_in_liter
   likely = (
-    max(liter_below, center - margin / 2) - error,
-    min(liter_below + ticks_in_liter, center + margin / 2) + error,
+    max(liter_below, center - margin / 2) - blurred.error,
+    min(liter_below + ticks_in_liter, center + margin / 2) + blurred.error,
   )
   for attempt, (low, high) in [likely, (center - margin, center + margin)] {
     if attempt == 0 and target is not :rank(_) { continue }
-    near = @range.within(low, high, all.ticks)
-    var nearest = Unpacked {}
-    for at, tick in all.ticks {
-      if near.low <= tick <= near.high { nearest.push(tick, all.winters[at]) }
+    range = @range.within(low, high, all.ticks)
+    nearest = all.only(range.low, range.high)
+    measured = measure(nearest.winters)
+    if not blurred.holds_for(nearest.ticks, measured) { return none }
+    proof if measures_truly
+        and guesses.cover(@guesses(), amounts.size)
+        and accuracy.allows_all(@guesses(), amounts) {
+      prove are_amounts_of(measured, nearest.winters, amounts)
+      the_rest_are_out_of_reach(
+        self, all, range, accuracy, blurred, nearest.winters, measured, amounts,
+      )
     }
 
-    amounts = measure(nearest.winters)
-    if not accuracy.holds_for(nearest.ticks, amounts) { return none }
-    if near.answer(target, accuracy, nearest.winters, amounts) is some(found) { return found }
+    found = range.answer(target, blurred, nearest.winters, measured, amounts)
+    if found is not none { return found }
   }
 
   none
+}
+
+pub spec fn are_amounts_of(measured: [i32], numbers: [u32], amounts: [Int]) -> Bool {
+  measured.size == numbers.size
+    and every at, number in numbers { number >= amounts.size or measured[at] == amounts[number] }
+}
+
+// No winter over the range has fewer liters than this, and none under it has more than the other.
+fn Range.least_above(self, accuracy: Accuracy) -> Int {
+  (@high - accuracy.error).floor_div(ticks_in_liter)
+}
+
+fn Range.most_below(self, accuracy: Accuracy) -> Int {
+  edge = @low + accuracy.error
+  if accuracy.is_one_meter { edge.floor_div(ticks_in_liter) } else { edge.ceil_div(ticks_in_liter) }
+}
+
+// Between those two amounts, the winters in the range tell all that every winter would.
+spec fn Range.stands_for(
+  self,
+  accuracy: Accuracy,
+  winters: [u32],
+  measured: [i32],
+  amounts: [Int],
+) -> Bool {
+  guesses.stand_for(
+    winters,
+    measured,
+    @above,
+    @most_below(accuracy),
+    @least_above(accuracy),
+    amounts,
+  )
+}
+
+proof fn a_low_guess_is_a_low_amount(
+  range: Range,
+  accuracy: Accuracy,
+  blurred: Accuracy,
+  tick: i32,
+  amount: Int,
+) {
+  require accuracy.allows(tick, amount), tick + accuracy.error <= range.low + blurred.error
+  require blurred.is_one_meter == accuracy.is_one_meter
+  claim amount <= range.most_below(blurred)
+}
+
+proof fn a_high_guess_is_a_high_amount(
+  range: Range,
+  accuracy: Accuracy,
+  blurred: Accuracy,
+  tick: i32,
+  amount: Int,
+) {
+  require accuracy.allows(tick, amount), tick >= range.high, accuracy.error <= blurred.error
+  claim amount >= range.least_above(blurred)
+}
+
+proof fn the_rest_are_out_of_reach(
+  bracket: Bracket,
+  all: Unpacked,
+  range: Range,
+  accuracy: Accuracy,
+  blurred: Accuracy,
+  winters: [u32],
+  measured: [i32],
+  amounts: [Int],
+) {
+  require all.guesses == bracket.held.guesses, all.is_within(bracket.held.blur)
+  require bracket.low() <= range.low <= range.high <= bracket.high()
+  require range.above == bracket.range.above + all.ticks.count(tick => tick > range.high)
+  require guesses.cover(bracket.guesses(), amounts.size),
+    accuracy.allows_all(bracket.guesses(), amounts)
+  require winters == all.inside(range.low, range.high).map(guess => guess.winter)
+  require are_amounts_of(measured, winters, amounts)
+  require blurred.error == accuracy.error + bracket.held.blur,
+    blurred.is_one_meter == accuracy.is_one_meter
+  claim range.stands_for(blurred, winters, measured, amounts)
+
+  packed.a_range_splits(all, range.low, range.high, bracket.held.blur)
+  over = bracket.over + all.over(range.high)
+  inside = all.inside(range.low, range.high)
+  under = bracket.under + all.under(range.low)
+  prove is_permutation(over + inside + under, bracket.guesses())
+  guesses.order_is_ignored(over + inside + under, bracket.guesses(), amounts.size)
+  prove accuracy.allows_all(over + inside + under, amounts)
+  prove accuracy.allows_all(over, amounts) and accuracy.allows_all(under, amounts)
+  prove every guess in over { amounts[guess.winter] >= range.least_above(blurred) } by {
+    a_high_guess_is_a_high_amount(range, accuracy, blurred, guess.tick, amounts[guess.winter])
+  }
+
+  prove under.all(guess => guess.tick <= range.low + bracket.held.blur)
+  prove every guess in under { amounts[guess.winter] <= range.most_below(blurred) } by {
+    a_low_guess_is_a_low_amount(range, accuracy, blurred, guess.tick, amounts[guess.winter])
+  }
+
+  guesses.the_middle_stands_for_all(
+    over,
+    inside,
+    under,
+    measured,
+    range.most_below(blurred),
+    range.least_above(blurred),
+    amounts,
+  )
 }
 
 // Returns none unless the winters outside the range are sure to be on their own sides of it.
@@ -295,30 +453,78 @@ fn Range.answer(
   target: Target,
   accuracy: Accuracy,
   winters: [u32],
-  amounts: [i32],
+  measured: [i32],
+  amounts: ProofOnly<List<Int>>,
 ) -> Answer? {
-  liters = match target {
-    :liters(liters) => liters
-    :rank(rank) | :rank_with_ties(rank) => try amounts.sorted().get(amounts.size - (rank - @above))
+  require measured.size == winters.size
+  claim if result is some(found) and @stands_for(accuracy, winters, measured, amounts) {
+    found.is_exact(target, amounts)
   }
 
-  least_above = (in_liters(@high) - accuracy.error).floor()
-  edge = in_liters(@low) + accuracy.error
-  most_below = if accuracy.is_one_meter { edge.floor() } else { edge.ceil() }
-  if not (most_below <= F64(liters) <= least_above) { return none }
+  (most_below, least_above) = (@most_below(accuracy), @least_above(accuracy))
+  liters = match target {
+    :liters(liters) => liters
+    :rank(rank) | :rank_with_ties(rank) => try ranked(measured, rank - @above)
+  }
+
+  if not (most_below <= liters <= least_above) { return none }
   if target is :rank(_) {
     return Answer { liters, winters_above: none, first_winter: none }
   }
 
-  if F64(liters) == least_above { return none }
-  winters_above = @above + amounts.count(amount => amount > liters)
+  if liters == least_above { return none }
+  winters_above = @above + measured.count(amount => amount > liters)
   if target is :liters(_) { return Answer { liters, winters_above, first_winter: none } }
 
-  if F64(liters) == most_below { return none }
-  var tied = List<u32>()
-  for at, amount in amounts {
-    if amount == liters { tied.push(winters[at]) }
+  if liters == most_below { return none }
+  Answer { liters, winters_above, first_winter: try first_with(liters, winters, measured) }
+}
+
+fn first_with(liters: i32, winters: [u32], measured: [i32]) -> u32? {
+  require measured.size == winters.size
+  claim if result is some(first) {
+    any at, winter in winters { winter == first and measured[at] == liters }
   }
 
-  Answer { liters, winters_above, first_winter: tied.min() }
+  claim every at, winter in winters {
+    if measured[at] == liters { result is some(first) and first <= winter }
+  }
+
+  var first: u32? = none
+  for at, winter in winters {
+    if measured[at] == liters { first = min(first else winter, winter) }
+  }
+
+  first
+}
+
+// The amount that's this far from the top, where 1 is the largest.
+fn ranked(measured: [i32], rank: Int) -> i32? {
+  claim if result is some(liters) {
+    winters_short(measured, liters) < rank <= winters_short(measured, liters - 1)
+  }
+
+  in_order = measured.sorted()
+  liters = try in_order.get(measured.size - rank)
+  proof {
+    sorted_counts(in_order, measured.size - rank)
+    permutation_filter(in_order, measured, amount => amount > liters)
+    permutation_filter(in_order, measured, amount => amount > liters - 1)
+  }
+
+  liters
+}
+
+proof fn sorted_counts(in_order: [i32], at: Int) {
+  require 0 <= at < in_order.size
+  require every i, amount in in_order {
+    (i > at or amount <= in_order[at]) and (i < at or amount >= in_order[at])
+  }
+
+  claim winters_short(in_order, in_order[at])
+    < in_order.size - at
+    <= winters_short(in_order, in_order[at] - 1)
+
+  prove winters_short(in_order[..at + 1], in_order[at]) == 0
+  prove winters_short(in_order[at..], in_order[at] - 1) == in_order.size - at
 }

@@ -3,12 +3,13 @@ import random
 data Trial { amounts: List<i32>, estimates: List<F32>, accuracy: Accuracy }
 
 // Meters that are spread over this many liters, whose estimates are often as bad as they may be.
-fn trial(count: Size, spread: F64, accuracy: Accuracy, seed: Int) -> Trial {
+fn trial(count: Size, spread: F64, error: F64, is_one_meter: Bool, seed: Int) -> Trial {
+  accuracy = Accuracy.new(error, is_one_meter)
   var rng = random.new(seed), made = Trial { amounts: [], estimates: [], accuracy }
   for _ in 0..count {
     end = 100.0 + spread * rng.float()
-    start = if accuracy.is_one_meter { 0.0 } else { 3.0 * rng.float() }
-    miss = 0.999 * accuracy.error * (4.0 * rng.float() - 2.0).clamp(-1.0, 1.0)
+    start = if is_one_meter { 0.0 } else { 3.0 * rng.float() }
+    miss = 0.999 * error * (4.0 * rng.float() - 2.0).clamp(-1.0, 1.0)
     made.amounts.push(i32(whole(end.floor()) - whole(start.floor())))
     made.estimates.push(F32(end - start + miss))
   }
@@ -34,7 +35,7 @@ fn Trial.answer(self, target: Target, caution: F64) -> (Answer?, Int) {
     })
   }
 
-  found = bracket.settle(target, @accuracy, winters => {
+  found = bracket.settle(target, @accuracy, proof_only([]), winters => {
     measured += winters.size
     winters.map(winter => @amounts[winter])
   })
@@ -69,8 +70,7 @@ test "an answer is exact, and only a careless bracket gives none" (
   is_one_meter: Bool,
 ) {
   count = 1 + 2 * Int(size)
-  made =
-    trial(count, F64(spread), Accuracy { error: F64(error % 40 + 1) / 16.0, is_one_meter }, seed)
+  made = trial(count, F64(spread), F64(error % 40 + 1) / 16.0, is_one_meter, seed)
   rank = 1 + 2 * Int(place) % count
   for target in [Target.rank(rank), :rank_with_ties(rank), :liters(made.amounts[rank - 1])] {
     expect made.answer(target, caution: 30.0).0 == made.plain_answer(target)
@@ -81,20 +81,20 @@ test "an answer is exact, and only a careless bracket gives none" (
 }
 
 test "it only measures the winters that are near the answer" {
-  made = trial(2000, 1000.0, Accuracy { error: 1.0, is_one_meter: false }, 1)
+  made = trial(2000, 1000.0, 1.0, is_one_meter: false, seed: 1)
   target = Target.rank(each(1, 21, 1000, 2000))
   (found, measured) = made.answer(target, caution: 4.5)
   expect found == made.plain_answer(target) and measured < 30
 }
 
 test "a bracket that the first winters mislead gives no answer" {
-  made = trial(2000, 1000.0, Accuracy { error: 1.0, is_one_meter: false }, 1)
+  made = trial(2000, 1000.0, 1.0, is_one_meter: false, seed: 1)
   rising = Trial { ..made, amounts: made.amounts.sorted(), estimates: made.estimates.sorted() }
   expect rising.answer(:rank(1000), caution: 4.5).0 is none
 }
 
 test "estimates that are worse than they're said to be give no answer" {
-  made = trial(200, 50.0, Accuracy { error: 3.0, is_one_meter: true }, 1)
-  flattered = Trial { ..made, accuracy: Accuracy { error: 0.5, is_one_meter: true } }
+  made = trial(200, 50.0, 3.0, is_one_meter: true, seed: 1)
+  flattered = Trial { ..made, accuracy: Accuracy.new(0.5, is_one_meter: true) }
   expect flattered.answer(:rank(100), caution: 30.0).0 is none
 }

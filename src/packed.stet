@@ -67,9 +67,24 @@ pub proof fn blur_limits_lowering(kept: Int, exact: i32, blur: Int) {
   claim exact - blur <= kept <= exact
 }
 
-pub fn Unpacked.push(edit self, tick: i32, winter: u32) {
-  @ticks.push(tick)
-  @winters.push(winter)
+// Returns the ticks and the winters of those from `low` to `high`.
+pub fn Unpacked.only(self, low: i32, high: i32) -> Unpacked {
+  proved require @guesses.size == @ticks.size,
+    every at, guess in @guesses { @winters[at] == guess.winter }
+  claim result.winters == @inside(low, high).map(guess => guess.winter)
+
+  var ticks = List<i32>(), winters = List<u32>()
+  for at, tick in @ticks {
+    invariant winters
+      == guesses.between(@guesses[..at], @ticks[..at], low, high).map(guess => guess.winter)
+
+    if low <= tick <= high {
+      ticks.push(tick)
+      winters.push(@winters[at])
+    }
+  }
+
+  Unpacked { ticks, winters }
 }
 
 type Shift = Int where 0 <= it < 32

@@ -74,7 +74,7 @@ pub fn Sieve.accuracies(self, errors: [F64], highest: F64) -> List<Accuracy> {
     // The subtraction is rounded too, unless it's of nothing.
     is_one_meter = gauge.start == course.at_reading
     rounding = if is_one_meter { 0.0 } else { course.max_rounding(highest + errors[@at_next_ship]) }
-    Accuracy { error: error + rounding, is_one_meter }
+    Accuracy.new(error + rounding, is_one_meter)
   })
 }
 

@@ -248,7 +248,7 @@ fn Case.settle(self, inquiry: Inquiry, towns: [Town], seed: Int) -> Outcome {
   accuracies = @accuracies(towns) else return :hopeless
   var answers = List<Answer>()
   for at, question in inquiry.questions {
-    found = @brackets[at].settle(question.target, accuracies[at], numbers => {
+    found = @brackets[at].settle(question.target, accuracies[at], proof_only([]), numbers => {
       winters.measure(inquiry.ahead, question.stretch, numbers, seed)
     }) catch _ {
       panic("no estimate was near the most that a meter can show")
