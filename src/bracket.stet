@@ -72,7 +72,18 @@ fn in_liters(ticks: Int) -> F64 { F64(ticks) / F64(ticks_in_liter) }
 const no_limit: i32 = 17_000_000 * ticks_in_liter
 
 pub inline fn in_ticks(estimate: F32) -> i32 {
+  claim result == nearest_tick(estimate)
+
   i32((estimate * F32(ticks_in_liter)).to_int(-no_limit, no_limit) else panic("it can be metered"))
+}
+
+// An estimate that's out of range, or isn't a number, is at a limit, and so is near no amount.
+pub fn nearest_tick(estimate: F32) -> i32 {
+  i32((estimate * F32(ticks_in_liter)).to_int_clamped(-no_limit, no_limit))
+}
+
+proof fn ticks_keep_order(lower: F32, higher: F32) {
+  claim if lower <= higher or lower != lower { nearest_tick(lower) <= nearest_tick(higher) }
 }
 
 // Of the winters so far, `above` had estimates over the range. It holds those that are in it.
@@ -114,9 +125,33 @@ pub fn Bracket.new(target: Target, total: Size, caution: F64) -> Bracket {
 
 pub fn Bracket.size(self) -> Size { @held.size() }
 
-// The lowest estimate that it wants, and the highest.
+// It has no need of an estimate that's over `high`, or isn't at least `low`.
+pub spec fn Bracket.has_ends(self, low: F32, high: F32) -> Bool {
+  (high == F32.infinity() or nearest_tick(high) >= @high())
+    and (low == -F32.infinity() or (low == low and nearest_tick(low) <= @low()))
+}
+
+pub proof fn ends_are_safe(bracket: Bracket, low: F32, high: F32, estimate: F32) {
+  require bracket.has_ends(low, high)
+  claim if estimate > high { nearest_tick(estimate) >= bracket.high() }
+  claim if not (estimate >= low) { nearest_tick(estimate) <= bracket.low() }
+
+  ticks_keep_order(high, estimate)
+  ticks_keep_order(estimate, low)
+}
+
+// The lowest estimate that it wants, and the highest. An F32 can't show every tick, so they're
+// rounded outward.
 pub fn Bracket.ends(self) -> (F32, F32) {
-  (F32(in_liters(@range.low)), F32(in_liters(@range.high)))
+  claim @has_ends(result.0, result.1)
+
+  var low = F32(in_liters(@range.low)), high = F32(in_liters(@range.high))
+  while not (nearest_tick(low) <= @range.low and low == low) {
+    low = low.nextafter(-F32.infinity())
+  }
+
+  while nearest_tick(high) < @range.high { high = high.nextafter(F32.infinity()) }
+  (low, high)
 }
 
 // An estimate is lowered when it's packed.

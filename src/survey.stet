@@ -12,6 +12,7 @@ import ./haul { Finds, Haul }
 import ./outlook { Outlook, Ship }
 import ./risk { Winters }
 import ./sieve { Sieve }
+import ./sifted
 import ./town { Town }
 import ./winters { Stretch }
 
@@ -188,7 +189,7 @@ fn Group.sift(self, numbers: [u32], seed: Int, seen: Size, edit found: Haul) {
         case.sieve.sift(edit own, drawn.numbers, block.size, at, edit found)
       }
 
-      found.end_run()
+      found.end_run(proof_only(sifted.Sifted { inside: found.open_run }))
     }
   }
 }
