@@ -37,6 +37,8 @@ data Tickets {
 const top_bits = 22
 
 pub simd fn Draws.new(seed: Int, some_numbers: [u32]) -> Draws {
+  claim some_numbers.size <= block_size and result.numbers[..some_numbers.size] == some_numbers
+
   numbers = padded(some_numbers)
   var spell = [F32(0.0); block_size], year = [F32(0.0); block_size], misfit = [F32(0.0); block_size]
   var counter = [u32(0); block_size]
@@ -160,18 +162,31 @@ const max_grade = 15
 // late. Whether next year's ship is late depends on whether this year's was, so it tries both the
 // most punctual of the ships and the least.
 pub fn sort_by_lateness(edit numbers: [u32], seed: Int, most_punctual: Ship, least_punctual: Ship) {
+  claim is_permutation(numbers, old numbers)
+
   var graded = List<(u8, u32)>()
-  for some_numbers in numbers.chunks(block_size) {
+  while graded.size < numbers.size {
+    invariant graded.size <= numbers.size and every at, winter in graded { winter.1 == numbers[at] }
+
+    spec first = graded.size
+    some_numbers = numbers[graded.size..].first_items(block_size)
     tickets = Tickets.new(seed, padded(some_numbers))
     one = tickets.delays(Ship { ..most_punctual, max_days_late: max_grade })
     other = tickets.delays(Ship { ..least_punctual, max_days_late: max_grade })
     for at, number in some_numbers {
+      invariant graded.size == first + at
+        and every done, winter in graded { winter.1 == numbers[done] }
+
       grade = max(max(one.ship[at], other.ship[at]), 0)
       next_grade = max(one.next_ship[at], other.next_ship[at])
       graded.push((u8(next_grade.ceil_div(2) * (max_grade + 1) + grade), number))
     }
   }
 
+  spec unsorted = graded
+  prove unsorted.map(winter => winter.1) == numbers
   graded.sort_by_int(((grade, _)) => grade)
+  proof permutation_map(graded, unsorted, winter => winter.1)
   for at, winter in graded { numbers[at] = winter.1 }
+  prove graded.map(winter => winter.1) == numbers
 }

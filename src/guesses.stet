@@ -172,3 +172,15 @@ pub proof fn the_middle_stands_for_all(
     )
   }
 }
+
+pub proof fn a_round_covers_more(before: [Guess], round: [Guess], first: Int, end: Int) {
+  require 0 <= first <= end, cover(before, first)
+  require is_permutation(round.map(guess => Int(guess.winter)), range_list(first, end))
+  claim cover(before + round, end) and (before + round).all(guess => guess.winter < end)
+
+  range_list_join(0, first, end)
+  numbers = (before + round).map(guess => Int(guess.winter))
+  prove is_permutation(numbers, range_list(0, end))
+  permutation_all(numbers, range_list(0, end), number => number < end)
+  prove every at in 0..numbers.size { numbers[at] < end }
+}

@@ -52,6 +52,12 @@ pub spec fn Haul.above(self, school: Int, question: Int) -> Int {
   }
 }
 
+pub spec fn Haul.has_same_counts(self, other: Haul, but_for: Int) -> Bool {
+  @tallies.size == other.tallies.size and every school, tally in @tallies {
+    school == but_for or tally.above == other.tallies[school].above
+  }
+}
+
 pub fn Haul.new() -> Haul { Haul {} }
 
 pub fn Haul.reset(edit self, schools: Size, likely_catches: Size) {

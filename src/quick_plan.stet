@@ -29,7 +29,7 @@ pub fn make_all(sites: [Site], settings: Settings, tuning: Tuning = Tuning {}) -
     sites.map(site => Inquiry { ahead: site.ahead, questions: questions_for(site, settings) })
   answers = survey.answer(inquiries, settings.winters, settings.seed, tuning)
   parallel.filled_by(sites.size, at => {
-    answers[at].map(found => from_answers(sites[at].tank, inquiries[at], found, settings))
+    answers[at].map(found => from_answers(sites[at].tank, inquiries[at], found.answers, settings))
   })
 }
 

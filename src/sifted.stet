@@ -38,6 +38,8 @@ pub spec fn Sifted.is_sound(
     )
 }
 
+pub spec fn as_ints(numbers: [u32]) -> List<Int> { numbers.map(number => Int(number)) }
+
 pub proof fn asking_joins(one: [Entry], other: [Entry], question: Int) {
   claim asked(one + other, question) == asked(one, question) + asked(other, question)
   claim winters_asked(one + other, question)

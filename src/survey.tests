@@ -42,6 +42,15 @@ fn plain_answers(asked: Inquiry) -> List<Answer> {
   })
 }
 
+fn answers_to(
+  inquiries: [Inquiry],
+  winters: Winters,
+  seed: Int,
+  tuning: Tuning,
+) -> List<List<Answer>?> {
+  answer(inquiries, winters, seed, tuning).map(found => found.map(finding => finding.answers))
+}
+
 test "schools in several towns and groups get the answers of running every winter" {
   set_time_limit(120s)
   (usual, punctual) = (made_up.ship(), Ship { ..made_up.ship(), late_percent: 0, max_days_late: 0 })
@@ -52,7 +61,7 @@ test "schools in several towns and groups get the answers of running every winte
     outlook_from("2027-08-02", usual),
   ]
   inquiries = outlooks.map(ahead => inquiry(ahead))
-  for at, found in answer(inquiries, count, 1, small) {
+  for at, found in answers_to(inquiries, count, 1, small) {
     expect found == plain_answers(inquiries[at])
   }
 }
@@ -60,8 +69,8 @@ test "schools in several towns and groups get the answers of running every winte
 test "a school whose bracket misses is asked again" {
   ahead = outlook_from("2027-07-01", made_up.ship())
   asked = inquiry(ahead)
-  expect answer([asked], count, 1, Tuning { ..small, caution: 0.0 }) == [none]
-  expect answer([asked], count, 1, Tuning { ..small, caution: 0.5 }) == [plain_answers(asked)]
+  expect answers_to([asked], count, 1, Tuning { ..small, caution: 0.0 }) == [none]
+  expect answers_to([asked], count, 1, Tuning { ..small, caution: 0.5 }) == [plain_answers(asked)]
 }
 
 test "winters that are all alike, or that burn too much to meter, get no answer" {
@@ -72,12 +81,12 @@ test "winters that are all alike, or that burn too much to meter, get no answer"
     error: 0.0,
   }
 
-  expect answer([inquiry(ahead)], count, 1, small) == [none]
+  expect answers_to([inquiry(ahead)], count, 1, small) == [none]
 }
 
 test "a vast heat loss in a climate that never needs heat gets no answer, and no panic" {
   var ahead = outlook_from("2027-07-01", made_up.ship())
   ahead.heating.heat_loss = each(1e6, 1e7, 1e12)
   for edit day in ahead.days { day.mean = 55.0 }
-  expect answer([inquiry(ahead)], count, 1, small) == [none]
+  expect answers_to([inquiry(ahead)], count, 1, small) == [none]
 }
