@@ -1,14 +1,30 @@
 // Makes the plans that `plan.make` does, for a whole board at once. A plan only rests on a few
 // dozen ranks and counts of the winters, so this asks a survey for those.
+part quick_plan_proof
+
 import parallel
 import ./bracket { Answer, Target }
-import ./fuel { Burn, Liters, Tank }
+import ./fuel { Balance, Burn, Liters, Tank }
 import ./order { Order }
 import ./outlook { MonthStart, Outlook }
+import ./plain_run
 import ./plan { Month, Plan, Sample, Settings, Site }
-import ./risk { Percent, Risk, Winters }
+import ./risk { Percent, Risk, Winters, winters_short }
+import ./rules
 import ./survey { Inquiry, Question, Tuning }
 import ./winters { End, Stretch }
+
+// This school got no plan from the survey, or its estimates were all within their errors.
+pub spec fn estimates_held(sites: [Site], at: Int, settings: Settings, tuning: Tuning) -> Bool {
+  require 0 <= at < sites.size
+
+  inquiries = inquiries_for(sites, settings)
+  if survey.answer(inquiries, settings.winters, settings.seed, tuning)[at] is some(found) {
+    found.estimates_held(inquiries[at], settings.winters, settings.seed)
+  } else {
+    true
+  }
+}
 
 // A school gets none if a survey can't plan it. `plan.make` then can, or says why not.
 pub fn make_all(sites: [Site], settings: Settings, tuning: Tuning = Tuning {}) -> List<Plan?> {
@@ -21,16 +37,29 @@ pub fn make_all(sites: [Site], settings: Settings, tuning: Tuning = Tuning {}) -
     }
   }
 
+  claim every at, found in result {
+    if found is some(made) and estimates_held(sites, at, settings, tuning) {
+      rules.is_plan_for(made, sites[at], settings)
+    }
+  }
+
+  // This follows from the claim above wherever the estimates hold, so it's a test that they do.
   tested claim every at, found in result {
     if found is some(made) { made == plan.make(sites[at], settings) }
   }
 
-  inquiries =
-    sites.map(site => Inquiry { ahead: site.ahead, questions: questions_for(site, settings) })
+  inquiries = inquiries_for(sites, settings)
   answers = survey.answer(inquiries, settings.winters, settings.seed, tuning)
   parallel.filled_by(sites.size, at => {
-    answers[at].map(found => from_answers(sites[at].tank, inquiries[at], found.answers, settings))
+    answers[at].map(found => from_answers(sites[at], inquiries[at], found.answers, settings))
   })
+}
+
+fn inquiries_for(sites: [Site], settings: Settings) -> List<Inquiry> {
+  claim result.size == sites.size
+  claim every at, inquiry in result { identical(inquiry.ahead, sites[at].ahead) }
+
+  sites.map(site => Inquiry { ahead: site.ahead, questions: questions_for(site, settings) })
 }
 
 fn questions_for(site: Site, settings: Settings) -> List<Question> {
@@ -91,62 +120,164 @@ fn typical_use(month: MonthStart, ahead: Outlook, tank: Tank, count: Winters) ->
   Question { stretch, target: :rank(count - count / 2) }
 }
 
-fn answer_to(question: Question, inquiry: Inquiry, answers: [Answer]) -> Answer {
-  answers[inquiry.questions.find(question) else panic("it was asked")]
+// A survey's answers, with all that's needed to read them.
+data Answered { site: read Site, questions: [Question], answers: [Answer], settings: Settings }
+
+spec fn Answered.is_exact(self) -> Bool {
+  @answers.size == @questions.size and every at, question in @questions {
+    @answers[at].is_exact(question.target, amounts(question.stretch, @site, @settings))
+  }
 }
 
-fn from_answers(tank: Tank, inquiry: Inquiry, answers: [Answer], settings: Settings) -> Plan {
-  (ahead, count) = (inquiry.ahead, settings.winters)
-  placed = order_from(tank, inquiry, answers, settings)
-  months = ahead.month_starts.map(month => {
-    is_before_ship = month.day < ahead.due_day
-    delivered: Liters = if is_before_ship { 0 } else { placed.liters }
-    used = answer_to(typical_use(month, ahead, tank, count), inquiry, answers).liters
-    typical_level: Liters = if month.day <= ahead.due_day {
-      max(tank.level - used, 0) + delivered
-    } else {
-      max(delivered - used, 0)
-    }
+fn Answered.to(self, question: Question) -> Answer {
+  claim if @is_exact() {
+    result.is_exact(question.target, amounts(question.stretch, @site, @settings))
+  }
 
-    warn_below: Liters = tolerated_rank(settings.warning_tolerance, count)
-        .map(rank => answer_to(still_to_burn(month, ahead, rank), inquiry, answers).liters)
-      else 0
-    Month { date: month.date, is_before_ship, warn_below, typical_level }
-  })
+  @answers[@questions.find(question) else panic("it was asked")]
+}
 
-  balances = Sample.all.map(sample => {
-    Answer { liters, first_winter, .. } = answer_to(sample_burn(sample, count), inquiry, answers)
-    winter = first_winter else panic("it was asked with its ties")
-    measured = winters.measure(ahead, since_reading(:ship), [winter], settings.seed) catch _ {
-      panic("the survey has metered this winter")
-    }
+fn from_answers(site: Site, inquiry: Inquiry, answers: [Answer], settings: Settings) -> Plan {
+  proved require identical(inquiry.ahead, site.ahead)
+  claim site.tank.level + result.order.liters <= site.tank.capacity
+  claim if survey.are_exact(answers, inquiry, settings.winters, settings.seed) {
+    rules.is_plan_for(result, site, settings)
+  }
 
-    burn = Burn { before_ship: measured[0], after_ship: liters - measured[0] }
-    (sample, tank.balance(placed.liters, burn))
-  })
+  answered = Answered { site, questions: inquiry.questions, answers, settings }
+  prove if survey.are_exact(answers, inquiry, settings.winters, settings.seed) {
+    answered.is_exact()
+  }
 
+  placed = answered.order()
+  months = List.filled_by(site.ahead.month_starts.size, at => answered.month(at, placed.liters))
+  balances = Sample.all.map(sample => (sample, answered.books(sample, placed.liters)))
   Plan { order: placed, months, balances }
 }
 
-fn order_from(tank: Tank, inquiry: Inquiry, answers: [Answer], settings: Settings) -> Order {
-  needed = tolerated_rank(settings.tolerance, settings.winters)
-    .map(rank => answer_to(need_at(rank, tank), inquiry, answers))
+fn Answered.month(self, at: Size, ordered: Liters) -> Month {
+  require at < @site.ahead.month_starts.size
+  claim if @is_exact() {
+    rules.is_month_for(result, @site.ahead.month_starts[at].date, ordered, @site, @settings)
+  }
+
+  month = @site.ahead.month_starts[at]
+  Month {
+    date: month.date,
+    is_before_ship: month.day < @site.ahead.due_day,
+    warn_below: @warning_level(month),
+    typical_level: @typical_level(month, ordered),
+  }
+}
+
+spec fn is_ahead(month: MonthStart, ahead: Outlook) -> Bool {
+  month.day == outlook.days_from(ahead.read_on, month.date) and month.day < ahead.next_due_day
+}
+
+fn Answered.warning_level(self, month: MonthStart) -> Liters {
+  proved require is_ahead(month, @site.ahead)
+
+  spec left = rules.left_to_burn(month.date, @site, @settings)
+  claim if @is_exact() {
+    risk.is_least_enough(result, left, @settings.warning_tolerance)
+  }
+
+  rank = tolerated_rank(@settings.warning_tolerance, @settings.winters) else {
+    proof a_rank_is_least_enough(0, left, @settings.warning_tolerance)
+    return 0
+  }
+
+  question = still_to_burn(month, @site.ahead, rank)
+  liters = @to(question).liters
+  prove amounts(question.stretch, @site, @settings) == left
+  proof if @is_exact() {
+    a_rank_is_least_enough(liters, left, @settings.warning_tolerance)
+  }
+
+  liters
+}
+
+fn Answered.typical_level(self, month: MonthStart, ordered: Liters) -> Liters {
+  proved require is_ahead(month, @site.ahead)
+
+  spec levels = rules.levels(month.date, ordered, @site, @settings)
+  claim if @is_exact() { risk.is_least_enough(result, levels, 50) }
+
+  (tank, ahead) = (@site.tank, @site.ahead)
+  question = typical_use(month, ahead, tank, @settings.winters)
+  used = @to(question).liters
+
+  // The order adds to what's left on the day that it's due, and is drawn on after that.
+  stock: Liters = if month.day <= ahead.due_day { tank.level } else { ordered }
+  added: Liters = if month.day == ahead.due_day { ordered } else { 0 }
+  proof levels_are_surveyed(@site, @settings, month, ordered)
+  proof levels_fall_with_use(
+    amounts(question.stretch, @site, @settings),
+    levels,
+    stock,
+    added,
+    used,
+  )
+  max(stock - used, 0) + added
+}
+
+fn Answered.books(self, sample: Sample, ordered: Liters) -> Balance {
+  claim if @is_exact() {
+    rules.are_books_for(result, sample, ordered, @site, @settings)
+  }
+
+  question = sample_burn(sample, @settings.winters)
+  Answer { liters, first_winter, .. } = @to(question)
+  winter = first_winter else panic("it was asked with its ties")
+  measured = winters.measure(@site.ahead, since_reading(:ship), [winter], @settings.seed) catch _ {
+    panic("the survey has metered this winter")
+  }
+
+  proof the_meter_starts_at_zero(@site, @settings)
+  spec totals = rules.totals(@site, @settings)
+  prove amounts(question.stretch, @site, @settings) == totals
+  proof if @is_exact() { a_rank_is_least_enough(liters, totals, sample.burn_more) }
+  burn = Burn { before_ship: measured[0], after_ship: liters - measured[0] }
+  prove if @is_exact() {
+    burn == plain_run.winter(@site.ahead, @settings.seed, winter).burn()
+  }
+
+  @site.tank.balance(ordered, burn)
+}
+
+fn Answered.order(self) -> Order {
+  claim @site.tank.level + result.liters <= @site.tank.capacity
+  claim if @is_exact() {
+    order.is_decided(result, @site.tank, rules.burns(@site, @settings), @settings.tolerance)
+  }
+
+  (tank, count) = (@site.tank, @settings.winters)
+  needed = tolerated_rank(@settings.tolerance, count).map(rank => @to(need_at(rank, tank)))
   wanted: Liters = max(needed?.liters else 0, 0)
   liters = min(wanted, tank.free_space())
   after_ship = if needed is some(found) and found.liters == liters {
     found
   } else {
-    answer_to(short_with(liters, tank), inquiry, answers)
+    @to(short_with(liters, tank))
+  }
+
+  proof if @is_exact() {
+    a_rank_is_least_enough(
+      needed?.liters else 0,
+      amounts(from_order(tank, :next_ship), @site, @settings),
+      @settings.tolerance,
+    )
+    needs_are_surveyed(@site, @settings, wanted)
+    needs_are_surveyed(@site, @settings, wanted - 1)
+    needs_are_surveyed(@site, @settings, liters)
+    early_shortages_are_surveyed(@site, @settings)
   }
 
   Order {
     liters,
     wanted,
-    risk_before_ship: risk_in(
-      answer_to(short_before_ship(tank), inquiry, answers),
-      settings.winters,
-    ),
-    risk_after_ship: risk_in(after_ship, settings.winters),
+    risk_before_ship: risk_in(@to(short_before_ship(tank)), count),
+    risk_after_ship: risk_in(after_ship, count),
   }
 }
 
