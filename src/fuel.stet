@@ -8,7 +8,11 @@ pub type Liters = i32 where 0 <= it <= max_liters
 
 pub data Tank { capacity: Liters, level: Liters } where level <= capacity
 
-pub fn Tank.free_space(self) -> Liters { @capacity - @level }
+pub fn Tank.free_space(self) -> Liters {
+  claim @level + result == @capacity
+
+  @capacity - @level
+}
 
 // What a building burns before this year's ship comes, and after. It doesn't depend on the order,
 // since a school that runs short is kept warm with emergency fuel.

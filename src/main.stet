@@ -10,6 +10,8 @@ import ./plan { Plan, School, Settings, Site }
 import ./quick_plan
 import ./report
 import ./risk { Percent, Winters }
+import ./rules
+import ./survey { Tuning }
 import ./winters
 
 // Decides how much heating fuel each school should get on the year's only ship. FOLDER holds
@@ -25,6 +27,9 @@ data Options {
 Options is cli.Cli {
   folder as "FOLDER", risk as "--risk PERCENT", warn_risk as "--warn-risk PERCENT"
 }
+
+// The report is printed as `run` returned it.
+claim before io.write_stdout(bytes) { last run returned text and bytes == text.bytes }
 
 data CannotPlan { school: Text, reason: Text }
 
@@ -89,6 +94,9 @@ fn fit_all(take schools: List<School>) -> (List<Site>, CannotPlan?) {
 }
 
 fn plan_for(site: Site, settings: Settings) -> Plan {
+  claim if succeeds { site.tank.level + result.order.liters <= site.tank.capacity }
+  claim if succeeds { rules.is_plan_for(result, site, settings) }
+
   plan.make(site, settings) catch winters.TooMuchFuel(_) {
     reason = "by its readings, it could burn over {fuel.max_liters.with_commas()} liters"
     fail CannotPlan { school: site.name, reason }
@@ -98,17 +106,88 @@ fn plan_for(site: Site, settings: Settings) -> Plan {
 // With fewer winters than this, it's quicker to run them all.
 const min_winters_to_survey = 1000
 
+// It's false only if this school's plan came from a survey that made too poor an estimate.
+spec fn estimates_held(sites: [Site], at: Int, settings: Settings) -> Bool {
+  settings.winters < min_winters_to_survey
+    or quick_plan.estimates_held(sites, at, settings, Tuning {})
+}
+
+spec fn is_own_plan(made: Plan, sites: [Site], at: Int, settings: Settings) -> Bool {
+  opaque
+
+  require 0 <= at < sites.size
+
+  sites[at].tank.level + made.order.liters <= sites[at].tank.capacity
+    and (not estimates_held(sites, at, settings) or rules.is_plan_for(made, sites[at], settings))
+}
+
+// Each school has its own plan, whichever way that was made.
+spec fn are_plans_for(plans: [Plan], sites: [Site], settings: Settings) -> Bool {
+  plans.size == sites.size and every at, made in plans { is_own_plan(made, sites, at, settings) }
+}
+
 fn plan_all(sites: [Site], settings: Settings) -> List<Plan> {
+  claim if succeeds { are_plans_for(result, sites, settings) }
+
   quick = if settings.winters >= min_winters_to_survey {
     quick_plan.make_all(sites, settings)
   } else {
     List<Plan?>.filled(sites.size, none)
   }
 
-  parallel.filled_by(sites.size, at => quick[at] else plan_for(sites[at], settings))
+  prove every at, found in quick {
+    if found is some(made) { is_own_plan(made, sites, at, settings) }
+  }
+
+  parallel.filled_by(sites.size, at => quick_or_full(quick[at], sites, at, settings))
+}
+
+fn quick_or_full(quick: Plan?, sites: [Site], at: Size, settings: Settings) -> Plan {
+  proved require at < sites.size
+  proved require if quick is some(made) { is_own_plan(made, sites, at, settings) }
+  claim if succeeds { is_own_plan(result, sites, at, settings) }
+
+  quick else plan_for(sites[at], settings)
+}
+
+// Either run may survey the school, or run it in full.
+pub proof fn lower_tolerance_never_prints_less(
+  sites: [Site],
+  at: Size,
+  settings: Settings,
+  lower: Percent,
+) {
+  require at < sites.size, lower <= settings.tolerance
+
+  spec stricter = Settings { ..settings, tolerance: lower }
+  claim if plan_all(sites, stricter) returns strict and plan_all(sites, settings) returns lax {
+    if estimates_held(sites, at, stricter) and estimates_held(sites, at, settings) {
+      strict[at].order.liters >= lax[at].order.liters
+    }
+  }
+
+  if plan_all(sites, stricter) returns strict and plan_all(sites, settings) returns lax {
+    if estimates_held(sites, at, stricter) and estimates_held(sites, at, settings) {
+      rules.lower_tolerance_never_plans_less(sites[at], stricter, strict[at], settings, lax[at])
+    }
+  }
 }
 
 fn run(options: Options) -> Text {
+  // The report has a plan for every school that was read, by the options that were given.
+  claim before report.write(sites, plans, settings) {
+    are_plans_for(plans, sites, settings)
+      and settings.tolerance == options.risk
+      and settings.warning_tolerance == options.warn_risk
+      and settings.winters == options.winters
+      and settings.seed == options.seed
+      and last read_board returned schools
+      and schools.size == sites.size
+      and every at, site in sites { plan.is_site_of(site, schools[at]) }
+  }
+
+  claim if succeeds { last report.write returned text and result == text }
+
   (sites, unfit) = fit_all(read_board(options.folder.path()))
   settings = Settings {
     tolerance: options.risk,

@@ -16,14 +16,13 @@ import ./winters { End, Stretch }
 
 // This school got no plan from the survey, or its estimates were all within their errors.
 pub spec fn estimates_held(sites: [Site], at: Int, settings: Settings, tuning: Tuning) -> Bool {
-  require 0 <= at < sites.size
+  opaque
 
   inquiries = inquiries_for(sites, settings)
-  if survey.answer(inquiries, settings.winters, settings.seed, tuning)[at] is some(found) {
-    found.estimates_held(inquiries[at], settings.winters, settings.seed)
-  } else {
-    true
-  }
+  inquiry = inquiries.get(at) else return true
+  found = survey.answer(inquiries, settings.winters, settings.seed, tuning).get(at) else return true
+  finding = found else return true
+  finding.estimates_held(inquiry, settings.winters, settings.seed)
 }
 
 // A school gets none if a survey can't plan it. `plan.make` then can, or says why not.
@@ -138,17 +137,13 @@ fn Answered.to(self, question: Question) -> Answer {
 }
 
 fn from_answers(site: Site, inquiry: Inquiry, answers: [Answer], settings: Settings) -> Plan {
-  proved require identical(inquiry.ahead, site.ahead)
+  spec are_exact = identical(inquiry.ahead, site.ahead)
+    and survey.are_exact(answers, inquiry, settings.winters, settings.seed)
   claim site.tank.level + result.order.liters <= site.tank.capacity
-  claim if survey.are_exact(answers, inquiry, settings.winters, settings.seed) {
-    rules.is_plan_for(result, site, settings)
-  }
+  claim if are_exact { rules.is_plan_for(result, site, settings) }
 
   answered = Answered { site, questions: inquiry.questions, answers, settings }
-  prove if survey.are_exact(answers, inquiry, settings.winters, settings.seed) {
-    answered.is_exact()
-  }
-
+  prove if are_exact { answered.is_exact() }
   placed = answered.order()
   months = List.filled_by(site.ahead.month_starts.size, at => answered.month(at, placed.liters))
   balances = Sample.all.map(sample => (sample, answered.books(sample, placed.liters)))
