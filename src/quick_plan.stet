@@ -98,8 +98,13 @@ fn short_with(order: Liters, tank: Tank) -> Question {
   Question { stretch: from_order(tank, :next_ship), target: :liters(order) }
 }
 
+// The order rests on this.
 fn need_at(rank: Size, tank: Tank) -> Question {
-  Question { stretch: from_order(tank, :next_ship), target: :rank_with_ties(rank) }
+  Question {
+    stretch: from_order(tank, :next_ship),
+    target: :rank_with_ties(rank),
+    is_audited: true,
+  }
 }
 
 fn sample_burn(sample: Sample, count: Winters) -> Question {

@@ -4,7 +4,7 @@ import ./outlook { Ship }
 import ./plan { Community, School }
 
 const two_years = made_up.weather("2025-07-01", "2027-06-30", seed: 2)
-const small = Tuning { first_round: 128, caution: 20.0 }
+const small = Tuning { first_round: 128, caution: 20.0, is_strict: true }
 
 fn expect_plain_plan(school: School, settings: Settings) {
   site = Site.new(school)

@@ -21,7 +21,10 @@ import ./sifted { as_ints }
 import ./town { Town }
 import ./winters { Stretch }
 
-pub data Question { stretch: Stretch, target: Target }
+// If it's audited, every winter of the first round is also run in full, to check its estimate.
+// Otherwise only the winters nearest the answer are.
+pub data Question { stretch: Stretch, target: Target, is_audited: Bool = false }
+
 pub data Inquiry { ahead: read Outlook, questions: List<Question> }
 
 // All of the estimates that were made for one question, and how good they were taken to be.
@@ -63,12 +66,13 @@ spec fn are_sound(findings: [Finding?], inquiries: [Inquiry], count: Int, seed: 
   }
 }
 
-// These only affect the time and the memory that a survey takes.
+// These don't change an answer.
 pub data Tuning {
   max_group: Size = 64,  // Memory grows with a group, and the work for each school shrinks.
   max_town: Size = town.max_schools,
   first_round: Size = 128,  // Every winter of this round is inside every bracket.
   caution: F64 = 4.5,       // With this, about one school in 10,000 has a bracket that misses.
+  is_strict: Bool = false,  // For tests. It audits every question, and panics if that fails.
 }
 
 // A school gets none if its estimates can't tell its winters apart, or it may burn too much to
@@ -99,7 +103,7 @@ pub fn answer(
       invariant are_sound(findings, inquiries, count, seed)
 
       var group = Group.new(inquiries, members, count, Tuning { ..tuning, caution })
-      group.run(count, seed, Tuning { ..tuning, caution }, edit hauls)
+      group.run(inquiries, count, seed, Tuning { ..tuning, caution }, edit hauls)
       for (at, outcome) in group.settle(inquiries, count, seed) {
         invariant are_sound(findings, inquiries, count, seed)
 
@@ -213,12 +217,20 @@ fn Group.brackets(self) -> Int { @cases.sum(case => case.brackets.size) }
 fn Group.held(self) -> Int { @cases.sum(case => case.held()) }
 fn Case.held(self) -> Int { @brackets.sum(bracket => bracket.size()) }
 
-fn Group.run(edit self, total: Winters, seed: Int, tuning: Tuning, edit all_hauls: List<Haul>) {
+fn Group.run(
+  edit self,
+  inquiries: [Inquiry],
+  total: Winters,
+  seed: Int,
+  tuning: Tuning,
+  edit all_hauls: List<Haul>,
+) {
   proved require @cases.all(case => case.has_seen(0)) and @ships.size == @cases.size
   claim @cases.all(case => case.has_seen(total))
 
   most_punctual = @ships.min_by(ship => ship.late_percent) else return
   least_punctual = @ships.max_by(ship => ship.late_percent) else return
+  audit = Audit { inquiries, seed, is_strict: tuning.is_strict }
   var seen = 0
   while seen < total and @cases.any(case => not case.is_hopeless) {
     invariant 0 <= seen <= total and @cases.all(case => case.has_seen(seen))
@@ -237,7 +249,7 @@ fn Group.run(edit self, total: Winters, seed: Int, tuning: Tuning, edit all_haul
     }
 
     progress = Progress { seen, total, caution: tuning.caution }
-    narrow_all(edit @cases, hauls, @towns, first, progress)
+    narrow_all(edit @cases, hauls, @towns, first, progress, audit)
   }
 }
 
@@ -282,7 +294,14 @@ fn Group.sift_all(self, jobs: [[u32]], seed: Int, seen: Size, edit hauls: [Haul]
   }
 }
 
-fn narrow_all(edit cases: [Case], hauls: [Haul], towns: [Town], first: Size, progress: Progress) {
+fn narrow_all(
+  edit cases: [Case],
+  hauls: [Haul],
+  towns: [Town],
+  first: Size,
+  progress: Progress,
+  audit: Audit,
+) {
   proved require first <= progress.seen, cases.all(case => case.has_seen(first))
   proved require every school, case in cases {
     case.is_in_hauls(hauls, school, range_list(first, progress.seen))
@@ -295,7 +314,7 @@ fn narrow_all(edit cases: [Case], hauls: [Haul], towns: [Town], first: Size, pro
     invariant every done in 0..at { cases[done].has_seen(progress.seen) }
     invariant every later in at..cases.size { identical(cases[later], before[later]) }
 
-    case.narrow(hauls, at, towns, first, progress)
+    case.narrow(hauls, at, towns, first, progress, audit)
   })
 }
 
@@ -385,6 +404,26 @@ fn Case.accuracies(self, towns: [Town]) -> List<Accuracy>? {
   @sieve.accuracies(errors, highest)
 }
 
+data Audit { inquiries: [Inquiry], seed: Int, is_strict: Bool }
+
+// The first round's finds have every one of its `count` winters, since no bracket has closed in.
+fn Audit.passes(self, inquiry: Size, finds: Finds, accuracies: [Accuracy], count: Size) -> Bool {
+  Inquiry { ahead, questions } = @inquiries[inquiry]
+  for at, question in questions {
+    if not (question.is_audited or @is_strict) { continue }
+    round = finds.round(at)
+    measured = winters.measure(ahead, question.stretch, round.winters, @seed) catch _ {
+      List<i32>()
+    }
+
+    if measured.size == count and accuracies[at].holds_for(round.ticks, measured) { continue }
+    if @is_strict { panic("an estimate was further out than its error") }
+    return false
+  }
+
+  true
+}
+
 // `own` is the case's place in its group.
 fn Case.narrow(
   edit self,
@@ -393,6 +432,7 @@ fn Case.narrow(
   towns: [Town],
   first: Size,
   progress: Progress,
+  audit: Audit,
 ) {
   proved require first <= progress.seen, @has_seen(first)
   proved require @is_in_hauls(hauls, own, range_list(first, progress.seen))
@@ -403,6 +443,10 @@ fn Case.narrow(
   accuracies = @accuracies(towns) else return @give_up()
 
   finds = Finds.new(hauls, own)
+  if first == 0 and not audit.passes(@inquiry, finds, accuracies, progress.seen) {
+    return @give_up()
+  }
+
   spec before = @brackets
   for at in 0..@brackets.size {
     invariant @brackets.size == before.size

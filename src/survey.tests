@@ -90,3 +90,22 @@ test "a vast heat loss in a climate that never needs heat gets no answer, and no
   for edit day in ahead.days { day.mean = 55.0 }
   expect answers_to([inquiry(ahead)], count, 1, small) == [none]
 }
+
+// Returns whether the school is given up after the first round, if the course that it's estimated
+// by isn't quite that of the winters that are run in full.
+fn fails_audit(is_audited: Bool, extra_base_load: F64) -> Bool {
+  ahead = outlook_from("2027-07-01", made_up.ship())
+  var truth = copy ahead
+  truth.heating.base_load += extra_base_load
+  questions: List<Question> = [Question { ..inquiry(ahead).questions[4], is_audited }]
+
+  var group = Group.new([Inquiry { ahead, questions }], [0], 40, small), hauls = List<Haul>()
+  group.run([Inquiry { ahead: truth, questions }], 40, 1, small, edit hauls)
+  group.cases[0].is_hopeless
+}
+
+test "an audit finds estimates that are a few liters out" {
+  expect not fails_audit(is_audited: true, extra_base_load: 0.0)
+  expect fails_audit(is_audited: true, extra_base_load: each(-0.02, 0.02))
+  expect not fails_audit(is_audited: false, extra_base_load: 0.02)
+}
