@@ -143,9 +143,15 @@ fn plan_all(sites: [Site], settings: Settings) -> List<Plan> {
 }
 
 fn quick_or_full(quick: Plan?, sites: [Site], at: Size, settings: Settings) -> Plan {
-  proved require at < sites.size
-  proved require if quick is some(made) { is_own_plan(made, sites, at, settings) }
-  claim if succeeds { is_own_plan(result, sites, at, settings) }
+  require at < sites.size
+
+  spec is_quick_own = if quick is some(made) {
+    is_own_plan(made, sites, at, settings)
+  } else {
+    true
+  }
+
+  claim if succeeds and is_quick_own { is_own_plan(result, sites, at, settings) }
 
   quick else plan_for(sites[at], settings)
 }

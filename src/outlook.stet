@@ -140,6 +140,12 @@ fn month_starts_until(start: Date, end: Size) -> List<MonthStart> {
   months
 }
 
+fn day_on(date: Date, building: Building, local: Climate) -> Day {
+  normal = local.normal(date)
+  open_share = F32(building.open_share(date))
+  Day { mean: F32(normal.mean), spread: F32(normal.spread), open_share }
+}
+
 pub fn Outlook.new(
   start: Date,
   ship: Ship,
@@ -151,6 +157,11 @@ pub fn Outlook.new(
   claim result.read_on == start and result.ship == ship
   claim result.next_due_day == days_from(start, ship.next_due())
 
+  // Each day has the weather and the timetable of its own date.
+  claim every day, today in result.days {
+    identical(today, day_on(date_after(start, day), building, local))
+  }
+
   // Every month that begins before next year's ship is due is listed.
   claim every day in 1..result.next_due_day {
     if date_after(start, day).day == 1 { result.month_starts.any(month => month.day == day) }
@@ -159,10 +170,7 @@ pub fn Outlook.new(
   proof time.epoch_day_round_trip(ship.next_due())
   next_due_day = time.days_between(start, ship.next_due())
   days = List.filled_by(next_due_day + ship.max_days_late, day => {
-    date = start.plus_days(day) else panic("a DueDate leaves room")
-    normal = local.normal(date)
-    open_share = F32(building.open_share(date))
-    Day { mean: F32(normal.mean), spread: F32(normal.spread), open_share }
+    day_on(start.plus_days(day) else panic("a DueDate leaves room"), building, local)
   })
 
   Outlook {
