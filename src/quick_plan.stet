@@ -1,6 +1,6 @@
 // Makes the plans that `plan.make` does, for a whole board at once. A plan only rests on a few
 // dozen ranks and counts of the winters, so this asks a survey for those.
-part quick_plan_proof
+part proofs/quick_plan
 
 import parallel
 import ./bracket { Answer, Target }

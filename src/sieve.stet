@@ -1,6 +1,6 @@
 // Turns one school's estimated meters into an amount for each question, and picks out the few
 // winters that are inside that question's bracket.
-part sieve_proof
+part proofs/sieve
 
 import masks
 import ./bracket { Accuracy, Bracket }

@@ -4,7 +4,7 @@
 //
 // It takes a group of schools at a time, which share the cost of drawing each winter. The winters
 // come in rounds, which the cores share, and after each round the brackets close in.
-part survey_proof
+part proofs/survey
 
 import parallel
 import ./bracket { Accuracy, Answer, Bracket, Progress, Target }
