@@ -234,7 +234,6 @@ fn school_from(
   latest = history[history.size - 1]
   check_history(history, row.tank_liters)
   check_latest(latest, community.ship)
-  proof time.date_round_trip_from_day(latest.row.day)
   School {
     name,
     community,

@@ -352,7 +352,6 @@ pub fn Bracket.settle<E>(
     proof if measures_truly
         and guesses.cover(@guesses(), amounts.size)
         and accuracy.allows_all(@guesses(), amounts) {
-      prove are_amounts_of(measured, nearest.winters, amounts)
       the_rest_are_out_of_reach(
         self, all, range, accuracy, blurred, nearest.winters, measured, amounts,
       )
@@ -457,11 +456,6 @@ fn ranked(measured: [i32], rank: Int) -> i32? {
 
   in_order = measured.sorted()
   liters = try in_order.get(measured.size - rank)
-  proof {
-    sorted_counts(in_order, measured.size - rank)
-    permutation_filter(in_order, measured, amount => amount > liters)
-    permutation_filter(in_order, measured, amount => amount > liters - 1)
-  }
 
   liters
 }

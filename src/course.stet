@@ -106,7 +106,6 @@ fn leg_ends(ahead: Outlook) -> List<Size> {
   ends = ahead.month_starts.map(month => month.day) + [ahead.due_day, ahead.next_due_day]
   in_order = ends.sorted()
   prove ahead.month_starts.all(month => in_order.has(month.day))
-  prove in_order.all(end => end <= ahead.next_due_day)
   prove every at in 1..in_order.size { in_order[at] - in_order[at - 1] <= 31 } by {
     outlook.a_month_soon_starts(ahead.month_starts, ahead.next_due_day, in_order[at - 1])
     prove in_order[at] <= ahead.next_due_day

@@ -168,15 +168,11 @@ pub fn sort_by_lateness(edit numbers: [u32], seed: Int, most_punctual: Ship, lea
   while graded.size < numbers.size {
     invariant graded.size <= numbers.size and every at, winter in graded { winter.1 == numbers[at] }
 
-    spec first = graded.size
     some_numbers = numbers[graded.size..].first_items(block_size)
     tickets = Tickets.new(seed, padded(some_numbers))
     one = tickets.delays(Ship { ..most_punctual, max_days_late: max_grade })
     other = tickets.delays(Ship { ..least_punctual, max_days_late: max_grade })
     for at, number in some_numbers {
-      invariant graded.size == first + at
-        and every done, winter in graded { winter.1 == numbers[done] }
-
       grade = max(max(one.ship[at], other.ship[at]), 0)
       next_grade = max(one.next_ship[at], other.next_ship[at])
       graded.push((u8(next_grade.ceil_div(2) * (max_grade + 1) + grade), number))
@@ -186,7 +182,6 @@ pub fn sort_by_lateness(edit numbers: [u32], seed: Int, most_punctual: Ship, lea
   spec unsorted = graded
   prove unsorted.map(winter => winter.1) == numbers
   graded.sort_by_int(((grade, _)) => grade)
-  proof permutation_map(graded, unsorted, winter => winter.1)
   for at, winter in graded { numbers[at] = winter.1 }
   prove graded.map(winter => winter.1) == numbers
 }

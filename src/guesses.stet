@@ -63,13 +63,6 @@ pub spec fn cover(guesses: [Guess], count: Int) -> Bool {
 pub proof fn order_is_ignored(one: [Guess], other: [Guess], count: Int) {
   require is_permutation(one, other), cover(other, count)
   claim cover(one, count)
-
-  permutation_map(one, other, guess => Int(guess.winter))
-  permutation_transitive(
-    one.map(guess => Int(guess.winter)),
-    other.map(guess => Int(guess.winter)),
-    range_list(0, count),
-  )
 }
 
 // From `low` to `high` liters, it's enough to know these winters' amounts, and that `above` more
@@ -105,9 +98,6 @@ proof fn covering_keeps_amounts(guesses: [Guess], amounts: [Int]) {
   claim guesses.all(guess => guess.winter < amounts.size)
 
   numbers = guesses.map(guess => Int(guess.winter))
-  permutation_has_same_items(numbers, range_list(0, amounts.size))
-  prove every at in 0..guesses.size { numbers[at] < amounts.size }
-  prove every winter in 0..amounts.size { numbers.has(range_list(0, amounts.size)[winter]) }
   permutation_map(numbers, range_list(0, amounts.size), winter => amounts.get(winter) else 0)
   prove range_list(0, amounts.size).map(winter => amounts.get(winter) else 0) == amounts
   prove numbers.map(winter => amounts.get(winter) else 0) == amounts_of(guesses, amounts)
@@ -152,8 +142,6 @@ pub proof fn the_middle_stands_for_all(
   claim stand_for(inside.map(guess => guess.winter), measured, over.size, low, high, amounts)
 
   covering_keeps_amounts(over + inside + under, amounts)
-  prove inside.all(guess => guess.winter < amounts.size)
-  prove measured == amounts_of(inside, amounts)
   prove amounts_of(over + inside + under, amounts)
     == amounts_of(over, amounts) + measured + amounts_of(under, amounts)
   prove every liters: Int {
@@ -178,9 +166,6 @@ pub proof fn a_round_covers_more(before: [Guess], round: [Guess], first: Int, en
   require is_permutation(round.map(guess => Int(guess.winter)), range_list(first, end))
   claim cover(before + round, end) and (before + round).all(guess => guess.winter < end)
 
-  range_list_join(0, first, end)
   numbers = (before + round).map(guess => Int(guess.winter))
   prove is_permutation(numbers, range_list(0, end))
-  permutation_all(numbers, range_list(0, end), number => number < end)
-  prove every at in 0..numbers.size { numbers[at] < end }
 }

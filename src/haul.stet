@@ -82,7 +82,6 @@ pub inline fn Haul.add(edit self, question: u8, winter: u32, estimate: F32) {
   claim @runs == old @runs and identical(@tallies, old @tallies)
 
   found = Catch { estimate, label: (u32(question) << 24) | winter }
-  prove if question < max_questions and winter < 1 << 24 { found.entry() == entry }
   @catches.push(found)
   @open_run = proof_only(@open_run + [found.entry()])
 }
@@ -113,10 +112,6 @@ inline fn Haul.list_runs(self, school: Size, edit runs: List<[Catch]>) {
 
     runs.push(@catches[@run_ends[run]..@run_ends[run + 1]])
     proof {
-      prove every other in run + 1..run + schools { other % schools != school } by {
-        sifted.turns_come_round(run, schools, other - run)
-      }
-
       sifted.turns_come_round(run, schools, schools)
       sifted.other_runs_add_nothing(@runs, schools, school, run + 1, min(run + schools, @runs.size))
     }
@@ -172,15 +167,7 @@ pub simd fn Finds.new(hauls: [Haul], school: Size) -> Finds {
     invariant joined(runs) == all_sifted(hauls[..done], school).inside
     invariant every question, count in above { count == all_above(hauls[..done], school, question) }
 
-    for at in 0..max_questions {
-      invariant every question, count in above {
-        count
-          == all_above(hauls[..done], school, question)
-            + if question < at { haul.above(school, question) } else { 0 }
-      }
-
-      above[at] += haul.tallies[school].above[at]
-    }
+    for at in 0..max_questions { above[at] += haul.tallies[school].above[at] }
 
     haul.list_runs(school, edit runs)
   }
@@ -213,14 +200,6 @@ inline fn starts_of(runs: [[Catch]]) -> ([u32; max_questions], u32) {
 
   for at in 0..max_questions {
     invariant total == starts_at(joined(runs), at)
-    invariant every question, count in next {
-      count
-        == if question < at {
-          starts_at(joined(runs), question)
-        } else {
-          asked(joined(runs), question).size
-        }
-    }
 
     proof parts_are_apart(joined(runs), at, at)
     (next[at], total) = (total, total + next[at])
@@ -238,12 +217,7 @@ inline fn by_question(runs: [[Catch]]) -> ([u32; max_questions], List<i32>, List
   (starts, total) = starts_of(runs)
   var next = starts, ticks = List.filled(total, i32(0)), winters = List.filled(total, u32(0))
   for done, run in runs {
-    invariant are_placed(ticks, winters, all, joined(runs[..done]))
-    invariant are_next(next, all, joined(runs[..done]))
-
-    prove all == joined(runs[..done]) + entries(run) + joined(runs[done + 1..]) by {
-      prove identical(runs, runs[..done] + [run] + runs[done + 1..])
-    }
+    prove all == joined(runs[..done]) + entries(run) + joined(runs[done + 1..])
 
     for at, found in run {
       spec placed = joined(runs[..done]) + entries(run[..at])

@@ -71,8 +71,6 @@ pub spec fn are_months_until(months: [MonthStart], end: Int) -> Bool {
 pub proof fn a_month_soon_starts(months: [MonthStart], end: Int, day: Int) {
   require are_months_until(months, end), day >= 0
   claim end <= day + 31 or months.any(month => day < month.day <= day + 31)
-
-  if months.find_where(month => month.day > day) is some(at) { prove months[at].day <= day + 31 }
 }
 
 spec fn date_after(start: Date, days: Int) -> Date {
@@ -86,7 +84,6 @@ proof fn tomorrow_follows(start: Date, day: Int) {
   spec tomorrow = date_after(start, day + 1)
   claim tomorrow.day == today.day + 1 or (tomorrow.day == 1 and today.day >= 28)
 
-  time.epoch_day_round_trip(start)
   time.date_round_trip_from_day(time.epoch_day(start) + day)
   if today.day < time.month_length(today.year, today.month) {
     time.epoch_day_round_trip(Date { ..today, day: today.day + 1 })
@@ -111,7 +108,6 @@ fn month_starts_until(start: Date, end: Size) -> List<MonthStart> {
   }
 
   var months = List<MonthStart>()
-  proof time.epoch_day_round_trip(start)
   for day in 1..end {
     spec yesterday = date_after(start, day - 1)
 
@@ -121,18 +117,11 @@ fn month_starts_until(start: Date, end: Size) -> List<MonthStart> {
       yesterday.day >= day
     }
 
-    invariant every month in months { 0 < month.day < day }
-    invariant every month in months {
-      month.date.day == 1 and month.day == days_from(start, month.date)
-    }
-
-    invariant every at in 1..months.size { 28 <= months[at].day - months[at - 1].day <= 31 }
     invariant every past in 1..day {
       if date_after(start, past).day == 1 { months.any(month => month.day == past) }
     }
 
     proof tomorrow_follows(start, day - 1)
-    proof time.date_round_trip_from_day(time.epoch_day(start) + day)
     date = start.plus_days(day) else panic("a DueDate leaves room")
     if date.day == 1 { months.push(MonthStart { date, day }) }
   }
@@ -167,7 +156,6 @@ pub fn Outlook.new(
     if date_after(start, day).day == 1 { result.month_starts.any(month => month.day == day) }
   }
 
-  proof time.epoch_day_round_trip(ship.next_due())
   next_due_day = time.days_between(start, ship.next_due())
   days = List.filled_by(next_due_day + ship.max_days_late, day => {
     day_on(start.plus_days(day) else panic("a DueDate leaves room"), building, local)
@@ -226,7 +214,6 @@ pub fn Outlook.luck(self, seed: Int, winter: Int) -> Luck {
   // The building may burn more or less than its fit says, but it can't make fuel.
   thirst = max(1.0 + F32(@heating.error) * misfit, 0.0)
   proof scaling_keeps_sign(@heating.heat_loss, 1.0 + F32(@heating.error) * misfit)
-  proof scaling_keeps_sign(@heating.base_load, 1.0 + F32(@heating.error) * misfit)
   Luck {
     counter: u32(rng.next() >> 32),
     spell: F32(@anomalies.spell_spread) * spell,

@@ -125,11 +125,6 @@ pub simd fn Packed.unpack_with(self, ticks: [i32], winters: [u32]) -> Unpacked {
   edit own_ticks = all_ticks[..@keys.size]
   edit own_winters = all_winters[..@keys.size]
   for at, key in @keys {
-    invariant every done in 0..at {
-      own_winters[done] == @guesses[done].winter
-        and is_lowered(own_ticks[done], @guesses[done].tick, @blur)
-    }
-
     own_ticks[at] = tick_in(key, base, dropped_bits, winter_bits)
     own_winters[at] = key & winter_mask
   }
@@ -172,8 +167,6 @@ pub simd fn Packed.pack(edit self, take all: Unpacked, low: i32, high: i32, coun
   ticks = all.ticks
   var keys = take all.winters
   for at, edit key in keys {
-    invariant keys.size == ticks.size
-      and every later in at..keys.size { keys[later] == given.winters[later] }
     invariant every done in 0..at {
       if low <= ticks[done] <= high {
         keys[done] != left_out

@@ -73,12 +73,7 @@ proof fn meter_rises(meter: F32, burned: F32) {
   require not (meter < 0.0), not (burned < 0.0)
   claim not (meter + burned < 0.0) and shown(meter + burned) >= shown(meter)
 
-  if meter + burned >= 0.0 {
-    prove 0.0 <= meter <= meter + burned
-    shown_rises(meter, meter + burned)
-  } else {
-    prove (meter + burned).to_int(0, max_liters) is none
-  }
+  if meter + burned >= 0.0 { shown_rises(meter, meter + burned) }
 }
 
 proof fn shown_rises(lower: F32, higher: F32) {

@@ -136,7 +136,6 @@ fn warning_level(so_far: [Liters], at_ship: [Liters], tolerance: Percent) -> Lit
   claim risk.is_least_enough(result, differences(so_far, at_ship), tolerance)
 
   still_to_burn = List.filled_by(so_far.size, winter => Liters(at_ship[winter] - so_far[winter]))
-  prove still_to_burn == differences(so_far, at_ship)
   risk.least_enough(still_to_burn, tolerance)
 }
 
@@ -171,7 +170,6 @@ fn typical_level(tank: Tank, delivered: Liters, so_far: [Liters], at_ship: [Lite
     tank.balance(delivered, Burn { before_ship, after_ship: so_far[winter] - before_ship }).closing
   })
 
-  prove closing == levels(tank, delivered, so_far, at_ship)
   risk.least_enough(closing, 50)
 }
 

@@ -148,7 +148,6 @@ fn from_answers(site: Site, inquiry: Inquiry, answers: [Answer], settings: Setti
   claim if are_exact { rules.is_plan_for(result, site, settings) }
 
   answered = Answered { site, questions: inquiry.questions, answers, settings }
-  prove if are_exact { answered.is_exact() }
   placed = answered.order()
   months = List.filled_by(site.ahead.month_starts.size, at => answered.month(at, placed.liters))
   balances = Sample.all.map(sample => (sample, answered.books(sample, placed.liters)))
@@ -182,17 +181,11 @@ fn Answered.warning_level(self, month: MonthStart) -> Liters {
     risk.is_least_enough(result, left, @settings.warning_tolerance)
   }
 
-  rank = tolerated_rank(@settings.warning_tolerance, @settings.winters) else {
-    proof a_rank_is_least_enough(0, left, @settings.warning_tolerance)
-    return 0
-  }
+  rank = tolerated_rank(@settings.warning_tolerance, @settings.winters) else return 0
 
   question = still_to_burn(month, @site.ahead, rank)
   liters = @to(question).liters
   prove amounts(question.stretch, @site, @settings) == left
-  proof if @is_exact() {
-    a_rank_is_least_enough(liters, left, @settings.warning_tolerance)
-  }
 
   liters
 }

@@ -51,9 +51,7 @@ pub fn Sieve.new(ahead: Outlook, laid_out: Course, stretches: [Stretch]) -> Siev
     marks: laid_out.marks,
   }
 
-  for at, stretch in stretches {
-    invariant sieve.questions() == at and sieve.is_wide_open()
-
+  for stretch in stretches {
     end = match stretch.end {
       :day(day) => laid_out.at_day(day)
       :ship => laid_out.at_ship
@@ -207,7 +205,6 @@ inline fn Sieve.list_masks(
 
   in_use = [low_bits(min(used, half)), low_bits(max(used - half, 0))]
   for question, gauge in @gauges {
-    invariant list.is_in_step() and list.count <= 2 * question
     invariant every spot: Spot {
       times_in(list.waiting, spot) == Int(spot.question < question and view.is_on(:inside, spot))
     }
@@ -244,11 +241,6 @@ inline fn Sieve.list_masks(
           == (spot.question == question
             and side * half <= spot.lane < side * half + half
             and view.is_on(:inside, spot))
-      } by {
-        if spot.question == question and side * half <= spot.lane < side * half + half {
-          prove has_bit(within, spot.lane - side * half)
-            == view.is_on(:inside, Spot { question, lane: side * half + (spot.lane - side * half) })
-        }
       }
 
       (list.inside[list.count], list.places[list.count]) = (within, u8(2 * question + side))

@@ -151,8 +151,6 @@ fn Group.new(inquiries: [Inquiry], members: [Int], total: Winters, tuning: Tunin
   })
 
   for place, found in take courses {
-    invariant group.cases.all(case => case.has_seen(0)) and group.ships.size == group.cases.size
-
     laid_out = take found else continue
     Inquiry { ahead, questions } = inquiries[members[place]]
     has_town =
@@ -162,7 +160,6 @@ fn Group.new(inquiries: [Inquiry], members: [Int], total: Winters, tuning: Tunin
     sieve = Sieve.new(ahead, laid_out, questions.map(question => question.stretch))
     town.add(ahead, laid_out, sieve.marks)
     brackets = questions.map(question => Bracket.new(question.target, total, tuning.caution))
-    prove sieve.follows(brackets)
     prove brackets.all(own => own.guesses().is_empty())
     group.cases.push(Case {
       inquiry: members[place],
@@ -193,10 +190,6 @@ fn split_into_jobs(numbers: [u32]) -> List<[u32]> {
 
   var jobs = List<[u32]>(), left = numbers
   while not left.is_empty() {
-    invariant all_numbers(jobs) + as_ints(left) == as_ints(numbers)
-    invariant jobs.all(job => job.all(number => numbers.has(number)))
-      and left.all(number => numbers.has(number))
-
     job = left.first_items(left.size.ceil_div(job_share).round_up(block_size))
     jobs.push(job)
     left = left[job.size..]
@@ -233,6 +226,7 @@ fn Group.run(
   audit = Audit { inquiries, seed, is_strict: tuning.is_strict }
   var seen = 0
   while seen < total and @cases.any(case => not case.is_hopeless) {
+    // Between rounds, every bracket has had each winter so far just once.
     invariant 0 <= seen <= total and @cases.all(case => case.has_seen(seen))
 
     first = seen
@@ -274,7 +268,6 @@ fn by_lateness(
     draws.sort_by_lateness(edit run, seed, most_punctual, least_punctual)
   })
 
-  proof permutation_map(numbers, in_order, number => Int(number))
   numbers
 }
 
@@ -309,10 +302,8 @@ fn narrow_all(
 
   claim cases.all(case => case.has_seen(progress.seen))
 
-  spec before = cases
   cases.parallel_each((at, edit case) => {
     invariant every done in 0..at { cases[done].has_seen(progress.seen) }
-    invariant every later in at..cases.size { identical(cases[later], before[later]) }
 
     case.narrow(hauls, at, towns, first, progress, audit)
   })
@@ -362,8 +353,6 @@ fn Group.sift(self, numbers: [u32], seed: Int, seen: Size, edit found: Haul) {
         )
       }
 
-      proof turns_wrap(before.runs.size, @cases.size)
-      prove adds_run(before, found, at)
       proof its_own_run_adds_a_block(case, before, found, at, done, as_ints(block))
       prove every school, other in @cases {
         school == at
@@ -447,12 +436,7 @@ fn Case.narrow(
     return @give_up()
   }
 
-  spec before = @brackets
   for at in 0..@brackets.size {
-    invariant @brackets.size == before.size
-    invariant every done in 0..at { guesses.cover(@brackets[done].guesses(), progress.seen) }
-    invariant every later in at..before.size { identical(@brackets[later], before[later]) }
-
     narrow_bracket(edit @brackets[at], finds, at, @targets[at], accuracies[at], first, progress)
   }
 
@@ -521,12 +505,6 @@ fn Case.settle(self, inquiry: Inquiry, towns: [Town], count: Winters, seed: Int)
   var found = Finding { answers: [], estimates: proof_only([]) }
   for at, question in inquiry.questions {
     invariant found.answers.size == at and found.estimates.size == at
-    invariant every done, made in found.estimates {
-      truth = amounts(inquiry.ahead, inquiry.questions[done].stretch, count, seed)
-      guesses.cover(made.guesses, count)
-        and (not made.accuracy.allows_all(made.guesses, truth)
-          or found.answers[done].is_exact(inquiry.questions[done].target, truth))
-    }
 
     (own, accuracy) = (@brackets[at], accuracies[at])
     found.answers.push(

@@ -126,11 +126,6 @@ pub fn measure(ahead: Outlook, stretch: Stretch, numbers: [u32], seed: Int) -> L
 
   var burned = List<i32>()
   while burned.size < numbers.size {
-    invariant burned.size <= numbers.size
-    invariant every at, liters in burned {
-      liters == stretch.liters(plain_run.winter(ahead, seed, numbers[at]))
-    }
-
     some_numbers = numbers[burned.size..].first_items(lanes)
     burned.append(measure_batch(ahead, stretch, some_numbers, seed))
   }
@@ -237,9 +232,6 @@ fn Batch.new(used: Size, ahead: Outlook, seed: Int, winter_in_lane: fn(Int) -> I
   var batch = Batch {}
   for k in 0..used {
     invariant batch.today == 0 and batch.lucks.size == k and batch.is_plain(ahead)
-    invariant every at, luck in batch.lucks {
-      identical(luck, ahead.luck(seed, winter_in_lane(at)))
-    }
 
     luck = ahead.luck(seed, winter_in_lane(k))
     batch.lucks = proof_only(batch.lucks + [luck])
@@ -268,6 +260,7 @@ simd fn Batch.run_until(edit self, end: Size, ahead: Outlook) {
   // Local rows stay in registers.
   var counter = @counter, spell = @spell, meter = @meter, meter_at_ship = @meter_at_ship
   for at in @today..end {
+    // Each morning, each lane is where a plain run of its winter would be.
     invariant every lane, luck in @lucks {
       is_lane(counter[lane], spell[lane], meter[lane], meter_at_ship[lane], ahead, luck, at)
     }

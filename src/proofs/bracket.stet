@@ -85,17 +85,3 @@ proof fn the_rest_are_out_of_reach(
     amounts,
   )
 }
-
-proof fn sorted_counts(in_order: [i32], at: Int) {
-  require 0 <= at < in_order.size
-  require every i, amount in in_order {
-    (i > at or amount <= in_order[at]) and (i < at or amount >= in_order[at])
-  }
-
-  claim winters_short(in_order, in_order[at])
-    < in_order.size - at
-    <= winters_short(in_order, in_order[at] - 1)
-
-  prove winters_short(in_order[..at + 1], in_order[at]) == 0
-  prove winters_short(in_order[at..], in_order[at] - 1) == in_order.size - at
-}

@@ -30,7 +30,6 @@ proof fn one_more_is_placed(
   )
 
   rest = all[done.size + 1..]
-  prove all == done + [entry] + rest
   prove every question in 0..max_questions {
     asked(done + [entry], question)
         == asked(done, question) + (if question == entry.question { [entry.guess] } else { [] })
@@ -38,9 +37,6 @@ proof fn one_more_is_placed(
         or place < starts_at(all, question)
         or place >= starts_at(all, question) + asked(done, question).size)
   } by {
-    sifted.asking_joins(done, [entry], question)
-    sifted.asking_joins(done + [entry], rest, question)
-    sifted.asking_joins(done, [entry], entry.question)
     sifted.asking_joins(done + [entry], rest, entry.question)
     parts_are_apart(all, question, entry.question)
     parts_are_apart(all, entry.question, question)

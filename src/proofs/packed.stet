@@ -8,18 +8,9 @@ pub proof fn a_range_splits(all: Unpacked, low: i32, high: i32, blur: Int) {
   claim all.over(high).all(guess => guess.tick >= high)
   claim all.under(low).all(guess => guess.tick <= low + blur)
 
-  prove every at, guess in all.guesses { guess.tick - blur <= all.ticks[at] <= guess.tick } by {
-    blur_limits_lowering(all.ticks[at], guess.tick, blur)
-  }
-
   guesses.three_parts_make_all(all.guesses, all.ticks, low, high)
   guesses.stay_near_their_range(all.guesses, all.ticks, high + 1, i32.max_value(), blur)
   guesses.stay_near_their_range(all.guesses, all.ticks, i32.min_value(), low - 1, blur)
-}
-
-pub proof fn blur_limits_lowering(kept: Int, exact: i32, blur: Int) {
-  require is_lowered(kept, exact, blur)
-  claim exact - blur <= kept <= exact
 }
 
 proof fn key_holds(guess: Guess, tick: i32, low: i32, high: i32, count: risk.Winters, blur: Int) {
@@ -33,28 +24,11 @@ proof fn key_holds(guess: Guess, tick: i32, low: i32, high: i32, count: risk.Win
   claim key != left_out
   claim holds(key, guess, base, dropped_bits, winter_bits, max(blur, (1 << dropped_bits) - 1))
 
-  bits_suffice(Int(high) - low, count)
-  base_is_near(low, dropped_bits)
   distance_fits(low, tick, base, dropped_bits, winter_bits)
   distance = u32.wrap(tick -% base) >> dropped_bits
   key_splits(distance, guess.winter, winter_bits)
   distance_restores(tick, base, dropped_bits)
   blurs_merge(tick, guess.tick, blur, dropped_bits)
-}
-
-proof fn bits_suffice(width: Size, count: risk.Winters) {
-  require width < 1 << 32
-
-  spec dropped_bits = bits_to_drop(width, count)
-  claim 1 <= count.bit_width() <= 24 and count < 1 << count.bit_width()
-  claim dropped_bits <= 25 and width < 1 << (31 - count.bit_width() + dropped_bits)
-}
-
-proof fn base_is_near(low: i32, dropped_bits: Shift) {
-  require dropped_bits <= 25
-  claim (Int(low) >> dropped_bits) * (1 << dropped_bits) == low & ~i32((1 << dropped_bits) - 1)
-
-  cases dropped_bits
 }
 
 proof fn distance_fits(low: i32, tick: i32, base: i32, dropped_bits: Shift, winter_bits: Shift) {

@@ -19,8 +19,6 @@ proof fn a_rank_is_least_enough(liters: Int, all: [Int], tolerance: Percent) {
   }
 
   claim risk.is_least_enough(max(liters, 0), all, tolerance)
-
-  risk.more_fuel_is_never_riskier(all, liters, 0)
 }
 
 proof fn surpluses_are_no_need(all: [Int], needs: [Int], liters: Int) {

@@ -129,7 +129,6 @@ proof fn lanes_are_shared_out(view: View, taken: [Spot], question: Int) {
   )
 
   asking_picks_lanes(view, taken, question)
-  prove taken.all(spot => view.has(spot))
   prove lanes_of(taken, question).all(lane => 0 <= lane < view.used)
   prove every lane in 0..view.used {
     view.lanes_on(:over, question).count_of(lane)
@@ -139,8 +138,6 @@ proof fn lanes_are_shared_out(view: View, taken: [Spot], question: Int) {
       == range_list(0, view.used).count_of(lane)
   } by {
     a_lane_comes_once(view.used, lane)
-    prove taken.count_of(Spot { question, lane })
-      == Int(view.is_on(:inside, Spot { question, lane }))
   }
 }
 

@@ -50,8 +50,6 @@ proof fn another_run_changes_nothing(
 ) {
   require adds_run(before, after, school), own != school, case.is_in_haul(before, own, numbers)
   claim case.is_in_haul(after, own, numbers)
-
-  prove after.sifted(own) == before.sifted(own)
 }
 
 proof fn its_own_run_adds_a_block(
@@ -71,7 +69,6 @@ proof fn its_own_run_adds_a_block(
   claim case.is_in_haul(after, school, done + block)
 
   run = after.runs[after.runs.size - 1]
-  prove after.sifted(school) == before.sifted(school).plus(run)
   if not case.is_hopeless {
     prove every question, own in case.brackets {
       after.sifted(school).is_sound(question, after.above(school, question), done + block, own)
@@ -90,11 +87,6 @@ proof fn its_own_run_adds_a_block(
   }
 }
 
-proof fn turns_wrap(run: Int, schools: Int) {
-  require run >= 0, schools > 0
-  claim (run + 1) % schools == if run % schools + 1 == schools { 0 } else { run % schools + 1 }
-}
-
 spec fn all_numbers(jobs: [[u32]]) -> List<Int> { jobs.flat_map(job => as_ints(job)) }
 
 proof fn hauls_add_up(case: Case, hauls: [Haul], jobs: [[u32]], school: Int) {
@@ -105,7 +97,6 @@ proof fn hauls_add_up(case: Case, hauls: [Haul], jobs: [[u32]], school: Int) {
   last = hauls.size - 1
   if last >= 0 and not case.is_hopeless {
     hauls_add_up(case, hauls[..last], jobs[..last], school)
-    prove all_numbers(jobs) == all_numbers(jobs[..last]) + as_ints(jobs[last])
     prove every question, own in case.brackets {
       all_sifted(hauls, school)
         .is_sound(question, all_above(hauls, school, question), all_numbers(jobs), own)
