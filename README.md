@@ -100,34 +100,56 @@ with one school on each core.
 
 ## What's proved, and what's tested
 
-Proved of every plan:
+src/plain_run.stet says what a plain run burns, one winter and one day at a time. src/rules.stet says
+what a plan has to be, in terms of those runs. The proofs reach from the rows that were read to the
+plans that the report is written from.
 
-- An order never exceeds the tank's free space.
-- A winter's fuel balances in whole liters. Given what's burned before the ship and after it, the
-  books are those of a tank that's run day by day, and nothing spills.
+**Proved of every plan:**
+
+- An order never exceeds the tank's free space. That tank has the size that the school is listed
+  with, and the level of the latest of its readings.
+- The report is given one plan for each school, in the school's own place, whichever way it was made.
+- The SIMD lanes of a full run burn exactly the liters that a plain run does, as do those that a
+  survey runs in full.
+- A winter's fuel balances in whole liters. A plain run's books are those of a tank that's drawn on
+  day by day. No day makes fuel, and nothing spills.
+- Every month that begins after the reading, and before next year's ship is due, has a warning level.
 - A risk's percentage is rounded up.
+- Laying out a school's days for a survey (`Course.new`) can't panic, whatever the records say.
 
-Proved of a full run, and so only tested of a survey, which is how most plans are made:
+**Proved of a full run, and of a survey whose estimates are all within their errors:**
 
-- A lower tolerance never gives a smaller order, for the same fit, seed and number of winters.
+- A lower tolerance never gives a smaller order, for the same records, seed and number of winters.
+  That holds even if one order came from a survey and the other from a full run.
 - An order meets the tolerance in the simulated winters unless it fills the tank, and a liter less
   wouldn't meet it.
-- Every simulated winter that needs emergency fuel is counted in one of the two risks or both.
-- A warning level is the lowest that lasts in all but the tolerated share of winters, given what each
-  has left to burn. Picking those amounts for each month is only tested.
+- The risks are the exact counts for the order that's placed, and every simulated winter that needs
+  emergency fuel is counted in one or both.
+- A warning level is the lowest that lasts in all but the tolerated share of winters, from the first
+  of its month until the ship that it has to wait for.
+- The typical levels and the three winters' books are those of plain runs. Only one plan meets all of
+  these rules, so a survey's plan is a full run's.
 
-Only tested:
+For a survey, that covers all that comes after an estimate: no winter is lost or counted twice, and
+each rank and count is exact. Most plans come from a survey, so most rest on the next line.
 
-- A survey gives exactly the plan of a full run (src/quick_plan.tests and test/same_plans.stet). That
-  rests on the bound on an estimate's error, which src/course.stet works out.
-- The SIMD lanes of a full run burn exactly the liters that a plain run does, one winter and one day
-  at a time (src/plain.tests).
+**Only tested:**
+
+- **That an estimate is within its error.** The bound is worked out by hand, in src/course.stet and
+  `Sieve.accuracies`, and the estimates in src/draws.stet and src/town.stet. test/estimates.stet
+  checks each estimate of 1,024 winters, for over 1,000 schools that are chosen to strain the bound.
+  src/quick_plan.tests and test/same_plans.stet compare whole plans with a full run's.
+- That a survey plans ordinary schools itself. One that always gave up would only be slow.
+- Each winter's luck, which the lanes and the plain run share: its weather, its thirst and how likely
+  a ship is to be late.
 - The fits find the true numbers of a made-up Arctic, and an order is as safe as stated in its new
   years. They also match plain versions to the last bit.
-- Reading the files, which includes finding the latest reading, and printing the report. The quick
-  reader for simple CSV is compared with the library's.
+- Turning the files into rows, and the plans into text. The quick reader for simple CSV is compared
+  with the library's.
+- That a run ends without a panic. The proofs above are about the runs that give a plan.
 
-Checked as it runs: the range of each number in the files, and that no winter burns more than 16
-million liters, near where a lane would stop counting whole liters. A survey also checks that each
-winter that it runs in full was within its estimate's error, and that the winters that it dropped
-can't change an answer if theirs were too. If not, the school is surveyed again or gets a full run.
+**Checked as it runs:** the range of each number in the files, and that no winter burns more than 16
+million liters, near where a lane would stop counting whole liters. A survey checks the estimates of
+the winters nearest each answer against full runs of them, and for the order, those of the first 128
+winters too. If one is too far out, or a dropped winter might have changed an answer, the school is
+surveyed again or gets a full run.

@@ -1,5 +1,5 @@
-// The plain run: one winter, one day at a time. It's what the lanes are checked against, so it
-// mustn't share any code with winters.stet or Tank.balance.
+// The plain run: one winter, one day at a time. It's what the lanes are tested against, so it
+// mustn't share any code with winters.stet, plain_run.stet or Tank.balance.
 import ./fuel { Balance, Tank }
 import ./outlook { Luck, Outlook }
 
