@@ -142,6 +142,7 @@ pub fn Outlook.new(
   fitted: Heating,
   local: Climate,
 ) -> Outlook {
+  require 0 <= time.days_between(start, ship.due) <= max_days_to_ship
   proved require 0 <= days_from(start, ship.due) <= max_days_to_ship
   claim result.read_on == start and result.ship == ship
   claim result.next_due_day == days_from(start, ship.next_due())
