@@ -72,7 +72,7 @@ fn odd_site(edit rng: random.Rng, local: Climate, ship: Ship) -> Site {
   }
 }
 
-const winters = 1024
+const winters = 512
 
 fn main() -> u8 {
   var rng = random.new(1), sites = List<Site>()
