@@ -83,6 +83,14 @@ pub fn readings(days: Days, days_apart: Int, gauge_spread: F64 = 0.0) -> List<Re
   taken
 }
 
+// The same readings, if it had burned this many more liters each day, and had them made up.
+pub fn with_extra_load(taken: [Reading], daily_liters: Int) -> List<Reading> {
+  List.filled_by(taken.size, at => {
+    days = taken[at].day - taken[max(at - 1, 0)].day
+    Reading { ..taken[at], delivered: i32(taken[at].delivered + daily_liters * days) }
+  })
+}
+
 pub fn ship() -> Ship {
   Ship { due: date("2027-09-10"), late_percent: 30, max_days_late: 40 }
 }

@@ -83,3 +83,24 @@ test "in new years of the made-up Arctic, an order is as safe as stated, and not
   expect burns.count(burned => burned > supply) <= 50
   expect burns.count(burned => burned > 0.97 * supply) > 50
 }
+
+test "readings from the depth of one winter don't hide the risk of a year's hot water" {
+  tank = Tank { capacity: 300_000, level: 40_000 }
+  days = made_up.weather("1997-07-01", "2027-06-30", seed: 2)
+  all_year = School {
+    ..made_up.school(days, tank),
+    readings: made_up.with_extra_load(made_up.readings(days, 30), 75),
+  }
+
+  one_winter = School {
+    ..all_year,
+    readings: all_year.readings.filter(
+      taken => date("2026-12-01") <= taken.date() < date("2027-04-01")
+    ),
+  }
+
+  // The whole record gives the building's true numbers, so less than this is a risk of over 5%.
+  least = make(Site.new(all_year), Settings { ..few_winters, tolerance: 5, winters: 200 })
+  made = make(Site.new(one_winter), Settings { ..few_winters, tolerance: 1, winters: 200 })
+  expect made.order.liters >= least.order.liters
+}
