@@ -74,6 +74,50 @@ test "a school that burns most in summer isn't fitted to burn less than it did" 
   expect (fitted - F64(readings[1..].sum(reading => Int(reading.delivered)))).abs() < 1.0
 }
 
+const on_record = four_years()
+const its_weather = made_up.record(on_record)
+const its_climate = made_up.climate_of(its_weather)
+const its_normal_cold = normal_daily_cold(made_up.building(), its_climate)
+
+// How much more a normal year really burns than a fit says, and the fit's error, both as shares.
+fn shortfall_and_error(readings: [Reading], extra_load: Int) -> (F64, F64) {
+  loaded = made_up.with_extra_load(readings, extra_load)
+  found = fit(made_up.building(), loaded, its_weather, its_climate).heating
+  fitted = found.base_load + found.heat_loss * its_normal_cold
+  ((25.0 + F64(extra_load) + 9.0 * its_normal_cold) / fitted - 1.0, found.error)
+}
+
+test "whatever seasons exact readings cover, what a fit leaves out shows as its error" (seed: Int) {
+  var rng = random.new(seed)
+  all = made_up.readings(on_record, days_apart: rng.between(28, 45))
+  (count, extra_load) = (rng.between(4, 8), rng.below(300))
+  for first in 0..=all.size - count {
+    (shortfall, error) = shortfall_and_error(all[first..first + count], extra_load)
+    expect shortfall < error + 0.005  // A reading is only exact to a liter.
+
+    // An error that was always huge would waste fuel.
+    expect error < shortfall.abs() + 0.05
+  }
+}
+
+test "with a poor gauge, a fit to the cold months is seldom several errors too low" {
+  var fits = 0, too_low = 0
+  for days_apart in 28..=40 {
+    all = made_up.readings(on_record, days_apart, gauge_spread: 400.0)
+    for first in 0..=all.size - 5 {
+      if all[first].date().month < 11 { continue }
+      for extra_load in [0, 50, 100] {
+        (shortfall, error) = shortfall_and_error(all[first..first + 5], extra_load)
+        fits += 1
+        too_low += Int(shortfall > 2.92 * error)
+      }
+    }
+  }
+
+  // Chance alone does that to one fit in 20, by Student's t for a line through four periods.
+  expect too_low * 20 <= fits
+}
+
 // The plain way, which looks up each date.
 fn plain_periods(
   building: Building,
