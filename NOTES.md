@@ -22,7 +22,7 @@
 - A school's latest reading can't be after the ship is due, or more than 366 days before.
 - A school has at most one reading a day. A level can't be above the tank's size, or rise by more than 2% of it with no delivery.
 - The days between two readings are left out of the fit if over 10% of them lack weather, and the report counts them. Smaller gaps are filled with normal weather.
-- If the readings can't tell a base load from heat loss, as yearly ones can't, all of the fuel is put down to the cold.
+- If the readings can't tell a base load from heat loss, as yearly ones can't, all of the fuel is put down to the cold. The fit's error then grows with how far their weather was from a normal year's, so a school that was only read in midwinter gets a much larger order.
 - A school that runs short gets just the emergency fuel that it burns, and none to store.
 - Warning levels are for the first of each month. From the day that the ship is due, they and the typical levels suppose that it has come.
 - A warning level is worked out over all of the simulated winters, whatever the weather has been so far.

@@ -166,21 +166,39 @@ fn squared_misses(periods: [Period], heat_loss: F64, base_load: F64) -> F64 {
   sum_over_days(periods, p => (p.daily_liters() - base_load - heat_loss * p.daily_cold()).powi(2))
 }
 
-// Returns none if the periods are too alike, or if no real building would give this line.
-fn fit_with_base_load(periods: [Period], normal_cold: F64) -> Heating? {
+// The line that best fits the periods, whether or not a real building could give it.
+data Line {
+  heat_loss: F64,
+  base_load: F64,
+  noise: F64,  // the variance of a day's burn about it
+  days: F64,
+  mean_cold: F64,
+  squares: F64,  // of each day's distance from `mean_cold`
+}
+
+// Returns none if the periods are all just as cold.
+fn best_line(periods: [Period]) -> Line? {
   days = sum_over_days(periods, _ => 1.0)
   mean_cold = sum_over_days(periods, p => p.daily_cold()) / days
   mean_liters = sum_over_days(periods, p => p.daily_liters()) / days
   squares = sum_over_days(periods, p => (p.daily_cold() - mean_cold).powi(2))
-  if (squares / days).sqrt() < min_seasonal_spread { return none }
+  if squares <= 0.0 { return none }
 
   heat_loss = sum_over_days(periods, p => (p.daily_cold() - mean_cold) * p.daily_liters()) / squares
   base_load = mean_liters - heat_loss * mean_cold
+  noise = squared_misses(periods, heat_loss, base_load) / F64(periods.size - 2)
+  Line { heat_loss, base_load, noise, days, mean_cold, squares }
+}
+
+// Returns none if the periods are too alike, or if no real building would give their line.
+fn fit_with_base_load(periods: [Period], normal_cold: F64) -> Heating? {
+  Line { heat_loss, base_load, noise, days, mean_cold, squares } = try best_line(periods)
+  if (squares / days).sqrt() < min_seasonal_spread { return none }
+
   normal_liters = base_load + heat_loss * normal_cold
   if heat_loss <= 0.0 or base_load < 0.0 or normal_liters <= 0.0 { return none }
 
   // A new year has noise of its own, and the line's height and slope are both uncertain.
-  noise = squared_misses(periods, heat_loss, base_load) / F64(periods.size - 2)
   variance = noise * (1.0 / 365.0 + 1.0 / days + (normal_cold - mean_cold).powi(2) / squares)
   Heating { heat_loss, base_load, error: variance.sqrt() / normal_liters }
 }
@@ -196,6 +214,23 @@ fn fit_heat_loss_alone(periods: [Period], normal_cold: F64) -> Heating? {
     sum_over_days(periods, p => p.daily_liters()) / sum_over_days(periods, p => p.daily_cold())
   heat_loss = max(products / squares, total_ratio)
   noise = squared_misses(periods, heat_loss, 0.0) / F64(periods.size - 1)
-  variance = noise * (1.0 / 365.0 + normal_cold.powi(2) / squares)
+
+  // That the line goes through zero is a guess. It costs little in weather like the readings', but
+  // a winter's readings say nothing of the hot water that's still needed in summer.
+  mean_cold = sum_over_days(periods, p => p.daily_cold()) / sum_over_days(periods, _ => 1.0)
+  unseen = unseen_liters(periods, heat_loss, normal_cold - mean_cold)
+  variance = noise * (1.0 / 365.0 + normal_cold.powi(2) / squares) + unseen.powi(2)
   Heating { heat_loss, base_load: 0.0, error: variance.sqrt() / (heat_loss * normal_cold) }
+}
+
+// How much more than `heat_loss` says a day may burn, if it's this many degrees colder than the
+// periods were. It's one standard error, from the slope that they suggest and the doubt in that.
+fn unseen_liters(periods: [Period], heat_loss: F64, colder: F64) -> F64 {
+  // Periods that are nearly alike suggest any slope at all, so it's taken to be out by no more than
+  // all of itself. A milder day then saves nothing.
+  most = heat_loss * colder.abs()
+  line = best_line(periods) else return most
+  suggested = max((line.heat_loss - heat_loss) * colder, 0.0)
+  doubt = (line.noise / line.squares).sqrt() * colder
+  min(suggested.hypot(doubt), most)
 }
