@@ -69,9 +69,32 @@ pub data Numbered<T> { line: Int, row: T }
 type Listed = Map<Text, Numbered<SchoolRow>>
 type Listing = MapEntry<Text, Numbered<SchoolRow>>
 
+spec fn are_as_read(listed: Listed, timetables: ByName<Session>, ships: Map<Text, Ship>) -> Bool {
+  last read_schools returned school_rows
+    and identical(listed, school_rows)
+    and last read_timetables returned session_rows
+    and identical(timetables, session_rows)
+    and last read_ships returned ship_rows
+    and identical(ships, ship_rows)
+}
+
+// None has been dropped or changed, so `put_together`'s claims still hold of them.
+pub spec fn are_as_put_together(schools: List<School>) -> Bool {
+  last put_together returned made and identical(schools, made)
+}
+
 // Returns the schools in the order of schools.csv, or fails with the first mistake.
 pub fn read(files: Files) -> List<School> {
   claim if succeeds { result.all(school => plan.is_current(school)) }
+
+  // The schools are put together from the rows just as they were read, and aren't changed after.
+  claim before put_together(listed, timetables, readings, ships, _) {
+    are_as_read(listed, timetables, ships)
+      and last read_readings returned rows
+      and identical(readings, rows)
+  }
+
+  claim if succeeds { are_as_put_together(result) }
 
   listed = read_schools(files.schools)
   timetables = read_timetables(files.timetables, listed)
@@ -90,6 +113,11 @@ pub fn read_with_pieces(
   take weather: ByName<Daily>,
 ) -> List<School>? {
   claim if result is some(found) { found.all(school => plan.is_current(school)) }
+  claim before put_together(listed, all_sessions, all_readings, all_ships, _) {
+    are_as_read(listed, all_sessions, all_ships) and identical(all_readings, readings)
+  }
+
+  claim if result is some(found) { are_as_put_together(found) }
 
   listed = read_schools(schools) catch _ { return none }
   if readings.any((school, _) => not listed.has(school)) { return none }

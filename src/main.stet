@@ -40,6 +40,7 @@ fn read_sheet(folder: Path, sheet: Sheet) -> Text { io.read_text(path_of(folder,
 // Returns none if anything is wrong or unusual.
 fn read_in_pieces(folder: Path) -> List<School>? {
   claim if result is some(schools) { schools.all(school => plan.is_current(school)) }
+  claim if result is some(schools) { board.are_as_put_together(schools) }
 
   {
     board.read_with_pieces(
@@ -56,6 +57,7 @@ fn read_in_pieces(folder: Path) -> List<School>? {
 
 fn read_board(folder: Path) -> List<School> {
   claim if succeeds { result.all(school => plan.is_current(school)) }
+  claim if succeeds { board.are_as_put_together(result) }
 
   read_in_pieces(folder) else board.read(board.Files {
     schools: read_sheet(folder, :schools),
