@@ -220,6 +220,21 @@ spec fn is_as_recorded(
     and own.any(reading => reading.row.day == last_day and reading.row.level == school.tank.level)
 }
 
+// Its building and its community are the ones that its own rows give.
+spec fn has_own_records(
+  school: School,
+  listing: Listing,
+  timetables: ByName<Session>,
+  communities: Map<Text, Frozen<Community>>,
+) -> Bool {
+  row = listing.value.row
+  identical(school.building.day_celsius, row.day_c)
+    and identical(school.building.night_celsius, row.night_c)
+    and timetables.get(listing.key) == school.building.sessions
+    and communities.get(row.community) is some(own)
+    and identical(school.community, own)
+}
+
 fn put_together(
   listed: Listed,
   timetables: ByName<Session>,
@@ -250,6 +265,8 @@ fn school_from(
   claim if succeeds {
     is_as_recorded(result, listing, readings) and plan.is_current(result)
   }
+
+  claim if succeeds { has_own_records(result, listing, timetables, communities) }
 
   MapEntry { key: name, value: entry } = listing
   row = entry.row

@@ -77,6 +77,7 @@ fn fit_all(take schools: List<School>) -> (List<Site>, CannotPlan?) {
   // Each site is its own school's, and none is left out without a reason.
   claim result.0.size <= schools.size and (result.1 is none) == (result.0.size == schools.size)
   claim every at, site in result.0 { plan.is_site_of(site, schools[at]) }
+  claim every at, site in result.0 { plan.simulates(site, schools[at]) }
 
   fitted = parallel.map(schools, school => {
     Fitted.site(Site.new(school) catch unfit {
@@ -192,6 +193,12 @@ fn run(options: Options) -> Text {
       and last read_board returned schools
       and schools.size == sites.size
       and every at, site in sites { plan.is_site_of(site, schools[at]) }
+  }
+
+  // The sites are just as they were fitted to those schools.
+  claim before fit_all(schools) { last read_board returned all and identical(schools, all) }
+  claim before report.write(sites, _, _) {
+    last fit_all returned fitted and identical(sites, fitted.0)
   }
 
   claim if succeeds { last report.write returned text and result == text }

@@ -135,6 +135,18 @@ fn day_on(date: Date, building: Building, local: Climate) -> Day {
   Day { mean: F32(normal.mean), spread: F32(normal.spread), open_share }
 }
 
+// It has this building's thermostat and fit, and this climate's spells. Each day has the weather
+// and the timetable of its own date.
+pub spec fn Outlook.is_for(self, building: Building, fitted: Heating, local: Climate) -> Bool {
+  identical(@day_celsius, F32(building.day_celsius))
+    and identical(@night_celsius, F32(building.night_celsius))
+    and identical(@heating, fitted)
+    and identical(@anomalies, local.anomalies)
+    and every day, today in @days {
+      identical(today, day_on(date_after(@read_on, day), building, local))
+    }
+}
+
 pub fn Outlook.new(
   start: Date,
   ship: Ship,
@@ -146,11 +158,7 @@ pub fn Outlook.new(
   proved require 0 <= days_from(start, ship.due) <= max_days_to_ship
   claim result.read_on == start and result.ship == ship
   claim result.next_due_day == days_from(start, ship.next_due())
-
-  // Each day has the weather and the timetable of its own date.
-  claim every day, today in result.days {
-    identical(today, day_on(date_after(start, day), building, local))
-  }
+  claim result.is_for(building, fitted, local)
 
   // Every month that begins before next year's ship is due is listed.
   claim every day in 1..result.next_due_day {

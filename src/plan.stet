@@ -33,6 +33,11 @@ pub spec fn is_site_of(site: Site, school: School) -> Bool {
     and site.ahead.ship == school.community.ship
 }
 
+// Its winters are those of this school's building and climate, by the fit that the report shows.
+pub spec fn simulates(site: Site, school: School) -> Bool {
+  site.ahead.is_for(school.building, site.fit.heating, school.community.climate)
+}
+
 // The ship is due within a year of the latest reading, and not before it.
 pub spec fn is_current(school: School) -> Bool {
   0 <= outlook.days_from(school.read_on, school.community.ship.due) <= outlook.max_days_to_ship
@@ -40,7 +45,14 @@ pub spec fn is_current(school: School) -> Bool {
 
 pub fn Site.new(school: School) -> Site {
   proved require is_current(school)
-  claim if succeeds { is_site_of(result, school) }
+  claim if succeeds { is_site_of(result, school) and simulates(result, school) }
+
+  // Its fit is the one for all of the school's own records.
+  claim if succeeds {
+    heating.fit(
+      school.building, school.readings, school.community.weather, school.community.climate,
+    ) returned (result.fit)
+  }
 
   place = school.community
 
