@@ -100,3 +100,44 @@ test "a file that can't be read in pieces is read whole" with scenarios {
       == CommandResult { stdout: expected_report.utf8_lossy() }
   })
 }
+
+// Each number has its own community, weather, ship, thermostat and timetable.
+fn write_board(numbers: [Int]) {
+  sheets = [
+    ("schools", sample.schools),
+    ("timetables", sample.timetables),
+    ("readings", sample.readings),
+    ("weather", sample.weather),
+    ("ships", sample.ships),
+  ]
+  for (name, text) in sheets {
+    (header, some(rows)) = text.cut('\n') else panic("it has a header")
+    own_rows = numbers.map(n => {
+      rows
+        .replace("Aurora", "School {n}")
+        .replace("Cape", "Cape {n}")
+        .replace(",-30.", ",-3{n}.")
+        .replace(",30,40", ",3{n},4{n}")
+        .replace(",21,15", ",21,1{n}")
+        .replace("fri,8,", "fri,{n},")
+    })
+
+    write_file("board/{name}.csv", "{header}\n" + own_rows.join(""))
+  }
+}
+
+fn pages_for(numbers: [Int]) -> List<Text> {
+  write_board(numbers)
+  printed = run_command("board --winters 16").stdout
+  printed.split_text("\n\n\n").list()[1..].map(page => "{page.trim_end()}")
+}
+
+// There are more communities than are fitted together.
+test "a school's page is the one that it would get alone" with scenarios {
+  numbers = [3, 0, 5, 1, 4, 2]
+  with_board(() => {
+    together = pages_for(numbers)
+    expect together.size == numbers.size
+    for at, number in numbers { expect pages_for([number]) == [together[at]] }
+  })
+}

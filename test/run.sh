@@ -34,6 +34,18 @@ Sila Bay High         147,203     170,560             6.58%       1.00%  AT RISK
 Total                 270,035
 END
 
+# So is the page of a school whose tank is too small, which has to say so.
+grep -A 6 '^School     Ptarmigan' out > page
+diff - page <<'END'
+School     Ptarmigan Elementary
+Order      46,950 L, on the ship that's due 2027-08-25
+Tank       11,050 of 58,000 L on 2027-07-01
+Heat loss  4.05 L a degree-day, plus 12 L a day
+Fit        1.5% error, from 1461 days of readings
+Risk       none seen before the ship, 7.78% after
+AT RISK    a 1% risk takes 2,486 L more than the free space
+END
+
 # No school's order falls as the tolerance does, or passes its free space.
 for risk in 100 50 10 2 1.01 1 0.99 0.1 0.01 0; do
   expect_exit 0 "$PROGRAM" "$example" --risk "$risk" --winters 20001
