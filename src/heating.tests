@@ -118,6 +118,24 @@ test "with a poor gauge, a fit to the cold months is seldom several errors too l
   expect too_low * 20 <= fits
 }
 
+fn month_of(daily_cold: F64, daily_liters: Int) -> Period {
+  Period { days: 30, degree_days: 30.0 * daily_cold, liters: 30 * daily_liters }
+}
+
+// These errors were worked out by hand. The line is 100 liters, plus 10 for each degree.
+test "a line is less sure the further a normal year is from its readings" {
+  (normal_cold, error) = each((40.0, 0.0316), (20.0, 0.1269))
+  periods = [month_of(30.0, 410), month_of(40.0, 480), month_of(50.0, 610)]
+  found = fit_with_base_load(periods, normal_cold) else panic("it's a real building's line")
+  expect (found.error - error).abs() < 0.0001
+}
+
+test "months that are equally cold may have burned nothing but base load, and no more" {
+  periods = [month_of(45.0, 448), month_of(45.0, 452), month_of(each(45.0, 45.001), 450)]
+  found = fit_heat_loss_alone(periods, 30.0) else panic("they burned fuel")
+  expect (found.heat_loss * 30.0 * (1.0 + found.error) - 450.0).abs() < 0.1
+}
+
 // The plain way, which looks up each date.
 fn plain_periods(
   building: Building,
