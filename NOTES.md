@@ -1,10 +1,14 @@
 # Notes
 
 ## Open questions about the spec
-- **Free space on which day?** The order is placed before the ship comes, and nobody knows what will be burned meanwhile. The program takes the free space at the school's latest reading, which is sure to be there. So an early reading can hold an order down, and a later one can raise it.
+- **Free space on which day?** The order is placed before the ship comes, and nobody knows what will be burned meanwhile. The program takes the free space at the school's latest reading, which will be there unless fuel is added after it. So an early reading can hold an order down, and a later one can raise it. Should the fuel that's burned before the ship is due count as room?
+- **Should a reading from before last year's ship be refused?** The latest reading may be up to 366 days old, and the files don't say when last year's ship came. If it came after that reading, the order can exceed the real free space. A limit such as six months would prevent that, unless ships can be later than that.
 - **Which ship may be late?** Both: the one that brings this order, and next year's, which the order has to last until. A ship that never comes isn't simulated.
 - **Which risk does the tolerance limit?** That of running short between those two ships, for each school by itself. No order can help before it arrives, so that risk is stated separately.
 - **When should staff warn?** When the chance of running short passes a second, higher tolerance. With the order's own tolerance, about half of all ordinary autumns would raise a warning.
+- **Should there be warning levels for a ship that's overdue?** From the day that this year's is due, the levels suppose that it has come, and they stop when next year's is due. Staff who are still waiting have no level to go by.
+- **Should short records get a caution, or be refused?** Two years of weather and four readings are accepted, and the report doesn't say how rough the risk then is. In made-up trials with two years of each, a stated 1% was really 2% on average, and 40% at worst in 100 tries.
+- **Does a building's thirst change from year to year?** The fit takes each month's miss to be independent. If whole years differ by 5%, a stated 1% is really about 2%.
 
 ## Rules that must always hold
 1. An order never exceeds the tank's free space.

@@ -71,7 +71,8 @@ count only the fuel that the burner can draw, up to the tank's safe filling line
 ## The model
 
 - A building burns a base load, plus its heat loss for each degree-day below the thermostat. The
-  fit's error makes some winters thirstier than others. Wind and sun aren't modeled.
+  fit's error makes some winters thirstier than others. Wind and sun aren't modeled. Readings from
+  just one season can leave a large error, and so a large order.
 - A day's temperature is the season's normal, plus a spell that fades over days, plus an offset for
   the whole year. All three come from the community's record.
 - A winter runs from the latest reading until next year's ship. Either ship may be late.
@@ -109,6 +110,8 @@ plans that the report is written from.
 - An order never exceeds the tank's free space. That tank has the size that the school is listed
   with, and the level of the latest of its readings.
 - The report is given one plan for each school, in the school's own place, whichever way it was made.
+- A school's winters use its own thermostat and timetable, the fit that the report is given, and the
+  climate and ship that are filed under its community's name.
 - The SIMD lanes of a full run burn exactly the liters that a plain run does, as do those that a
   survey runs in full.
 - A winter's fuel balances in whole liters. A plain run's books are those of a tank that's drawn on
@@ -136,14 +139,18 @@ each rank and count is exact. Most plans come from a survey, so most rest on the
 **Only tested:**
 
 - **That an estimate is within its error.** The bound is worked out by hand, in src/course.stet and
-  `Sieve.accuracies`, and the estimates in src/draws.stet and src/town.stet. test/estimates.stet
-  checks each estimate of 512 winters, for over 1,000 schools that are chosen to strain the bound.
+  `Sieve.accuracies`, and the estimates in src/draws.stet, src/town.stet, `Sieve.new` and
+  `Sieve.hand_over`. test/estimates.stet checks each estimate of 512 winters, for over 1,000 schools
+  that are chosen to strain the bound.
   src/quick_plan.tests and test/same_plans.stet compare whole plans with a full run's.
 - That a survey plans ordinary schools itself. One that always gave up would only be slow.
 - Each winter's luck, which the lanes and the plain run share: its weather, its thirst and how likely
   a ship is to be late.
 - The fits find the true numbers of a made-up Arctic, and an order is as safe as stated in its new
-  years. They also match plain versions to the last bit.
+  years. They also match plain versions to the last bit. A fit's error allows for the seasons that
+  its readings missed.
+- That each fit is given all of the right rows, and that each climate and ship is filed under the
+  right community. A school's page is compared with the one that it gets alone.
 - Turning the files into rows, and the plans into text. The quick reader for simple CSV is compared
   with the library's.
 - That a run ends without a panic. The proofs above are about the runs that give a plan.

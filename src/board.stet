@@ -366,7 +366,8 @@ fn check_history(history: [Numbered<Reading>], capacity: Liters) {
   }
 }
 
-// The free space is taken from the latest reading, so no ship may come between it and this one.
+// The free space is taken from the latest reading, so no ship may come between it and this one. The
+// files don't say when last year's came, so a reading that's nearly a year old is taken on trust.
 fn check_latest(latest: Numbered<Reading>, ship: Ship) {
   days_to_ship = time.days_between(latest.row.date(), ship.due)
   if 0 <= days_to_ship <= outlook.max_days_to_ship { return }
