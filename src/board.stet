@@ -250,6 +250,12 @@ fn put_together(
     every at, school in result { is_as_recorded(school, listed.entry_list()[at], readings) }
   }
 
+  claim if succeeds {
+    last fit_communities returned fitted and every at, school in result {
+      has_own_records(school, listed.entry_list()[at], timetables, fitted)
+    }
+  }
+
   communities = fit_communities(listed, ships, weather)
   parallel.map(listed.entry_list(), listing => {
     school_from(listing, timetables, readings, communities)
