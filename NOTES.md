@@ -2,7 +2,7 @@
 
 ## Open questions about the spec
 - **Free space on which day?** The order is placed before the ship comes, and nobody knows what will be burned meanwhile. The program takes the free space at the school's latest reading, which will be there unless fuel is added after it. So an early reading can hold an order down, and a later one can raise it. Should the fuel that's burned before the ship is due count as room?
-- **Should a reading from before last year's ship be refused?** The latest reading may be up to 366 days old, and the files don't say when last year's ship came. If it came after that reading, the order can exceed the real free space. A limit such as six months would prevent that, unless ships can be later than that.
+- **Should a reading from before last year's ship be refused?** The latest reading may be up to 366 days old, and the files don't say when last year's ship came. If it came after that reading, the order can exceed the real free space. The alternative is to refuse a reading from before the last day that it could have come.
 - **Which ship may be late?** Both: the one that brings this order, and next year's, which the order has to last until. A ship that never comes isn't simulated.
 - **Which risk does the tolerance limit?** That of running short between those two ships, for each school by itself. No order can help before it arrives, so that risk is stated separately.
 - **When should staff warn?** When the chance of running short passes a second, higher tolerance. With the order's own tolerance, about half of all ordinary autumns would raise a warning.

@@ -141,8 +141,8 @@ each rank and count is exact. Most plans come from a survey, so most rest on the
 - **That an estimate is within its error.** The bound is worked out by hand, in src/course.stet and
   `Sieve.accuracies`, and the estimates in src/draws.stet, src/town.stet, `Sieve.new` and
   `Sieve.hand_over`. test/estimates.stet checks each estimate of 512 winters, for over 1,000 schools
-  that are chosen to strain the bound.
-  src/quick_plan.tests and test/same_plans.stet compare whole plans with a full run's.
+  that are chosen to strain the bound. src/quick_plan.tests and test/same_plans.stet compare whole
+  plans with a full run's.
 - That a survey plans ordinary schools itself. One that always gave up would only be slow.
 - Each winter's luck, which the lanes and the plain run share: its weather, its thirst and how likely
   a ship is to be late.
