@@ -1,7 +1,8 @@
 // These tests run the real main on a simulated machine.
-import server/scenarios { CommandResult, run_command, start_command, write_file }
+import time { Date }
+import server/scenarios { CommandResult, read_file, run_command, start_command, write_file }
 import ./heating
-import ./made_up
+import ./made_up { date }
 
 const sample = made_up.files()
 
@@ -139,5 +140,40 @@ test "a school's page is the one that it would get alone" with scenarios {
     together = pages_for(numbers)
     expect together.size == numbers.size
     for at, number in numbers { expect pages_for([number]) == [together[at]] }
+  })
+}
+
+// Tern is kept at 20 degrees, where it's -20 on each of the `days` before its latest reading.
+fn write_tern(tank: Int, ship: Str, days: Int, readings: [(Str, Int)]) {
+  read_on = date(readings[readings.size - 1].0).day_number()
+  weather = List.filled_by(days, at => "Cape,{Date.from_day_number(read_on - days + at)},-20\n")
+  levels = readings.map(((day, level)) => "Tern,{day},{level},\n")
+  write_rows(:schools, "Tern,Cape,{tank},20,20\n")
+  write_rows(:timetables, "Tern,08-20,06-10,mon-fri,8,17\n")
+  write_rows(:readings, levels.join(""))
+  write_rows(:weather, weather.join(""))
+  write_rows(:ships, "Cape,{ship}\n")
+}
+
+fn read_back(sheet: Sheet) -> Text { read_file("board/{sheet.name}.csv") else panic("it's there") }
+
+// The file keeps its header.
+fn write_rows(sheet: Sheet, rows: Str) {
+  write_file("board/{sheet.name}.csv", "{read_back(sheet).cut('\n').0}\n{rows}")
+}
+
+test "a reading that may be from before last year's ship is refused" with scenarios {
+  (ship, days) = each(
+    ("2027-08-25,30,35", ["2026-07-01", "2026-07-31", "2026-08-30", "2026-09-29"]),
+    ("2028-02-29,0,0", ["2026-11-30", "2026-12-30", "2027-01-29", "2027-02-28"]),
+  )
+  with_board(() => {
+    write_tern(50_000, ship, 731, List.filled_by(4, at => (days[at], 17_000 - 3000 * at)))
+    expect_refusal(
+      "board --winters 1000",
+      1,
+      "readings.csv: line 5: the latest reading may be from before last year's ship, "
+        + "which could have come as late as {days[3]}",
+    )
   })
 }

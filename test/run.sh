@@ -58,6 +58,17 @@ awk '
   END { exit wrong > 0 || seen != 30 }
 ' all || { echo "an order fell, or didn't fit its tank"; exit 1; }
 
+# Ptarmigan's tank was filled just after this reading, so an order from it wouldn't fit.
+cp -R "$example" stale
+awk -F, '
+  $1 != "Ptarmigan Elementary" || $2 <= "2026-08-01" { print }
+  $1 == "Ptarmigan Elementary" && $2 == "2026-08-01" { print $1 ",2026-08-26,8000," }
+' "$example/readings.csv" > stale/readings.csv
+expect_exit 1 "$PROGRAM" stale
+test ! -s out
+expect_text err "readings.csv: line 89: the latest reading may be from before last year's ship, \
+which could have come as late as 2026-09-29"
+
 expect_exit 2 "$PROGRAM" missing
 expect_text err 'no such file or folder'
 
