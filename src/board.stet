@@ -375,6 +375,11 @@ fn check_history(history: [Numbered<Reading>], capacity: Liters) {
 // The free space is taken from the latest reading, so no ship may come between it and this one. The
 // files don't say when last year's came, so a reading that's nearly a year old is taken on trust.
 fn check_latest(latest: Numbered<Reading>, ship: Ship) {
+  claim if succeeds { plan.is_between_ships(latest.row.date(), ship) }
+
+  // No other reading is refused.
+  claim if fails and ship.due.year > 0 { not plan.is_between_ships(latest.row.date(), ship) }
+
   days_to_ship = time.days_between(latest.row.date(), ship.due)
   if 0 <= days_to_ship <= outlook.max_days_to_ship { return }
   when = if days_to_ship < 0 { "after" } else { "over a year before" }

@@ -128,6 +128,39 @@ test "records that are missing or stale are refused" {
     == "readings.csv: line 14: the latest reading is over a year before the ship's date, 2028-09-10"
 }
 
+test "a latest reading has to be after the last day that last year's ship could have come" {
+  (due, max_days_late, last_day) = each(
+    ("2027-08-25", 35, "2026-09-29"),
+    ("2027-08-25", 0, "2026-08-25"),
+    ("2027-08-25", 364, "2027-08-24"),
+    ("2028-02-28", 0, "2027-02-28"),
+    ("2028-02-29", 0, "2027-02-28"),
+    ("2028-02-29", 1, "2027-03-01"),
+    ("2028-03-01", 0, "2027-03-01"),
+    ("2029-02-28", 1, "2028-02-29"),
+    ("2029-03-01", 0, "2028-03-01"),
+    ("9997-12-31", 1, "9997-01-01"),
+    ("0000-02-28", 310, "0000-01-04"),
+    ("0000-02-29", 310, "0000-01-04"),
+    ("0000-12-31", 1, "0000-01-01"),
+  )
+  ship = Ship { due: date(due), late_percent: each<Percent>(0, 30), max_days_late }
+  expect check_latest(reading_on(date(last_day)), ship) fails Mistake {
+    sheet: :readings,
+    message: "line 7: the latest reading may be from before last year's ship, "
+      + "which could have come as late as {last_day}",
+  }
+
+  check_latest(reading_on(date(last_day).plus_days(1) else panic("it's in range")), ship)
+}
+
+test "no reading is from before a ship that came before the calendar starts" {
+  ship = Ship { due: date("0000-12-31"), late_percent: 0, max_days_late: 0 }
+  check_latest(reading_on(date("0000-01-01")), ship)
+}
+
+fn reading_on(day: Date) -> Numbered<Reading> { Numbered { line: 7, row: Reading.on(day, 0, 0) } }
+
 test "ordinary files take the simple way, with any order of columns and either line ending" {
   end = each("\n", "\r\n")
   (header, lines) = (

@@ -195,6 +195,11 @@ fn run(options: Options) -> Text {
       and every at, site in sites { plan.is_site_of(site, schools[at]) }
   }
 
+  // No order rests on a reading that could be from before last year's ship.
+  claim before report.write(sites, _, _) {
+    every site in sites { plan.is_between_ships(site.ahead.read_on, site.ahead.ship) }
+  }
+
   // The sites are just as they were fitted to those schools.
   claim before fit_all(schools) { last read_board returned all and identical(schools, all) }
   claim before report.write(sites, _, _) {

@@ -38,9 +38,21 @@ pub spec fn simulates(site: Site, school: School) -> Bool {
   site.ahead.is_for(school.building, site.fit.heating, school.community.climate)
 }
 
-// The ship is due within a year of the latest reading, and not before it.
+// No ship can fill the tank between a reading on this day and the order's own delivery: last year's
+// had come, however late it was, and this year's hadn't.
+pub spec fn is_between_ships(read_on: Date, ship: Ship) -> Bool {
+  due = ship.due
+  day = if due.month == 2 and due.day == 29 { 28 } else { due.day }
+
+  // The year before 0 has no dates to speak of.
+  is_after_last = due.year == 0
+    or outlook.days_from(Date { year: due.year - 1, month: due.month, day }, read_on)
+      > ship.max_days_late
+  is_after_last and 0 <= outlook.days_from(read_on, due) <= outlook.max_days_to_ship
+}
+
 pub spec fn is_current(school: School) -> Bool {
-  0 <= outlook.days_from(school.read_on, school.community.ship.due) <= outlook.max_days_to_ship
+  is_between_ships(school.read_on, school.community.ship)
 }
 
 pub fn Site.new(school: School) -> Site {
