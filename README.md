@@ -64,9 +64,15 @@ count only the fuel that the burner can draw, up to the tank's safe filling line
 |-|-|-|
 | schools.csv | `school,community,tank_liters,day_c,night_c` | The thermostat is at `day_c` while the school is open, and is set back to `night_c` at all other times. |
 | timetables.csv | `school,from,to,days,opens,closes` | Such as `Aurora School,08-17,12-18,mon-fri,8,17`, in whole hours. A school may have many rows, which repeat every year. |
-| readings.csv | `school,date,level_liters,delivered_liters` | The level that morning, and any fuel put in since the reading before. It takes four readings, at least four weeks apart. The latest gives the free space, so take it as late as you can, and after any other delivery. |
+| readings.csv | `school,date,level_liters,delivered_liters` | The level that morning, and any fuel put in since the reading before. It takes four readings, at least four weeks apart. |
 | weather.csv | `community,date,mean_c` | At least two years of daily means. Days may be missing or blank. |
 | ships.csv | `community,due,late_percent,max_days_late` | When this year's ship is due, how often a ship is late, and by how much at worst. |
+
+A school's latest reading gives its free space, so take it as late as you can, up to the day that the
+ship is due. It has to be after the last day that last year's ship could have come. That's `due` a
+year earlier (February 28 for February 29), plus `max_days_late`, whatever `late_percent` is. A
+latest reading on or before that day is a mistake in the records. Fuel that's added after the latest
+reading can't be seen, so read the tank again after any other delivery.
 
 ## The model
 
@@ -109,6 +115,8 @@ plans that the report is written from.
 
 - An order never exceeds the tank's free space. That tank has the size that the school is listed
   with, and the level of the latest of its readings.
+- That reading is after the last day that last year's ship could have come, and not after this
+  year's is due. (For a ship that's due in the year 0, the first half is only tested.)
 - The report is given one plan for each school, in the school's own place, whichever way it was made.
 - A school's winters use its own thermostat and timetable, the fit that the report is given, and the
   climate and ship that are filed under its community's name.

@@ -373,20 +373,26 @@ fn check_history(history: [Numbered<Reading>], capacity: Liters) {
 }
 
 // The free space is taken from the latest reading, so no ship may come between it and this one. The
-// files don't say when last year's came, so a reading that's nearly a year old is taken on trust.
+// files don't say when last year's came, so it's taken to have been as late as a ship can be.
 fn check_latest(latest: Numbered<Reading>, ship: Ship) {
   claim if succeeds { plan.is_between_ships(latest.row.date(), ship) }
 
   // No other reading is refused.
   claim if fails and ship.due.year > 0 { not plan.is_between_ships(latest.row.date(), ship) }
 
-  days_to_ship = time.days_between(latest.row.date(), ship.due)
-  if 0 <= days_to_ship <= outlook.max_days_to_ship { return }
-  when = if days_to_ship < 0 { "after" } else { "over a year before" }
-  fail Sheet.readings.mistake(
-    latest.line,
-    "the latest reading is {when} the ship's date, {ship.due}",
-  )
+  sheet = Sheet.readings
+  read_on = latest.row.date()
+  if time.days_between(read_on, ship.due) < 0 {
+    fail sheet.mistake(latest.line, "the latest reading is after the ship's date, {ship.due}")
+  }
+
+  if ship.last_year_at_latest() is some(last_day) and time.days_between(last_day, read_on) <= 0 {
+    fail sheet.mistake(
+      latest.line,
+      "the latest reading may be from before last year's ship, "
+        + "which could have come as late as {last_day}",
+    )
+  }
 }
 
 // Only those that have a school are kept.

@@ -125,7 +125,8 @@ test "records that are missing or stale are refused" {
   }) == "weather.csv: Cape: it needs two years of daily weather, and has less around March"
 
   expect mistake_in(Files { ..sample, ships: sample.ships.replace("2027", "2028") })
-    == "readings.csv: line 14: the latest reading is over a year before the ship's date, 2028-09-10"
+    == "readings.csv: line 14: the latest reading may be from before last year's ship, "
+      + "which could have come as late as 2027-10-20"
 }
 
 test "a latest reading has to be after the last day that last year's ship could have come" {

@@ -22,6 +22,16 @@ pub fn Ship.next_due(self) -> Date {
   @due.plus_months(12) else panic("a DueDate leaves room")
 }
 
+// The last day that last year's ship could have come, or none if that's before the year 0.
+pub fn Ship.last_year_at_latest(self) -> Date? {
+  days_since_due = match @due.plus_months(-12) {
+    some(last_due) => time.days_between(last_due, @due)
+    none => 365 + Int(@due.day_of_year() > 31 + 28)  // The year 0 is a leap year.
+  }
+
+  @due.plus_days(@max_days_late - days_since_due)
+}
+
 // A short delay is likelier than a long one.
 fn Ship.draw_delay(self, edit rng: random.Rng) -> DaysLate {
   if @max_days_late == 0 or rng.below(10_000) >= @late_percent.units { return 0 }
@@ -32,7 +42,7 @@ pub data Day { mean: F32, spread: F32, open_share: F32 } where 0.0 <= open_share
 
 pub data MonthStart { date: Date, day: Size }
 
-// A school's latest reading is at most this many days before its ship is due.
+// A school's latest reading comes after last year's ship, so this year's is due within a year.
 pub const max_days_to_ship = 366
 
 pub type Outlook {
