@@ -177,3 +177,33 @@ test "a reading that may be from before last year's ship is refused" with scenar
     )
   })
 }
+
+const steady_year = [
+  ("2026-06-30", 46_600),
+  ("2026-10-30", 34_400),
+  ("2027-03-01", 22_200),
+  ("2027-07-01", 10_000),
+]
+
+test "a spreadsheet's empty rows change no plan" with scenarios {
+  with_board(() => {
+    write_tern(50_000, "2027-08-25,0,35", 731, steady_year)
+    usual = run_command("board --winters 1000")
+    for sheet in Sheet.all {
+      (header, some(rows)) = read_back(sheet).cut('\n') else panic("it has a header")
+      empty = ",".repeat(header.count(","))
+      write_rows(sheet, "{empty}\n{rows}{empty.replace(",", " ,")}\n{empty}\n")
+    }
+
+    expect usual.exit_code == 0
+    expect run_command("board --winters 1000") == usual
+  })
+}
+
+test "an empty row counts as a line, and a partly filled one is a mistake" with scenarios {
+  with_board(() => {
+    write_tern(50_000, "2027-08-25,0,35", 731, steady_year)
+    write_file("board/readings.csv", read_back(:readings) + ",,,\n,,9000,\n")
+    expect_refusal("board --winters 1000", 1, "readings.csv: line 7: school: can't be blank")
+  })
+}

@@ -46,6 +46,13 @@ Risk       none seen before the ship, 7.78% after
 AT RISK    a 1% risk takes 2,486 L more than the free space
 END
 
+# A spreadsheet's empty row changes nothing.
+mv out usual
+cp -R "$example" padded
+echo ,,, >> padded/readings.csv
+expect_exit 0 "$PROGRAM" padded
+diff usual out
+
 # No school's order falls as the tolerance does, or passes its free space.
 for risk in 100 50 10 2 1.01 1 0.99 0.1 0.01 0; do
   expect_exit 0 "$PROGRAM" "$example" --risk "$risk" --winters 20001
