@@ -3,18 +3,17 @@ import ./made_up { date }
 
 const sample = made_up.files()
 
-fn with_row(sheet: Sheet, row: Str) -> Files {
-  var files = sample
+fn with_sheet(sheet: Sheet, change: fn(Str) -> Text) -> Files {
   match sheet {
-    :schools => files.schools.add(row)
-    :timetables => files.timetables.add(row)
-    :readings => files.readings.add(row)
-    :weather => files.weather.add(row)
-    :ships => files.ships.add(row)
+    :schools => Files { ..sample, schools: change(sample.schools) }
+    :timetables => Files { ..sample, timetables: change(sample.timetables) }
+    :readings => Files { ..sample, readings: change(sample.readings) }
+    :weather => Files { ..sample, weather: change(sample.weather) }
+    :ships => Files { ..sample, ships: change(sample.ships) }
   }
-
-  files
 }
+
+fn with_row(sheet: Sheet, row: Str) -> Files { with_sheet(sheet, text => text + row) }
 
 fn in_pieces(files: Files) -> List<School>? {
   (readings_header, readings) = after_header(files.readings)
@@ -221,4 +220,51 @@ test "whatever the simple way accepts, the library reads the same" (_run: u16) {
 test "a file that ends in half of a line ending is refused" {
   expect mistake_in(with_row(:weather, "Cape,2027-07-01,4\r"))
     == "weather.csv: a CR isn't followed by an LF, on line 732 (a line has to end in LF or CRLF)"
+}
+
+fn empty_cells(header: Str) -> List<Text> {
+  List.filled_by(header.count(",") + 1, _ => sim.one_of<Text>(["", "", " ", "   ", `""`, `" "`]))
+}
+
+// A file's lines, with some empty rows anywhere after the header, and maybe a column that's unused.
+fn with_empty_rows(text: Str) -> List<Text> {
+  unused = sim.one_of(["", ",", ",note"])
+  var lines = text.lines().map(line => line + unused)
+  for _ in 0..=Sim.below(4) {
+    at = sim.one_of([1, 1 + Sim.below(lines.size), lines.size])
+    lines.insert(at, empty_cells(lines[0]).join(","))
+  }
+
+  lines
+}
+
+test "empty rows change no school, in any file and however it's read" (sheet: Sheet, _run: u8) {
+  end = sim.one_of(["\n", "\r\n"])
+  files = with_sheet(sheet, text => with_empty_rows(text).join(end) + sim.one_of([end, ""]))
+  usual = read(sample)
+  expect read(files) == usual and in_pieces(files) == usual
+}
+
+test "among empty rows, one that's partly filled or of another width is refused by its line" (
+  sheet: Sheet,
+  _run: u8,
+) {
+  var line = 0
+  files = with_sheet(sheet, text => {
+    var lines = with_empty_rows(text), cells = empty_cells(lines[0])
+    match Sim.below(3) {
+      0 => cells.push("")
+      1 => _ = cells.pop()
+      else => cells[Sim.below(cells.size)] = sim.one_of<Text>(["x", " 0", "\t"])
+    }
+
+    line = 2 + Sim.below(lines.size)
+    lines.insert(line - 1, cells.join(","))
+    lines.join("\n") + "\n"
+  })
+
+  mistake = mistake_in(files)
+  expect mistake.starts_with("{sheet.name}.csv: line {line}: ")
+    or mistake
+      == "{sheet.name}.csv: a row has a different number of cells than the header, on line {line}"
 }
