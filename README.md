@@ -57,8 +57,10 @@ in the records, 2 for a wrong option or a file that can't be read, and 3 if outp
 ## The board's folder
 
 It holds five CSV files in UTF-8, each with a header. Rows may come in any order, and other columns
-are ignored. Dates are written as 2027-08-25, and temperatures are in Celsius. Liters are whole, and
-count only the fuel that the burner can draw, up to the tank's safe filling line.
+are ignored. A row after the header is skipped if it has the header's number of cells, each empty or
+only spaces, though it counts in line numbers. Dates are written as 2027-08-25, and temperatures are
+in Celsius. Liters are whole, and count only the fuel that the burner can draw, up to the tank's safe
+filling line.
 
 | File | Columns | |
 |-|-|-|
@@ -159,8 +161,8 @@ each rank and count is exact. Most plans come from a survey, so most rest on the
   its readings missed.
 - That each fit is given all of the right rows, and that each climate and ship is filed under the
   right community. A school's page is compared with the one that it gets alone.
-- Turning the files into rows, and the plans into text. The quick reader for simple CSV is compared
-  with the library's.
+- Turning the files into rows, skipping the empty ones, and turning the plans into text. The quick
+  reader for simple CSV is compared with the library's.
 - That a run ends without a panic. The proofs above are about the runs that give a plan.
 
 **Checked as it runs:** the range of each number in the files, and that no winter burns more than 16

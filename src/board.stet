@@ -298,6 +298,7 @@ fn school_from(
 fn each_row<T: csv.Csv + Owned>(sheet: Sheet, text: Str, handle: fn(Int, T) fails Mistake) {
   var rows = csv.named_reader(text, ',') catch e { fail Mistake { sheet, message: "{e}" } }
   while (rows.next() catch e { fail Mistake { sheet, message: "{e}" } }) {
+    if is_empty_row(rows.row) { continue }
     row = rows.decode<T>(csv.RecordOptions { trim_cells: true }) catch e {
       fail sheet.mistake(e.line, "{e.column}: {e.message}")
     }
@@ -305,6 +306,9 @@ fn each_row<T: csv.Csv + Owned>(sheet: Sheet, text: Str, handle: fn(Int, T) fail
     handle(rows.line, row)
   }
 }
+
+// A spreadsheet saves one as `,,,`. The reader has already refused any row of the wrong width.
+fn is_empty_row(cells: [Text]) -> Bool { cells.all(cell => cell.bytes.all(byte => byte == ' ')) }
 
 fn read_schools(text: Str) -> Listed {
   sheet = Sheet.schools
