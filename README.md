@@ -14,9 +14,9 @@ example/ is a made-up board of three schools. The first of those runs begins:
     Winters simulated for each school: 100,000 (seed 1)
 
     School                  Order  Free space  Risk before ship  Risk after
-    Aurora School          75,882     128,020         none seen       1.00%
-    Ptarmigan Elementary   46,950      46,950         none seen       7.78%  AT RISK
-    Sila Bay High         147,203     170,560             6.58%       1.00%  AT RISK
+    Aurora School          75,882     128,020         none seen       1.00%  CAUTION
+    Ptarmigan Elementary   46,950      46,950         none seen       7.78%  AT RISK, CAUTION
+    Sila Bay High         147,203     170,560             6.58%       1.00%  AT RISK, CAUTION
     Total                 270,035
 
 Then each school has a page:
@@ -28,6 +28,7 @@ Then each school has a page:
     Fit        1.5% error, from 1461 days of readings
     Risk       none seen before the ship, 7.78% after
     AT RISK    a 1% risk takes 2,486 L more than the free space
+    CAUTION    under 10 years of weather, so the true risk may be well above the stated one
 
     Winter    In tank  + Order  + Emergency  - Burned  = Left
     Typical    11,050   46,950            0    54,221   3,779
@@ -43,6 +44,15 @@ Then each school has a page:
 
 An order is the least that keeps the risk after the ship within the tolerance, or the tank's free
 space if that's less. No order can change the risk before the ship.
+
+A school whose figures are rough is marked `CAUTION`, and its page says why. A caution changes no
+figure or exit code. example/ has four years of weather, so its schools all get the first of these.
+
+| Caution | When it applies |
+|-|-|
+| Under 10 years of weather | Its community has a temperature for fewer than 3,650 days. Blank and missing days don't count. |
+| Under a year of readings | Its Fit line shows fewer than 365 days of readings. Days that lack weather don't count. |
+| The fit is poor | Its Fit line shows an error of 10.0% or more. |
 
 | Option | Default | |
 |-|-|-|
@@ -163,6 +173,8 @@ each rank and count is exact. Most plans come from a survey, so most rest on the
   right community. A school's page is compared with the one that it gets alone.
 - Turning the files into rows, skipping the empty ones, and turning the plans into text. The quick
   reader for simple CSV is compared with the library's.
+- That a school has just the cautions that its records call for, and that the opening table agrees
+  with its page.
 - That a run ends without a panic. The proofs above are about the runs that give a plan.
 
 **Checked as it runs:** the range of each number in the files, and that no winter burns more than 16

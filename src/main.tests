@@ -185,6 +185,8 @@ const steady_year = [
   ("2027-07-01", 10_000),
 ]
 
+const empty_rows_report: [u8] = embed "../test/empty_rows.txt"
+
 test "a spreadsheet's empty rows change no plan" with scenarios {
   with_board(() => {
     write_tern(50_000, "2027-08-25,0,35", 731, steady_year)
@@ -195,7 +197,7 @@ test "a spreadsheet's empty rows change no plan" with scenarios {
       write_rows(sheet, "{empty}\n{rows}{empty.replace(",", " ,")}\n{empty}\n")
     }
 
-    expect usual.exit_code == 0
+    expect usual == CommandResult { stdout: empty_rows_report.utf8_lossy() }
     expect run_command("board --winters 1000") == usual
   })
 }
@@ -205,5 +207,107 @@ test "an empty row counts as a line, and a partly filled one is a mistake" with 
     write_tern(50_000, "2027-08-25,0,35", 731, steady_year)
     write_file("board/readings.csv", read_back(:readings) + ",,,\n,,9000,\n")
     expect_refusal("board --winters 1000", 1, "readings.csv: line 7: school: can't be blank")
+  })
+}
+
+const sound_report: [u8] = embed "../test/sound_records.txt"
+const thin_report: [u8] = embed "../test/thin_records.txt"
+const poor_fit_report: [u8] = embed "../test/poor_fit.txt"
+
+fn expect_report(expected: [u8]) {
+  expect run_command("board --winters 1000") == CommandResult { stdout: expected.utf8_lossy() }
+}
+
+test "records that are just long enough, and just late enough, get no caution" with scenarios {
+  readings = [
+    ("2025-09-30", 76_500),
+    ("2026-01-30", 64_300),
+    ("2026-06-01", 52_100),
+    ("2026-09-30", 40_000),
+  ]
+  with_board(() => {
+    write_tern(80_000, "2027-08-25,0,35", 3650, readings)
+    expect_report(sound_report)
+  })
+}
+
+test "a day less of weather and of readings gets a caution for each" with scenarios {
+  readings = [
+    ("2026-07-02", 38_400),
+    ("2026-11-01", 26_200),
+    ("2027-03-02", 14_100),
+    ("2027-07-01", 2000),
+  ]
+  day_without_weather = each("Cape,2024-10-04,\n", "", "Cove,2024-10-04,-20\n", ",,\n")
+  with_board(() => {
+    write_tern(50_000, "2027-08-25,0,35", 3650, readings)
+    weather = read_back(:weather).replace("Cape,2024-10-04,-20\n", day_without_weather)
+    write_file("board/weather.csv", weather)
+    expect_report(thin_report)
+  })
+}
+
+test "rough readings get a caution" with scenarios {
+  readings = [
+    ("2026-06-30", 46_600),
+    ("2026-10-30", 34_400),
+    ("2027-03-01", 16_400),
+    ("2027-07-01", 10_000),
+  ]
+  with_board(() => {
+    write_tern(80_000, "2027-08-25,0,35", 731, readings)
+    expect_report(poor_fit_report)
+  })
+}
+
+// There's a school for each mix of the three cautions and an empty tank, by the bits of its number.
+fn write_every_mix() {
+  read_on = date("2027-07-01").day_number()
+  var schools = "", timetables = "", readings = "", weather = ""
+  for (community, days) in [("Long", 3650), ("Short", 3649)] {
+    for ago in 1..=days {
+      weather.add("{community},{Date.from_day_number(read_on - ago)},-20\n")
+    }
+  }
+
+  for n in 0..16 {
+    schools.add("S{n},{if has_bit(n, 0) { "Short" } else { "Long" }},900000,20,20\n")
+    timetables.add("S{n},08-20,06-10,mon-fri,8,17\n")
+
+    // The days after the first of these readings lack weather, so they don't count.
+    for ago in [9000, if has_bit(n, 1) { 364 } else { 365 }, 240, 120, 0] {
+      misread = if has_bit(n, 2) and ago == 120 { 6000 } else { 0 }
+      level = 100 * min(ago, 400) + misread + if has_bit(n, 3) { 0 } else { 50_000 }
+      readings.add("S{n},{Date.from_day_number(read_on - ago)},{level},\n")
+    }
+  }
+
+  write_rows(:schools, schools)
+  write_rows(:timetables, timetables)
+  write_rows(:readings, readings)
+  write_rows(:weather, weather)
+  write_rows(:ships, "Long,2027-08-25,0,0\nShort,2027-08-25,0,0\n")
+}
+
+fn has_bit(number: Int, bit: Int) -> Bool { ((number >> bit) & 1) == 1 }
+
+test "each school has just its own cautions, and the opening table agrees" with scenarios {
+  in_order = [
+    (3, "AT RISK    the tank may run dry before the ship comes, whatever is ordered"),
+    (0, "CAUTION    under 10 years of weather, so the true risk may be well above the stated one"),
+    (1, "CAUTION    under a year of readings, so the true risk may be well above the stated one"),
+    (2, "CAUTION    the fit is poor, so check the readings before ordering"),
+  ]
+  with_board(() => {
+    write_every_mix()
+    parts = run_command("board --winters 1").stdout.split_text("\n\n\n").list()
+    for n in 0..16 {
+      expected = in_order.filter(((bit, _)) => has_bit(n, bit)).map(((_, line)) => line)
+      expect parts[1 + n].cut_text("\n\n").0.lines()[6..] == expected
+
+      row = parts[0].lines().first_where(line => line.starts_with("S{n} ")) else panic("it's there")
+      expect row.contains("AT RISK") == has_bit(n, 3)
+      expect row.ends_with("CAUTION") == (n % 8 > 0)
+    }
   })
 }

@@ -24,11 +24,12 @@ pub data School {
 }
 
 // All that's needed of a school once it's been fitted, so that its records can be dropped.
-pub data Site { name: Text, tank: Tank, fit: Fit, ahead: Outlook }
+pub data Site { name: Text, tank: Tank, fit: Fit, days_of_weather: Size, ahead: Outlook }
 
 pub spec fn is_site_of(site: Site, school: School) -> Bool {
   site.name == school.name
     and site.tank == school.tank
+    and site.days_of_weather == school.community.weather.size
     and site.ahead.read_on == school.read_on
     and site.ahead.ship == school.community.ship
 }
@@ -71,7 +72,7 @@ pub fn Site.new(school: School) -> Site {
   // allow(slow-guard): the order of the readings is checked once for each school.
   fit = heating.fit(school.building, school.readings, place.weather, place.climate)
   ahead = Outlook.new(school.read_on, place.ship, school.building, fit.heating, place.climate)
-  Site { name: school.name, tank: school.tank, fit, ahead }
+  Site { name: school.name, tank: school.tank, fit, days_of_weather: place.weather.size, ahead }
 }
 
 pub data Settings { tolerance: Percent, warning_tolerance: Percent, winters: Winters, seed: Int }

@@ -2,6 +2,7 @@
 import parallel
 import unicode
 import ./fuel { Liters }
+import ./heating { Fit }
 import ./order { Order }
 import ./plan { Month, Plan, Settings, Site }
 import ./risk { Percent, Risk }
@@ -28,21 +29,24 @@ fn summary(sites: [Site], plans: [Plan], settings: Settings) -> Text {
       stated(placed.risk_before_ship),
       stated(placed.risk_after_ship),
     ]
-    if not alerts(placed, settings.tolerance).is_empty() { row.push("AT RISK") }
+    var flags = List<Str>()
+    if not alerts(placed, settings.tolerance).is_empty() { flags.push("AT RISK") }
+    if not cautions(site.fit, site.days_of_weather).is_empty() { flags.push("CAUTION") }
+    if not flags.is_empty() { row.push(flags.join(", ")) }
     rows.push(row)
   }
 
   rows.push(["Total", plans.sum(made => Int(made.order.liters)).with_commas()])
   "Fuel orders in liters, tolerating a {percent(settings.tolerance)} risk of running short\n"
     + "Winters simulated for each school: {settings.winters.with_commas()} (seed {settings.seed})\n"
-    + "{caution(settings)}\n"
+    + "{too_few_winters(settings)}\n"
     + unicode.format_table(rows, [:left, :right, :right, :right, :right])
 }
 
 // A risk that rests on fewer short winters than this is mostly chance.
 const min_short_winters = 10
 
-fn caution(settings: Settings) -> Str {
+fn too_few_winters(settings: Settings) -> Str {
   smallest = min(settings.tolerance, settings.warning_tolerance)
   if settings.winters * smallest.units >= min_short_winters * 10_000 { return "" }
   "That's too few to measure so small a risk, so the true risk may be well above it.\n"
@@ -63,6 +67,32 @@ fn alerts(placed: Order, tolerance: Percent) -> List<Text> {
   lines
 }
 
+table Caution    | message: Str {
+  little_weather | "under 10 years of weather, so the true risk may be well above the stated one"
+  few_readings   | "under a year of readings, so the true risk may be well above the stated one"
+  poor_fit       | "the fit is poor, so check the readings before ordering"
+}
+
+const enough_days_of_weather = 3650
+const enough_days_of_readings = 365
+const poor_error_percent = 10.0
+
+// Says why a school's figures may be rougher than they look.
+fn cautions(fit: Fit, days_of_weather: Size) -> List<Caution> {
+  Caution.all.filter(caution => match caution {
+    :little_weather => days_of_weather < enough_days_of_weather
+    :few_readings => fit.days_used < enough_days_of_readings
+    :poor_fit => is_poor(fit)
+  })
+}
+
+// It goes by the error as it's printed, so that 9.96% counts as 10.0%.
+fn is_poor(fit: Fit) -> Bool {
+  not (error_percent(fit).to_float() is some(shown) and shown < poor_error_percent)
+}
+
+fn error_percent(fit: Fit) -> Text { (100.0 * fit.heating.error).to_fixed(1) }
+
 fn page(site: Site, made: Plan, settings: Settings) -> Text {
   "{facts(site, made, settings.tolerance)}\n{balances(made)}\n"
     + "Raise a warning below these levels, where the risk passes {percent(settings.warning_tolerance)}.\n"
@@ -74,20 +104,20 @@ fn facts(site: Site, made: Plan, tolerance: Percent) -> Text {
   (tank, ship) = (site.tank, site.ahead.ship)
   skipped = if fit.days_skipped > 0 { " ({fit.days_skipped} more lack weather)" } else { "" }
   (heat_loss, base_load) = (fit.heating.heat_loss.to_fixed(2), fit.heating.base_load.to_fixed(0))
-  error = (100.0 * fit.heating.error).to_fixed(1)
 
   var rows: List<List<Text>> = [
     ["School", site.name],
     ["Order", "{liters(placed.liters)} L, on the ship that's due {ship.due}"],
     ["Tank", "{liters(tank.level)} of {liters(tank.capacity)} L on {site.ahead.read_on}"],
     ["Heat loss", "{heat_loss} L a degree-day, plus {base_load} L a day"],
-    ["Fit", "{error}% error, from {fit.days_used} days of readings{skipped}"],
+    ["Fit", "{error_percent(fit)}% error, from {fit.days_used} days of readings{skipped}"],
     [
       "Risk",
       "{stated(placed.risk_before_ship)} before the ship, {stated(placed.risk_after_ship)} after",
     ],
   ]
   for alert in alerts(placed, tolerance) { rows.push(["AT RISK", alert]) }
+  for caution in cautions(fit, site.days_of_weather) { rows.push(["CAUTION", caution.message]) }
   unicode.format_table(rows, [])
 }
 

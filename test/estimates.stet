@@ -68,6 +68,7 @@ fn odd_site(edit rng: random.Rng, local: Climate, ship: Ship) -> Site {
     name: "{size}",
     tank: Tank { capacity: max_liters, level: i32(level) },
     fit: Fit { heating: fitted, days_used: 1000, days_skipped: 0 },
+    days_of_weather: 1000,
     ahead: Outlook.new(read_on, ship, building, fitted, local),
   }
 }

@@ -2,7 +2,7 @@ Fuel orders in liters, tolerating a 10% risk of running short
 Winters simulated for each school: 100 (seed 1)
 
 School   Order  Free space  Risk before ship  Risk after
-Aurora  79,953     149,333         none seen      10.00%
+Aurora  79,953     149,333         none seen      10.00%  CAUTION
 Total   79,953
 
 
@@ -12,6 +12,7 @@ Tank       50,667 of 200,000 L on 2027-06-21
 Heat loss  9.00 L a degree-day, plus 25 L a day
 Fit        0.0% error, from 720 days of readings
 Risk       none seen before the ship, 10.00% after
+CAUTION    under 10 years of weather, so the true risk may be well above the stated one
 
 Winter    In tank  + Order  + Emergency  - Burned  = Left
 Typical    50,667   79,953            0   123,575   7,045

@@ -68,6 +68,7 @@ fn any_site(edit rng: random.Rng, local: Climate, ship: Ship) -> Site {
     name: "{heat_loss}",
     tank: Tank { capacity: i32(capacity), level: i32(rng.below(capacity / [1, 4][rng.below(2)])) },
     fit: Fit { heating: fitted, days_used: 1000, days_skipped: 0 },
+    days_of_weather: 1000,
     ahead: Outlook.new(read_on, ship, building, fitted, local),
   }
 }
