@@ -91,9 +91,13 @@ reading can't be seen, so read the tank again after any other delivery.
 - A building burns a base load, plus its heat loss for each degree-day below the thermostat. The
   fit's error makes some winters thirstier than others. Wind and sun aren't modeled. Readings from
   just one season can leave a large error, and so a large order.
+- The fit doesn't allow for a building's thirst changing from year to year. If whole years differ by
+  5%, a stated 1% is really about 2%.
 - A day's temperature is the season's normal, plus a spell that fades over days, plus an offset for
   the whole year. All three come from the community's record.
 - A winter runs from the latest reading until next year's ship. Either ship may be late.
+- The report gives no warning levels for a ship that's overdue. From the day that this year's is due,
+  they suppose that it has come, and they stop when next year's is due.
 
 A stated risk is the share of these winters that ran short, so it's only as good as the model and the
 records. A few years of them give a rough figure. Supply all that you have.
