@@ -19,8 +19,8 @@
 - Next year's ship is due on the same date as this year's. Each is late independently, and a short delay is likelier than a long one. A ship that never comes isn't simulated.
 - The tolerance limits the risk of running short between those two ships, for each school by itself. The risk before this year's ship is stated separately.
 - Staff should warn when the chance of running short passes a second tolerance, which is higher by default.
-- A school's latest reading can't be after the ship is due, or on or before the last day that last year's could have come.
-- Short records are accepted, down to two years of weather and four readings. A school gets a caution for under 3,650 days of weather, for under 365 days of readings, and for a fit's error of 10.0% or more.
+- A latest reading from after the ship is due is a mistake in the records.
+- Short records get a caution and aren't refused, down to two years of weather and four readings.
 - Only spaces count as empty in a row that's skipped, so a row with a tab in it is partly filled. Two columns with one name are refused, and so is a file that's linked from outside the folder.
 - A school has at most one reading a day. A level can't be above the tank's size, or rise by more than 2% of it with no delivery.
 - The days between two readings are left out of the fit if over 10% of them lack weather, and the report counts them. Smaller gaps are filled with normal weather.
