@@ -1,25 +1,35 @@
 # Notes
 
+## Open questions
+- Should a school that's flagged `READ THE TANK` stop a check if it can't be fitted, as with under four readings? It does, since the ticket excuses only the reading's date from the old mistakes.
+- If `arrived` is blank, a reading after `due` that shows a delivery may mean that the ship has come. A check goes by `arrived` alone, so it takes the ship to be overdue and looks no further ahead than that. Should it refuse such a reading?
+
 ## Rules that must always hold
 1. An order never exceeds the tank's free space.
 2. Any remaining risk of running short is stated, and never as less than the simulation found.
 3. Fuel balances in whole liters: none appears, and none goes missing.
 4. Every winter comes out as it would in a plain run, one winter and one day at a time.
 5. A lower tolerance for risk never produces a smaller order.
-6. A school gets enough to meet the tolerance if its tank has room, and not a liter more.
+6. An order is enough to meet the tolerance if the tank has room, and not a liter more. So is a warned school's delivery, for the risk from the day of the check on.
 7. A tank that's at or above its warning level lasts until the ship, in all but the tolerated share of winters.
 8. A plan is exactly the one that running every winter in full gives. An estimate may pick which winters to run, but never supplies a figure.
-9. No order rests on a reading that could be from before last year's ship.
+9. No order or check rests on a reading that could be from before last year's ship, and no check on one that's on or before `arrived`.
 10. A school has just the cautions that its own records call for, and the opening table agrees with its page.
 11. Empty rows change no plan.
+12. A delivery fits the free space. If it comes by its date, no more winters run short than the check states.
+13. A lower tolerance of either kind never makes a delivery smaller.
+14. With `arrived` blank and the ship not overdue, a check's Risk is exactly the order report's risk before the ship.
+15. `arrived` changes no order, whatever it holds.
 
 ## Other rules
-- One mistake in the records stops the whole run, and no orders are printed.
+- One mistake in the records stops the whole run, and no orders or checks are printed.
 - Free space is that of the latest reading. Fuel that's burned between it and the ship doesn't count as room, so an early reading can hold an order down.
 - Next year's ship is due on the same date as this year's. Each is late independently, and a short delay is likelier than a long one. A ship that never comes isn't simulated.
 - The tolerance limits the risk of running short between those two ships, for each school by itself. The risk before this year's ship is stated separately.
 - Staff should warn when the chance of running short passes a second tolerance, which is higher by default.
-- A latest reading from after the ship is due is a mistake in the records.
+- For an order, a latest reading from after the ship is due is a mistake in the records. For a check, one from after the day of the check is. The line that's named is the school's latest reading.
+- A check refuses a wrong `arrived` even in a community that has no school. A school that's flagged `READ THE TANK` still counts as awaiting its ship.
+- `arrived` may be before `due`, or more than `max_days_late` after it.
 - Short records get a caution and aren't refused, down to two years of weather and four readings.
 - Only spaces count as empty in a row that's skipped, so a row with a tab in it is partly filled. Two columns with one name are refused, and so is a file that's linked from outside the folder.
 - A school has at most one reading a day. A level can't be above the tank's size, or rise by more than 2% of it with no delivery.
