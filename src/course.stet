@@ -6,8 +6,9 @@
 //     thirst * (fixed + the sum of weight * min(anomaly, limit))
 //
 // with one term for the open hours and one for the rest. Above its limit, a term needs no heat.
+import ./demand { Day, mean_of_four_bytes }
 import ./draws { max_normal }
-import ./outlook { Day, Outlook, mean_of_four_bytes }
+import ./outlook { Outlook }
 
 pub data Term { day: u16, weight: F32, limit: F32 }
 pub data DayBurn { fixed: F32, open: Term, closed: Term }
@@ -54,7 +55,7 @@ pub type Course {
 const rare_warmth = 4.5
 
 pub fn rare_anomaly(ahead: Outlook) -> F32 {
-  F32(rare_warmth * ahead.anomalies.spell_spread.hypot(ahead.anomalies.year_spread))
+  F32(rare_warmth * ahead.demand.anomalies.spell_spread.hypot(ahead.demand.anomalies.year_spread))
 }
 
 // Returns none if an estimate might overflow.
@@ -73,13 +74,13 @@ pub fn Course.new(ahead: Outlook, warm: F32) -> Course? {
   claim if result is some(made) { made.legs.all(leg => leg.fits(ahead)) }
 
   limits = try Limits.new(ahead)
-  days = List.filled_by(ahead.days.size, day => day_burn(ahead, day, limits.anomaly))
+  days = List.filled_by(ahead.demand.days.size, day => day_burn(ahead, day, limits.anomaly))
   var course = Course { days, warm }, start = 0, from = at_reading
 
   ends = leg_ends(ahead)
   for at, end in ends {
     invariant start == (if at == 0 { 0 } else { ends[at - 1] }) and course.marks <= at + 1
-    invariant course.days.size == ahead.days.size and course.slips.size == course.legs.size
+    invariant course.days.size == ahead.demand.days.size and course.slips.size == course.legs.size
     invariant every done in 0..at { course.has_meter_on(ends[done]) }
     invariant course.legs.all(leg => leg.fits(ahead))
 
@@ -116,7 +117,7 @@ fn leg_ends(ahead: Outlook) -> List<Size> {
 }
 
 spec fn Leg.fits(self, ahead: Outlook) -> Bool {
-  @start < @end <= ahead.days.size and @end - @start <= max_leg_days
+  @start < @end <= ahead.demand.days.size and @end - @start <= max_leg_days
 }
 
 pub spec fn Course.has_meter_on(self, day: Int) -> Bool {
@@ -131,11 +132,11 @@ pub fn Course.at_day(self, day: Size) -> Mark {
 }
 
 fn day_burn(ahead: Outlook, day: Size, max_anomaly: F64) -> DayBurn {
-  Day { mean, spread, open_share } = ahead.days[day]
-  heat_loss = F64(F32(ahead.heating.heat_loss))
-  var fixed = F64(F32(ahead.heating.base_load))
+  Day { mean, spread, open_share } = ahead.demand.days[day]
+  heat_loss = F64(F32(ahead.demand.heating.heat_loss))
+  var fixed = F64(F32(ahead.demand.heating.base_load))
   var terms = [Term { day: u16(day), weight: 0.0, limit: F32(max_anomaly) }; 2]
-  hours = [(ahead.day_celsius, open_share), (ahead.night_celsius, 1.0 - open_share)]
+  hours = [(ahead.demand.day_celsius, open_share), (ahead.demand.night_celsius, 1.0 - open_share)]
   for at, (inside, share) in hours {
     (gap, reach) = (F64(inside) - F64(mean), F64(spread) * max_anomaly)
     if gap <= -reach { continue }  // It's never cold enough.
@@ -217,25 +218,28 @@ data Limits {
 }
 
 fn Limits.new(ahead: Outlook) -> Limits? {
-  persistence = F64(F32(ahead.anomalies.persistence))
+  persistence = F64(F32(ahead.demand.anomalies.persistence))
   if not (0.0 <= persistence <= 0.99) { return none }
-  shock = F64(ahead.shock_scale().abs()) * F64(mean_of_four_bytes)
-  spell = max(max_normal * ahead.anomalies.spell_spread.abs(), shock / (1.0 - persistence))
-  year = max_normal * ahead.anomalies.year_spread.abs()
+  shock = F64(ahead.demand.shock_scale().abs()) * F64(mean_of_four_bytes)
+  spell = max(max_normal * ahead.demand.anomalies.spell_spread.abs(), shock / (1.0 - persistence))
+  year = max_normal * ahead.demand.anomalies.year_spread.abs()
   anomaly = safety * (spell + year)
 
   // Each day the true run rounds a faded spell, a shock and their sum. The estimate rounds its
   // anomaly twice, and twice the part of the year's offset that has faded. Old errors fade too.
   anomaly_rounding = (2.0 * spell + shock + 2.0 * anomaly) / (1.0 - persistence) + 2.0 * year
-  Limits { thirst: 1.0 + max_normal * ahead.heating.error.abs(), anomaly, anomaly_rounding }
+  Limits { thirst: 1.0 + max_normal * ahead.demand.heating.error.abs(), anomaly, anomaly_rounding }
 }
 
 fn Course.add_leg(edit self, leg: Leg, ahead: Outlook, limits: Limits, shortcut_rounding: F64) {
-  (heat_loss, base_load) = (ahead.heating.heat_loss, ahead.heating.base_load)
+  (heat_loss, base_load) = (ahead.demand.heating.heat_loss, ahead.demand.heating.base_load)
   var most_liters = 0.0, daily_rounding = 0.0, sum_rounding = 0.0
-  for day in ahead.days[leg.start..leg.end] {
+  for day in ahead.demand.days[leg.start..leg.end] {
     (mean, spread) = (F64(day.mean), F64(day.spread))
-    gap = max((F64(ahead.day_celsius) - mean).abs(), (F64(ahead.night_celsius) - mean).abs())
+    gap = max(
+      (F64(ahead.demand.day_celsius) - mean).abs(),
+      (F64(ahead.demand.night_celsius) - mean).abs(),
+    )
     most_today = base_load + heat_loss * (gap + spread * limits.anomaly)
     most_liters += most_today
 

@@ -1,10 +1,11 @@
+import ./demand
 import ./made_up { date, true_outlook }
 import ./risk { Percent }
 
 fn outlook_with(late_percent: Percent, max_days_late: DaysLate) -> Outlook {
   due = date("2027-09-10")
   var ahead = true_outlook(due, Ship { due, late_percent, max_days_late })
-  ahead.heating.error = 0.1
+  ahead.demand.heating.error = 0.1
   ahead
 }
 
@@ -13,7 +14,7 @@ fn expect_own_luck(ahead: Outlook, seed: Int, numbers: [u32]) {
   delays = drawn.delays(ahead)
   for at, number in numbers {
     thirst = 1.0 + F32(0.1) * drawn.misfit[at]
-    expect ahead.luck(seed, number) == outlook.Luck {
+    expect ahead.luck(seed, number) == demand.Luck {
       counter: drawn.counter[at],
       spell: drawn.spell[at],
       year_offset: F32(0.3) * drawn.year[at],

@@ -1,8 +1,9 @@
-// What lies ahead of one school, from its latest reading until next year's ship, and the luck that
-// makes each simulated winter different. Days are counted from that reading.
+// What lies ahead of one school, from its latest reading until next year's ship. Days are counted
+// from that reading.
 import random
 import time { Date }
-import ./climate { Anomalies, Climate }
+import ./climate { Climate }
+import ./demand { Demand, Luck, date_after }
 import ./heating { Building, Heating }
 import ./risk { Percent }
 
@@ -38,25 +39,19 @@ fn Ship.draw_delay(self, edit rng: random.Rng) -> DaysLate {
   1 + min(rng.below(@max_days_late), rng.below(@max_days_late))
 }
 
-pub data Day { mean: F32, spread: F32, open_share: F32 } where 0.0 <= open_share <= 1.0
-
 pub data MonthStart { date: Date, day: Size }
 
 // A school's latest reading comes after last year's ship, so this year's is due within a year.
 pub const max_days_to_ship = 366
 
 pub type Outlook {
-  pub days: List<Day>,  // enough for the latest that next year's ship can be
+  pub demand: Demand,  // with enough days for the latest that next year's ship can be
   pub readonly read_on: Date,
   pub readonly month_starts: List<MonthStart>,  // after the reading, and before `next_due_day`
   pub readonly ship: Ship,
   pub readonly due_day: Size,
   pub readonly next_due_day: Size,
-  pub day_celsius: F32,
-  pub night_celsius: F32,
-  pub heating: Heating,
-  pub anomalies: Anomalies,
-} where days.size == next_due_day + ship.max_days_late
+} where demand.days.size == next_due_day + ship.max_days_late
   claim @due_day == days_from(@read_on, @ship.due) and @due_day <= max_days_to_ship
   claim 365 <= @next_due_day - @due_day <= 366
 
@@ -81,10 +76,6 @@ pub spec fn are_months_until(months: [MonthStart], end: Int) -> Bool {
 pub proof fn a_month_soon_starts(months: [MonthStart], end: Int, day: Int) {
   require are_months_until(months, end), day >= 0
   claim end <= day + 31 or months.any(month => day < month.day <= day + 31)
-}
-
-spec fn date_after(start: Date, days: Int) -> Date {
-  time.date_of_epoch_day(time.epoch_day(start) + days)
 }
 
 proof fn tomorrow_follows(start: Date, day: Int) {
@@ -139,24 +130,6 @@ fn month_starts_until(start: Date, end: Size) -> List<MonthStart> {
   months
 }
 
-fn day_on(date: Date, building: Building, local: Climate) -> Day {
-  normal = local.normal(date)
-  open_share = F32(building.open_share(date))
-  Day { mean: F32(normal.mean), spread: F32(normal.spread), open_share }
-}
-
-// It has this building's thermostat and fit, and this climate's spells. Each day has the weather
-// and the timetable of its own date.
-pub spec fn Outlook.is_for(self, building: Building, fitted: Heating, local: Climate) -> Bool {
-  identical(@day_celsius, F32(building.day_celsius))
-    and identical(@night_celsius, F32(building.night_celsius))
-    and identical(@heating, fitted)
-    and identical(@anomalies, local.anomalies)
-    and every day, today in @days {
-      identical(today, day_on(date_after(@read_on, day), building, local))
-    }
-}
-
 pub fn Outlook.new(
   start: Date,
   ship: Ship,
@@ -168,7 +141,7 @@ pub fn Outlook.new(
   proved require 0 <= days_from(start, ship.due) <= max_days_to_ship
   claim result.read_on == start and result.ship == ship
   claim result.next_due_day == days_from(start, ship.next_due())
-  claim result.is_for(building, fitted, local)
+  claim result.demand.is_for(start, building, fitted, local)
 
   // Every month that begins before next year's ship is due is listed.
   claim every day in 1..result.next_due_day {
@@ -176,43 +149,14 @@ pub fn Outlook.new(
   }
 
   next_due_day = time.days_between(start, ship.next_due())
-  days = List.filled_by(next_due_day + ship.max_days_late, day => {
-    day_on(start.plus_days(day) else panic("a DueDate leaves room"), building, local)
-  })
-
   Outlook {
-    days,
+    demand: Demand.new(start, next_due_day + ship.max_days_late, building, fitted, local),
     read_on: start,
     month_starts: month_starts_until(start, next_due_day),
     ship,
     due_day: time.days_between(start, ship.due),
     next_due_day,
-    day_celsius: F32(building.day_celsius),
-    night_celsius: F32(building.night_celsius),
-    heating: fitted,
-    anomalies: local.anomalies,
   }
-}
-
-// A day's shock to the spell is the sum of four random bytes, which is close to a bell curve.
-pub const mean_of_four_bytes = 510
-const variance_of_four_bytes = 4.0 * (256.0 * 256.0 - 1.0) / 12.0
-
-// The size of shock that makes up for a spell's fading, so that its spread stays the same.
-pub fn Outlook.shock_scale(self) -> F32 {
-  faded = 1.0 - @anomalies.persistence.powi(2)
-  F32(@anomalies.spell_spread * (faded / variance_of_four_bytes).sqrt())
-}
-
-// All that's drawn once for a winter. A ship unloads at the start of its day.
-pub data Luck {
-  counter: u32,  // where this winter's daily shocks start
-  spell: F32,
-  year_offset: F32,
-  heat_loss: F32,
-  base_load: F32,
-  ship_day: i32,
-  next_ship_day: i32,
 }
 
 // A winter's luck depends only on the seed and its number, and not on which lane runs it.
@@ -227,24 +171,10 @@ pub fn Outlook.luck(self, seed: Int, winter: Int) -> Luck {
   claim 0 <= result.next_ship_day - @next_due_day <= @ship.max_days_late
 
   var rng = random.stream(seed, winter)
-  (spell, year) = rng.normal32_pair()
-  (misfit, _) = rng.normal32_pair()
-
-  // The building may burn more or less than its fit says, but it can't make fuel.
-  thirst = max(1.0 + F32(@heating.error) * misfit, 0.0)
-  proof scaling_keeps_sign(@heating.heat_loss, 1.0 + F32(@heating.error) * misfit)
+  drawn = @demand.draw_luck(edit rng)
   Luck {
-    counter: u32(rng.next() >> 32),
-    spell: F32(@anomalies.spell_spread) * spell,
-    year_offset: F32(@anomalies.year_spread) * year,
-    heat_loss: F32(@heating.heat_loss) * thirst,
-    base_load: F32(@heating.base_load) * thirst,
+    ..drawn,
     ship_day: i32(@due_day + @ship.draw_delay(edit rng)),
     next_ship_day: i32(@next_due_day + @ship.draw_delay(edit rng)),
   }
-}
-
-proof fn scaling_keeps_sign(amount: F64, factor: F32) {
-  require not (amount < 0.0)
-  claim not (F32(amount) * max(factor, 0.0) < 0.0)
 }

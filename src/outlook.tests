@@ -2,7 +2,8 @@ import ./made_up { date, true_outlook }
 
 test "the outlook runs from the reading to the latest that next year's ship can be" {
   ahead = true_outlook(date("2027-07-01"), made_up.ship())
-  expect (ahead.due_day, ahead.next_due_day, ahead.days.size) == (71, 71 + 366, 71 + 366 + 40)
+  expect (ahead.due_day, ahead.next_due_day, ahead.demand.days.size)
+    == (71, 71 + 366, 71 + 366 + 40)
   expect ahead.month_starts.size == 14
   expect ahead.month_starts.first() == MonthStart { date: date("2027-08-01"), day: 31 }
   expect ahead.month_starts.last() == MonthStart { date: date("2028-09-01"), day: 428 }
@@ -41,7 +42,7 @@ test "each ship is late as often as the board says, and no later than it says" {
 
 test "a fit's error makes some winters thirstier, and none burn less than nothing" {
   var ahead = true_outlook(date("2027-07-01"), made_up.ship())
-  ahead.heating.error = 1.0
+  ahead.demand.heating.error = 1.0
   losses = List.filled_by(4000, winter => ahead.luck(1, winter).heat_loss)
   expect losses.all(loss => loss >= 0.0)
   expect 560 < losses.count(loss => loss > 18.0) < 710  // 15.9% lie over a standard error above

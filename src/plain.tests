@@ -1,7 +1,8 @@
 // The plain run: one winter, one day at a time. It's what the lanes are tested against, so it
 // mustn't share any code with winters.stet, plain_run.stet or Tank.balance.
+import ./demand { Luck }
 import ./fuel { Balance, Tank }
-import ./outlook { Luck, Outlook }
+import ./outlook { Outlook }
 
 fn hash(counter: u32) -> u32 {
   var x = counter
@@ -15,13 +16,14 @@ fn hash(counter: u32) -> u32 {
 // The whole liters burned on each day until next year's ship.
 pub fn daily_liters(ahead: Outlook, luck: Luck) -> List<Int> {
   var liters = List<Int>(), counter = luck.counter, spell = luck.spell, meter = F32(0.0), shown = 0
-  for day in ahead.days[..luck.next_ship_day] {
+  for day in ahead.demand.days[..luck.next_ship_day] {
     counter = counter +% 0x9e37_79b9
     shock = hash(counter).le_bytes().sum(byte => Int(byte)) - 510
-    spell = F32(ahead.anomalies.persistence) * spell + ahead.shock_scale() * F32(shock)
+    spell =
+      F32(ahead.demand.anomalies.persistence) * spell + ahead.demand.shock_scale() * F32(shock)
     outside = day.mean + day.spread * (spell + luck.year_offset)
-    while_open = day.open_share * max(ahead.day_celsius - outside, 0.0)
-    while_set_back = (1.0 - day.open_share) * max(ahead.night_celsius - outside, 0.0)
+    while_open = day.open_share * max(ahead.demand.day_celsius - outside, 0.0)
+    while_set_back = (1.0 - day.open_share) * max(ahead.demand.night_celsius - outside, 0.0)
     meter += luck.base_load + luck.heat_loss * (while_open + while_set_back)
 
     tonight = meter.to_int() else panic("the meter is finite")

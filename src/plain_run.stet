@@ -1,7 +1,8 @@
 // What a plain run burns: one winter, one day at a time. Claims measure the lanes and the plans
 // against this. It's never built, and mustn't share any code with winters.stet.
+import ./demand { Day, Luck }
 import ./fuel { Burn, Ledger, Liters, Tank, day_by_day, max_liters }
-import ./outlook { Day, Luck, Outlook }
+import ./outlook { Outlook }
 
 // A winter at the start of a day. The meter keeps its fractions of a liter.
 pub spec data Morning { counter: u32, spell: F32, meter: F32 }
@@ -12,20 +13,21 @@ pub spec fn morning(ahead: Outlook, luck: Luck, day: Int) -> Morning {
   }
 
   yesterday = morning(ahead, luck, day - 1)
-  if day > ahead.days.size { return yesterday }
-  next_morning(yesterday, ahead.days[day - 1], ahead, luck)
+  if day > ahead.demand.days.size { return yesterday }
+  next_morning(yesterday, ahead.demand.days[day - 1], ahead, luck)
 }
 
 pub spec fn next_morning(now: Morning, today: Day, ahead: Outlook, luck: Luck) -> Morning {
   counter = now.counter +% 0x9e37_79b9
-  spell = F32(ahead.anomalies.persistence) * now.spell + ahead.shock_scale() * F32(shock(counter))
+  spell = F32(ahead.demand.anomalies.persistence) * now.spell
+    + ahead.demand.shock_scale() * F32(shock(counter))
   outside = today.mean + today.spread * (spell + luck.year_offset)
   Morning { counter, spell, meter: now.meter + burned_on(today, outside, ahead, luck) }
 }
 
 spec fn burned_on(today: Day, outside: F32, ahead: Outlook, luck: Luck) -> F32 {
-  while_open = today.open_share * above_zero(ahead.day_celsius - outside)
-  while_set_back = (1.0 - today.open_share) * above_zero(ahead.night_celsius - outside)
+  while_open = today.open_share * above_zero(ahead.demand.day_celsius - outside)
+  while_set_back = (1.0 - today.open_share) * above_zero(ahead.demand.night_celsius - outside)
   luck.base_load + luck.heat_loss * (while_open + while_set_back)
 }
 
@@ -96,8 +98,8 @@ pub proof fn meter_never_falls(ahead: Outlook, seed: Int, number: Int, earlier: 
 
   if later > 0 {
     meter_never_falls(ahead, seed, number, min(earlier, later - 1), later - 1)
-    if later <= ahead.days.size {
-      today = ahead.days[later - 1]
+    if later <= ahead.demand.days.size {
+      today = ahead.demand.days[later - 1]
       outside =
         today.mean + today.spread * (morning(ahead, run.luck, later).spell + run.luck.year_offset)
       no_day_makes_fuel(today, outside, ahead, run.luck)

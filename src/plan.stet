@@ -36,7 +36,9 @@ pub spec fn is_site_of(site: Site, school: School) -> Bool {
 
 // Its winters are those of this school's building and climate, by the fit that the report shows.
 pub spec fn simulates(site: Site, school: School) -> Bool {
-  site.ahead.is_for(school.building, site.fit.heating, school.community.climate)
+  site.ahead.demand.is_for(
+    school.read_on, school.building, site.fit.heating, school.community.climate,
+  )
 }
 
 // No ship can fill the tank between a reading on this day and the order's own delivery: last year's

@@ -54,7 +54,7 @@ test "a quick plan is the plain one, whatever the dates and the tolerances" (see
 test "a school that burns too much to meter is left out, and the rest keep their places" {
   site = Site.new(made_up.school(two_years, Tank { capacity: 200_000, level: 40_000 }))
   var vast = copy site
-  vast.ahead.heating.heat_loss = 2000.0
+  vast.ahead.demand.heating.heat_loss = 2000.0
   settings = Settings { tolerance: 5, warning_tolerance: 10, winters: 20, seed: 1 }
   expect make_all([vast, site], settings) == [none, plan.make(site, settings)]
 }

@@ -89,7 +89,7 @@ pub fn answer(
   var hauls = List<Haul>()
   var open = List.filled_by(inquiries.size, at => at)
   open.sort_by(at => {
-    Outlook { anomalies, ship, .. } = inquiries[at].ahead
+    (anomalies, ship) = (inquiries[at].ahead.demand.anomalies, inquiries[at].ahead.ship)
     (anomalies.persistence, anomalies.year_spread, ship.late_percent.units, ship.max_days_late)
   })
 
@@ -170,7 +170,7 @@ fn Group.new(inquiries: [Inquiry], members: [Int], total: Winters, tuning: Tunin
       brackets,
     })
 
-    group.days = max(group.days, ahead.days.size)
+    group.days = max(group.days, ahead.demand.days.size)
     group.ships.push(ahead.ship)
   }
 

@@ -6,7 +6,7 @@ const small = Tuning { max_group: 3, max_town: 2, first_round: 128 }
 
 fn outlook_from(start: Str, ship: Ship) -> Outlook {
   var ahead = true_outlook(date(start), ship)
-  ahead.heating.error = 0.02
+  ahead.demand.heating.error = 0.02
   ahead
 }
 
@@ -75,7 +75,7 @@ test "a school whose bracket misses is asked again" {
 
 test "winters that are all alike, or that burn too much to meter, get no answer" {
   var ahead = outlook_from("2027-07-01", Ship { ..made_up.ship(), late_percent: 0 })
-  ahead.heating = heating.Heating {
+  ahead.demand.heating = heating.Heating {
     heat_loss: each(0.0, 2000.0, 1e300),
     base_load: 1.0,
     error: 0.0,
@@ -86,8 +86,8 @@ test "winters that are all alike, or that burn too much to meter, get no answer"
 
 test "a vast heat loss in a climate that never needs heat gets no answer, and no panic" {
   var ahead = outlook_from("2027-07-01", made_up.ship())
-  ahead.heating.heat_loss = each(1e6, 1e7, 1e12)
-  for edit day in ahead.days { day.mean = 55.0 }
+  ahead.demand.heating.heat_loss = each(1e6, 1e7, 1e12)
+  for edit day in ahead.demand.days { day.mean = 55.0 }
   expect answers_to([inquiry(ahead)], count, 1, small) == [none]
 }
 
@@ -96,7 +96,7 @@ test "a vast heat loss in a climate that never needs heat gets no answer, and no
 fn fails_audit(is_audited: Bool, extra_base_load: F64) -> Bool {
   ahead = outlook_from("2027-07-01", made_up.ship())
   var truth = copy ahead
-  truth.heating.base_load += extra_base_load
+  truth.demand.heating.base_load += extra_base_load
   questions: List<Question> = [Question { ..inquiry(ahead).questions[4], is_audited }]
 
   var group = Group.new([Inquiry { ahead, questions }], [0], 40, small), hauls = List<Haul>()

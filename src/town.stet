@@ -20,7 +20,7 @@ pub type Town {
 pub fn Town.new(ahead: Outlook) -> Town { Town { ahead } }
 
 pub fn Town.suits(self, ahead: Outlook) -> Bool {
-  ahead.anomalies == @ahead.anomalies
+  ahead.demand.anomalies == @ahead.demand.anomalies
     and ahead.ship.late_percent == @ahead.ship.late_percent
     and ahead.ship.max_days_late == @ahead.ship.max_days_late
 }
@@ -32,7 +32,7 @@ pub fn Town.add(edit self, ahead: Outlook, take laid_out: Course, marks: Size) {
   for leg in laid_out.legs { @schedule.push((@courses.size, leg)) }
   @schedule.sort_by(((_, leg)) => leg.end)
   @meters_each = max(@meters_each, marks)
-  @misfit_scales.push(F32(ahead.heating.error))
+  @misfit_scales.push(F32(ahead.demand.heating.error))
   @courses.push(laid_out)
 }
 
@@ -114,13 +114,13 @@ data Spells {
 }
 
 inline fn Spells.new(ahead: Outlook, drawn: Draws, warm: F32, edit recent: Recent) -> Spells {
-  persistence = F32(ahead.anomalies.persistence)
+  persistence = F32(ahead.demand.anomalies.persistence)
   (spell_spread, year_spread) =
-    (F32(ahead.anomalies.spell_spread), F32(ahead.anomalies.year_spread))
+    (F32(ahead.demand.anomalies.spell_spread), F32(ahead.demand.anomalies.year_spread))
   var spells = Spells {
     pull: [0.0; block_size],
     persistence,
-    shock_scale: ahead.shock_scale(),
+    shock_scale: ahead.demand.shock_scale(),
     warm,
   }
 

@@ -15,7 +15,7 @@ fn expect_estimates_within_errors(outlooks: [Outlook], warm: F32, seed: Int) -> 
 
   count = 40
   drawn = Draws.new(seed, List.filled_by(count, at => u32(at)))
-  days = outlooks.map(ahead => ahead.days.size).max() else 0
+  days = outlooks.map(ahead => ahead.demand.days.size).max() else 0
   var shocks = List.filled(days, [F32(0.0); block_size])
   var recent = [[F32(0.0); block_size]; max_leg_days]
   var meters = List.filled(outlooks.size * town.meters_each, [F32(0.0); block_size])
@@ -69,15 +69,20 @@ test "any school's estimates are within its errors" (
   start = date("2027-07-01")
   due = start.plus_days(days_to_ship) else panic("it's within a year")
   var ahead = true_outlook(start, Ship { due, late_percent, max_days_late })
-  ahead.anomalies.persistence = 0.98 * F64(persistence) / 9.0
-  ahead.heating = heating.Heating { heat_loss: 80.0, base_load: 700.0, error: F64(error) / 30.0 }
-  ahead.night_celsius = F32(night_celsius) / 4.0
-  for edit day in ahead.days { day.spread = F32(spread) }
+  ahead.demand.anomalies.persistence = 0.98 * F64(persistence) / 9.0
+  ahead.demand.heating = heating.Heating {
+    heat_loss: 80.0,
+    base_load: 700.0,
+    error: F64(error) / 30.0,
+  }
+
+  ahead.demand.night_celsius = F32(night_celsius) / 4.0
+  for edit day in ahead.demand.days { day.spread = F32(spread) }
   _ = expect_estimates_within_errors([ahead], course.rare_anomaly(ahead), seed)
 }
 
 test "a school whose estimates could overflow has no course" {
   var ahead = true_outlook(date("2027-07-01"), made_up.ship())
-  ahead.heating.heat_loss = each(1e30, 1e300, F64.nan())
+  ahead.demand.heating.heat_loss = each(1e30, 1e300, F64.nan())
   expect Course.new(ahead, 4.0) is none
 }

@@ -3,8 +3,9 @@
 //
 // They're proved to burn what plain_run.stet says. Floats round by the order of their operations,
 // so a change to the arithmetic here has to be made there, and in plain.tests.
+import ./demand { Luck, mean_of_four_bytes }
 import ./fuel { Burn, Liters, max_liters }
-import ./outlook { Luck, Outlook, mean_of_four_bytes }
+import ./outlook { Outlook }
 import ./plain_run { Winter, morning }
 import ./risk { Winters }
 
@@ -249,13 +250,13 @@ fn Batch.new(used: Size, ahead: Outlook, seed: Int, winter_in_lane: fn(Int) -> I
 
 // The hot loop. A lane whose next ship has come keeps running with its meter stopped.
 simd fn Batch.run_until(edit self, end: Size, ahead: Outlook) {
-  require @today <= end <= ahead.days.size
+  require @today <= end <= ahead.demand.days.size
   proved require @is_plain(ahead)
   claim @today == end and identical(@lucks, old @lucks) and @is_plain(ahead)
   claim never allocates
 
-  (persistence, shock_scale) = (F32(ahead.anomalies.persistence), ahead.shock_scale())
-  (day_celsius, night_celsius) = (ahead.day_celsius, ahead.night_celsius)
+  (persistence, shock_scale) = (F32(ahead.demand.anomalies.persistence), ahead.demand.shock_scale())
+  (day_celsius, night_celsius) = (ahead.demand.day_celsius, ahead.demand.night_celsius)
 
   // Local rows stay in registers.
   var counter = @counter, spell = @spell, meter = @meter, meter_at_ship = @meter_at_ship
@@ -265,7 +266,7 @@ simd fn Batch.run_until(edit self, end: Size, ahead: Outlook) {
       is_lane(counter[lane], spell[lane], meter[lane], meter_at_ship[lane], ahead, luck, at)
     }
 
-    (today, day) = (i32(at), ahead.days[at])
+    (today, day) = (i32(at), ahead.demand.days[at])
     closed_share = 1.0 - day.open_share
     for k in 0..lanes {
       invariant every lane, luck in @lucks {

@@ -34,9 +34,9 @@ test "the lanes match a plain run of any school" (
   start = date("2027-07-01")
   due = start.plus_days(days_to_ship) else panic("it's within a year")
   var ahead = true_outlook(start, Ship { due, late_percent, max_days_late })
-  ahead.anomalies.persistence = F64(persistence) / 10.0
-  ahead.heating.error = F64(error) / 10.0
-  ahead.night_celsius = F32(night_celsius)
+  ahead.demand.anomalies.persistence = F64(persistence) / 10.0
+  ahead.demand.heating.error = F64(error) / 10.0
+  ahead.demand.night_celsius = F32(night_celsius)
   expect simulate(ahead, lanes + 1, seed) == plain_meters(ahead, lanes + 1, seed)
 }
 
@@ -67,7 +67,7 @@ test "a stretch of chosen winters is what a plain run burns in it" {
 test "steady cold burns what a calculation by hand says" {
   start = date("2027-09-10")
   var ahead = true_outlook(start, Ship { due: start, late_percent: 100, max_days_late: 1 })
-  ahead.days.fill(outlook.Day { mean: -19.0, spread: 0.0, open_share: 0.25 })
+  ahead.demand.days.fill(demand.Day { mean: -19.0, spread: 0.0, open_share: 0.25 })
 
   // A day takes 25 + 9 * (40 / 4 + 34 * 3 / 4) = 344.5 liters, and each ship is a day late.
   expect simulate(ahead, 1, 1).burn(0) == Burn { before_ship: 344, after_ship: 126_087 }
@@ -86,9 +86,9 @@ fn mean_and_spread(ahead: Outlook) -> (F64, F64) {
 test "spells that linger spread the winters as theory says" {
   start = date("2027-09-10")
   var ahead = true_outlook(start, Ship { due: start, late_percent: 0, max_days_late: 0 })
-  ahead.days.fill(outlook.Day { mean: -25.0, spread: 5.0, open_share: 0.0 })
+  ahead.demand.days.fill(demand.Day { mean: -25.0, spread: 5.0, open_share: 0.0 })
   persistence = each(0.0, 0.8)
-  (ahead.anomalies.persistence, ahead.anomalies.year_spread) = (persistence, 0.0)
+  (ahead.demand.anomalies.persistence, ahead.demand.anomalies.year_spread) = (persistence, 0.0)
 
   (mean, spread) = mean_and_spread(ahead)
   expected_spread = 9.0 * 5.0 * (366.0 * (1.0 + persistence) / (1.0 - persistence)).sqrt()
@@ -98,6 +98,6 @@ test "spells that linger spread the winters as theory says" {
 
 test "a burn that's too large to count is refused" {
   var ahead = true_outlook(date("2027-07-01"), made_up.ship())
-  ahead.heating.heat_loss = each(2000.0, 1e300)
+  ahead.demand.heating.heat_loss = each(2000.0, 1e300)
   expect simulate(ahead, 1, 1) fails TooMuchFuel {}
 }
