@@ -82,7 +82,7 @@ pub data Luck {
   base_load: F32,
   ship_day: i32 = 0,
   next_ship_day: i32 = 0,
-}
+} where 0 <= ship_day <= next_ship_day
 
 // Draws a winter's weather and thirst, and leaves its ships to the caller.
 pub inline fn Demand.draw_luck(self, edit rng: random.Rng) -> Luck {

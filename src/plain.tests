@@ -1,6 +1,6 @@
 // The plain run: one winter, one day at a time. It's what the lanes are tested against, so it
 // mustn't share any code with winters.stet, plain_run.stet or Tank.balance.
-import ./demand { Luck }
+import ./demand { Demand, Luck }
 import ./fuel { Balance, Tank }
 import ./outlook { Outlook }
 
@@ -14,16 +14,15 @@ fn hash(counter: u32) -> u32 {
 }
 
 // The whole liters burned on each day until next year's ship.
-pub fn daily_liters(ahead: Outlook, luck: Luck) -> List<Int> {
+pub fn daily_liters(demand: Demand, luck: Luck) -> List<Int> {
   var liters = List<Int>(), counter = luck.counter, spell = luck.spell, meter = F32(0.0), shown = 0
-  for day in ahead.demand.days[..luck.next_ship_day] {
+  for day in demand.days[..luck.next_ship_day] {
     counter = counter +% 0x9e37_79b9
     shock = hash(counter).le_bytes().sum(byte => Int(byte)) - 510
-    spell =
-      F32(ahead.demand.anomalies.persistence) * spell + ahead.demand.shock_scale() * F32(shock)
+    spell = F32(demand.anomalies.persistence) * spell + demand.shock_scale() * F32(shock)
     outside = day.mean + day.spread * (spell + luck.year_offset)
-    while_open = day.open_share * max(ahead.demand.day_celsius - outside, 0.0)
-    while_set_back = (1.0 - day.open_share) * max(ahead.demand.night_celsius - outside, 0.0)
+    while_open = day.open_share * max(demand.day_celsius - outside, 0.0)
+    while_set_back = (1.0 - day.open_share) * max(demand.night_celsius - outside, 0.0)
     meter += luck.base_load + luck.heat_loss * (while_open + while_set_back)
 
     tonight = meter.to_int() else panic("the meter is finite")
@@ -45,7 +44,7 @@ pub data Run {
 pub fn run(ahead: Outlook, luck: Luck, tank: Tank, order: Int) -> Run {
   var level = Int(tank.level), levels = List<Int>(), delivered = 0, emergency = 0, burned = 0
   var is_short_before_ship = false, is_short_after_ship = false
-  for day, liters in daily_liters(ahead, luck) {
+  for day, liters in daily_liters(ahead.demand, luck) {
     if day == luck.ship_day {
       level += order
       delivered += order

@@ -1,33 +1,32 @@
 // What a plain run burns: one winter, one day at a time. Claims measure the lanes and the plans
 // against this. It's never built, and mustn't share any code with winters.stet.
-import ./demand { Day, Luck }
+import ./demand { Day, Demand, Luck }
 import ./fuel { Burn, Ledger, Liters, Tank, day_by_day, max_liters }
 import ./outlook { Outlook }
 
 // A winter at the start of a day. The meter keeps its fractions of a liter.
 pub spec data Morning { counter: u32, spell: F32, meter: F32 }
 
-pub spec fn morning(ahead: Outlook, luck: Luck, day: Int) -> Morning {
+pub spec fn morning(demand: Demand, luck: Luck, day: Int) -> Morning {
   if day <= 0 {
     return Morning { counter: luck.counter, spell: luck.spell, meter: 0.0 }
   }
 
-  yesterday = morning(ahead, luck, day - 1)
-  if day > ahead.demand.days.size { return yesterday }
-  next_morning(yesterday, ahead.demand.days[day - 1], ahead, luck)
+  yesterday = morning(demand, luck, day - 1)
+  if day > demand.days.size { return yesterday }
+  next_morning(yesterday, demand.days[day - 1], demand, luck)
 }
 
-pub spec fn next_morning(now: Morning, today: Day, ahead: Outlook, luck: Luck) -> Morning {
+pub spec fn next_morning(now: Morning, today: Day, demand: Demand, luck: Luck) -> Morning {
   counter = now.counter +% 0x9e37_79b9
-  spell = F32(ahead.demand.anomalies.persistence) * now.spell
-    + ahead.demand.shock_scale() * F32(shock(counter))
+  spell = F32(demand.anomalies.persistence) * now.spell + demand.shock_scale() * F32(shock(counter))
   outside = today.mean + today.spread * (spell + luck.year_offset)
-  Morning { counter, spell, meter: now.meter + burned_on(today, outside, ahead, luck) }
+  Morning { counter, spell, meter: now.meter + burned_on(today, outside, demand, luck) }
 }
 
-spec fn burned_on(today: Day, outside: F32, ahead: Outlook, luck: Luck) -> F32 {
-  while_open = today.open_share * above_zero(ahead.demand.day_celsius - outside)
-  while_set_back = (1.0 - today.open_share) * above_zero(ahead.demand.night_celsius - outside)
+spec fn burned_on(today: Day, outside: F32, demand: Demand, luck: Luck) -> F32 {
+  while_open = today.open_share * above_zero(demand.day_celsius - outside)
+  while_set_back = (1.0 - today.open_share) * above_zero(demand.night_celsius - outside)
   luck.base_load + luck.heat_loss * (while_open + while_set_back)
 }
 
@@ -46,15 +45,15 @@ pub spec fn shock(counter: u32) -> i32 {
 // The whole liters that a meter shows. A winter that's past the most is never planned from.
 pub spec fn shown(meter: F32) -> Liters { Liters(meter.to_int(0, max_liters) else max_liters) }
 
-// One of the winters that a seed gives a school.
-pub spec data Winter { ahead: Outlook, luck: Luck }
+pub spec data Winter { demand: Demand, luck: Luck }
 
+// One of the winters that a seed gives a school.
 pub spec fn winter(ahead: Outlook, seed: Int, number: Int) -> Winter {
-  Winter { ahead, luck: ahead.luck(seed, number) }
+  Winter { demand: ahead.demand, luck: ahead.luck(seed, number) }
 }
 
 // The liters burned from the latest reading until the start of this day.
-pub spec fn Winter.by_day(self, day: Int) -> Liters { shown(morning(@ahead, @luck, day).meter) }
+pub spec fn Winter.by_day(self, day: Int) -> Liters { shown(morning(@demand, @luck, day).meter) }
 
 pub spec fn Winter.by_ship(self) -> Liters { @by_day(@luck.ship_day) }
 pub spec fn Winter.by_next_ship(self) -> Liters { @by_day(@luck.next_ship_day) }
@@ -83,29 +82,28 @@ proof fn shown_rises(lower: F32, higher: F32) {
   claim shown(lower) <= shown(higher)
 }
 
-proof fn no_day_makes_fuel(today: Day, outside: F32, ahead: Outlook, luck: Luck) {
+proof fn no_day_makes_fuel(today: Day, outside: F32, demand: Demand, luck: Luck) {
   require not (luck.heat_loss < 0.0), not (luck.base_load < 0.0)
-  claim not (burned_on(today, outside, ahead, luck) < 0.0)
+  claim not (burned_on(today, outside, demand, luck) < 0.0)
 }
 
-pub proof fn meter_never_falls(ahead: Outlook, seed: Int, number: Int, earlier: Int, later: Int) {
-  require earlier <= later
+pub proof fn meter_never_falls(run: Winter, earlier: Int, later: Int) {
+  require earlier <= later, not (run.luck.heat_loss < 0.0), not (run.luck.base_load < 0.0)
   decreases max(later, 0)
 
-  spec run = winter(ahead, seed, number)
   claim run.by_day(earlier) <= run.by_day(later)
-  claim not (morning(ahead, run.luck, later).meter < 0.0)
+  claim not (morning(run.demand, run.luck, later).meter < 0.0)
 
   if later > 0 {
-    meter_never_falls(ahead, seed, number, min(earlier, later - 1), later - 1)
-    if later <= ahead.demand.days.size {
-      today = ahead.demand.days[later - 1]
-      outside =
-        today.mean + today.spread * (morning(ahead, run.luck, later).spell + run.luck.year_offset)
-      no_day_makes_fuel(today, outside, ahead, run.luck)
+    meter_never_falls(run, min(earlier, later - 1), later - 1)
+    if later <= run.demand.days.size {
+      today = run.demand.days[later - 1]
+      outside = today.mean
+        + today.spread * (morning(run.demand, run.luck, later).spell + run.luck.year_offset)
+      no_day_makes_fuel(today, outside, run.demand, run.luck)
       meter_rises(
-        morning(ahead, run.luck, later - 1).meter,
-        burned_on(today, outside, ahead, run.luck),
+        morning(run.demand, run.luck, later - 1).meter,
+        burned_on(today, outside, run.demand, run.luck),
       )
     }
   }
@@ -120,7 +118,7 @@ proof fn days_add_up(ahead: Outlook, seed: Int, number: Int, start: Int, end: In
 
   if start < end {
     days_add_up(ahead, seed, number, start, end - 1)
-    meter_never_falls(ahead, seed, number, end - 1, end)
+    meter_never_falls(run, end - 1, end)
   }
 }
 
@@ -146,7 +144,7 @@ pub proof fn books_are_kept_daily(
   (ship_day, next_ship_day) = (run.luck.ship_day, run.luck.next_ship_day)
   days_add_up(ahead, seed, number, 0, ship_day)
   days_add_up(ahead, seed, number, ship_day, next_ship_day)
-  meter_never_falls(ahead, seed, number, ship_day, next_ship_day)
+  meter_never_falls(run, ship_day, next_ship_day)
   fuel.balance_matches_daily_books(
     tank,
     order,

@@ -134,9 +134,7 @@ fn month_from(meters: Meters, at: Size, ordered: Liters, site: Site, settings: S
   } by {
     ship_day = site.ahead.luck(settings.seed, winter).ship_day
     plain_run.meter_never_falls(
-      site.ahead,
-      settings.seed,
-      winter,
+      plain_run.winter(site.ahead, settings.seed, winter),
       min(start.day, ship_day),
       max(start.day, ship_day),
     )

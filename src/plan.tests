@@ -23,7 +23,7 @@ test "a plan's risks, books and warning levels are those of plain runs" {
   books = runs.map(run => run.balance).sorted_by(balance => balance.burned)
   expect made.balances == [(:typical, books[29]), (:hard, books[59]), (:hardest, books[59])]
 
-  daily = lucks.map(luck => plain.daily_liters(ahead, luck))
+  daily = lucks.map(luck => plain.daily_liters(ahead.demand, luck))
   expect made.months.size == 14
   for month in made.months {
     today = time.days_between(school.read_on, month.date)

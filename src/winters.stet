@@ -3,7 +3,7 @@
 //
 // They're proved to burn what plain_run.stet says. Floats round by the order of their operations,
 // so a change to the arithmetic here has to be made there, and in plain.tests.
-import ./demand { Luck, mean_of_four_bytes }
+import ./demand { Demand, Luck, mean_of_four_bytes }
 import ./fuel { Burn, Liters, max_liters }
 import ./outlook { Outlook }
 import ./plain_run { Winter, morning }
@@ -68,21 +68,21 @@ pub fn simulate(ahead: Outlook, count: Winters, seed: Int) -> Meters {
     invariant 0 <= first <= count and meters.are_plain(ahead, first, seed)
 
     used = min(lanes, count - first)
-    var batch = Batch.new(used, ahead, seed, k => first + k)
-    spec lucks = batch.lucks
+    lucks = List.filled_by(used, k => ahead.luck(seed, first + k))
+    var batch = Batch.new(lucks, ahead.demand)
     for month, start in ahead.month_starts {
-      invariant identical(batch.lucks, lucks) and batch.is_plain(ahead)
+      invariant identical(batch.lucks, lucks) and batch.is_plain(ahead.demand)
       invariant meters.at_month_starts.size == ahead.month_starts.size
       invariant every at, other in ahead.month_starts {
         done = if at < month { first + used } else { first }
         are_plain_by_day(meters.at_month_starts[at], other.day, ahead, done, seed)
       }
 
-      batch.run_until(start.day, ahead)
+      batch.run_until(start.day, ahead.demand)
       read_meters(batch.meter[..used], edit meters.at_month_starts[month])
     }
 
-    batch.run_until(last_of(batch.next_ship_day), ahead)
+    batch.run_until(last_of(batch.next_ship_day), ahead.demand)
     read_meters(batch.meter_at_ship[..used], edit meters.at_ship)
     read_meters(batch.meter[..used], edit meters.at_next_ship)
     first += used
@@ -125,38 +125,45 @@ pub fn measure(ahead: Outlook, stretch: Stretch, numbers: [u32], seed: Int) -> L
     }
   }
 
+  measure_lucks(ahead.demand, stretch, numbers.map(number => ahead.luck(seed, number)))
+}
+
+// The same, for winters whose luck has been drawn.
+pub fn measure_lucks(demand: Demand, stretch: Stretch, lucks: [Luck]) -> List<i32> {
+  claim if succeeds { result.size == lucks.size }
+  claim if succeeds {
+    every at, luck in lucks { result[at] == stretch.liters(Winter { demand, luck }) }
+  }
+
   var burned = List<i32>()
-  while burned.size < numbers.size {
-    some_numbers = numbers[burned.size..].first_items(lanes)
-    burned.append(measure_batch(ahead, stretch, some_numbers, seed))
+  while burned.size < lucks.size {
+    burned.append(measure_batch(demand, stretch, lucks[burned.size..].first_items(lanes)))
   }
 
   burned
 }
 
-fn measure_batch(ahead: Outlook, stretch: Stretch, some_numbers: [u32], seed: Int) -> List<i32> {
-  require some_numbers.size <= lanes
-  claim if succeeds { result.size == some_numbers.size }
+fn measure_batch(demand: Demand, stretch: Stretch, lucks: [Luck]) -> List<i32> {
+  require lucks.size <= lanes
+  claim if succeeds { result.size == lucks.size }
   claim if succeeds {
-    every at, number in some_numbers {
-      result[at] == stretch.liters(plain_run.winter(ahead, seed, number))
-    }
+    every at, luck in lucks { result[at] == stretch.liters(Winter { demand, luck }) }
   }
 
   var burned = List<i32>()
-  var batch = Batch.new(some_numbers.size, ahead, seed, k => some_numbers[k])
-  if stretch.start is :day(day) { batch.run_until(day, ahead) }
+  var batch = Batch.new(lucks, demand)
+  if stretch.start is :day(day) { batch.run_until(day, demand) }
   at_start = copy batch.meter
   match stretch.end {
-    :day(day) => batch.run_until(day, ahead)
-    :ship => batch.run_until(last_of(batch.ship_day), ahead)
-    :next_ship => batch.run_until(last_of(batch.next_ship_day), ahead)
+    :day(day) => batch.run_until(day, demand)
+    :ship => batch.run_until(last_of(batch.ship_day), demand)
+    :next_ship => batch.run_until(last_of(batch.next_ship_day), demand)
   }
 
-  for k in 0..some_numbers.size {
+  for k in 0..lucks.size {
     invariant burned.size == k
     invariant every at, liters in burned {
-      liters == stretch.liters(plain_run.winter(ahead, seed, some_numbers[at]))
+      liters == stretch.liters(Winter { demand, luck: lucks[at] })
     }
 
     before = match stretch.start {
@@ -190,10 +197,10 @@ data Batch {
 }
 
 // The lane holds this winter as a plain run has it today, with each meter stopped by its ship.
-spec fn Batch.has_winter(self, k: Int, luck: Luck, ahead: Outlook) -> Bool {
+spec fn Batch.has_winter(self, k: Int, luck: Luck, demand: Demand) -> Bool {
   0 <= k < lanes
     and @has_luck(k, luck)
-    and is_lane(@counter[k], @spell[k], @meter[k], @meter_at_ship[k], ahead, luck, @today)
+    and is_lane(@counter[k], @spell[k], @meter[k], @meter_at_ship[k], demand, luck, @today)
 }
 
 spec fn Batch.has_luck(self, k: Int, luck: Luck) -> Bool {
@@ -203,7 +210,6 @@ spec fn Batch.has_luck(self, k: Int, luck: Luck) -> Bool {
     and identical(@base_load[k], luck.base_load)
     and @ship_day[k] == luck.ship_day
     and @next_ship_day[k] == luck.next_ship_day
-    and 0 <= luck.ship_day <= luck.next_ship_day
 }
 
 spec fn is_lane(
@@ -211,30 +217,28 @@ spec fn is_lane(
   spell: F32,
   meter: F32,
   meter_at_ship: F32,
-  ahead: Outlook,
+  demand: Demand,
   luck: Luck,
   today: Int,
 ) -> Bool {
-  counter == morning(ahead, luck, today).counter
-    and identical(spell, morning(ahead, luck, today).spell)
-    and identical(meter, morning(ahead, luck, min(today, luck.next_ship_day)).meter)
-    and identical(meter_at_ship, morning(ahead, luck, min(today, luck.ship_day)).meter)
+  counter == morning(demand, luck, today).counter
+    and identical(spell, morning(demand, luck, today).spell)
+    and identical(meter, morning(demand, luck, min(today, luck.next_ship_day)).meter)
+    and identical(meter_at_ship, morning(demand, luck, min(today, luck.ship_day)).meter)
 }
 
-spec fn Batch.is_plain(self, ahead: Outlook) -> Bool {
-  @lucks.size <= lanes and every k, luck in @lucks { @has_winter(k, luck, ahead) }
+spec fn Batch.is_plain(self, demand: Demand) -> Bool {
+  @lucks.size <= lanes and every k, luck in @lucks { @has_winter(k, luck, demand) }
 }
 
-fn Batch.new(used: Size, ahead: Outlook, seed: Int, winter_in_lane: fn(Int) -> Int) -> Batch {
-  require used <= lanes
-  claim result.today == 0 and result.lucks.size == used and result.is_plain(ahead)
-  claim every k, luck in result.lucks { identical(luck, ahead.luck(seed, winter_in_lane(k))) }
+fn Batch.new(lucks: [Luck], demand: Demand) -> Batch {
+  require lucks.size <= lanes
+  claim result.today == 0 and identical(result.lucks, lucks) and result.is_plain(demand)
 
   var batch = Batch {}
-  for k in 0..used {
-    invariant batch.today == 0 and batch.lucks.size == k and batch.is_plain(ahead)
+  for k, luck in lucks {
+    invariant batch.today == 0 and identical(batch.lucks, lucks[..k]) and batch.is_plain(demand)
 
-    luck = ahead.luck(seed, winter_in_lane(k))
     batch.lucks = proof_only(batch.lucks + [luck])
     batch.counter[k] = luck.counter
     batch.spell[k] = luck.spell
@@ -249,29 +253,29 @@ fn Batch.new(used: Size, ahead: Outlook, seed: Int, winter_in_lane: fn(Int) -> I
 }
 
 // The hot loop. A lane whose next ship has come keeps running with its meter stopped.
-simd fn Batch.run_until(edit self, end: Size, ahead: Outlook) {
-  require @today <= end <= ahead.demand.days.size
-  proved require @is_plain(ahead)
-  claim @today == end and identical(@lucks, old @lucks) and @is_plain(ahead)
+simd fn Batch.run_until(edit self, end: Size, demand: Demand) {
+  require @today <= end <= demand.days.size
+  proved require @is_plain(demand)
+  claim @today == end and identical(@lucks, old @lucks) and @is_plain(demand)
   claim never allocates
 
-  (persistence, shock_scale) = (F32(ahead.demand.anomalies.persistence), ahead.demand.shock_scale())
-  (day_celsius, night_celsius) = (ahead.demand.day_celsius, ahead.demand.night_celsius)
+  (persistence, shock_scale) = (F32(demand.anomalies.persistence), demand.shock_scale())
+  (day_celsius, night_celsius) = (demand.day_celsius, demand.night_celsius)
 
   // Local rows stay in registers.
   var counter = @counter, spell = @spell, meter = @meter, meter_at_ship = @meter_at_ship
   for at in @today..end {
     // Each morning, each lane is where a plain run of its winter would be.
     invariant every lane, luck in @lucks {
-      is_lane(counter[lane], spell[lane], meter[lane], meter_at_ship[lane], ahead, luck, at)
+      is_lane(counter[lane], spell[lane], meter[lane], meter_at_ship[lane], demand, luck, at)
     }
 
-    (today, day) = (i32(at), ahead.demand.days[at])
+    (today, day) = (i32(at), demand.days[at])
     closed_share = 1.0 - day.open_share
     for k in 0..lanes {
       invariant every lane, luck in @lucks {
         reached = if lane < k { at + 1 } else { at }
-        is_lane(counter[lane], spell[lane], meter[lane], meter_at_ship[lane], ahead, luck, reached)
+        is_lane(counter[lane], spell[lane], meter[lane], meter_at_ship[lane], demand, luck, reached)
       }
 
       counter[k] = counter[k] +% counter_step

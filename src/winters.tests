@@ -4,7 +4,7 @@ import ./plain
 
 fn plain_meters(ahead: Outlook, count: Winters, seed: Int) -> Meters {
   lucks = List.filled_by(count, winter => ahead.luck(seed, winter))
-  runs = lucks.map(luck => plain.daily_liters(ahead, luck))
+  runs = lucks.map(luck => plain.daily_liters(ahead.demand, luck))
   Meters {
     at_ship: List.filled_by(count, at => Liters(runs[at][..lucks[at].ship_day].sum())),
     at_next_ship: runs.map(days => Liters(days.sum())),
@@ -47,7 +47,7 @@ test "a stretch of chosen winters is what a plain run burns in it" {
   end = each(End.day(31), :day(80), :ship, :next_ship)
   expected = numbers.map(number => {
     luck = ahead.luck(5, number)
-    days = plain.daily_liters(ahead, luck)
+    days = plain.daily_liters(ahead.demand, luck)
     last = match end {
       :day(day) => day
       :ship => luck.ship_day
