@@ -9,6 +9,7 @@ import ./heating { Building, Heating, Reading }
 import ./outlook { Outlook, Ship }
 import ./plan { Community, School }
 import ./timetable { Hours, MonthDay, Session, Weekdays }
+import ./wait { Wait }
 
 pub fn date(text: Str) -> Date { Date.parse(text) else panic("a test's date is valid") }
 
@@ -95,23 +96,25 @@ pub fn ship() -> Ship {
   Ship { due: date("2027-09-10"), late_percent: 30, max_days_late: 40 }
 }
 
-// The outlook that a perfect fit would give.
-pub fn true_outlook(start: Date, supply: Ship) -> Outlook {
-  local = Climate {
+fn true_climate() -> Climate {
+  Climate {
     normals: List.filled_by(366, at => Normal {
       mean: normal_celsius(Date.from_day_number(at)),
       spread: 5.0,
     }),
     anomalies: Anomalies { persistence: 0.8, spell_spread: 1.0, year_spread: 0.3 },
   }
+}
 
-  Outlook.new(
-    start,
-    supply,
-    building(),
-    Heating { heat_loss: 9.0, base_load: 25.0, error: 0.0 },
-    local,
-  )
+const true_heating = Heating { heat_loss: 9.0, base_load: 25.0, error: 0.0 }
+
+// The outlook that a perfect fit would give.
+pub fn true_outlook(start: Date, supply: Ship) -> Outlook {
+  Outlook.new(start, supply, building(), true_heating, true_climate())
+}
+
+pub fn true_wait(start: Date, check_on: Date, supply: Ship) -> Wait {
+  Wait.new(start, check_on, supply, building(), true_heating, true_climate())
 }
 
 // A school with this weather on record, which has to end on 30 June 2027, and readings to match.

@@ -14,13 +14,23 @@ pub type DaysLate = Int where 0 <= it <= 364
 pub type DueDate = Date where it.year <= 9997, "must be before the year 9998"
 
 // Next year's ship is due on the same date, and is as likely to be late.
-pub data Ship { due: DueDate, late_percent: Percent, max_days_late: DaysLate }
+pub data Ship {
+  due: DueDate,
+  late_percent: Percent,
+  max_days_late: DaysLate,
+  arrived: Date? = none,  // the day that this year's came, which is only read for a check
+}
 
 pub fn Ship.next_due(self) -> Date {
   claim 365 <= days_from(@due, result) <= 366
 
   proof time.year_length(@due.year)
   @due.plus_months(12) else panic("a DueDate leaves room")
+}
+
+// When the ship that its schools are waiting for is due.
+pub fn Ship.awaited_due(self) -> Date {
+  if @arrived is none { @due } else { @next_due() }
 }
 
 // The last day that last year's ship could have come, or none if that's before the year 0.
@@ -34,9 +44,18 @@ pub fn Ship.last_year_at_latest(self) -> Date? {
 }
 
 // A short delay is likelier than a long one.
-fn Ship.draw_delay(self, edit rng: random.Rng) -> DaysLate {
+pub fn Ship.draw_delay(self, edit rng: random.Rng) -> DaysLate {
   if @max_days_late == 0 or rng.below(10_000) >= @late_percent.units { return 0 }
-  1 + min(rng.below(@max_days_late), rng.below(@max_days_late))
+  @draw_delay_of_at_least(1, edit rng)
+}
+
+// A delay is the shorter of two even draws, so it's this long just when both of them are. Leaving
+// out the shorter draws therefore keeps the longer delays in their usual proportions.
+pub fn Ship.draw_delay_of_at_least(self, days: DaysLate, edit rng: random.Rng) -> DaysLate {
+  require 1 <= days <= @max_days_late
+
+  choices = @max_days_late - days + 1
+  days + min(rng.below(choices), rng.below(choices))
 }
 
 pub data MonthStart { date: Date, day: Size }

@@ -1,0 +1,52 @@
+// What lies ahead of one school at a tank check, from its latest reading until the ship that it
+// awaits. Days are counted from that reading.
+import random
+import time { Date }
+import ./climate { Climate }
+import ./demand { Demand, Luck }
+import ./heating { Building, Heating }
+import ./outlook { Ship, days_from }
+
+pub type Wait {
+  pub demand: Demand,  // with enough days for the latest that the ship can be
+  pub readonly read_on: Date,
+  pub readonly ship: Ship,
+  pub readonly due_day: Int,  // below zero if the tank was read after the ship was due
+  pub readonly check_day: Size,
+} where check_day <= demand.days.size and demand.days.size == due_day + ship.max_days_late
+
+pub fn Wait.new(
+  start: Date,
+  check_on: Date,
+  ship: Ship,
+  building: Building,
+  fitted: Heating,
+  local: Climate,
+) -> Wait {
+  check_day = time.days_between(start, check_on)
+  due_day = time.days_between(start, ship.awaited_due())
+  Wait {
+    demand: Demand.new(start, due_day + ship.max_days_late, building, fitted, local),
+    read_on: start,
+    ship,
+    due_day,
+    check_day,
+  }
+}
+
+pub fn Wait.is_overdue(self) -> Bool { @check_day > @due_day }
+
+// It's drawn in the same order as `Outlook.luck`, so that an order and a check see the same
+// winters. A check looks no further than the awaited ship, which is both of the luck's ships.
+pub fn Wait.luck(self, seed: Int, winter: Int) -> Luck {
+  var rng = random.stream(seed, winter)
+  drawn = @demand.draw_luck(edit rng)
+  delay = if @is_overdue() {
+    @ship.draw_delay_of_at_least(@check_day - @due_day, edit rng)
+  } else {
+    @ship.draw_delay(edit rng)
+  }
+
+  ship_day = i32(@due_day + delay)
+  Luck { ..drawn, ship_day, next_ship_day: ship_day }
+}
