@@ -9,7 +9,7 @@ import ./outlook { Outlook }
 import ./plain_run { Winter, morning }
 import ./risk { Winters }
 
-const lanes = 16
+pub const lanes = 16
 
 // A winter's counter moves on by this much each day.
 pub const counter_step = 0x9e37_79b9
