@@ -52,12 +52,14 @@ data SessionRow {
 data ReadingRow { school: Name, date: Date, level_liters: Liters, delivered_liters: Liters? }
 data WeatherRow { community: Name, date: Date, mean_c: Celsius? }
 data ShipRow { community: Name, due: DueDate, late_percent: Percent, max_days_late: DaysLate }
+data ArrivalRow { community: Name, arrived: Date? }  // also in ships.csv
 
 SchoolRow is csv.Csv
 SessionRow is csv.Csv
 ReadingRow is csv.Csv
 WeatherRow is csv.Csv
 ShipRow is csv.Csv
+ArrivalRow is csv.Csv
 
 fn ReadingRow.reading(self) -> Reading {
   Reading.on(@date, @level_liters, @delivered_liters else 0)
@@ -83,12 +85,13 @@ pub spec fn are_as_put_together(schools: List<School>) -> Bool {
   last put_together returned made and identical(schools, made)
 }
 
-// Returns the schools in the order of schools.csv, or fails with the first mistake.
-pub fn read(files: Files) -> List<School> {
-  claim if succeeds { result.all(school => plan.is_current(school)) }
+// Returns the schools in the order of schools.csv, or fails with the first mistake. They're read
+// for a tank check if it's given the day of one, and otherwise for orders.
+pub fn read(files: Files, check_on: Date? = none) -> List<School> {
+  claim if succeeds and check_on is none { result.all(school => plan.is_current(school)) }
 
   // The schools are put together from the rows just as they were read, and aren't changed after.
-  claim before put_together(listed, timetables, readings, ships, _) {
+  claim before put_together(listed, timetables, readings, ships, _, _) {
     are_as_read(listed, timetables, ships)
       and last read_readings returned rows
       and identical(readings, rows)
@@ -99,8 +102,8 @@ pub fn read(files: Files) -> List<School> {
   listed = read_schools(files.schools)
   timetables = read_timetables(files.timetables, listed)
   readings = read_readings(files.readings, listed)
-  ships = read_ships(files.ships)
-  put_together(listed, timetables, readings, ships, read_weather(files.weather))
+  ships = read_ships(files.ships, listed, check_on)
+  put_together(listed, timetables, readings, ships, read_weather(files.weather), check_on)
 }
 
 // The same, if the two long files have been read in pieces. Those lose their line numbers, so it
@@ -111,9 +114,13 @@ pub fn read_with_pieces(
   ships: Str,
   readings: ByName<Numbered<Reading>>,
   take weather: ByName<Daily>,
+  check_on: Date? = none,
 ) -> List<School>? {
-  claim if result is some(found) { found.all(school => plan.is_current(school)) }
-  claim before put_together(listed, all_sessions, all_readings, all_ships, _) {
+  claim if result is some(found) and check_on is none {
+    found.all(school => plan.is_current(school))
+  }
+
+  claim before put_together(listed, all_sessions, all_readings, all_ships, _, _) {
     are_as_read(listed, all_sessions, all_ships) and identical(all_readings, readings)
   }
 
@@ -126,8 +133,9 @@ pub fn read_with_pieces(
     listed,
     read_timetables(timetables, listed),
     readings,
-    read_ships(ships),
+    read_ships(ships, listed, check_on),
     weather,
+    check_on,
   ) catch _ {
     none
   }
@@ -241,10 +249,10 @@ fn put_together(
   readings: ByName<Numbered<Reading>>,
   ships: Map<Text, Ship>,
   take weather: ByName<Daily>,
+  check_on: Date?,
 ) -> List<School> {
-  claim if succeeds {
-    result.size == listed.size and result.all(school => plan.is_current(school))
-  }
+  claim if succeeds { result.size == listed.size }
+  claim if succeeds and check_on is none { result.all(school => plan.is_current(school)) }
 
   claim if succeeds {
     every at, school in result { is_as_recorded(school, listed.entry_list()[at], readings) }
@@ -258,7 +266,7 @@ fn put_together(
 
   communities = fit_communities(listed, ships, weather)
   parallel.map(listed.entry_list(), listing => {
-    school_from(listing, timetables, readings, communities)
+    school_from(listing, timetables, readings, communities, check_on)
   })
 }
 
@@ -267,11 +275,10 @@ fn school_from(
   timetables: ByName<Session>,
   readings: ByName<Numbered<Reading>>,
   communities: Map<Text, Frozen<Community>>,
+  check_on: Date?,
 ) -> School {
-  claim if succeeds {
-    is_as_recorded(result, listing, readings) and plan.is_current(result)
-  }
-
+  claim if succeeds { is_as_recorded(result, listing, readings) }
+  claim if succeeds and check_on is none { plan.is_current(result) }
   claim if succeeds { has_own_records(result, listing, timetables, communities) }
 
   MapEntry { key: name, value: entry } = listing
@@ -284,7 +291,16 @@ fn school_from(
   history = unsorted.sorted_by(reading => reading.row.day)
   latest = history[history.size - 1]
   check_history(history, row.tank_liters)
-  check_latest(latest, community.ship)
+  match check_on {
+    none => check_latest(latest, community.ship)
+    some(day) => if latest.row.date() > day {
+      fail Sheet.readings.mistake(
+        latest.line,
+        "the latest reading is after the check's date, {day}",
+      )
+    }
+  }
+
   School {
     name,
     community,
@@ -296,12 +312,11 @@ fn school_from(
 }
 
 fn each_row<T: csv.Csv + Owned>(sheet: Sheet, text: Str, handle: fn(Int, T) fails Mistake) {
+  options = csv.RecordOptions { trim_cells: true, allow_missing: ["arrived"] }
   var rows = csv.named_reader(text, ',') catch e { fail Mistake { sheet, message: "{e}" } }
   while (rows.next() catch e { fail Mistake { sheet, message: "{e}" } }) {
     if is_empty_row(rows.row) { continue }
-    row = rows.decode<T>(csv.RecordOptions { trim_cells: true }) catch e {
-      fail sheet.mistake(e.line, "{e.column}: {e.message}")
-    }
+    row = rows.decode<T>(options) catch e { fail sheet.mistake(e.line, "{e.column}: {e.message}") }
 
     handle(rows.line, row)
   }
@@ -441,7 +456,7 @@ fn fit_communities(
   communities
 }
 
-fn read_ships(text: Str) -> Map<Text, Ship> {
+fn read_ships(text: Str, listed: Listed, check_on: Date?) -> Map<Text, Ship> {
   var ships = Map<Text, Ship>()
   each_row<ShipRow>(:ships, text, (line, row) => {
     ShipRow { community, due, late_percent, max_days_late } = row
@@ -456,7 +471,42 @@ fn read_ships(text: Str) -> Map<Text, Ship> {
     ships[community] = Ship { due, late_percent, max_days_late }
   })
 
+  // Orders ignore `arrived`, even if it isn't a date.
+  day = check_on else return ships
+  with_schools = Set.of(listed.map((_, entry) => entry.row.community))
+  each_row<ArrivalRow>(:ships, text, (line, row) => {
+    edit ship = ships.get(row.community) else panic("its row was read")
+    ship.arrived = row.arrived
+    check_arrival(line, ship, day)
+    if with_schools.has(row.community) { check_awaited(line, ship, day) }
+  })
+
   ships
+}
+
+fn check_arrival(line: Int, ship: Ship, check_on: Date) {
+  arrived = ship.arrived else return
+  if arrived > check_on {
+    fail Sheet.ships.mistake(line, "arrived is after the check's date, {check_on}")
+  }
+
+  if ship.last_year_at_latest() is some(last_day) and arrived <= last_day {
+    fail Sheet.ships.mistake(
+      line,
+      "arrived may be the day of last year's ship, which could have come as late as {last_day}",
+    )
+  }
+}
+
+// No winter can be simulated for a ship that's later than any can be.
+fn check_awaited(line: Int, ship: Ship, check_on: Date) {
+  due = ship.awaited_due()
+  if time.days_between(due, check_on) > ship.max_days_late {
+    fail Sheet.ships.mistake(
+      line,
+      "the ship that was due {due} is more than max_days_late overdue on {check_on}",
+    )
+  }
 }
 
 fn read_weather(text: Str) -> ByName<Daily> {

@@ -15,7 +15,7 @@ fn with_sheet(sheet: Sheet, change: fn(Str) -> Text) -> Files {
 
 fn with_row(sheet: Sheet, row: Str) -> Files { with_sheet(sheet, text => text + row) }
 
-fn in_pieces(files: Files) -> List<School>? {
+fn in_pieces(files: Files, check_on: Date? = none) -> List<School>? {
   (readings_header, readings) = after_header(files.readings)
   (weather_header, weather) = after_header(files.weather)
   read_with_pieces(
@@ -24,6 +24,7 @@ fn in_pieces(files: Files) -> List<School>? {
     files.ships,
     try readings_in_piece(readings_header, readings),
     try weather_in_piece(weather_header, weather),
+    check_on,
   )
 }
 
@@ -33,13 +34,13 @@ fn after_header(text: [u8]) -> ([u8], [u8]) {
 }
 
 // It also checks that reading in pieces gives the same schools, or gives up.
-fn mistake_in(files: Files) -> Text {
-  schools = read(files) catch e {
-    expect in_pieces(files) is none
+fn mistake_in(files: Files, check_on: Date? = none) -> Text {
+  schools = read(files, check_on) catch e {
+    expect in_pieces(files, check_on) is none
     return "{e}"
   }
 
-  expect in_pieces(files) == schools
+  expect in_pieces(files, check_on) == schools
   "none"
 }
 
@@ -109,7 +110,8 @@ test "a cell that's out of range is refused, by its column" {
     (:ships, "Cove,9999-09-10,5,9", "due"),
     (:ships, "Cove,2027-09-10,101,9", "late_percent"),
   )
-  expect mistake_in(with_row(sheet, row)).contains(": {column}: ")
+  check_on = each<Date?>(none, date("2027-07-01"))
+  expect mistake_in(with_row(sheet, row), check_on).contains(": {column}: ")
 }
 
 test "records that are missing or stale are refused" {
@@ -267,4 +269,63 @@ test "among empty rows, one that's partly filled or of another width is refused 
   expect mistake.starts_with("{sheet.name}.csv: line {line}: ")
     or mistake
       == "{sheet.name}.csv: a row has a different number of cells than the header, on line {line}"
+}
+
+// Aurora is at Cape, and Cove has no school. Both ships are due 2027-09-10, and may be 40 days
+// late.
+fn with_arrivals(cape: Str, cove: Str = "") -> Files {
+  ships = "community,due,late_percent,max_days_late,arrived\n"
+    + "Cape,2027-09-10,30,40,{cape}\n,,,,\nCove,2027-09-10,30,40,{cove}\n"
+  Files { ..sample, ships }
+}
+
+test "orders ignore arrived, whatever it holds" {
+  expect read(with_arrivals(each("", "soon", "2027-09-01", "1999-01-01"))) == read(sample)
+}
+
+test "a check reads arrived, which may be blank or absent" {
+  today = date("2027-09-20")
+  expect read(each(sample, with_arrivals(""), with_arrivals("  ")), today) == read(sample)
+  expect read(with_arrivals(" 2027-09-12", "2027-09-13"), today)[0].community.ship
+    == Ship { ..made_up.ship(), arrived: date("2027-09-12") }
+}
+
+test "a check refuses an arrival that can't be this year's, with or without a school" {
+  (arrived, message) = each(
+    (
+      "2026-10-20",
+      "arrived may be the day of last year's ship, which could have come as late as 2026-10-20",
+    ),
+    (
+      "2001-01-01",
+      "arrived may be the day of last year's ship, which could have come as late as 2026-10-20",
+    ),
+    ("2027-09-21", "arrived is after the check's date, 2027-09-20"),
+    ("soon", "arrived: "),
+    ("2027-02-30", "arrived: "),
+  )
+  today = date("2027-09-20")
+  expect mistake_in(with_arrivals(arrived), today).starts_with("ships.csv: line 2: {message}")
+  expect mistake_in(with_arrivals("", arrived), today).starts_with("ships.csv: line 4: {message}")
+  expect mistake_in(with_arrivals("2026-10-21", "2027-09-20"), today) == "none"
+}
+
+test "a check refuses a ship that's later than any can be, if a school awaits it" {
+  (arrived, due, last_day, too_late) = each(
+    ("", "2027-09-10", "2027-10-20", "2027-10-21"),
+    ("2027-09-12", "2028-09-10", "2028-10-20", "2028-10-21"),
+  )
+  expect mistake_in(with_arrivals(arrived), date(last_day)) == "none"
+  expect mistake_in(with_arrivals(arrived), date(too_late))
+    == "ships.csv: line 2: the ship that was due {due} is more than max_days_late overdue on {too_late}"
+}
+
+test "a check takes any latest reading up to its own date" {
+  late = with_row(:readings, "Aurora,2027-09-11,5,")
+  expect mistake_in(late, date("2027-09-11")) == "none"
+  expect mistake_in(late, date("2027-09-10"))
+    == "readings.csv: line 15: the latest reading is after the check's date, 2027-09-10"
+
+  stale = Files { ..sample, ships: sample.ships.replace("2027", "2028") }
+  expect mistake_in(stale, date("2028-01-15")) == "none"
 }
