@@ -3,8 +3,12 @@ import cli
 import io
 import parallel
 import system
+import time { Date }
 import ./board { Sheet }
+import ./check { Check }
+import ./check_report
 import ./fuel
+import ./heating
 import ./pieces
 import ./plan { Plan, School, Settings, Site }
 import ./quick_plan
@@ -18,6 +22,7 @@ import ./winters
 // schools.csv, timetables.csv, readings.csv, weather.csv and ships.csv.
 data Options {
   folder: cli.File,
+  check: Date?,                // check the tanks on this morning, in place of the orders
   risk: Percent = 1,           // the tolerated chance that a school runs short
   warn_risk: Percent = 10,     // the chance of running short at which staff should warn
   winters: Winters = 100_000,  // how many winters to simulate for each school
@@ -25,11 +30,21 @@ data Options {
 }
 
 Options is cli.Cli {
-  folder as "FOLDER", risk as "--risk PERCENT", warn_risk as "--warn-risk PERCENT"
+  folder as "FOLDER",
+  check as "--check DATE",
+  risk as "--risk PERCENT",
+  warn_risk as "--warn-risk PERCENT"
 }
 
-// The report is printed as `run` returned it.
-claim before io.write_stdout(bytes) { last run returned text and bytes == text.bytes }
+fn Options.settings(self) -> Settings {
+  Settings { tolerance: @risk, warning_tolerance: @warn_risk, winters: @winters, seed: @seed }
+}
+
+// The report is printed as `run` or `run_check` returned it.
+claim before io.write_stdout(bytes) {
+  (last run returned orders and bytes == orders.bytes)
+    or (last run_check returned checks and bytes == checks.bytes)
+}
 
 data CannotPlan { school: Text, reason: Text }
 
@@ -38,8 +53,11 @@ fn path_of(folder: Path, sheet: Sheet) -> Path { "{folder}/{sheet.name}.csv" }
 fn read_sheet(folder: Path, sheet: Sheet) -> Text { io.read_text(path_of(folder, sheet)) }
 
 // Returns none if anything is wrong or unusual.
-fn read_in_pieces(folder: Path) -> List<School>? {
-  claim if result is some(schools) { schools.all(school => plan.is_current(school)) }
+fn read_in_pieces(folder: Path, check_on: Date?) -> List<School>? {
+  claim if result is some(schools) and check_on is none {
+    schools.all(school => plan.is_current(school))
+  }
+
   claim if result is some(schools) { board.are_as_put_together(schools) }
 
   {
@@ -49,23 +67,27 @@ fn read_in_pieces(folder: Path) -> List<School>? {
       read_sheet(folder, :ships),
       try pieces.read(path_of(folder, :readings), board.readings_in_piece),
       try pieces.read(path_of(folder, :weather), board.weather_in_piece),
+      check_on,
     )
   } catch _ {
     none
   }
 }
 
-fn read_board(folder: Path) -> List<School> {
-  claim if succeeds { result.all(school => plan.is_current(school)) }
+fn read_board(folder: Path, check_on: Date?) -> List<School> {
+  claim if succeeds and check_on is none { result.all(school => plan.is_current(school)) }
   claim if succeeds { board.are_as_put_together(result) }
 
-  read_in_pieces(folder) else board.read(board.Files {
-    schools: read_sheet(folder, :schools),
-    timetables: read_sheet(folder, :timetables),
-    readings: read_sheet(folder, :readings),
-    weather: read_sheet(folder, :weather),
-    ships: read_sheet(folder, :ships),
-  })
+  read_in_pieces(folder, check_on) else board.read(
+    board.Files {
+      schools: read_sheet(folder, :schools),
+      timetables: read_sheet(folder, :timetables),
+      readings: read_sheet(folder, :readings),
+      weather: read_sheet(folder, :weather),
+      ships: read_sheet(folder, :ships),
+    },
+    check_on,
+  )
 }
 
 type Fitted = site(Site) | unfit(CannotPlan)
@@ -100,10 +122,12 @@ fn plan_for(site: Site, settings: Settings) -> Plan {
   claim if succeeds { site.tank.level + result.order.liters <= site.tank.capacity }
   claim if succeeds { rules.is_plan_for(result, site, settings) }
 
-  plan.make(site, settings) catch winters.TooMuchFuel(_) {
-    reason = "by its readings, it could burn over {fuel.max_liters.with_commas()} liters"
-    fail CannotPlan { school: site.name, reason }
-  }
+  plan.make(site, settings) catch winters.TooMuchFuel(_) { fail burns_too_much(site.name) }
+}
+
+fn burns_too_much(school: Str) -> CannotPlan {
+  reason = "by its readings, it could burn over {fuel.max_liters.with_commas()} liters"
+  CannotPlan { school, reason }
 }
 
 // With fewer winters than this, it's quicker to run them all.
@@ -208,18 +232,28 @@ fn run(options: Options) -> Text {
 
   claim if succeeds { last report.write returned text and result == text }
 
-  (sites, unfit) = fit_all(read_board(options.folder.path()))
-  settings = Settings {
-    tolerance: options.risk,
-    warning_tolerance: options.warn_risk,
-    winters: options.winters,
-    seed: options.seed,
-  }
+  (sites, unfit) = fit_all(read_board(options.folder.path(), none))
+  settings = options.settings()
 
   // The first school that can't be planned is the one to name, whatever the reason.
   plans = plan_all(sites, settings)
   if unfit is some(why) { fail why }
   report.write(sites, plans, settings)
+}
+
+fn check_for(school: School, check_on: Date, settings: Settings) -> Check {
+  check.make(school, check_on, settings) catch failure {
+    fail match failure {
+      heating.Unfit(unfit) => CannotPlan { school: school.name, reason: unfit.message }
+      winters.TooMuchFuel(_) => burns_too_much(school.name)
+    }
+  }
+}
+
+fn run_check(options: Options, check_on: Date) -> Text {
+  (schools, settings) = (read_board(options.folder.path(), check_on), options.settings())
+  checks = parallel.map(schools, school => check_for(school, check_on, settings))
+  check_report.write(checks, check_on, settings)
 }
 
 fn complain(exit_code: u8, message: Str) -> u8 {
@@ -228,7 +262,9 @@ fn complain(exit_code: u8, message: Str) -> u8 {
 
 fn main() -> u8 {
   options = cli.read<Options>("fuel-order") catch e { return cli.report(e) }
-  text = run(options) catch failure {
+  text = {
+    if options.check is some(day) { run_check(options, day) } else { run(options) }
+  } catch failure {
     return match failure {
       board.Mistake(mistake) => complain(1, "{mistake}")
       CannotPlan(e) => complain(1, "{e.school}: {e.reason}")

@@ -81,7 +81,14 @@ test "a missing file or a wrong option exits with 2" with scenarios {
   with_board(() => {
     expect_refusal("nowhere", 2, `"nowhere/schools.csv": no such file or folder`)
     expect run_command(
-      each("", "board --risk 101", "board --risk 0.001", "board --winters 0")
+      each(
+        "",
+        "board --risk 101",
+        "board --risk 0.001",
+        "board --winters 0",
+        "board --check 2027-02-30",
+        "board --check",
+      )
     ).exit_code == 2
   })
 }
@@ -309,5 +316,193 @@ test "each school has just its own cautions, and the opening table agrees" with 
       expect row.contains("AT RISK") == has_bit(n, 3)
       expect row.ends_with("CAUTION") == (n % 8 > 0)
     }
+  })
+}
+
+// A school that's kept at 20 degrees and burns 100 liters a day. It was read every 122 days.
+data Steady {
+  name: Str,
+  read_on: Str,
+  levels: [Int; 4],
+  tank: Int = 80_000,
+  community: Str = "Cape",
+}
+
+// It's -20 on each of the `days` before a community's latest reading.
+fn write_steady(schools: [Steady], ships: Str, days: Int = 800) {
+  var listed = "", timetables = "", readings = "", weather = "", last_days = Map<Text, Int>()
+  for school in schools {
+    Steady { name, read_on, levels, tank, community } = school
+    last_day = date(read_on).day_number()
+    last_days[community] = max(last_day, last_days.get(community) else 0)
+    listed.add("{name},{community},{tank},20,20\n")
+    timetables.add("{name},08-20,06-10,mon-fri,8,17\n")
+    for at, level in levels {
+      delivered = if at == 0 { 0 } else { level - levels[at - 1] + 12_200 }
+      readings.add("{name},{Date.from_day_number(last_day - 122 * (3 - at))},{level},{delivered}\n")
+    }
+  }
+
+  for community, last_day in last_days {
+    for day in last_day - days..last_day {
+      weather.add("{community},{Date.from_day_number(day)},-20\n")
+    }
+  }
+
+  write_rows(:schools, listed)
+  write_rows(:timetables, timetables)
+  write_rows(:readings, readings)
+  write_rows(:weather, weather)
+  write_file("board/ships.csv", "community,due,late_percent,max_days_late,arrived\n{ships}\n")
+}
+
+fn expect_output(options: Str, expected: [u8]) {
+  expect run_command("board --winters 1000 {options}")
+    == CommandResult { stdout: expected.utf8_lossy() }
+}
+
+fn tern_in_january() -> Steady {
+  Steady { name: "Tern", read_on: "2028-01-15", levels: [44_400, 32_200, 32_200, 20_000] }
+}
+
+fn auk_in_august() -> Steady {
+  Steady { name: "Auk", read_on: "2027-08-28", levels: [41_600, 29_400, 17_200, 5000] }
+}
+
+const arrived_in_august = "Cape,2027-08-25,0,35,2027-08-27"
+const one_school_check: [u8] = embed "../test/check_one_school.txt"
+const urgency_check: [u8] = embed "../test/check_by_urgency.txt"
+const overdue_check: [u8] = embed "../test/check_overdue.txt"
+const before_ship_check: [u8] = embed "../test/check_before_ship.txt"
+const arrived_ignored_report: [u8] = embed "../test/arrived_ignored.txt"
+
+test "a check sizes a delivery that lasts until next year's ship" with scenarios {
+  with_board(() => {
+    write_steady([tern_in_january()], arrived_in_august, 3650)
+
+    // A blank line has the file read whole.
+    write_file("board/weather.csv", each("", "\n") + read_back(:weather))
+    expect_output("--check 2028-01-15", one_school_check)
+  })
+}
+
+test "a check lists the earliest deliveries first, and the rest in their order" with scenarios {
+  schools = [
+    Steady { name: "Auk", read_on: "2028-01-15", levels: [46_700, 34_500, 34_500, 22_300] },
+    Steady { name: "Gull", read_on: "2027-08-27", levels: [45_600, 33_400, 21_200, 9000] },
+    Steady { name: "Loon", read_on: "2028-01-15", levels: [46_699, 34_499, 34_499, 22_299] },
+    Steady { name: "Skua", read_on: "2027-08-28", levels: [64_400, 52_200, 40_000, 40_000] },
+    Steady { name: "Tern", read_on: "2028-01-15", levels: [15_000; 4], tank: 20_000 },
+    Steady { name: "Eider", read_on: "2028-01-01", levels: [40_800, 28_600, 28_600, 16_400] },
+    Steady { name: "Brant", read_on: "2028-01-15", levels: [20_000; 4], tank: 20_000 },
+  ]
+  with_board(() => {
+    write_steady(schools, arrived_in_august)
+    expect_output("--check 2028-01-15", urgency_check)
+  })
+}
+
+test "a check waits for an overdue ship, and says when a tank may be dry" with scenarios {
+  schools = [
+    auk_in_august(),
+    Steady { name: "Tern", read_on: "2027-08-26", levels: [36_750, 24_550, 12_350, 150] },
+    Steady {
+      name: "Loon",
+      read_on: "2027-08-23",
+      levels: [54_400, 42_200, 30_000, 30_000],
+      community: "Bay",
+    },
+  ]
+  with_board(() => {
+    write_steady(schools, "Cape,2027-08-25,0,5,\nBay,2027-08-25,0,5,2027-08-22")
+    expect_output("--check 2027-08-28 --warn-risk 20", overdue_check)
+  })
+}
+
+test "a check needs no arrived column, and asks for a stale tank to be read" with scenarios {
+  schools = [
+    Steady { name: "Gull", read_on: "2026-08-26", levels: [72_200, 72_200, 72_200, 60_000] },
+    Steady { name: "Tern", read_on: "2027-07-01", levels: [40_600, 28_400, 16_200, 4000] },
+  ]
+  with_board(() => {
+    write_steady(schools, "")
+    write_file(
+      "board/ships.csv",
+      "community,due,late_percent,max_days_late\nCape,2027-08-25,100,1\n",
+    )
+    expect_output("--check 2027-07-10 --risk 5", before_ship_check)
+  })
+}
+
+test "a check's mistakes exit with 1, and name their file and line" with scenarios {
+  with_board(() => {
+    write_steady([auk_in_august()], "Cape,2027-08-25,0,5,")
+    expect_refusal(
+      "board --check 2027-08-31 --winters 1000",
+      1,
+      "ships.csv: line 2: the ship that was due 2027-08-25 is more than max_days_late overdue on 2027-08-31",
+    )
+
+    write_steady([tern_in_january()], arrived_in_august)
+    expect_refusal(
+      "board --check 2028-01-14 --winters 1000",
+      1,
+      "readings.csv: line 5: the latest reading is after the check's date, 2028-01-14",
+    )
+
+    unfilled = Steady { ..tern_in_january(), levels: [56_600, 44_400, 32_200, 20_000] }
+    write_steady([unfilled], "Cape,2027-08-25,0,35,2026-09-29")
+    expect_refusal(
+      "board --check 2028-01-15 --winters 1000",
+      1,
+      "ships.csv: line 2: arrived may be the day of last year's ship, "
+        + "which could have come as late as 2026-09-29",
+    )
+  })
+}
+
+test "orders are printed whatever arrived holds" with scenarios {
+  tern = Steady { name: "Tern", read_on: "2027-08-01", levels: [46_600, 34_400, 22_200, 10_000] }
+  with_board(() => {
+    write_steady([tern], "Cape,2027-08-25,0,35,soon")
+    expect_output("", arrived_ignored_report)
+  })
+}
+
+test "readings that can't be planned from stop a check too, even stale ones" with scenarios {
+  with_board(() => {
+    write_rows(:readings, "Aurora,{each("2027-07-01", "2026-07-01")},5,\n")
+    expect_refusal(
+      "board --check 2027-07-01",
+      1,
+      "Aurora: {heating.Unfit.too_few_readings.message}",
+    )
+
+    write_rows(
+      :readings,
+      [1, 2, 3, 4].map(month => "Aurora,2027-0{month}-01,5,16000000\n").join(""),
+    )
+    expect_refusal(
+      "board --check 2027-07-01 --winters 1",
+      1,
+      "Aurora: by its readings, it could burn over 16,000,000 liters",
+    )
+  })
+}
+
+test "a check of nothing but stale tanks has no pages, and says if it has too few winters"
+    with scenarios {
+  gull = Steady { name: "Gull", read_on: "2026-09-29", levels: [20_000; 4] }
+  with_board(() => {
+    write_steady([gull], "Cape,2027-08-25,0,35,")
+    expect run_command("board --check 2027-08-28 --winters 999 --seed 2").stdout.lines() == [
+      "Tank check on 2027-08-28, warning above a 10% risk and delivering for 1%",
+      "Winters simulated for each school: 999 (seed 2)",
+      "That's too few to measure so small a risk, so the true risk may be well above it.",
+      "",
+      "School  Read on     Level  Risk  Deliver  By",
+      "Gull    2026-09-29                            READ THE TANK",
+      "Total                                  0",
+    ]
   })
 }

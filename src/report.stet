@@ -1,7 +1,8 @@
 // Writes the plans for people to read: every order first, and then a page for each school.
 import parallel
+import time { Date }
 import unicode
-import ./fuel { Liters }
+import ./fuel { Liters, Tank }
 import ./heating { Fit }
 import ./order { Order }
 import ./plan { Month, Plan, Settings, Site }
@@ -38,9 +39,13 @@ fn summary(sites: [Site], plans: [Plan], settings: Settings) -> Text {
 
   rows.push(["Total", plans.sum(made => Int(made.order.liters)).with_commas()])
   "Fuel orders in liters, tolerating a {percent(settings.tolerance)} risk of running short\n"
-    + "Winters simulated for each school: {settings.winters.with_commas()} (seed {settings.seed})\n"
-    + "{too_few_winters(settings)}\n"
+    + "{winters_simulated(settings)}\n"
     + unicode.format_table(rows, [:left, :right, :right, :right, :right])
+}
+
+pub fn winters_simulated(settings: Settings) -> Text {
+  "Winters simulated for each school: {settings.winters.with_commas()} (seed {settings.seed})\n"
+    + too_few_winters(settings)
 }
 
 // A risk that rests on fewer short winters than this is mostly chance.
@@ -60,17 +65,20 @@ fn alerts(placed: Order, tolerance: Percent) -> List<Text> {
   }
 
   if placed.wanted > placed.liters {
-    more = liters(placed.wanted - placed.liters)
-    lines.push("a {percent(tolerance)} risk takes {more} L more than the free space")
+    lines.push(lack_of_room(placed.wanted - placed.liters, tolerance))
   }
 
   lines
 }
 
-table Caution    | message: Str {
-  little_weather | "under 10 years of weather, so the true risk may be well above the stated one"
-  few_readings   | "under a year of readings, so the true risk may be well above the stated one"
-  poor_fit       | "the fit is poor, so check the readings before ordering"
+pub fn lack_of_room(more: Liters, tolerance: Percent) -> Text {
+  "a {percent(tolerance)} risk takes {liters(more)} L more than the free space"
+}
+
+pub table Caution | message: Str {
+  little_weather  | "under 10 years of weather, so the true risk may be well above the stated one"
+  few_readings    | "under a year of readings, so the true risk may be well above the stated one"
+  poor_fit        | "the fit is poor, so check the readings before ordering"
 }
 
 const enough_days_of_weather = 3650
@@ -78,7 +86,7 @@ const enough_days_of_readings = 365
 const poor_error_percent = 10.0
 
 // Says why a school's figures may be rougher than they look.
-fn cautions(fit: Fit, days_of_weather: Size) -> List<Caution> {
+pub fn cautions(fit: Fit, days_of_weather: Size) -> List<Caution> {
   Caution.all.filter(caution => match caution {
     :little_weather => days_of_weather < enough_days_of_weather
     :few_readings => fit.days_used < enough_days_of_readings
@@ -101,24 +109,28 @@ fn page(site: Site, made: Plan, settings: Settings) -> Text {
 
 fn facts(site: Site, made: Plan, tolerance: Percent) -> Text {
   (fit, placed) = (site.fit, made.order)
-  (tank, ship) = (site.tank, site.ahead.ship)
-  skipped = if fit.days_skipped > 0 { " ({fit.days_skipped} more lack weather)" } else { "" }
-  (heat_loss, base_load) = (fit.heating.heat_loss.to_fixed(2), fit.heating.base_load.to_fixed(0))
-
   var rows: List<List<Text>> = [
     ["School", site.name],
-    ["Order", "{liters(placed.liters)} L, on the ship that's due {ship.due}"],
-    ["Tank", "{liters(tank.level)} of {liters(tank.capacity)} L on {site.ahead.read_on}"],
-    ["Heat loss", "{heat_loss} L a degree-day, plus {base_load} L a day"],
-    ["Fit", "{error_percent(fit)}% error, from {fit.days_used} days of readings{skipped}"],
-    [
-      "Risk",
-      "{stated(placed.risk_before_ship)} before the ship, {stated(placed.risk_after_ship)} after",
-    ],
+    ["Order", "{liters(placed.liters)} L, on the ship that's due {site.ahead.ship.due}"],
   ]
+  rows.append(building_rows(site.tank, site.ahead.read_on, fit))
+  rows.push([
+    "Risk",
+    "{stated(placed.risk_before_ship)} before the ship, {stated(placed.risk_after_ship)} after",
+  ])
   for alert in alerts(placed, tolerance) { rows.push(["AT RISK", alert]) }
   for caution in cautions(fit, site.days_of_weather) { rows.push(["CAUTION", caution.message]) }
   unicode.format_table(rows, [])
+}
+
+pub fn building_rows(tank: Tank, read_on: Date, fit: Fit) -> List<List<Text>> {
+  skipped = if fit.days_skipped > 0 { " ({fit.days_skipped} more lack weather)" } else { "" }
+  (heat_loss, base_load) = (fit.heating.heat_loss.to_fixed(2), fit.heating.base_load.to_fixed(0))
+  [
+    ["Tank", "{liters(tank.level)} of {liters(tank.capacity)} L on {read_on}"],
+    ["Heat loss", "{heat_loss} L a degree-day, plus {base_load} L a day"],
+    ["Fit", "{error_percent(fit)}% error, from {fit.days_used} days of readings{skipped}"],
+  ]
 }
 
 fn balances(made: Plan) -> Text {
@@ -157,11 +169,11 @@ fn warning_levels(months: [Month], capacity: Liters) -> Text {
   unicode.format_table(rows, [:left, :right, :right])
 }
 
-fn liters(amount: Liters) -> Text { Int(amount).with_commas() }
+pub fn liters(amount: Liters) -> Text { Int(amount).with_commas() }
 
-fn percent(share: Percent) -> Text { "{share.text().without_trailing_zeros()}%" }
+pub fn percent(share: Percent) -> Text { "{share.text().without_trailing_zeros()}%" }
 
 // No number of simulated winters can show that a risk is zero.
-fn stated(found: Risk) -> Text {
+pub fn stated(found: Risk) -> Text {
   if found.short == 0 { "none seen" } else { "{found.percent()}%" }
 }

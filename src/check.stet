@@ -1,0 +1,33 @@
+// Checks one school's tank between ships.
+import time { Date }
+import ./delivery { Figures }
+import ./fuel { Tank }
+import ./heating { Fit }
+import ./outlook { Ship }
+import ./plan { School, Settings }
+import ./wait { Wait }
+
+// Nothing is found if the tank has to be read again.
+pub data Check { name: Text, read_on: Date, found: Finding? }
+
+pub data Finding { tank: Tank, fit: Fit, days_of_weather: Size, ahead: Wait, figures: Figures }
+
+pub fn make(school: School, check_on: Date, settings: Settings) -> Check {
+  (place, read_on, tank) = (school.community, school.read_on, school.tank)
+
+  // Readings that can't be fitted are a mistake, however old they are.
+  // allow(slow-guard): the order of the readings is checked once for each school.
+  fit = heating.fit(school.building, school.readings, place.weather, place.climate)
+  if is_stale(read_on, place.ship) { return Check { name: school.name, read_on, found: none } }
+
+  ahead = Wait.new(read_on, check_on, place.ship, school.building, fit.heating, place.climate)
+  figures = delivery.figures(tank, ahead, settings)
+  found = Finding { tank, fit, days_of_weather: place.weather.size, ahead, figures }
+  Check { name: school.name, read_on, found }
+}
+
+// A ship may have filled the tank since a reading on this day.
+fn is_stale(read_on: Date, ship: Ship) -> Bool {
+  (ship.arrived is some(arrived) and read_on <= arrived)
+    or (ship.last_year_at_latest() is some(last_day) and read_on <= last_day)
+}

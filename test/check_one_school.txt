@@ -1,0 +1,15 @@
+Tank check on 2028-01-15, warning above a 10% risk and delivering for 1%
+Winters simulated for each school: 1,000 (seed 1)
+
+School  Read on      Level     Risk  Deliver  By
+Tern    2028-01-15  20,000  100.00%    2,300  2028-08-02  WARN
+Total                                  2,300
+
+
+School      Tern
+Ship        due 2028-08-25
+Tank        20,000 of 80,000 L on 2028-01-15
+Heat loss   2.50 L a degree-day, plus 0 L a day
+Fit         0.0% error, from 366 days of readings
+Warn below  22,300 L
+Risk        100.00% as it is, none seen with 2,300 L by 2028-08-02
