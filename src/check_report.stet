@@ -72,10 +72,7 @@ fn alerts(figures: Figures, tolerance: Percent) -> List<Text> {
 fn page(name: Str, found: Finding, tolerance: Percent) -> Text {
   Finding { tank, fit, days_of_weather, ahead, figures } = found
   overdue = if ahead.is_overdue() { ", overdue" } else { "" }
-  var rows: List<List<Text>> = [
-    ["School", name],
-    ["Ship", "due {ahead.ship.awaited_due()}{overdue}"],
-  ]
+  var rows: List<List<Text>> = [["School", name], ["Ship", "due {ahead.due}{overdue}"]]
   rows.append(report.building_rows(tank, ahead.read_on, fit))
   rows.push(["Warn below", "{liters(figures.warn_below)} L"])
   rows.push(["Risk", risks(figures)])

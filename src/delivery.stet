@@ -1,11 +1,14 @@
 // Works out a tank check's figures from one school's winters: its risk, its warning level and any
 // emergency delivery.
 import time { Date }
+import ./check_rules
 import ./demand { Luck }
 import ./fuel { Burn, Liters, Tank }
 import ./order
+import ./outlook { days_from }
+import ./plain_run { Winter }
 import ./plan { Settings }
-import ./risk { Percent, Risk }
+import ./risk { Risk }
 import ./wait { Wait }
 import ./winters { Stretch }
 
@@ -21,22 +24,38 @@ pub data Delivery {
 }
 
 pub fn figures(tank: Tank, ahead: Wait, settings: Settings) -> Figures {
+  claim if succeeds { check_rules.are_figures_for(result, tank, ahead, settings) }
+
   lucks = List.filled_by(settings.winters, winter => ahead.luck(settings.seed, winter))
   by_ship = burned_by(ahead.demand.days.size, ahead, lucks)
+  prove by_ship == check_rules.totals(ahead, settings)
   warn_below = risk.least_enough(by_ship, settings.warning_tolerance)
   Figures {
     risk: risk.with_liters(tank.level, by_ship),
     warn_below,
     delivery: if tank.level < warn_below {
-      decide(tank, ahead, lucks, by_ship, settings.tolerance)
+      decide(tank, ahead, lucks, by_ship, settings)
     } else {
       none
     },
   }
 }
 
+spec fn are_lucks_of(lucks: [Luck], ahead: Wait, settings: Settings) -> Bool {
+  lucks.size == settings.winters
+    and every at, luck in lucks { identical(luck, ahead.luck(settings.seed, at)) }
+}
+
 // What each winter burns from the reading until the start of this day, or the ship if that's first.
 fn burned_by(day: Size, ahead: Wait, lucks: [Luck]) -> List<Liters> {
+  claim if succeeds { result.size == lucks.size }
+  claim if succeeds {
+    every at, luck in lucks {
+      result[at] == Winter { demand: ahead.demand, luck }.by_day(min(day, luck.next_ship_day))
+    }
+  }
+
+  prove plain_run.shown(0.0) == 0
   winters.measure_lucks(ahead.demand, Stretch { start: :day(0), end: :day(day) }, lucks)
     .map(liters => Liters(liters))
 }
@@ -48,19 +67,35 @@ fn decide(
   ahead: Wait,
   lucks: [Luck],
   by_ship: [Liters],
-  tolerance: Percent,
+  settings: Settings,
 ) -> Delivery {
+  proved require are_lucks_of(lucks, ahead, settings),
+    by_ship == check_rules.totals(ahead, settings)
+  claim if succeeds { check_rules.is_delivery_for(result, tank, ahead, settings) }
+
   by_check = burned_by(ahead.check_day, ahead, lucks)
   burns = List.filled_by(lucks.size, at => {
     Burn { before_ship: by_check[at], after_ship: by_ship[at] - by_check[at] }
   })
 
-  placed = order.decide(tank, burns, tolerance)
+  prove every at, burn in burns {
+    run = check_rules.winter(ahead, settings.seed, at)
+    burn.before_ship == check_rules.burned_by(ahead.check_day, run)
+      and burn.before_ship + burn.after_ship == run.by_ship()
+  }
+
+  prove order.needs(tank, burns) == check_rules.needs(tank, ahead, settings)
+  placed = order.decide(tank, burns, settings.tolerance)
   short = burns.count(burn => tank.balance(placed.liters, burn).emergency > 0)
+  proof check_rules.shortages_are_counted(burns, placed.liters, tank, ahead, settings)
+  proof if placed.liters > 0 {
+    check_rules.a_need_is_a_shortage(placed.wanted, tank, ahead, settings)
+  }
+
   Delivery {
     liters: placed.liters,
     wanted: placed.wanted,
-    deadline: if placed.liters > 0 { deadline(tank.level, ahead, lucks) } else { none },
+    deadline: if placed.liters > 0 { deadline(tank.level, ahead, lucks, settings) } else { none },
     risk: Risk { short, winters: burns.size },
     may_be_dry: placed.risk_before_ship.short > 0,
   }
@@ -68,13 +103,30 @@ fn decide(
 
 // The first day during which any winter runs short, or the day of the check if that's later. Few
 // batches bring the day forward, so most of them are run just once.
-fn deadline(level: Liters, ahead: Wait, lucks: [Luck]) -> Date {
-  var day = ahead.demand.days.size
-  for batch in lucks.chunks(winters.lanes) {
-    while day > ahead.check_day and burned_by(day, ahead, batch).any(liters => liters > level) {
+fn deadline(level: Liters, ahead: Wait, lucks: [Luck], settings: Settings) -> Date {
+  proved require are_lucks_of(lucks, ahead, settings)
+  proved require not check_rules.all_last_until(ahead.demand.days.size, level, ahead, settings)
+  claim if succeeds {
+    check_rules.is_deadline(days_from(ahead.read_on, result), level, ahead, settings)
+  }
+
+  var day = ahead.demand.days.size, done = 0
+  while done < lucks.size and day > ahead.check_day {
+    invariant ahead.check_day <= day <= ahead.demand.days.size and 0 <= done <= lucks.size
+    invariant not check_rules.all_last_until(day + 1, level, ahead, settings)
+    invariant every at in 0..done {
+      check_rules.burned_by(day, check_rules.winter(ahead, settings.seed, at)) <= level
+    }
+
+    batch = lucks[done..].first_items(winters.lanes)
+    if burned_by(day, ahead, batch).any(liters => liters > level) {
+      proof check_rules.meters_never_fall(day - 1, day, ahead, settings)
       day -= 1
+    } else {
+      done += batch.size
     }
   }
 
+  proof time.date_round_trip_from_day(time.epoch_day(ahead.read_on) + day)
   ahead.read_on.plus_days(day) else panic("a DueDate leaves room")
 }

@@ -53,6 +53,7 @@ pub fn Ship.draw_delay(self, edit rng: random.Rng) -> DaysLate {
 // out the shorter draws therefore keeps the longer delays in their usual proportions.
 pub fn Ship.draw_delay_of_at_least(self, days: DaysLate, edit rng: random.Rng) -> DaysLate {
   require 1 <= days <= @max_days_late
+  claim days <= result <= @max_days_late
 
   choices = @max_days_late - days + 1
   days + min(rng.below(choices), rng.below(choices))

@@ -11,9 +11,11 @@ pub type Wait {
   pub demand: Demand,  // with enough days for the latest that the ship can be
   pub readonly read_on: Date,
   pub readonly ship: Ship,
+  pub readonly due: Date,     // of the ship that's awaited
   pub readonly due_day: Int,  // below zero if the tank was read after the ship was due
   pub readonly check_day: Size,
 } where check_day <= demand.days.size and demand.days.size == due_day + ship.max_days_late
+  claim @due_day == days_from(@read_on, @due) and @due_day < i32.max_value() - 364
 
 pub fn Wait.new(
   start: Date,
@@ -23,12 +25,19 @@ pub fn Wait.new(
   fitted: Heating,
   local: Climate,
 ) -> Wait {
+  claim result.read_on == start and result.ship == ship
+  claim result.check_day == days_from(start, check_on)
+  claim result.due == if ship.arrived is none { ship.due } else { ship.next_due() }
+  claim result.demand.is_for(start, building, fitted, local)
+
+  due = ship.awaited_due()
   check_day = time.days_between(start, check_on)
-  due_day = time.days_between(start, ship.awaited_due())
+  due_day = time.days_between(start, due)
   Wait {
     demand: Demand.new(start, due_day + ship.max_days_late, building, fitted, local),
     read_on: start,
     ship,
+    due,
     due_day,
     check_day,
   }
@@ -39,6 +48,15 @@ pub fn Wait.is_overdue(self) -> Bool { @check_day > @due_day }
 // It's drawn in the same order as `Outlook.luck`, so that an order and a check see the same
 // winters. A check looks no further than the awaited ship, which is both of the luck's ships.
 pub fn Wait.luck(self, seed: Int, winter: Int) -> Luck {
+  claim never panics
+  claim terminates
+
+  claim not (result.heat_loss < 0.0) and not (result.base_load < 0.0)
+
+  // The ship isn't early, or later than the board says, and it hasn't come before the check.
+  claim 0 <= result.ship_day - @due_day <= @ship.max_days_late
+  claim @check_day <= result.ship_day and result.next_ship_day == result.ship_day
+
   var rng = random.stream(seed, winter)
   drawn = @demand.draw_luck(edit rng)
   delay = if @is_overdue() {

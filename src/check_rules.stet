@@ -1,0 +1,179 @@
+// What a check's figures have to be, in terms of plain runs of its winters, and what follows from
+// that. Nothing here is built.
+import ./delivery { Delivery, Figures }
+import ./fuel { Burn, Liters, Tank }
+import ./outlook { days_from }
+import ./plain_run { Winter }
+import ./plan { Settings }
+import ./risk { is_least_enough }
+import ./wait { Wait }
+
+pub spec fn are_figures_for(found: Figures, tank: Tank, ahead: Wait, settings: Settings) -> Bool {
+  found.risk.short == risk.winters_short(totals(ahead, settings), tank.level)
+    and found.risk.winters == settings.winters
+    and is_least_enough(found.warn_below, totals(ahead, settings), settings.warning_tolerance)
+    and match found.delivery {
+      some(sent) => tank.level < found.warn_below and is_delivery_for(sent, tank, ahead, settings)
+      none => tank.level >= found.warn_below
+    }
+}
+
+pub spec fn is_delivery_for(sent: Delivery, tank: Tank, ahead: Wait, settings: Settings) -> Bool {
+  is_least_enough(sent.wanted, needs(tank, ahead, settings), settings.tolerance)
+    and sent.liters == min(sent.wanted, tank.capacity - tank.level)
+    and sent.risk.short == short_with(sent.liters, ahead.check_day, tank, ahead, settings)
+    and sent.risk.winters == settings.winters
+    and sent.may_be_dry == not all_last_until(ahead.check_day, tank.level, ahead, settings)
+    and match sent.deadline {
+      some(date) =>
+        sent.liters > 0 and is_deadline(days_from(ahead.read_on, date), tank.level, ahead, settings)
+      none => sent.liters == 0
+    }
+}
+
+// No tolerance goes into the winters, so every tolerance gets the same ones.
+pub spec fn winter(ahead: Wait, seed: Int, number: Int) -> Winter {
+  Winter { demand: ahead.demand, luck: ahead.luck(seed, number) }
+}
+
+// The liters burned until the start of this day, or until the ship if that's first.
+pub spec fn burned_by(day: Int, run: Winter) -> Int { run.by_day(min(day, run.luck.ship_day)) }
+
+pub spec fn totals(ahead: Wait, settings: Settings) -> List<Int> {
+  range_list(0, settings.winters).map(at => Int(winter(ahead, settings.seed, at).by_ship()))
+}
+
+// What each winter burns from the day of the check on, beyond what's left in the tank that morning.
+pub spec fn needs(tank: Tank, ahead: Wait, settings: Settings) -> List<Int> {
+  range_list(0, settings.winters).map(at => {
+    run = winter(ahead, settings.seed, at)
+    by_check = burned_by(ahead.check_day, run)
+    max(run.by_ship() - by_check - max(tank.level - by_check, 0), 0)
+  })
+}
+
+// How many winters run short at any time, if these liters are put in at the start of this day.
+pub spec fn short_with(liters: Int, day: Int, tank: Tank, ahead: Wait, settings: Settings) -> Int {
+  range_list(0, settings.winters).count(at => {
+    run = winter(ahead, settings.seed, at)
+    burned_by(day, run) > tank.level or run.by_ship() > tank.level + liters
+  })
+}
+
+// No winter runs short before the start of this day.
+pub spec fn all_last_until(day: Int, level: Int, ahead: Wait, settings: Settings) -> Bool {
+  every at in 0..settings.winters { burned_by(day, winter(ahead, settings.seed, at)) <= level }
+}
+
+// It's the first day during which any winter runs short, or the day of the check if that's later.
+pub spec fn is_deadline(day: Int, level: Int, ahead: Wait, settings: Settings) -> Bool {
+  day >= ahead.check_day
+    and (day == ahead.check_day or all_last_until(day, level, ahead, settings))
+    and not all_last_until(day + 1, level, ahead, settings)
+}
+
+pub proof fn meters_never_fall(earlier: Int, later: Int, ahead: Wait, settings: Settings) {
+  require earlier <= later
+  claim every at in 0..settings.winters {
+    run = winter(ahead, settings.seed, at)
+    burned_by(earlier, run) <= burned_by(later, run)
+  } by {
+    run = winter(ahead, settings.seed, at)
+    plain_run.meter_never_falls(run, min(earlier, run.luck.ship_day), min(later, run.luck.ship_day))
+  }
+}
+
+pub proof fn shortages_are_counted(
+  burns: [Burn],
+  liters: Liters,
+  tank: Tank,
+  ahead: Wait,
+  settings: Settings,
+) {
+  require liters <= tank.free_space(), burns.size == settings.winters
+  require every at, burn in burns {
+    run = winter(ahead, settings.seed, at)
+    burn.before_ship == burned_by(ahead.check_day, run)
+      and burn.before_ship + burn.after_ship == run.by_ship()
+  }
+
+  claim burns.count(burn => tank.balance(liters, burn).emergency > 0)
+    == short_with(liters, ahead.check_day, tank, ahead, settings)
+  claim (burns.count(burn => burn.before_ship > tank.level) == 0)
+    == all_last_until(ahead.check_day, tank.level, ahead, settings)
+
+  if all_last_until(ahead.check_day, tank.level, ahead, settings) {
+    prove burns.all(burn => burn.before_ship <= tank.level)
+  } else if range_list(0, settings.winters).first_where(at => {
+    burned_by(ahead.check_day, winter(ahead, settings.seed, at)) > tank.level
+  }) is some(at) {
+    prove burns[at].before_ship > tank.level
+  }
+}
+
+pub proof fn a_need_is_a_shortage(wanted: Int, tank: Tank, ahead: Wait, settings: Settings) {
+  require wanted > 0, is_least_enough(wanted, needs(tank, ahead, settings), settings.tolerance)
+  claim not all_last_until(ahead.demand.days.size, tank.level, ahead, settings)
+
+  prove risk.winters_short(needs(tank, ahead, settings), wanted - 1) > 0
+
+  if needs(tank, ahead, settings).find_where(need => need > wanted - 1) is some(at) {
+    prove burned_by(ahead.demand.days.size, winter(ahead, settings.seed, at)) > tank.level
+  }
+}
+
+// A delivery fits the free space. If it comes by its date, no more winters run short than stated.
+pub proof fn a_delivery_in_time_is_as_safe_as_stated(
+  sent: Delivery,
+  tank: Tank,
+  ahead: Wait,
+  settings: Settings,
+  day: Int,
+) {
+  require is_delivery_for(sent, tank, ahead, settings)
+  require sent.deadline is some(date) and day <= days_from(ahead.read_on, date)
+  claim tank.level + sent.liters <= tank.capacity
+  claim short_with(sent.liters, day, tank, ahead, settings) <= sent.risk.short
+
+  if sent.deadline is some(date) {
+    meters_never_fall(day, days_from(ahead.read_on, date), ahead, settings)
+  }
+}
+
+// Either tolerance may be lower, or both.
+pub proof fn lower_tolerance_never_delivers_less(
+  tank: Tank,
+  ahead: Wait,
+  strict: Settings,
+  strict_found: Figures,
+  lax: Settings,
+  lax_found: Figures,
+) {
+  require strict.tolerance <= lax.tolerance, strict.warning_tolerance <= lax.warning_tolerance
+  require strict.winters == lax.winters, strict.seed == lax.seed
+  require are_figures_for(strict_found, tank, ahead, strict)
+  require are_figures_for(lax_found, tank, ahead, lax)
+  claim (strict_found.delivery?.liters else 0) >= (lax_found.delivery?.liters else 0)
+
+  prove totals(ahead, strict) == totals(ahead, lax)
+  prove needs(tank, ahead, strict) == needs(tank, ahead, lax)
+
+  risk.more_fuel_is_never_riskier(
+    totals(ahead, lax),
+    strict_found.warn_below,
+    lax_found.warn_below - 1,
+  )
+  if strict_found.delivery is some(more) and lax_found.delivery is some(less) {
+    risk.more_fuel_is_never_riskier(needs(tank, ahead, lax), more.wanted, less.wanted - 1)
+  }
+}
+
+// A school is warned just when its risk is above the warning tolerance.
+pub proof fn no_warning_is_missed(found: Figures, tank: Tank, ahead: Wait, settings: Settings) {
+  require are_figures_for(found, tank, ahead, settings)
+  claim (found.delivery is none)
+    == (found.risk.short * 10_000 <= settings.warning_tolerance.units * settings.winters)
+
+  risk.more_fuel_is_never_riskier(totals(ahead, settings), found.warn_below, tank.level)
+  risk.more_fuel_is_never_riskier(totals(ahead, settings), tank.level, found.warn_below - 1)
+}
