@@ -1,5 +1,6 @@
 // Checks one school's tank between ships.
 import time { Date }
+import ./check_rules
 import ./delivery { Figures }
 import ./fuel { Tank }
 import ./heating { Fit }
@@ -13,6 +14,15 @@ pub data Check { name: Text, read_on: Date, found: Finding? }
 pub data Finding { tank: Tank, fit: Fit, days_of_weather: Size, ahead: Wait, figures: Figures }
 
 pub fn make(school: School, check_on: Date, settings: Settings) -> Check {
+  claim if succeeds { check_rules.is_check_of(result, school, check_on, settings) }
+
+  // Its fit is the one for all of the school's own records.
+  claim if succeeds and result.found is some(own) {
+    heating.fit(
+      school.building, school.readings, school.community.weather, school.community.climate,
+    ) returned (own.fit)
+  }
+
   (place, read_on, tank) = (school.community, school.read_on, school.tank)
 
   // Readings that can't be fitted are a mistake, however old they are.
@@ -28,6 +38,11 @@ pub fn make(school: School, check_on: Date, settings: Settings) -> Check {
 
 // A ship may have filled the tank since a reading on this day.
 fn is_stale(read_on: Date, ship: Ship) -> Bool {
+  claim result or check_rules.is_after_ships(read_on, ship)
+
+  // No other reading is set aside.
+  claim if result and ship.due.year > 0 { not check_rules.is_after_ships(read_on, ship) }
+
   (ship.arrived is some(arrived) and read_on <= arrived)
     or (ship.last_year_at_latest() is some(last_day) and read_on <= last_day)
 }

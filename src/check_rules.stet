@@ -1,12 +1,48 @@
-// What a check's figures have to be, in terms of plain runs of its winters, and what follows from
+// What a school's check has to be, in terms of plain runs of its winters, and what follows from
 // that. Nothing here is built.
+import time { Date }
+import ./check { Check, Finding }
 import ./delivery { Delivery, Figures }
+import ./demand { Demand, Luck }
 import ./fuel { Burn, Liters, Tank }
-import ./outlook { days_from }
+import ./outlook { Outlook, Ship, days_from }
 import ./plain_run { Winter }
-import ./plan { Settings }
+import ./plan { Plan, School, Settings, Site }
 import ./risk { is_least_enough }
+import ./rules
 import ./wait { Wait }
+
+pub spec fn is_check_of(made: Check, school: School, check_on: Date, settings: Settings) -> Bool {
+  opaque
+
+  ship = school.community.ship
+  made.name == school.name and made.read_on == school.read_on and match made.found {
+    some(found) => is_after_ships(school.read_on, ship)
+      and is_finding_of(found, school, check_on)
+      and are_figures_for(found.figures, found.tank, found.ahead, settings)
+    none => ship.due.year == 0 or not is_after_ships(school.read_on, ship)
+  }
+}
+
+// Last year's ship had come before this day, however late it was, and so had this year's if it has
+// arrived.
+pub spec fn is_after_ships(day: Date, ship: Ship) -> Bool {
+  plan.is_after_last_ship(day, ship)
+    and if ship.arrived is some(arrived) { days_from(arrived, day) > 0 }
+}
+
+// Its winters are those of this school's building, climate and ship, by the fit that's shown.
+pub spec fn is_finding_of(found: Finding, school: School, check_on: Date) -> Bool {
+  (ahead, place) = (found.ahead, school.community)
+  found.tank == school.tank
+    and found.days_of_weather == place.weather.size
+    and ahead.read_on == school.read_on
+    and ahead.ship == place.ship
+    and ahead.due
+      == (if place.ship.arrived is none { place.ship.due } else { place.ship.next_due() })
+    and ahead.check_day == days_from(school.read_on, check_on)
+    and ahead.demand.is_for(school.read_on, school.building, found.fit.heating, place.climate)
+}
 
 pub spec fn are_figures_for(found: Figures, tank: Tank, ahead: Wait, settings: Settings) -> Bool {
   found.risk.short == risk.winters_short(totals(ahead, settings), tank.level)
@@ -176,4 +212,63 @@ pub proof fn no_warning_is_missed(found: Figures, tank: Tank, ahead: Wait, setti
 
   risk.more_fuel_is_never_riskier(totals(ahead, settings), found.warn_below, tank.level)
   risk.more_fuel_is_never_riskier(totals(ahead, settings), tank.level, found.warn_below - 1)
+}
+
+// With `arrived` blank and the ship not overdue, a check's risk is an order's risk before the ship.
+pub proof fn the_risk_is_an_orders(
+  school: School,
+  settings: Settings,
+  site: Site,
+  planned: Plan,
+  check_on: Date,
+  found: Finding,
+) {
+  require school.community.ship.arrived is none, days_from(check_on, school.community.ship.due) >= 0
+  require plan.is_site_of(site, school), plan.simulates(site, school)
+  require rules.is_plan_for(planned, site, settings)
+  require is_finding_of(found, school, check_on), identical(found.fit, site.fit)
+  require are_figures_for(found.figures, found.tank, found.ahead, settings)
+  claim found.figures.risk == planned.order.risk_before_ship
+
+  prove starts_alike(found.ahead.demand, site.ahead.demand)
+  prove every at in 0..settings.winters {
+    winter(found.ahead, settings.seed, at).by_ship()
+      == plain_run.winter(site.ahead, settings.seed, at).by_ship()
+  } by {
+    luck = site.ahead.luck(settings.seed, at)
+    lucks_agree(found.ahead, site.ahead, settings.seed, at)
+    mornings_agree(found.ahead.demand, site.ahead.demand, luck, luck.ship_day)
+  }
+
+  prove totals(found.ahead, settings)
+    == rules.burns(site, settings).map(burn => Int(burn.before_ship))
+}
+
+// They're the same but for the days that only the longer one has.
+spec fn starts_alike(shorter: Demand, longer: Demand) -> Bool {
+  identical(shorter.day_celsius, longer.day_celsius)
+    and identical(shorter.night_celsius, longer.night_celsius)
+    and identical(shorter.heating, longer.heating)
+    and identical(shorter.anomalies, longer.anomalies)
+    and shorter.days.size <= longer.days.size
+    and every at, day in shorter.days { identical(day, longer.days[at]) }
+}
+
+proof fn lucks_agree(checked: Wait, ordered: Outlook, seed: Int, number: Int) {
+  require starts_alike(checked.demand, ordered.demand), not checked.is_overdue()
+  require checked.ship == ordered.ship, checked.due_day == ordered.due_day
+
+  spec usual = ordered.luck(seed, number)
+  claim identical(checked.luck(seed, number), Luck { ..usual, next_ship_day: usual.ship_day })
+}
+
+proof fn mornings_agree(shorter: Demand, longer: Demand, luck: Luck, day: Int) {
+  require starts_alike(shorter, longer), day <= shorter.days.size
+  decreases max(day, 0)
+  claim identical(
+    plain_run.morning(shorter, Luck { ..luck, next_ship_day: luck.ship_day }, day),
+    plain_run.morning(longer, luck, day),
+  )
+
+  if day > 0 { mornings_agree(shorter, longer, luck, day - 1) }
 }

@@ -7,6 +7,7 @@ import time { Date }
 import ./board { Sheet }
 import ./check { Check }
 import ./check_report
+import ./check_rules
 import ./fuel
 import ./heating
 import ./pieces
@@ -242,6 +243,8 @@ fn run(options: Options) -> Text {
 }
 
 fn check_for(school: School, check_on: Date, settings: Settings) -> Check {
+  claim if succeeds { check_rules.is_check_of(result, school, check_on, settings) }
+
   check.make(school, check_on, settings) catch failure {
     fail match failure {
       heating.Unfit(unfit) => CannotPlan { school: school.name, reason: unfit.message }
@@ -250,10 +253,38 @@ fn check_for(school: School, check_on: Date, settings: Settings) -> Check {
   }
 }
 
+fn check_all(schools: [School], check_on: Date, settings: Settings) -> List<Check> {
+  claim if succeeds { result.size == schools.size }
+  claim if succeeds {
+    every at, made in result {
+      check_rules.is_check_of(made, schools[at], check_on, settings)
+    }
+  }
+
+  parallel.map(schools, school => check_for(school, check_on, settings))
+}
+
 fn run_check(options: Options, check_on: Date) -> Text {
+  // Every school that was read is checked, by the options that were given.
+  claim before check_all(schools, day, settings) {
+    day == check_on
+      and settings.tolerance == options.risk
+      and settings.warning_tolerance == options.warn_risk
+      and settings.winters == options.winters
+      and settings.seed == options.seed
+      and last read_board returned all
+      and identical(schools, all)
+  }
+
+  // The report is given those checks, just as they were made.
+  claim before check_report.write(checks, _, _) {
+    last check_all returned made and identical(checks, made)
+  }
+
+  claim if succeeds { last check_report.write returned text and result == text }
+
   (schools, settings) = (read_board(options.folder.path(), check_on), options.settings())
-  checks = parallel.map(schools, school => check_for(school, check_on, settings))
-  check_report.write(checks, check_on, settings)
+  check_report.write(check_all(schools, check_on, settings), check_on, settings)
 }
 
 fn complain(exit_code: u8, message: Str) -> u8 {

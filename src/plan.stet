@@ -44,14 +44,18 @@ pub spec fn simulates(site: Site, school: School) -> Bool {
 // No ship can fill the tank between a reading on this day and the order's own delivery: last year's
 // had come, however late it was, and this year's hadn't.
 pub spec fn is_between_ships(read_on: Date, ship: Ship) -> Bool {
+  is_after_last_ship(read_on, ship)
+    and 0 <= outlook.days_from(read_on, ship.due) <= outlook.max_days_to_ship
+}
+
+pub spec fn is_after_last_ship(read_on: Date, ship: Ship) -> Bool {
   due = ship.due
   day = if due.month == 2 and due.day == 29 { 28 } else { due.day }
 
   // The year before 0 has no dates to speak of.
-  is_after_last = due.year == 0
+  due.year == 0
     or outlook.days_from(Date { year: due.year - 1, month: due.month, day }, read_on)
       > ship.max_days_late
-  is_after_last and 0 <= outlook.days_from(read_on, due) <= outlook.max_days_to_ship
 }
 
 pub spec fn is_current(school: School) -> Bool {
