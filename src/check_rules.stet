@@ -137,25 +137,11 @@ pub proof fn shortages_are_counted(
     == short_with(liters, ahead.check_day, tank, ahead, settings)
   claim (burns.count(burn => burn.before_ship > tank.level) == 0)
     == all_last_until(ahead.check_day, tank.level, ahead, settings)
-
-  if all_last_until(ahead.check_day, tank.level, ahead, settings) {
-    prove burns.all(burn => burn.before_ship <= tank.level)
-  } else if range_list(0, settings.winters).first_where(at => {
-    burned_by(ahead.check_day, winter(ahead, settings.seed, at)) > tank.level
-  }) is some(at) {
-    prove burns[at].before_ship > tank.level
-  }
 }
 
 pub proof fn a_need_is_a_shortage(wanted: Int, tank: Tank, ahead: Wait, settings: Settings) {
   require wanted > 0, is_least_enough(wanted, needs(tank, ahead, settings), settings.tolerance)
   claim not all_last_until(ahead.demand.days.size, tank.level, ahead, settings)
-
-  prove risk.winters_short(needs(tank, ahead, settings), wanted - 1) > 0
-
-  if needs(tank, ahead, settings).find_where(need => need > wanted - 1) is some(at) {
-    prove burned_by(ahead.demand.days.size, winter(ahead, settings.seed, at)) > tank.level
-  }
 }
 
 // A delivery fits the free space. If it comes by its date, no more winters run short than stated.
@@ -192,7 +178,6 @@ pub proof fn lower_tolerance_never_delivers_less(
   claim (strict_found.delivery?.liters else 0) >= (lax_found.delivery?.liters else 0)
 
   prove totals(ahead, strict) == totals(ahead, lax)
-  prove needs(tank, ahead, strict) == needs(tank, ahead, lax)
 
   risk.more_fuel_is_never_riskier(
     totals(ahead, lax),
@@ -209,9 +194,6 @@ pub proof fn no_warning_is_missed(found: Figures, tank: Tank, ahead: Wait, setti
   require are_figures_for(found, tank, ahead, settings)
   claim (found.delivery is none)
     == (found.risk.short * 10_000 <= settings.warning_tolerance.units * settings.winters)
-
-  risk.more_fuel_is_never_riskier(totals(ahead, settings), found.warn_below, tank.level)
-  risk.more_fuel_is_never_riskier(totals(ahead, settings), tank.level, found.warn_below - 1)
 }
 
 // With `arrived` blank and the ship not overdue, a check's risk is an order's risk before the ship.

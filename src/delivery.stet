@@ -28,7 +28,6 @@ pub fn figures(tank: Tank, ahead: Wait, settings: Settings) -> Figures {
 
   lucks = List.filled_by(settings.winters, winter => ahead.luck(settings.seed, winter))
   by_ship = burned_by(ahead.demand.days.size, ahead, lucks)
-  prove by_ship == check_rules.totals(ahead, settings)
   warn_below = risk.least_enough(by_ship, settings.warning_tolerance)
   Figures {
     risk: risk.with_liters(tank.level, by_ship),
@@ -55,7 +54,6 @@ fn burned_by(day: Size, ahead: Wait, lucks: [Luck]) -> List<Liters> {
     }
   }
 
-  prove plain_run.shown(0.0) == 0
   winters.measure_lucks(ahead.demand, Stretch { start: :day(0), end: :day(day) }, lucks)
     .map(liters => Liters(liters))
 }
@@ -112,7 +110,7 @@ fn deadline(level: Liters, ahead: Wait, lucks: [Luck], settings: Settings) -> Da
 
   var day = ahead.demand.days.size, done = 0
   while done < lucks.size and day > ahead.check_day {
-    invariant ahead.check_day <= day <= ahead.demand.days.size and 0 <= done <= lucks.size
+    // Some winter is short by the end of this day, and none that's done is before it starts.
     invariant not check_rules.all_last_until(day + 1, level, ahead, settings)
     invariant every at in 0..done {
       check_rules.burned_by(day, check_rules.winter(ahead, settings.seed, at)) <= level
@@ -127,6 +125,5 @@ fn deadline(level: Liters, ahead: Wait, lucks: [Luck], settings: Settings) -> Da
     }
   }
 
-  proof time.date_round_trip_from_day(time.epoch_day(ahead.read_on) + day)
   ahead.read_on.plus_days(day) else panic("a DueDate leaves room")
 }

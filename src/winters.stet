@@ -237,6 +237,7 @@ fn Batch.new(lucks: [Luck], demand: Demand) -> Batch {
 
   var batch = Batch {}
   for k, luck in lucks {
+    // The lanes so far hold their winters as they are on the morning of the reading.
     invariant batch.today == 0 and identical(batch.lucks, lucks[..k]) and batch.is_plain(demand)
 
     batch.lucks = proof_only(batch.lucks + [luck])
