@@ -1,6 +1,7 @@
 #!/bin/sh
 # Plans a board larger than any in the Arctic: 200 schools in 50 communities, with 30 years of daily
-# weather and monthly readings. Then runs the most winters that the program allows.
+# weather and monthly readings, and checks its tanks. Then runs the most winters that the program
+# allows.
 set -eu
 
 awk 'BEGIN {
@@ -40,6 +41,14 @@ test "$(grep -c '^Order' out)" = 200
 test "$(grep -c '^S[0-9]*-4  *110,000  *110,000 .*AT RISK' out)" = 50
 test "$(grep -c '^S[0-9]*-1 .* 1.00%$' out)" = 50
 
+# If the ship came early and its fuel is nearly gone, every school needs a delivery.
+sed '1s/$/,arrived/; 2,$s/$/,2026-10-17/' ships.csv > arrived.csv
+mv arrived.csv ships.csv
+"$PROGRAM" . --check 2027-07-01 > out
+test "$(grep -c '^S[0-9]*-[1-4] .* WARN' out)" = 200
+test "$(grep -c '^Risk .* as it is, 1.00% with' out)" = 150
+test "$(grep -c '^S[0-9]*-4 .* 110,000  .*WARN, AT RISK$' out)" = 50
+
 mkdir one
 cp weather.csv ships.csv one
 for sheet in schools timetables readings; do
@@ -47,3 +56,5 @@ for sheet in schools timetables readings; do
 done
 "$PROGRAM" one --winters 10000000 > out
 grep -q '^S1-1 .* 1.00%$' out
+"$PROGRAM" one --winters 10000000 --check 2027-07-01 > out
+grep -q '^Risk .* as it is, 1.00% with' out

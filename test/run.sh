@@ -77,6 +77,37 @@ test ! -s out
 expect_text err "readings.csv: line 89: the latest reading may be from before last year's ship, \
 which could have come as late as 2026-09-29"
 
+# The check is the one that README.md shows.
+expect_exit 0 "$PROGRAM" "$example" --check 2027-09-20
+head -n 19 out > check
+diff - check <<'END'
+Tank check on 2027-09-20, warning above a 10% risk and delivering for 1%
+Winters simulated for each school: 100,000 (seed 1)
+
+School                Read on      Level       Risk  Deliver  By
+Sila Bay High         2027-07-01  19,440     17.09%    5,732  2027-09-20  WARN, AT RISK, OVERDUE, CAUTION
+Aurora School         2027-07-01  51,980  none seen        0              OVERDUE, CAUTION
+Ptarmigan Elementary  2027-07-01  11,050  none seen        0              OVERDUE, CAUTION
+Total                                                  5,732
+
+
+School      Sila Bay High
+Ship        due 2027-09-18, overdue
+Tank        19,440 of 190,000 L on 2027-07-01
+Heat loss   12.49 L a degree-day, plus 37 L a day
+Fit         1.4% error, from 1461 days of readings
+Warn below  20,866 L
+Risk        17.09% as it is, 1.01% with 5,732 L by 2027-09-20
+AT RISK     the tank may be dry already
+CAUTION     under 10 years of weather, so the true risk may be well above the stated one
+END
+
+# Until a ship is overdue, a check's risks are those before the ship, which a survey found.
+expect_exit 0 "$PROGRAM" "$example" --check 2027-08-25
+sed -n 's/^Risk  *\(.*\) as it is.*/\1/p' out > checked
+sed -n 's/^Risk  *\(.*\) before the ship.*/\1/p' usual | diff - checked
+expect_text checked 6.58%
+
 expect_exit 2 "$PROGRAM" missing
 expect_text err 'no such file or folder'
 
