@@ -3,10 +3,12 @@
 Decides how much heating fuel each remote school should get on the year's only supply ship. It fits
 each building's heat loss to past readings, simulates 100,000 winters, one in each SIMD lane, and
 prints the orders, the risk that remains, and the monthly tank levels at which staff should warn.
+Between ships, it checks the tanks and sizes any emergency delivery.
 
     stet build -o tmp/fuel-order
     tmp/fuel-order example
     tmp/fuel-order example --risk 0.1 --warn-risk 5
+    tmp/fuel-order example --check 2027-09-20
 
 example/ is a made-up board of three schools. The first of those runs begins:
 
@@ -56,13 +58,62 @@ figure or exit code. example/ has four years of weather, so its schools all get 
 
 | Option | Default | |
 |-|-|-|
-| `--risk PERCENT` | 1 | The tolerated chance that a school runs short between this ship and the next |
+| `--check DATE` | | Check the tanks on the morning of DATE, in place of the orders |
+| `--risk PERCENT` | 1 | The tolerated chance that a school runs short between this ship and the next, or after a delivery |
 | `--warn-risk PERCENT` | 10 | The chance of running short at which staff should warn |
 | `--winters N` | 100000 | Winters for each school, up to 10 million |
 | `--seed N` | 1 | The same seed gives the same winters |
 
-It exits with 0 once it has printed a plan, even one that has schools at risk, with 1 for a mistake
-in the records, 2 for a wrong option or a file that can't be read, and 3 if output was lost.
+It exits with 0 once it has printed a plan or a check, even one that has schools at risk, with 1 for
+a mistake in the records, 2 for a wrong option or a file that can't be read, and 3 if output was lost.
+
+## Checking the tanks
+
+When staff raise a warning, or the ship is overdue, `--check DATE` says how much fuel to fly in, and by
+when. The last of the runs above begins:
+
+    Tank check on 2027-09-20, warning above a 10% risk and delivering for 1%
+    Winters simulated for each school: 100,000 (seed 1)
+
+    School                Read on      Level       Risk  Deliver  By
+    Sila Bay High         2027-07-01  19,440     17.09%    5,732  2027-09-20  WARN, AT RISK, OVERDUE, CAUTION
+    Aurora School         2027-07-01  51,980  none seen        0              OVERDUE, CAUTION
+    Ptarmigan Elementary  2027-07-01  11,050  none seen        0              OVERDUE, CAUTION
+    Total                                                  5,732
+
+
+    School      Sila Bay High
+    Ship        due 2027-09-18, overdue
+    Tank        19,440 of 190,000 L on 2027-07-01
+    Heat loss   12.49 L a degree-day, plus 37 L a day
+    Fit         1.4% error, from 1461 days of readings
+    Warn below  20,866 L
+    Risk        17.09% as it is, 1.01% with 5,732 L by 2027-09-20
+    AT RISK     the tank may be dry already
+    CAUTION     under 10 years of weather, so the true risk may be well above the stated one
+
+Schools await this year's ship, or next year's once ships.csv says that this year's has `arrived`. If
+DATE is after the awaited ship is due, it's `OVERDUE`. It then comes on DATE or later, and the delays
+that are still possible keep their usual proportions, whatever `late_percent` is.
+
+Winters run from a school's latest reading until that ship. The days before DATE are simulated too,
+even if weather.csv has them, so a fresh reading gives the best check.
+
+| | |
+|-|-|
+| Risk | The share of winters that run short, as it is. |
+| Warn below | The lowest level at that reading that keeps Risk within `--warn-risk`. A school under it is `WARN`. |
+| Deliver | For a warned school, the least that, put in on DATE, keeps the risk from then on within `--risk`, or the reading's free space if that's less. |
+| By | The first day during which any winter runs short, or DATE if that's later. The fuel has to be in that morning. Schools with a delivery are listed first, earliest first. |
+| `AT RISK` | A warned school's risk with its delivery is above `--risk`. That risk includes the winters that ran short before DATE. Its page says if the tank may be dry already, or lacks room. |
+| `READ THE TANK` | The latest reading is on or before `arrived`, or could be from before last year's ship. The school gets no figures and no page. |
+
+Cautions are as for an order. So are the mistakes in the records, except that a latest reading may be
+stale, or after `due`. These stop a check too:
+
+- A reading after DATE.
+- An `arrived` that isn't a date, is after DATE, or is no later than last year's ship could have come.
+- A DATE more than `max_days_late` after the awaited ship is due, in a community that has a school.
 
 ## The board's folder
 
@@ -78,13 +129,13 @@ filling line.
 | timetables.csv | `school,from,to,days,opens,closes` | Such as `Aurora School,08-17,12-18,mon-fri,8,17`, in whole hours. A school may have many rows, which repeat every year. |
 | readings.csv | `school,date,level_liters,delivered_liters` | The level that morning, and any fuel put in since the reading before. It takes four readings, at least four weeks apart. |
 | weather.csv | `community,date,mean_c` | At least two years of daily means. Days may be missing or blank. |
-| ships.csv | `community,due,late_percent,max_days_late` | When this year's ship is due, how often a ship is late, and by how much at worst. |
+| ships.csv | `community,due,late_percent,max_days_late` | When this year's ship is due, how often a ship is late, and by how much at worst. It may also have `arrived`, the day that this year's ship came, which only a check reads. |
 
 A school's latest reading gives its free space, so take it as late as you can, up to the day that the
 ship is due. It has to be after the last day that last year's ship could have come. That's `due` a
-year earlier (February 28 for February 29), plus `max_days_late`, whatever `late_percent` is. A
-latest reading on or before that day is a mistake in the records. Fuel that's added after the latest
-reading can't be seen, so read the tank again after any other delivery.
+year earlier (February 28 for February 29), plus `max_days_late`, whatever `late_percent` is. For an
+order, a latest reading on or before that day is a mistake in the records. Fuel that's added after the
+latest reading can't be seen, so read the tank again after any other delivery.
 
 ## The model
 
@@ -95,9 +146,9 @@ reading can't be seen, so read the tank again after any other delivery.
   5%, a stated 1% is really about 2%.
 - A day's temperature is the season's normal, plus a spell that fades over days, plus an offset for
   the whole year. All three come from the community's record.
-- A winter runs from the latest reading until next year's ship. Either ship may be late.
-- The report gives no warning levels for a ship that's overdue. From the day that this year's is due,
-  they suppose that it has come, and they stop when next year's is due.
+- An order's winter runs from the latest reading until next year's ship. Either ship may be late.
+- The order report gives no warning levels for a ship that's overdue, so use `--check` then. From the
+  day that this year's is due, they suppose that it has come, and they stop when next year's is due.
 
 A stated risk is the share of these winters that ran short, so it's only as good as the model and the
 records. A few years of them give a rough figure. Supply all that you have.
@@ -121,11 +172,14 @@ A school gets a full run if there are fewer winters than that, or if too many of
 alike, as they are if it burns very little. That takes about 0.5 s and 80 MB for each million winters,
 with one school on each core.
 
+A check always makes a full run. With AVX-512, that board takes 0.4 s at 100,000 winters if its ships
+are near, and 1.6 s if they're a year away. Each core needs about 45 MB for each million winters.
+
 ## What's proved, and what's tested
 
 src/plain_run.stet says what a plain run burns, one winter and one day at a time. src/rules.stet says
 what a plan has to be, in terms of those runs. The proofs reach from the rows that were read to the
-plans that the report is written from.
+plans that the report is written from. src/check_rules.stet does the same for a check.
 
 **Proved of every plan:**
 
@@ -160,6 +214,22 @@ plans that the report is written from.
 For a survey, that covers all that comes after an estimate: no winter is lost or counted twice, and
 each rank and count is exact. Most plans come from a survey, so most rest on the next line.
 
+**Proved of every check:**
+
+- The report is given one check for each school, from its own tank, thermostat and timetable, the fit
+  that's shown, and its community's climate and ship.
+- A school has figures just if its latest reading is after `arrived`, and after last year's ship could
+  have come. (For a ship that's due in the year 0, only that a reading on or before `arrived` gets none.)
+- Risk, Warn below, Deliver, By and the risk with the delivery are exactly those of plain runs, as
+  defined above. A school is warned just when its Risk is above `--warn-risk`.
+- A delivery fits the free space. If it comes by the morning of its date, no more of the simulated
+  winters run short than the check states.
+- Lowering either tolerance never makes a delivery smaller, for the same records, date, seed and number
+  of winters.
+- No simulated ship comes before DATE, before it's due, or more than `max_days_late` after that.
+- With `arrived` blank and the ship not overdue, Risk is a full run's risk before the ship, for the same
+  school and fit. That an order and a check read the same school from the files is only tested.
+
 **Only tested:**
 
 - **That an estimate is within its error.** The bound is worked out by hand, in src/course.stet and
@@ -169,7 +239,7 @@ each rank and count is exact. Most plans come from a survey, so most rest on the
   plans with a full run's.
 - That a survey plans ordinary schools itself. One that always gave up would only be slow.
 - Each winter's luck, which the lanes and the plain run share: its weather, its thirst and how likely
-  a ship is to be late.
+  a ship is to be late, including the proportions of an overdue ship's delays.
 - The fits find the true numbers of a made-up Arctic, and an order is as safe as stated in its new
   years. They also match plain versions to the last bit. A fit's error allows for the seasons that
   its readings missed.
@@ -179,7 +249,9 @@ each rank and count is exact. Most plans come from a survey, so most rest on the
   reader for simple CSV is compared with the library's.
 - That a school has just the cautions that its records call for, and that the opening table agrees
   with its page.
-- That a run ends without a panic. The proofs above are about the runs that give a plan.
+- Reading `arrived`, and that orders ignore it. A check's mistakes, its flags and `AT RISK` lines, the
+  order of its schools, and its text.
+- That a run ends without a panic. The proofs above are about the runs that give a plan or a check.
 
 **Checked as it runs:** the range of each number in the files, and that no winter burns more than 16
 million liters, near where a lane would stop counting whole liters. A survey checks the estimates of
