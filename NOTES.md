@@ -1,8 +1,7 @@
 # Notes
 
 ## Open questions
-- Should a school that's flagged `READ THE TANK` stop a check if it can't be fitted, as with under four readings? It does, since the ticket excuses only the reading's date from the old mistakes.
-- If `arrived` is blank, a reading after `due` that shows a delivery may mean that the ship has come. A check goes by `arrived` alone, so it takes the ship to be overdue and looks no further ahead than that. Should it refuse such a reading?
+- Rounding up to whole lots can pass the tank's free space, which rule 1 forbids. An order or a delivery is then the most whole lots that fit, which may be none, and the risk is stated for that. Is that what the board wants, or would a supplier pump part of a last lot?
 
 ## Rules that must always hold
 1. An order never exceeds the tank's free space.
@@ -10,7 +9,7 @@
 3. Fuel balances in whole liters: none appears, and none goes missing.
 4. Every winter comes out as it would in a plain run, one winter and one day at a time.
 5. A lower tolerance for risk never produces a smaller order.
-6. An order is enough to meet the tolerance if the tank has room, and not a liter more. So is a warned school's delivery, for the risk from the day of the check on.
+6. An order is enough to meet the tolerance if the tank has room for that in whole lots, and one lot less wouldn't be. So is a warned school's delivery, for the risk from the day of the check on.
 7. A tank that's at or above its warning level lasts until the ship, in all but the tolerated share of winters.
 8. A plan is exactly the one that running every winter in full gives. An estimate may pick which winters to run, but never supplies a figure.
 9. No order or check rests on a reading that could be from before last year's ship, and no check on one that's on or before `arrived`.
@@ -20,6 +19,10 @@
 13. A lower tolerance of either kind never makes a delivery smaller.
 14. With `arrived` blank and the ship not overdue, a check's Risk is exactly the order report's risk before the ship.
 15. `arrived` changes no order, whatever it holds.
+16. Every order and delivery is a whole number of lots, and a total is the sum of them.
+17. Every stated risk, typical level and winter's books are for the amount that's printed.
+18. Warning levels, and which schools are warned, don't depend on the lot.
+19. Without `--lot`, both reports are those for lots of 1 L, and take no longer for the option.
 
 ## Other rules
 - One mistake in the records stops the whole run, and no orders or checks are printed.
@@ -28,6 +31,9 @@
 - The tolerance limits the risk of running short between those two ships, for each school by itself. The risk before this year's ship is stated separately.
 - Staff should warn when the chance of running short passes a second tolerance, which is higher by default.
 - For an order, a latest reading from after the ship is due is a mistake in the records. For a check, one from after the day of the check is. The line that's named is the school's latest reading.
+- The liters that an `AT RISK` line says are lacking are those by which the whole lots that would meet the tolerance pass the free space.
+- A school whose readings can't be fitted stops a check, even if its reading is stale.
+- Only `arrived` says that the ship has come, since a delivery in the readings may have been flown in.
 - A check refuses a wrong `arrived` even in a community that has no school. A school that's flagged `READ THE TANK` still counts as awaiting its ship.
 - `arrived` may be before `due`, or more than `max_days_late` after it.
 - Short records get a caution and aren't refused, down to two years of weather and four readings.
