@@ -56,7 +56,7 @@ pub spec fn are_figures_for(found: Figures, tank: Tank, ahead: Wait, settings: S
 
 pub spec fn is_delivery_for(sent: Delivery, tank: Tank, ahead: Wait, settings: Settings) -> Bool {
   is_least_enough(sent.wanted, needs(tank, ahead, settings), settings.tolerance)
-    and sent.liters == min(sent.wanted, tank.capacity - tank.level)
+    and tank.is_order_for(sent.liters, sent.wanted, settings.lot)
     and sent.risk.short == short_with(sent.liters, ahead.check_day, tank, ahead, settings)
     and sent.risk.winters == settings.winters
     and sent.may_be_dry == not all_last_until(ahead.check_day, tank.level, ahead, settings)
@@ -172,7 +172,7 @@ pub proof fn lower_tolerance_never_delivers_less(
   lax_found: Figures,
 ) {
   require strict.tolerance <= lax.tolerance, strict.warning_tolerance <= lax.warning_tolerance
-  require strict.winters == lax.winters, strict.seed == lax.seed
+  require strict.winters == lax.winters, strict.seed == lax.seed, strict.lot == lax.lot
   require are_figures_for(strict_found, tank, ahead, strict)
   require are_figures_for(lax_found, tank, ahead, lax)
   claim (strict_found.delivery?.liters else 0) >= (lax_found.delivery?.liters else 0)

@@ -17,7 +17,7 @@ pub data Figures { risk: Risk, warn_below: Liters, delivery: Delivery? }
 
 pub data Delivery {
   liters: Liters,
-  wanted: Liters,    // what it would be if the tank had room
+  wanted: Liters,    // the least that meets the tolerance, whatever the lot and the tank's room
   deadline: Date?,   // none if there are no liters to deliver
   risk: Risk,        // with the delivery, including the winters that ran short before the check
   may_be_dry: Bool,  // whether there are any of those
@@ -83,7 +83,7 @@ fn decide(
   }
 
   prove order.needs(tank, burns) == check_rules.needs(tank, ahead, settings)
-  placed = order.decide(tank, burns, settings.tolerance)
+  placed = order.decide(tank, burns, settings.tolerance, settings.lot)
   short = burns.count(burn => tank.balance(placed.liters, burn).emergency > 0)
   proof check_rules.shortages_are_counted(burns, placed.liters, tank, ahead, settings)
   proof if placed.liters > 0 {

@@ -40,6 +40,7 @@ fn any_case(seed: Int) -> Case {
     warning_tolerance: sim.one_of(tolerances),
     winters: sim.one_of([1, 16, 17, 40]),
     seed,
+    lot: sim.one_of([1, 1, 205, 1000, 100_000]),
   }
 
   Case { tank: Tank { capacity: i32(capacity), level: i32(level) }, ahead, settings }
@@ -59,7 +60,12 @@ test "a check's figures are those of plain runs" (seed: Int) {
 
   sent = found.delivery else return
   may_run_short = count * settings.tolerance.units / 10_000
-  expect sent.liters == min(sent.wanted, tank.capacity - tank.level)
+  var loaded = 0
+  while loaded < sent.wanted and tank.level + loaded + settings.lot <= tank.capacity {
+    loaded += settings.lot
+  }
+
+  expect sent.liters == loaded
   expect short_from(today, runs, tank.level, sent.wanted) <= may_run_short
   expect sent.wanted == 0 or short_from(today, runs, tank.level, sent.wanted - 1) > may_run_short
   expect sent.may_be_dry == first_short_days.any(day => day < today)
@@ -95,7 +101,7 @@ test "until the ship is overdue, the risk is an order's risk before the ship" {
   (start, tank) = (date("2027-07-01"), Tank { capacity: 200_000, level: 9000 })
   settings = Settings { tolerance: 1, warning_tolerance: 10, winters: 100, seed: each(1, -7) }
   meters = winters.simulate(true_outlook(start, made_up.ship()), 100, settings.seed)
-  usual = order.decide(tank, List.filled_by(100, at => meters.burn(at)), 1).risk_before_ship
+  usual = order.decide(tank, List.filled_by(100, at => meters.burn(at)), 1, 1).risk_before_ship
   ahead = true_wait(start, date(each("2027-07-01", "2027-09-10")), made_up.ship())
   expect figures(tank, ahead, settings).risk == usual
   expect 0 < usual.short < 100

@@ -6,12 +6,37 @@ pub const max_liters = 16_000_000
 
 pub type Liters = i32 where 0 <= it <= max_liters
 
+// A supplier sells only whole lots of this many liters.
+pub type Lot = Int where 1 <= it <= 100_000
+
 pub data Tank { capacity: Liters, level: Liters } where level <= capacity
 
 pub fn Tank.free_space(self) -> Liters {
   claim @level + result == @capacity
 
   @capacity - @level
+}
+
+// The most that fits in whole lots.
+pub fn Tank.room_in_lots(self, lot: Lot) -> Liters {
+  claim result % lot == 0 and @level + result <= @capacity < @level + result + lot
+
+  Liters(@free_space() / lot * lot)
+}
+
+// Rounds up to whole lots, unless the last of them wouldn't fit.
+pub fn Tank.order_for(self, wanted: Liters, lot: Lot) -> Liters {
+  claim @is_order_for(result, wanted, lot)
+
+  Liters(min(Int(wanted).round_up(lot), @room_in_lots(lot)))
+}
+
+// It's whole lots that fit. They're enough unless another wouldn't fit, and one fewer wouldn't be.
+pub spec fn Tank.is_order_for(self, liters: Int, wanted: Int, lot: Lot) -> Bool {
+  liters % lot == 0
+    and @level + liters <= @capacity
+    and (liters >= wanted or @level + liters + lot > @capacity)
+    and liters - lot < wanted
 }
 
 // What a building burns before this year's ship comes, and after. It doesn't depend on the order,

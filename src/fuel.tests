@@ -19,3 +19,10 @@ test "an order can't make up for a shortage before it arrives" {
   expect tank.balance(700, burn)
     == Balance { opening: 300, delivered: 700, emergency: 40, burned: 840, closing: 200 }
 }
+
+test "whole lots may be wanted beyond the largest tank" {
+  vast = Tank { capacity: max_liters, level: 0 }
+  expect vast.order_for(max_liters, 99_999) == 15_999_840
+  expect vast.order_for(max_liters, 100_000) == max_liters
+  expect vast.order_for(0, 100_000) == 0
+}

@@ -1,10 +1,10 @@
 // Decides a school's order from its simulated winters, and counts the risk that remains.
-import ./fuel { Burn, Liters, Tank }
+import ./fuel { Burn, Liters, Lot, Tank }
 import ./risk { Percent, Risk, max_winters }
 
 pub data Order {
   liters: Liters,
-  wanted: Liters,  // what the order would be if the tank had room
+  wanted: Liters,  // the least that meets the tolerance, whatever the lot and the tank's room
   risk_before_ship: Risk,
   risk_after_ship: Risk,
 }
@@ -21,9 +21,15 @@ pub spec fn needs(tank: Tank, burns: [Burn]) -> List<Int> {
   burns.map(burn => Int(tank.need(burn)))
 }
 
-pub spec fn is_decided(placed: Order, tank: Tank, burns: [Burn], tolerance: Percent) -> Bool {
+pub spec fn is_decided(
+  placed: Order,
+  tank: Tank,
+  burns: [Burn],
+  tolerance: Percent,
+  lot: Lot,
+) -> Bool {
   risk.is_least_enough(placed.wanted, needs(tank, burns), tolerance)
-    and placed.liters == min(placed.wanted, tank.capacity - tank.level)
+    and tank.is_order_for(placed.liters, placed.wanted, lot)
     and placed.risk_before_ship.short == burns.count(burn => burn.before_ship > tank.level)
     and placed.risk_after_ship.short == winters_short(tank, burns, placed.liters)
     and placed.risk_before_ship.winters == burns.size
@@ -36,25 +42,27 @@ pub proof fn there_is_one_order(
   tank: Tank,
   burns: [Burn],
   tolerance: Percent,
+  lot: Lot,
 ) {
-  require is_decided(one, tank, burns, tolerance), is_decided(other, tank, burns, tolerance)
+  require is_decided(one, tank, burns, tolerance, lot),
+    is_decided(other, tank, burns, tolerance, lot)
   claim one == other
 
   risk.one_amount_is_least(one.wanted, other.wanted, needs(tank, burns), tolerance)
 }
 
-pub fn decide(tank: Tank, burns: [Burn], tolerance: Percent) -> Order {
+pub fn decide(tank: Tank, burns: [Burn], tolerance: Percent, lot: Lot) -> Order {
   require 1 <= burns.size <= max_winters
-  claim is_decided(result, tank, burns, tolerance)
+  claim is_decided(result, tank, burns, tolerance, lot)
 
-  // An order never exceeds the tank's free space.
-  claim tank.level + result.liters <= tank.capacity
+  // An order is whole lots, and never exceeds the tank's free space.
+  claim result.liters % lot == 0 and tank.level + result.liters <= tank.capacity
 
-  // It meets the tolerance unless it fills the tank, and a liter less wouldn't.
+  // It meets the tolerance unless another lot wouldn't fit, and one lot less wouldn't meet it.
   claim is_tolerated(winters_short(tank, burns, result.liters), burns.size, tolerance)
-    or tank.level + result.liters == tank.capacity
+    or tank.level + result.liters + lot > tank.capacity
   claim result.liters == 0
-    or not is_tolerated(winters_short(tank, burns, result.liters - 1), burns.size, tolerance)
+    or not is_tolerated(winters_short(tank, burns, result.liters - lot), burns.size, tolerance)
 
   // The risks are those of the order that's placed, and not of the one that was wanted.
   claim result.risk_after_ship.short == winters_short(tank, burns, result.liters)
@@ -67,7 +75,7 @@ pub fn decide(tank: Tank, burns: [Burn], tolerance: Percent) -> Order {
 
   needed = burns.map(burn => tank.need(burn))
   wanted = risk.least_enough(needed, tolerance)
-  liters = min(wanted, tank.free_space())
+  liters = tank.order_for(wanted, lot)
   Order {
     liters,
     wanted,
@@ -81,14 +89,15 @@ pub proof fn lower_tolerance_never_orders_less(
   burns: [Burn],
   lower: Percent,
   higher: Percent,
+  lot: Lot,
 ) {
   require 1 <= burns.size <= max_winters, lower <= higher
 
-  claim decide(tank, burns, lower).liters >= decide(tank, burns, higher).liters
+  claim decide(tank, burns, lower, lot).liters >= decide(tank, burns, higher, lot).liters
 
   risk.more_fuel_is_never_riskier(
     burns.map(burn => tank.need(burn)),
-    decide(tank, burns, lower).liters,
-    decide(tank, burns, higher).liters - 1,
+    decide(tank, burns, lower, lot).liters,
+    decide(tank, burns, higher, lot).liters - 1,
   )
 }

@@ -1,7 +1,7 @@
 // Puts one school's plan together: its fit, its order, its warning levels and some sample winters.
 import time { Date }
 import ./climate { Climate, Weather }
-import ./fuel { Balance, Burn, Liters, Tank }
+import ./fuel { Balance, Burn, Liters, Lot, Tank }
 import ./heating { Building, Fit, Reading }
 import ./order { Order }
 import ./outlook { Outlook, Ship }
@@ -81,7 +81,13 @@ pub fn Site.new(school: School) -> Site {
   Site { name: school.name, tank: school.tank, fit, days_of_weather: place.weather.size, ahead }
 }
 
-pub data Settings { tolerance: Percent, warning_tolerance: Percent, winters: Winters, seed: Int }
+pub data Settings {
+  tolerance: Percent,
+  warning_tolerance: Percent,
+  winters: Winters,
+  seed: Int,
+  lot: Lot = 1,
+}
 
 // Staff should raise a warning if the tank holds less than `warn_below` at the start of this day.
 pub data Month { date: Date, is_before_ship: Bool, warn_below: Liters, typical_level: Liters }
@@ -114,7 +120,7 @@ pub fn make(site: Site, settings: Settings) -> Plan {
   claim if succeeds { rules.is_plan_for(result, site, settings) }
 
   Forecast { meters, burns } = forecast(site, settings)
-  placed = order.decide(site.tank, burns, settings.tolerance)
+  placed = order.decide(site.tank, burns, settings.tolerance, settings.lot)
   months = List.filled_by(site.ahead.month_starts.size, at => {
     month_from(meters, at, placed.liters, site, settings)
   })

@@ -11,14 +11,21 @@ test "a plan's risks, books and warning levels are those of plain runs" {
     Tank { capacity: 200_000, level: 9000 },    // nearly empty
   )
   school = made_up.school(made_up.weather("2024-07-01", "2027-06-30", seed: 2), tank)
-  made = make(Site.new(school), few_winters)
+  lot = each(1, 9000)
+  made = make(Site.new(school), Settings { ..few_winters, lot })
   ahead = Site.new(school).ahead
   lucks = List.filled_by(60, winter => ahead.luck(1, winter))
   runs = lucks.map(luck => plain.run(ahead, luck, tank, made.order.liters))
 
   expect made.order.risk_before_ship.short == runs.count(run => run.is_short_before_ship)
   expect made.order.risk_after_ship.short == runs.count(run => run.is_short_after_ship)
-  expect made.order.risk_after_ship.short == 3 or made.order.liters == 110_000 - 40_000
+  if lot == 1 {
+    expect made.order.risk_after_ship.short == 3 or made.order.liters == 110_000 - 40_000
+  } else {
+    unrounded = Int(make(Site.new(school), few_winters).order.liters)
+    expect made.order.liters
+      == if tank.capacity == 110_000 { 63_000 } else { unrounded.round_up(lot) }
+  }
 
   books = runs.map(run => run.balance).sorted_by(balance => balance.burned)
   expect made.balances == [(:typical, books[29]), (:hard, books[59]), (:hardest, books[59])]

@@ -241,7 +241,13 @@ fn Answered.books(self, sample: Sample, ordered: Liters) -> Balance {
 fn Answered.order(self) -> Order {
   claim @site.tank.level + result.liters <= @site.tank.capacity
   claim if @is_exact() {
-    order.is_decided(result, @site.tank, rules.burns(@site, @settings), @settings.tolerance)
+    order.is_decided(
+      result,
+      @site.tank,
+      rules.burns(@site, @settings),
+      @settings.tolerance,
+      @settings.lot,
+    )
   }
 
   (tank, count) = (@site.tank, @settings.winters)

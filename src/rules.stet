@@ -9,7 +9,7 @@ import ./plan { Month, Plan, Sample, Settings, Site }
 import ./risk { Percent, is_least_enough }
 
 pub spec fn is_plan_for(made: Plan, site: Site, settings: Settings) -> Bool {
-  order.is_decided(made.order, site.tank, burns(site, settings), settings.tolerance)
+  order.is_decided(made.order, site.tank, burns(site, settings), settings.tolerance, settings.lot)
     and made.months.size == site.ahead.month_starts.size
     and (every at, month in made.months {
       is_month_for(month, site.ahead.month_starts[at].date, made.order.liters, site, settings)
@@ -98,6 +98,7 @@ pub proof fn there_is_one_plan(one: Plan, other: Plan, site: Site, settings: Set
     site.tank,
     burns(site, settings),
     settings.tolerance,
+    settings.lot,
   )
   prove every at, month in one.months { month == other.months[at] } by {
     risk.one_amount_is_least(
@@ -133,6 +134,7 @@ pub proof fn lower_tolerance_never_plans_less(
   lax_plan: Plan,
 ) {
   require strict.tolerance <= lax.tolerance, strict.winters == lax.winters, strict.seed == lax.seed
+  require strict.lot == lax.lot
   require is_plan_for(strict_plan, site, strict), is_plan_for(lax_plan, site, lax)
   claim strict_plan.order.liters >= lax_plan.order.liters
 
@@ -148,20 +150,24 @@ pub proof fn lower_tolerance_never_plans_less(
 pub proof fn an_order_is_just_enough(made: Plan, site: Site, settings: Settings) {
   require is_plan_for(made, site, settings)
 
-  spec (tank, liters) = (site.tank, made.order.liters)
+  spec (tank, liters, lot) = (site.tank, made.order.liters, settings.lot)
   spec all = burns(site, settings)
-  claim tank.level + liters <= tank.capacity
+  claim liters % lot == 0 and tank.level + liters <= tank.capacity
 
-  // It meets the tolerance unless it fills the tank, and a liter less wouldn't.
+  // It meets the tolerance unless another lot wouldn't fit, and one lot less wouldn't meet it.
   claim is_tolerated(winters_short(tank, all, liters), settings.winters, settings.tolerance)
-    or tank.level + liters == tank.capacity
+    or tank.level + liters + lot > tank.capacity
   claim liters == 0
-    or not is_tolerated(winters_short(tank, all, liters - 1), settings.winters, settings.tolerance)
+    or not is_tolerated(
+      winters_short(tank, all, liters - lot),
+      settings.winters,
+      settings.tolerance,
+    )
 
   prove winters_short(tank, all, liters) == risk.winters_short(order.needs(tank, all), liters)
-  prove winters_short(tank, all, liters - 1)
-    == risk.winters_short(order.needs(tank, all), liters - 1)
-  risk.more_fuel_is_never_riskier(order.needs(tank, all), liters - 1, made.order.wanted - 1)
+  prove winters_short(tank, all, liters - lot)
+    == risk.winters_short(order.needs(tank, all), liters - lot)
+  risk.more_fuel_is_never_riskier(order.needs(tank, all), liters - lot, made.order.wanted - 1)
 }
 
 // No winter needs an emergency delivery without being counted in a risk.
