@@ -18,7 +18,7 @@ import ./winters { End, Stretch }
 pub spec fn estimates_held(sites: [Site], at: Int, settings: Settings, tuning: Tuning) -> Bool {
   opaque
 
-  inquiries = inquiries_for(sites, settings)
+  inquiries = inquiries_for(sites, settings, tuning)
   inquiry = inquiries.get(at) else return true
   found = survey.answer(inquiries, settings.winters, settings.seed, tuning).get(at) else return true
   finding = found else return true
@@ -47,27 +47,48 @@ pub fn make_all(sites: [Site], settings: Settings, tuning: Tuning = Tuning {}) -
     if found is some(made) { made == plan.make(sites[at], settings) }
   }
 
-  inquiries = inquiries_for(sites, settings)
+  inquiries = inquiries_for(sites, settings, tuning)
   answers = survey.answer(inquiries, settings.winters, settings.seed, tuning)
   parallel.filled_by(sites.size, at => {
-    answers[at].map(found => from_answers(sites[at], inquiries[at], found.answers, settings))
+    found = try answers[at]
+    from_answers(sites[at], inquiries[at], found.answers, settings)
   })
 }
 
-fn inquiries_for(sites: [Site], settings: Settings) -> List<Inquiry> {
+fn inquiries_for(sites: [Site], settings: Settings, tuning: Tuning) -> List<Inquiry> {
   claim result.size == sites.size
   claim every at, inquiry in result { identical(inquiry.ahead, sites[at].ahead) }
 
-  sites.map(site => Inquiry { ahead: site.ahead, questions: questions_for(site, settings) })
+  orders = rounded_orders(sites, settings, tuning)
+  List.filled_by(sites.size, at => {
+    Inquiry { ahead: sites[at].ahead, questions: questions_for(sites[at], orders[at], settings) }
+  })
 }
 
-fn questions_for(site: Site, settings: Settings) -> List<Question> {
+// A survey only counts the winters above an amount that it's given at the start. So where an order
+// has to be rounded, a smaller survey finds it first. That only picks a question for the main one.
+fn rounded_orders(sites: [Site], settings: Settings, tuning: Tuning) -> List<Liters?> {
+  if settings.lot > 1 and tolerated_rank(settings.tolerance, settings.winters) is some(rank) {
+    needs = sites.map(site => Inquiry { ahead: site.ahead, questions: [need_at(rank, site.tank)] })
+    findings = survey.answer(needs, settings.winters, settings.seed, tuning)
+    return List.filled_by(sites.size, at => {
+      findings[at].map(
+        found => sites[at].tank.order_for(max(found.answers[0].liters, 0), settings.lot)
+      )
+    })
+  }
+
+  List<Liters?>.filled(sites.size, none)
+}
+
+fn questions_for(site: Site, rounded_order: Liters?, settings: Settings) -> List<Question> {
   (tank, ahead, count) = (site.tank, site.ahead, settings.winters)
   var questions: List<Question> = [
     short_before_ship(tank),
     short_with(0, tank),
-    short_with(tank.free_space(), tank),
+    short_with(tank.room_in_lots(settings.lot), tank),
   ]
+  if rounded_order is some(liters) { questions.push_unique(short_with(liters, tank)) }
   if tolerated_rank(settings.tolerance, count) is some(rank) { questions.push(need_at(rank, tank)) }
   for sample in Sample.all { questions.push(sample_burn(sample, count)) }
   for month in ahead.month_starts {
@@ -141,14 +162,14 @@ fn Answered.to(self, question: Question) -> Answer {
   @answers[@questions.find(question) else panic("it was asked")]
 }
 
-fn from_answers(site: Site, inquiry: Inquiry, answers: [Answer], settings: Settings) -> Plan {
+fn from_answers(site: Site, inquiry: Inquiry, answers: [Answer], settings: Settings) -> Plan? {
   spec are_exact = identical(inquiry.ahead, site.ahead)
     and survey.are_exact(answers, inquiry, settings.winters, settings.seed)
-  claim site.tank.level + result.order.liters <= site.tank.capacity
-  claim if are_exact { rules.is_plan_for(result, site, settings) }
+  claim if result is some(made) { site.tank.level + made.order.liters <= site.tank.capacity }
+  claim if result is some(made) and are_exact { rules.is_plan_for(made, site, settings) }
 
   answered = Answered { site, questions: inquiry.questions, answers, settings }
-  placed = answered.order()
+  placed = try answered.order()
   months = List.filled_by(site.ahead.month_starts.size, at => answered.month(at, placed.liters))
   balances = Sample.all.map(sample => (sample, answered.books(sample, placed.liters)))
   Plan { order: placed, months, balances }
@@ -238,11 +259,13 @@ fn Answered.books(self, sample: Sample, ordered: Liters) -> Balance {
   @site.tank.balance(ordered, burn)
 }
 
-fn Answered.order(self) -> Order {
-  claim @site.tank.level + result.liters <= @site.tank.capacity
-  claim if @is_exact() {
+// Returns none if the order's risk wasn't asked for, as when `rounded_orders` gave up on the
+// school.
+fn Answered.order(self) -> Order? {
+  claim if result is some(placed) { @site.tank.level + placed.liters <= @site.tank.capacity }
+  claim if result is some(placed) and @is_exact() {
     order.is_decided(
-      result,
+      placed,
       @site.tank,
       rules.burns(@site, @settings),
       @settings.tolerance,
@@ -253,11 +276,13 @@ fn Answered.order(self) -> Order {
   (tank, count) = (@site.tank, @settings.winters)
   needed = tolerated_rank(@settings.tolerance, count).map(rank => @to(need_at(rank, tank)))
   wanted: Liters = max(needed?.liters else 0, 0)
-  liters = min(wanted, tank.free_space())
+  liters = tank.order_for(wanted, @settings.lot)
   after_ship = if needed is some(found) and found.liters == liters {
     found
-  } else {
+  } else if @questions.has(short_with(liters, tank)) {
     @to(short_with(liters, tank))
+  } else {
+    return none
   }
 
   proof if @is_exact() {

@@ -11,14 +11,21 @@ fn expect_plain_plan(school: School, settings: Settings) {
   expect make_all([site], settings, small) == [plan.make(site, settings)]
 }
 
-test "a quick plan is the plain one, whatever the tank" {
+test "a quick plan is the plain one, whatever the tank and the lot" {
   tank = each(
     Tank { capacity: 200_000, level: 40_000 },   // roomy
     Tank { capacity: 110_000, level: 40_000 },   // too small
     Tank { capacity: 200_000, level: 9000 },     // nearly empty
     Tank { capacity: 200_000, level: 190_000 },  // needs nothing
   )
-  settings = Settings { tolerance: 5, warning_tolerance: 10, winters: 300, seed: 1 }
+  settings = Settings {
+    tolerance: 5,
+    warning_tolerance: 10,
+    winters: 300,
+    seed: 1,
+    lot: each(1, 3000),
+  }
+
   expect_plain_plan(made_up.school(two_years, tank), settings)
 }
 
@@ -45,6 +52,7 @@ test "a quick plan is the plain one, whatever the dates and the tolerances" (see
     warning_tolerance: sim.one_of(tolerances),
     winters: sim.one_of([1, 2, 65, 140]),
     seed,
+    lot: sim.one_of([1, 1, 2, 205, 10_000, 100_000]),
   }
 
   trace((level, school.read_on, ship, settings))
@@ -57,4 +65,16 @@ test "a school that burns too much to meter is left out, and the rest keep their
   vast.ahead.demand.heating.heat_loss = 2000.0
   settings = Settings { tolerance: 5, warning_tolerance: 10, winters: 20, seed: 1 }
   expect make_all([vast, site], settings) == [none, plan.make(site, settings)]
+}
+
+test "a survey that wasn't asked for the rounded order's risk gives no plan" {
+  site = Site.new(made_up.school(two_years, Tank { capacity: 200_000, level: 40_000 }))
+  settings = Settings { tolerance: 5, warning_tolerance: 10, winters: 20, seed: 1, lot: 3000 }
+  inquiry = Inquiry {
+    ahead: site.ahead,
+    questions: questions_for(site, each<Liters?>(none, 3000), settings),
+  }
+
+  found = survey.answer([inquiry], 20, 1, small)[0] else panic("it's an ordinary school")
+  expect from_answers(site, inquiry, found.answers, settings) is none
 }

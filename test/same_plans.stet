@@ -79,6 +79,8 @@ fn main() -> u8 {
     (20, Settings { tolerance: 1, warning_tolerance: 10, winters: 20_001, seed: 1 }),
     (3, Settings { tolerance: 0, warning_tolerance: 50, winters: 100_000, seed: -2 }),
     (1, Settings { tolerance: 0.1, warning_tolerance: 10, winters: 1_000_000, seed: 3 }),
+    (20, Settings { tolerance: 1, warning_tolerance: 10, winters: 20_001, seed: 4, lot: 205 }),
+    (5, Settings { tolerance: 10, warning_tolerance: 10, winters: 50_000, seed: 5, lot: 10_000 }),
   ]
   for (communities, settings) in boards {
     var sites = List<Site>()
