@@ -3,9 +3,9 @@ import time { Date }
 import unicode
 import ./check { Check, Finding }
 import ./delivery { Figures }
+import ./fuel { Tank }
 import ./plan { Settings }
 import ./report { liters, percent, stated }
-import ./risk { Percent }
 
 pub fn write(checks: [Check], check_on: Date, settings: Settings) -> Text {
   // The sort is stable, so schools that are as urgent keep their order.
@@ -16,7 +16,7 @@ pub fn write(checks: [Check], check_on: Date, settings: Settings) -> Text {
 
   var text = summary(by_urgency, check_on, settings)
   for one in by_urgency {
-    if one.found is some(found) { text.add("\n\n{page(one.name, found, settings.tolerance)}") }
+    if one.found is some(found) { text.add("\n\n{page(one.name, found, settings)}") }
   }
 
   text
@@ -24,16 +24,16 @@ pub fn write(checks: [Check], check_on: Date, settings: Settings) -> Text {
 
 fn summary(checks: [Check], check_on: Date, settings: Settings) -> Text {
   var rows: List<List<Text>> = [["School", "Read on", "Level", "Risk", "Deliver", "By"]]
-  for one in checks { rows.push(row(one, settings.tolerance)) }
+  for one in checks { rows.push(row(one, settings)) }
   total = checks.sum(one => Int(one.found?.figures.delivery?.liters else 0))
   rows.push(["Total", "", "", "", total.with_commas()])
   "Tank check on {check_on}, warning above a {percent(settings.warning_tolerance)} risk "
-    + "and delivering for {percent(settings.tolerance)}\n"
+    + "and delivering for {percent(settings.tolerance)}{report.in_lots(settings.lot)}\n"
     + "{report.winters_simulated(settings)}\n"
     + unicode.format_table(rows, [:left, :left, :right, :right, :right])
 }
 
-fn row(one: Check, tolerance: Percent) -> List<Text> {
+fn row(one: Check, settings: Settings) -> List<Text> {
   found = one.found else return [one.name, "{one.read_on}", "", "", "", "", "READ THE TANK"]
   sent = found.figures.delivery
   [
@@ -43,40 +43,38 @@ fn row(one: Check, tolerance: Percent) -> List<Text> {
     stated(found.figures.risk),
     liters(sent?.liters else 0),
     if sent?.deadline is some(day) { "{day}" } else { "" },
-    flags(found, tolerance).join(", "),
+    flags(found, settings).join(", "),
   ]
 }
 
-fn flags(found: Finding, tolerance: Percent) -> List<Str> {
+fn flags(found: Finding, settings: Settings) -> List<Str> {
   var raised = List<Str>()
   if found.figures.delivery is not none { raised.push("WARN") }
-  if not alerts(found.figures, tolerance).is_empty() { raised.push("AT RISK") }
+  if not alerts(found.figures, found.tank, settings).is_empty() { raised.push("AT RISK") }
   if found.ahead.is_overdue() { raised.push("OVERDUE") }
   if not report.cautions(found.fit, found.days_of_weather).is_empty() { raised.push("CAUTION") }
   raised
 }
 
 // Says why a warned school's delivery leaves its risk above the tolerance, if it does.
-fn alerts(figures: Figures, tolerance: Percent) -> List<Text> {
+fn alerts(figures: Figures, tank: Tank, settings: Settings) -> List<Text> {
   var lines = List<Text>()
   sent = figures.delivery else return lines
-  if sent.risk.percent() <= tolerance { return lines }
+  if sent.risk.percent() <= settings.tolerance { return lines }
   if sent.may_be_dry { lines.push("the tank may be dry already") }
-  if sent.wanted > sent.liters {
-    lines.push(report.lack_of_room(sent.wanted - sent.liters, tolerance))
-  }
+  if sent.wanted > sent.liters { lines.push(report.lack_of_room(sent.wanted, tank, settings)) }
 
   lines
 }
 
-fn page(name: Str, found: Finding, tolerance: Percent) -> Text {
+fn page(name: Str, found: Finding, settings: Settings) -> Text {
   Finding { tank, fit, days_of_weather, ahead, figures } = found
   overdue = if ahead.is_overdue() { ", overdue" } else { "" }
   var rows: List<List<Text>> = [["School", name], ["Ship", "due {ahead.due}{overdue}"]]
   rows.append(report.building_rows(tank, ahead.read_on, fit))
   rows.push(["Warn below", "{liters(figures.warn_below)} L"])
   rows.push(["Risk", risks(figures)])
-  for alert in alerts(figures, tolerance) { rows.push(["AT RISK", alert]) }
+  for alert in alerts(figures, tank, settings) { rows.push(["AT RISK", alert]) }
   for caution in report.cautions(fit, days_of_weather) { rows.push(["CAUTION", caution.message]) }
   unicode.format_table(rows, [])
 }

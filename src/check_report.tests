@@ -6,6 +6,9 @@ fn warned(sent: Delivery) -> Figures {
   Figures { risk: Risk { short: 500, winters: 1000 }, warn_below: 9000, delivery: sent }
 }
 
+const tank = Tank { capacity: 600, level: 100 }
+const settings = Settings { tolerance: 1.5, warning_tolerance: 10, winters: 1000, seed: 1 }
+
 const enough = Delivery {
   liters: 500,
   wanted: 500,
@@ -18,14 +21,16 @@ test "a warned school is at risk just if its delivery leaves it above the tolera
   (dry, no_room) =
     ("the tank may be dry already", "a 1.5% risk takes 1,500 L more than the free space")
   above = Delivery { ..enough, risk: Risk { short: 16, winters: 1000 } }
-  expect alerts(warned(Delivery { ..enough, may_be_dry: each(false, true) }), 1.5).is_empty()
-  expect alerts(warned(Delivery { ..above, may_be_dry: true }), 1.5) == [dry]
-  expect alerts(warned(Delivery { ..above, wanted: 2000 }), 1.5) == [no_room]
-  expect alerts(warned(Delivery { ..above, wanted: 2000, may_be_dry: true }), 1.5) == [dry, no_room]
+  expect alerts(warned(Delivery { ..enough, may_be_dry: each(false, true) }), tank, settings)
+    .is_empty()
+  expect alerts(warned(Delivery { ..above, may_be_dry: true }), tank, settings) == [dry]
+  expect alerts(warned(Delivery { ..above, wanted: 2000 }), tank, settings) == [no_room]
+  expect alerts(warned(Delivery { ..above, wanted: 2000, may_be_dry: true }), tank, settings)
+    == [dry, no_room]
 }
 
 test "a school that isn't warned isn't at risk, even above the tolerance" {
-  expect alerts(Figures { ..warned(enough), delivery: none }, 1.5).is_empty()
+  expect alerts(Figures { ..warned(enough), delivery: none }, tank, settings).is_empty()
 }
 
 test "the risk with a delivery is stated only if there's one to make" {

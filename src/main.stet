@@ -8,7 +8,7 @@ import ./board { Sheet }
 import ./check { Check }
 import ./check_report
 import ./check_rules
-import ./fuel
+import ./fuel { Lot }
 import ./heating
 import ./pieces
 import ./plan { Plan, School, Settings, Site }
@@ -26,6 +26,7 @@ data Options {
   check: Date?,                // check the tanks on this morning, in place of the orders
   risk: Percent = 1,           // the tolerated chance that a school runs short
   warn_risk: Percent = 10,     // the chance of running short at which staff should warn
+  lot: Lot = 1,                // order and deliver in whole lots of this many liters
   winters: Winters = 100_000,  // how many winters to simulate for each school
   seed: Int = 1,               // the same seed gives the same winters
 }
@@ -34,11 +35,18 @@ Options is cli.Cli {
   folder as "FOLDER",
   check as "--check DATE",
   risk as "--risk PERCENT",
-  warn_risk as "--warn-risk PERCENT"
+  warn_risk as "--warn-risk PERCENT",
+  lot as "--lot LITERS"
 }
 
 fn Options.settings(self) -> Settings {
-  Settings { tolerance: @risk, warning_tolerance: @warn_risk, winters: @winters, seed: @seed }
+  Settings {
+    tolerance: @risk,
+    warning_tolerance: @warn_risk,
+    winters: @winters,
+    seed: @seed,
+    lot: @lot,
+  }
 }
 
 // The report is printed as `run` or `run_check` returned it.
@@ -215,6 +223,7 @@ fn run(options: Options) -> Text {
       and settings.warning_tolerance == options.warn_risk
       and settings.winters == options.winters
       and settings.seed == options.seed
+      and settings.lot == options.lot
       and last read_board returned schools
       and schools.size == sites.size
       and every at, site in sites { plan.is_site_of(site, schools[at]) }
@@ -272,6 +281,7 @@ fn run_check(options: Options, check_on: Date) -> Text {
       and settings.warning_tolerance == options.warn_risk
       and settings.winters == options.winters
       and settings.seed == options.seed
+      and settings.lot == options.lot
       and last read_board returned all
       and identical(schools, all)
   }

@@ -506,3 +506,119 @@ test "a check of nothing but stale tanks has no pages, and says if it has too fe
     ]
   })
 }
+
+const by_ship_report: [u8] = embed "../test/lots_by_ship.txt"
+const drums_report: [u8] = embed "../test/lots_of_drums.txt"
+const lots_of_one_report: [u8] = embed "../test/lots_of_one.txt"
+const drums_check: [u8] = embed "../test/check_in_drums.txt"
+const lots_check: [u8] = embed "../test/check_in_lots.txt"
+const awaited_in_august = "Cape,2027-08-25,0,35,"
+
+// It wants 39,000 L less its level, to last until next year's ship.
+fn before_the_ship(name: Str, level: Int) -> Steady {
+  levels = [level + 36_600, level + 24_400, level + 12_200, level]
+  Steady { name, read_on: "2027-08-01", levels }
+}
+
+test "orders are rounded up to whole lots, and the total is of those" with scenarios {
+  levels = [("Tern", 10_400), ("Auk", 10_000), ("Loon", 9999), ("Skua", 40_000)]
+  with_board(() => {
+    write_steady(levels.map(((name, level)) => before_the_ship(name, level)), awaited_in_august)
+    expect_output("--lot 1000", by_ship_report)
+  })
+}
+
+test "the books and the typical levels are those of the rounded order" with scenarios {
+  gull = Steady { ..before_the_ship("Gull", 12_100), read_on: "2027-07-15" }
+  with_board(() => {
+    write_steady([gull], awaited_in_august, 3650)
+    expect_output("--lot 205", drums_report)
+  })
+}
+
+test "a lot of one liter changes nothing" with scenarios {
+  with_board(() => {
+    write_steady([before_the_ship("Tern", 10_400)], awaited_in_august)
+    expect_output(each("--lot 1", ""), lots_of_one_report)
+  })
+}
+
+test "deliveries are rounded up to whole lots, and the same schools are warned" with scenarios {
+  schools = [
+    Steady { name: "Auk", read_on: "2028-01-15", levels: [46_700, 34_500, 34_500, 22_300] },
+    Steady { name: "Loon", read_on: "2028-01-15", levels: [46_699, 34_499, 34_499, 22_299] },
+    tern_in_january(),
+    Steady { name: "Eider", read_on: "2028-01-15", levels: [44_650, 32_450, 32_450, 20_250] },
+    Steady { name: "Gull", read_on: "2027-08-27", levels: [45_600, 33_400, 21_200, 9000] },
+  ]
+  with_board(() => {
+    write_steady(schools, arrived_in_august)
+    expect_output("--check 2028-01-15 --lot 205", drums_check)
+  })
+}
+
+test "a check's risk with its delivery is that of the rounded amount" with scenarios {
+  with_board(() => {
+    write_steady([tern_in_january()], "Cape,2027-08-25,30,1,2027-08-27")
+    expect_output("--check 2028-01-15 --risk 50 --lot 1000", lots_check)
+  })
+}
+
+test "a lot that isn't a whole number from 1 to 100,000 is a wrong option" with scenarios {
+  with_board(() => {
+    refused = run_command("board --lot {each("0", "100001", "-1", "1.5", "1,000", "drum", "")}")
+    expect refused.exit_code == 2 and refused.stdout == "" and refused.stderr.contains("--lot")
+  })
+}
+
+// Each tank has room for the 28,600 L that are wanted.
+test "an order leaves off a lot that wouldn't fit, and says what that risks" with scenarios {
+  schools = [
+    Steady { name: "Tern", read_on: "2027-08-01", levels: [10_400; 4], tank: 39_399 },
+    Steady { name: "Auk", read_on: "2027-08-01", levels: [10_400; 4], tank: 39_400 },
+  ]
+  with_board(() => {
+    write_steady(schools, awaited_in_august)
+    lines = run_command("board --winters 1000 --lot 1000").stdout.lines().map(line => "{line}")
+    expect lines[3..7] == [
+      "School   Order  Free space  Risk before ship  Risk after",
+      "Tern    28,000      28,999         none seen     100.00%  AT RISK, CAUTION",
+      "Auk     29,000      29,000         none seen   none seen  CAUTION",
+      "Total   57,000",
+    ]
+    expect lines.filter(line => line.starts_with("AT RISK"))
+      == ["AT RISK    a 1% risk takes 1 L more than the free space"]
+    expect lines.has("Typical    10,400   28,000          600    39,000       0")
+  })
+}
+
+// Each tank has room for the 2,300 L that are wanted.
+test "a delivery leaves off a lot that wouldn't fit, even its only one" with scenarios {
+  schools = [
+    Steady { name: "Tern", read_on: "2028-01-15", levels: [20_000; 4], tank: 22_400 },
+    Steady { name: "Auk", read_on: "2028-01-15", levels: [20_000; 4], tank: 22_999 },
+  ]
+  with_board(() => {
+    write_steady(schools, arrived_in_august)
+    printed = run_command("board --winters 1000 --check 2028-01-15 --lot 1000").stdout
+    expect printed.lines()[4..7] == [
+      "Tern    2028-01-15  20,000  100.00%    2,000  2028-08-02  WARN, AT RISK, CAUTION",
+      "Auk     2028-01-15  20,000  100.00%    2,000  2028-08-02  WARN, AT RISK, CAUTION",
+      "Total                                  4,000",
+    ]
+    expect printed.contains(
+      "Risk        100.00% as it is, 100.00% with 2,000 L by 2028-08-02\n"
+        + "AT RISK     a 1% risk takes 600 L more than the free space\n"
+    )
+
+    one_lot = run_command("board --winters 1000 --check 2028-01-15 --lot 2500").stdout
+    expect one_lot.lines()[4..7] == [
+      "Auk     2028-01-15  20,000  100.00%    2,500  2028-08-02  WARN, CAUTION",
+      "Tern    2028-01-15  20,000  100.00%        0              WARN, AT RISK, CAUTION",
+      "Total                                  2,500",
+    ]
+    expect one_lot.contains(
+      "Risk        100.00% as it is\nAT RISK     a 1% risk takes 100 L more than the free space\n"
+    )
+  })
+}

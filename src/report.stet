@@ -2,7 +2,7 @@
 import parallel
 import time { Date }
 import unicode
-import ./fuel { Liters, Tank }
+import ./fuel { Liters, Lot, Tank }
 import ./heating { Fit }
 import ./order { Order }
 import ./plan { Month, Plan, Settings, Site }
@@ -31,16 +31,20 @@ fn summary(sites: [Site], plans: [Plan], settings: Settings) -> Text {
       stated(placed.risk_after_ship),
     ]
     var flags = List<Str>()
-    if not alerts(placed, settings.tolerance).is_empty() { flags.push("AT RISK") }
+    if not alerts(placed, site.tank, settings).is_empty() { flags.push("AT RISK") }
     if not cautions(site.fit, site.days_of_weather).is_empty() { flags.push("CAUTION") }
     if not flags.is_empty() { row.push(flags.join(", ")) }
     rows.push(row)
   }
 
   rows.push(["Total", plans.sum(made => Int(made.order.liters)).with_commas()])
-  "Fuel orders in liters, tolerating a {percent(settings.tolerance)} risk of running short\n"
-    + "{winters_simulated(settings)}\n"
+  "Fuel orders in liters, tolerating a {percent(settings.tolerance)} risk of running short"
+    + "{in_lots(settings.lot)}\n{winters_simulated(settings)}\n"
     + unicode.format_table(rows, [:left, :right, :right, :right, :right])
+}
+
+pub fn in_lots(lot: Lot) -> Text {
+  if lot > 1 { ", in lots of {lot.with_commas()} L" } else { "" }
 }
 
 pub fn winters_simulated(settings: Settings) -> Text {
@@ -58,21 +62,21 @@ fn too_few_winters(settings: Settings) -> Str {
 }
 
 // Says why each risk that's above the tolerance couldn't be brought within it.
-fn alerts(placed: Order, tolerance: Percent) -> List<Text> {
+fn alerts(placed: Order, tank: Tank, settings: Settings) -> List<Text> {
   var lines = List<Text>()
-  if placed.risk_before_ship.percent() > tolerance {
+  if placed.risk_before_ship.percent() > settings.tolerance {
     lines.push("the tank may run dry before the ship comes, whatever is ordered")
   }
 
-  if placed.wanted > placed.liters {
-    lines.push(lack_of_room(placed.wanted - placed.liters, tolerance))
-  }
+  if placed.wanted > placed.liters { lines.push(lack_of_room(placed.wanted, tank, settings)) }
 
   lines
 }
 
-pub fn lack_of_room(more: Liters, tolerance: Percent) -> Text {
-  "a {percent(tolerance)} risk takes {liters(more)} L more than the free space"
+// The liters that are wanted may fit, and yet not the whole lots that they come in.
+pub fn lack_of_room(wanted: Liters, tank: Tank, settings: Settings) -> Text {
+  more = Int(wanted).round_up(settings.lot) - tank.free_space()
+  "a {percent(settings.tolerance)} risk takes {more.with_commas()} L more than the free space"
 }
 
 pub table Caution | message: Str {
@@ -102,12 +106,12 @@ fn is_poor(fit: Fit) -> Bool {
 fn error_percent(fit: Fit) -> Text { (100.0 * fit.heating.error).to_fixed(1) }
 
 fn page(site: Site, made: Plan, settings: Settings) -> Text {
-  "{facts(site, made, settings.tolerance)}\n{balances(made)}\n"
+  "{facts(site, made, settings)}\n{balances(made)}\n"
     + "Raise a warning below these levels, where the risk passes {percent(settings.warning_tolerance)}.\n"
     + warning_levels(made.months, site.tank.capacity)
 }
 
-fn facts(site: Site, made: Plan, tolerance: Percent) -> Text {
+fn facts(site: Site, made: Plan, settings: Settings) -> Text {
   (fit, placed) = (site.fit, made.order)
   var rows: List<List<Text>> = [
     ["School", site.name],
@@ -118,7 +122,7 @@ fn facts(site: Site, made: Plan, tolerance: Percent) -> Text {
     "Risk",
     "{stated(placed.risk_before_ship)} before the ship, {stated(placed.risk_after_ship)} after",
   ])
-  for alert in alerts(placed, tolerance) { rows.push(["AT RISK", alert]) }
+  for alert in alerts(placed, site.tank, settings) { rows.push(["AT RISK", alert]) }
   for caution in cautions(fit, site.days_of_weather) { rows.push(["CAUTION", caution.message]) }
   unicode.format_table(rows, [])
 }

@@ -1,3 +1,4 @@
+import ./fuel
 import ./heating { Heating }
 import ./made_up { date }
 
@@ -9,11 +10,19 @@ test "a risk is only called unseen if no winter ran short" {
 test "each risk above the tolerance gets an alert" {
   (within, above) = (Risk { short: 15, winters: 1000 }, Risk { short: 16, winters: 1000 })
   safe = Order { liters: 500, wanted: 500, risk_before_ship: within, risk_after_ship: within }
-  expect alerts(safe, 1.5).is_empty()
-  expect alerts(Order { ..safe, risk_before_ship: above }, 1.5)
+  tank = Tank { capacity: 600, level: 100 }
+  settings = Settings { tolerance: 1.5, warning_tolerance: 10, winters: 1000, seed: 1 }
+  expect alerts(safe, tank, settings).is_empty()
+  expect alerts(Order { ..safe, risk_before_ship: above }, tank, settings)
     == ["the tank may run dry before the ship comes, whatever is ordered"]
-  expect alerts(Order { ..safe, wanted: 2000, risk_after_ship: above }, 1.5)
+  expect alerts(Order { ..safe, wanted: 2000, risk_after_ship: above }, tank, settings)
     == ["a 1.5% risk takes 1,500 L more than the free space"]
+}
+
+test "the room that's lacking is for whole lots, even past the largest tank" {
+  settings = Settings { tolerance: 1, warning_tolerance: 10, winters: 1000, seed: 1, lot: 99_999 }
+  expect lack_of_room(fuel.max_liters, Tank { capacity: 0, level: 0 }, settings)
+    == "a 1% risk takes 16,099,839 L more than the free space"
 }
 
 test "a warning level that a school is unlikely to keep is pointed out" {
