@@ -97,7 +97,7 @@ pub proof fn lower_tolerance_never_orders_less(
 
   risk.more_fuel_is_never_riskier(
     burns.map(burn => tank.need(burn)),
-    decide(tank, burns, lower, lot).liters,
-    decide(tank, burns, higher, lot).liters - 1,
+    decide(tank, burns, lower, lot).wanted,
+    decide(tank, burns, higher, lot).wanted - 1,
   )
 }

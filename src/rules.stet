@@ -168,6 +168,7 @@ pub proof fn an_order_is_just_enough(made: Plan, site: Site, settings: Settings)
   prove winters_short(tank, all, liters - lot)
     == risk.winters_short(order.needs(tank, all), liters - lot)
   risk.more_fuel_is_never_riskier(order.needs(tank, all), liters - lot, made.order.wanted - 1)
+  risk.more_fuel_is_never_riskier(order.needs(tank, all), made.order.wanted, liters)
 }
 
 // No winter needs an emergency delivery without being counted in a risk.
