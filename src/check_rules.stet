@@ -4,7 +4,7 @@ import time { Date }
 import ./check { Check, Finding }
 import ./delivery { Delivery, Figures }
 import ./demand { Demand, Luck }
-import ./fuel { Burn, Liters, Tank }
+import ./fuel { Burn, Liters, Lot, Tank }
 import ./outlook { Outlook, Ship, days_from }
 import ./plain_run { Winter }
 import ./plan { Plan, School, Settings, Site }
@@ -144,7 +144,8 @@ pub proof fn a_need_is_a_shortage(wanted: Int, tank: Tank, ahead: Wait, settings
   claim not all_last_until(ahead.demand.days.size, tank.level, ahead, settings)
 }
 
-// A delivery fits the free space. If it comes by its date, no more winters run short than stated.
+// A delivery is whole lots that fit the free space. If it comes by its date, no more winters run
+// short than stated.
 pub proof fn a_delivery_in_time_is_as_safe_as_stated(
   sent: Delivery,
   tank: Tank,
@@ -154,7 +155,7 @@ pub proof fn a_delivery_in_time_is_as_safe_as_stated(
 ) {
   require is_delivery_for(sent, tank, ahead, settings)
   require sent.deadline is some(date) and day <= days_from(ahead.read_on, date)
-  claim tank.level + sent.liters <= tank.capacity
+  claim sent.liters % settings.lot == 0 and tank.level + sent.liters <= tank.capacity
   claim short_with(sent.liters, day, tank, ahead, settings) <= sent.risk.short
 
   if sent.deadline is some(date) {
@@ -194,6 +195,31 @@ pub proof fn no_warning_is_missed(found: Figures, tank: Tank, ahead: Wait, setti
   require are_figures_for(found, tank, ahead, settings)
   claim (found.delivery is none)
     == (found.risk.short * 10_000 <= settings.warning_tolerance.units * settings.winters)
+}
+
+pub proof fn the_lot_changes_no_warning(
+  tank: Tank,
+  ahead: Wait,
+  settings: Settings,
+  found: Figures,
+  lot: Lot,
+  other: Figures,
+) {
+  spec in_lots = Settings { ..settings, lot }
+
+  require are_figures_for(found, tank, ahead, settings),
+    are_figures_for(other, tank, ahead, in_lots)
+
+  claim found.risk == other.risk and found.warn_below == other.warn_below
+  claim (found.delivery is none) == (other.delivery is none)
+
+  prove totals(ahead, in_lots) == totals(ahead, settings)
+  risk.one_amount_is_least(
+    found.warn_below,
+    other.warn_below,
+    totals(ahead, settings),
+    settings.warning_tolerance,
+  )
 }
 
 // With `arrived` blank and the ship not overdue, a check's risk is an order's risk before the ship.

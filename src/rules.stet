@@ -1,7 +1,7 @@
 // What a school's plan has to be, in terms of plain runs of its winters, and what follows from
 // that. A full run and a survey are both held to `is_plan_for`. Nothing here is built.
 import time { Date }
-import ./fuel { Balance, Burn, Liters, Tank }
+import ./fuel { Balance, Burn, Liters, Lot, Tank }
 import ./order { is_tolerated, winters_short }
 import ./outlook { days_from }
 import ./plain_run { Winter }
@@ -202,5 +202,50 @@ pub proof fn a_warning_is_due_just_below_its_level(
     left_to_burn(month.date, site, settings),
     level,
     month.warn_below - 1,
+  )
+}
+
+// Rounding leaves the risk above the tolerance just when the order is less than was wanted, which
+// is when the report says that the tank lacks room. Then the lots that were wanted really don't
+// fit.
+pub proof fn no_shortfall_is_hidden(made: Plan, site: Site, settings: Settings) {
+  require is_plan_for(made, site, settings)
+
+  spec placed = made.order
+  claim is_tolerated(placed.risk_after_ship.short, settings.winters, settings.tolerance)
+    == (placed.liters >= placed.wanted)
+  claim if placed.liters < placed.wanted {
+    site.tank.level + Int(placed.wanted).round_up(settings.lot) > site.tank.capacity
+  }
+
+  spec needs = order.needs(site.tank, burns(site, settings))
+  prove placed.risk_after_ship.short == risk.winters_short(needs, placed.liters)
+  risk.more_fuel_is_never_riskier(needs, placed.wanted, placed.liters)
+  risk.more_fuel_is_never_riskier(needs, placed.liters, placed.wanted - 1)
+}
+
+pub proof fn the_lot_changes_no_warning_level(
+  site: Site,
+  settings: Settings,
+  made: Plan,
+  lot: Lot,
+  other: Plan,
+  at: Size,
+) {
+  spec in_lots = Settings { ..settings, lot }
+
+  require is_plan_for(made, site, settings),
+    is_plan_for(other, site, in_lots),
+    at < made.months.size
+
+  claim made.months[at].warn_below == other.months[at].warn_below
+
+  spec date = made.months[at].date
+  prove left_to_burn(date, site, in_lots) == left_to_burn(date, site, settings)
+  risk.one_amount_is_least(
+    made.months[at].warn_below,
+    other.months[at].warn_below,
+    left_to_burn(date, site, settings),
+    settings.warning_tolerance,
   )
 }
