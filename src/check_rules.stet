@@ -213,7 +213,6 @@ pub proof fn the_lot_changes_no_warning(
   claim found.risk == other.risk and found.warn_below == other.warn_below
   claim (found.delivery is none) == (other.delivery is none)
 
-  prove totals(ahead, in_lots) == totals(ahead, settings)
   risk.one_amount_is_least(
     found.warn_below,
     other.warn_below,

@@ -241,7 +241,6 @@ pub proof fn the_lot_changes_no_warning_level(
   claim made.months[at].warn_below == other.months[at].warn_below
 
   spec date = made.months[at].date
-  prove left_to_burn(date, site, in_lots) == left_to_burn(date, site, settings)
   risk.one_amount_is_least(
     made.months[at].warn_below,
     other.months[at].warn_below,
