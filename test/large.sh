@@ -41,6 +41,11 @@ test "$(grep -c '^Order' out)" = 200
 test "$(grep -c '^S[0-9]*-4  *110,000  *110,000 .*AT RISK' out)" = 50
 test "$(grep -c '^S[0-9]*-1 .* 1.00%$' out)" = 50
 
+# In drums, those tanks have room for 536.
+"$PROGRAM" . --lot 205 > out
+test "$(tr -d , < out | awk '$1 == "Order" && $2 > 0 && $2 % 205 == 0' | wc -l)" = 200
+test "$(grep -c '^S[0-9]*-4  *109,880  *110,000 .*AT RISK' out)" = 50
+
 # If the ship came early and its fuel is nearly gone, every school needs a delivery.
 sed '1s/$/,arrived/; 2,$s/$/,2026-10-17/' ships.csv > arrived.csv
 mv arrived.csv ships.csv
@@ -58,3 +63,7 @@ done
 grep -q '^S1-1 .* 1.00%$' out
 "$PROGRAM" one --winters 10000000 --check 2027-07-01 > out
 grep -q '^Risk .* as it is, 1.00% with' out
+"$PROGRAM" one --winters 10000000 --lot 100000 > out
+grep -q '^S1-1  *100,000 .* none seen$' out
+"$PROGRAM" one --winters 10000000 --check 2027-07-01 --lot 100000 > out
+grep -q '^Risk .* as it is, none seen with 100,000 L' out

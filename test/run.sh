@@ -108,6 +108,25 @@ sed -n 's/^Risk  *\(.*\) as it is.*/\1/p' out > checked
 sed -n 's/^Risk  *\(.*\) before the ship.*/\1/p' usual | diff - checked
 expect_text checked 6.58%
 
+# The orders in lots are those that README.md shows. Ptarmigan has no room for a 47th.
+expect_exit 0 "$PROGRAM" "$example" --lot 1000
+head -n 8 out > orders
+diff - orders <<'END'
+Fuel orders in liters, tolerating a 1% risk of running short, in lots of 1,000 L
+Winters simulated for each school: 100,000 (seed 1)
+
+School                  Order  Free space  Risk before ship  Risk after
+Aurora School          76,000     128,020         none seen       0.95%  CAUTION
+Ptarmigan Elementary   46,000      46,950         none seen      14.36%  AT RISK, CAUTION
+Sila Bay High         148,000     170,560             6.58%       0.84%  AT RISK, CAUTION
+Total                 270,000
+END
+
+# The lot changes no warning level.
+awk '/^20/ { print $1, $2 }' out > levels
+awk '/^20/ { print $1, $2 }' usual | diff - levels
+expect_text levels '2027-09-01 53,430'
+
 expect_exit 2 "$PROGRAM" missing
 expect_text err 'no such file or folder'
 
