@@ -8,6 +8,7 @@ Between ships, it checks the tanks and sizes any emergency delivery.
     stet build -o tmp/fuel-order
     tmp/fuel-order example
     tmp/fuel-order example --risk 0.1 --warn-risk 5
+    tmp/fuel-order example --lot 1000
     tmp/fuel-order example --check 2027-09-20
 
 example/ is a made-up board of three schools. The first of those runs begins:
@@ -45,7 +46,7 @@ Then each school has a page:
     ...
 
 An order is the least that keeps the risk after the ship within the tolerance, or the tank's free
-space if that's less. No order can change the risk before the ship.
+space if that's less. With `--lot`, it's in whole lots. No order can change the risk before the ship.
 
 A school whose figures are rough is marked `CAUTION`, and its page says why. A caution changes no
 figure or exit code. example/ has four years of weather, so its schools all get the first of these.
@@ -61,11 +62,33 @@ figure or exit code. example/ has four years of weather, so its schools all get 
 | `--check DATE` | | Check the tanks on the morning of DATE, in place of the orders |
 | `--risk PERCENT` | 1 | The tolerated chance that a school runs short between this ship and the next, or after a delivery |
 | `--warn-risk PERCENT` | 10 | The chance of running short at which staff should warn |
+| `--lot LITERS` | 1 | Order and deliver in whole lots of this size, up to 100,000 |
 | `--winters N` | 100000 | Winters for each school, up to 10 million |
 | `--seed N` | 1 | The same seed gives the same winters |
 
 It exits with 0 once it has printed a plan or a check, even one that has schools at risk, with 1 for
 a mistake in the records, 2 for a wrong option or a file that can't be read, and 3 if output was lost.
+
+## Ordering in lots
+
+If the supplier sells only whole lots, such as 1,000 L by ship or a 205 L drum by air, `--lot` rounds
+each order, or each delivery in a check, up to whole lots. With `--lot 1000`, the example begins:
+
+    Fuel orders in liters, tolerating a 1% risk of running short, in lots of 1,000 L
+    Winters simulated for each school: 100,000 (seed 1)
+
+    School                  Order  Free space  Risk before ship  Risk after
+    Aurora School          76,000     128,020         none seen       0.95%  CAUTION
+    Ptarmigan Elementary   46,000      46,950         none seen      14.36%  AT RISK, CAUTION
+    Sila Bay High         148,000     170,560             6.58%       0.84%  AT RISK, CAUTION
+    Total                 270,000
+
+The total, the risks, the books and the typical levels are for the rounded amounts. Warning levels,
+and which schools are warned, don't depend on the lot.
+
+**A lot that wouldn't fit the free space is left off,** as Ptarmigan's 47th is. So a school that lacks
+room gets the most whole lots that fit, which may be none, and its risk can be higher than without
+`--lot`. Its `AT RISK` line says how much more room the lots that meet the tolerance would take.
 
 ## Checking the tanks
 
@@ -96,6 +119,10 @@ Schools await this year's ship, or next year's once ships.csv says that this yea
 DATE is after the awaited ship is due, it's `OVERDUE`. It then comes on DATE or later, and the delays
 that are still possible keep their usual proportions, whatever `late_percent` is.
 
+**Fill in `arrived` as soon as the ship comes.** Until then a check looks no further than that ship,
+and so says nothing of the winter after it. A delivery in the readings doesn't count as the ship, since
+it may have been flown in.
+
 Winters run from a school's latest reading until that ship. The days before DATE are simulated too,
 even if weather.csv has them, so a fresh reading gives the best check.
 
@@ -103,7 +130,7 @@ even if weather.csv has them, so a fresh reading gives the best check.
 |-|-|
 | Risk | The share of winters that run short, as it is. |
 | Warn below | The lowest level at that reading that keeps Risk within `--warn-risk`. A school under it is `WARN`. |
-| Deliver | For a warned school, the least that, put in on DATE, keeps the risk from then on within `--risk`, or the reading's free space if that's less. |
+| Deliver | For a warned school, the least that, put in on DATE, keeps the risk from then on within `--risk`, or the reading's free space if that's less. With `--lot`, it's in whole lots. |
 | By | The first day during which any winter runs short, or DATE if that's later. The fuel has to be in that morning. Schools with a delivery are listed first, earliest first. |
 | `AT RISK` | A warned school's risk with its delivery is above `--risk`. That risk includes the winters that ran short before DATE. Its page says if the tank may be dry already, or lacks room. |
 | `READ THE TANK` | The latest reading is on or before `arrived`, or could be from before last year's ship. The school gets no figures and no page. |
@@ -129,7 +156,7 @@ filling line.
 | timetables.csv | `school,from,to,days,opens,closes` | Such as `Aurora School,08-17,12-18,mon-fri,8,17`, in whole hours. A school may have many rows, which repeat every year. |
 | readings.csv | `school,date,level_liters,delivered_liters` | The level that morning, and any fuel put in since the reading before. It takes four readings, at least four weeks apart. |
 | weather.csv | `community,date,mean_c` | At least two years of daily means. Days may be missing or blank. |
-| ships.csv | `community,due,late_percent,max_days_late` | When this year's ship is due, how often a ship is late, and by how much at worst. It may also have `arrived`, the day that this year's ship came, which only a check reads. |
+| ships.csv | `community,due,late_percent,max_days_late` | When this year's ship is due, how often a ship is late, and by how much at worst. It may also have `arrived`, the day that this year's ship came, which only a check reads. Fill it in as soon as the ship comes. |
 
 A school's latest reading gives its free space, so take it as late as you can, up to the day that the
 ship is due. It has to be after the last day that last year's ship could have come. That's `due` a
@@ -168,6 +195,9 @@ A plan rests on a few dozen ranks and counts, such as the winter that 1% of wint
 each lane, to within a known error of a few liters, and runs in full only those that are too near an
 answer to tell. No estimate is printed: the plan is the one that a *full run* of every winter gives.
 
+With a lot above 1, a smaller survey first finds each rounded order, so that the main one can count its
+risk. Orders then take about 1.5 times as long, and a check no longer.
+
 A school gets a full run if there are fewer winters than that, or if too many of its winters are
 alike, as they are if it burns very little. That takes about 0.5 s and 80 MB for each million winters,
 with one school on each core.
@@ -200,14 +230,14 @@ plans that the report is written from. src/check_rules.stet does the same for a 
 
 **Proved of a full run, and of a survey whose estimates are all within their errors:**
 
-- A lower tolerance never gives a smaller order, for the same records, seed and number of winters.
+- A lower tolerance never gives a smaller order, for the same records, lot, seed and number of winters.
   That holds even if one order came from a survey and the other from a full run.
-- An order meets the tolerance in the simulated winters unless it fills the tank, and a liter less
-  wouldn't meet it.
+- An order is a whole number of lots. It meets the tolerance in the simulated winters unless another
+  lot wouldn't fit, and one lot less wouldn't meet it.
 - The risks are the exact counts for the order that's placed, and every simulated winter that needs
   emergency fuel is counted in one or both.
 - A warning level is the lowest that lasts in all but the tolerated share of winters, from the first
-  of its month until the ship that it has to wait for.
+  of its month until the ship that it has to wait for. It's the same for any lot.
 - The typical levels and the three winters' books are those of plain runs. Only one plan meets all of
   these rules, so a survey's plan is a full run's.
 
@@ -221,11 +251,12 @@ each rank and count is exact. Most plans come from a survey, so most rest on the
 - A school has figures just if its latest reading is after `arrived`, and after last year's ship could
   have come. (For a ship that's due in the year 0, only that a reading on or before `arrived` gets none.)
 - Risk, Warn below, Deliver, By and the risk with the delivery are exactly those of plain runs, as
-  defined above. A school is warned just when its Risk is above `--warn-risk`.
-- A delivery fits the free space. If it comes by the morning of its date, no more of the simulated
-  winters run short than the check states.
-- Lowering either tolerance never makes a delivery smaller, for the same records, date, seed and number
-  of winters.
+  defined above. A school is warned just when its Risk is above `--warn-risk`. The lot changes neither
+  Risk, Warn below nor who is warned.
+- A delivery is a whole number of lots, and fits the free space. If it comes by the morning of its date,
+  no more of the simulated winters run short than the check states.
+- Lowering either tolerance never makes a delivery smaller, for the same records, date, lot, seed and
+  number of winters.
 - No simulated ship comes before DATE, before it's due, or more than `max_days_late` after that.
 - With `arrived` blank and the ship not overdue, Risk is a full run's risk before the ship, for the same
   school and fit. That an order and a check read the same school from the files is only tested.
@@ -245,8 +276,8 @@ each rank and count is exact. Most plans come from a survey, so most rest on the
   its readings missed.
 - That each fit is given all of the right rows, and that each climate and ship is filed under the
   right community. A school's page is compared with the one that it gets alone.
-- Turning the files into rows, skipping the empty ones, and turning the plans into text. The quick
-  reader for simple CSV is compared with the library's.
+- Turning the files into rows, skipping the empty ones, and turning the plans into text, with their
+  total and `AT RISK` lines. The quick reader for simple CSV is compared with the library's.
 - That a school has just the cautions that its records call for, and that the opening table agrees
   with its page.
 - Reading `arrived`, and that orders ignore it. A check's mistakes, its flags and `AT RISK` lines, the
