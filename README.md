@@ -207,70 +207,70 @@ are near, and 1.6 s if they're a year away. Each core needs about 45 MB for each
 
 ## What's proved, and what's tested
 
-src/plain_run.stet says what a plain run burns, one winter and one day at a time. src/rules.stet says
-what a plan has to be, in terms of those runs. The proofs reach from the rows that were read to the
-plans that the report is written from. src/check_rules.stet does the same for a check.
+A *plain run* simulates one winter, a day at a time (src/plain_run.stet). A school's *plan* is its
+order, risks, books and monthly levels. src/rules.stet says what a plan has to be, in terms of plain
+runs, and src/check_rules.stet does the same for a check.
+
+The proofs start from the rows that were read, and end at the figures that the report is given. They're
+about the simulated winters. That those are like real ones is only tested, on a made-up Arctic.
 
 **Proved of every plan:**
 
-- An order never exceeds the tank's free space. That tank has the size that the school is listed
-  with, and the level of the latest of its readings.
+- An order never exceeds the tank's free space, by the school's listed tank size and its latest reading.
 - That reading is after the last day that last year's ship could have come, and not after this
-  year's is due. (For a ship that's due in the year 0, the first half is only tested.)
-- The report is given one plan for each school, in the school's own place, whichever way it was made.
-- A school's winters use its own thermostat and timetable, the fit that the report is given, and the
-  climate and ship that are filed under its community's name.
-- The SIMD lanes of a full run burn exactly the liters that a plain run does, as do those that a
-  survey runs in full.
-- A winter's fuel balances in whole liters. A plain run's books are those of a tank that's drawn on
-  day by day. No day makes fuel, and nothing spills.
-- Every month that begins after the reading, and before next year's ship is due, has a warning level.
+  year's is due.
+- Each school gets one plan. Its winters use its own thermostat and timetable, the fit that's shown, and
+  its community's climate and ship.
+- A winter that's run in full, in a SIMD lane, burns exactly the liters that a plain run does.
+- A winter's fuel balances in whole liters, as if the tank were drawn on day by day. No day makes
+  fuel, and nothing spills.
 - A risk's percentage is rounded up.
-- Laying out a school's days for a survey (`Course.new`) can't panic, whatever the records say.
+- One step of a survey, laying out a school's days, can't crash, whatever the records say.
 
-**Proved of a full run, and of a survey whose estimates are all within their errors:**
+**Proved of a full run, and of a survey if its estimates hold.** Most plans come from a survey, and
+it's only tested that its estimates hold, which means that each is within its error.
 
 - A lower tolerance never gives a smaller order, for the same records, lot, seed and number of winters.
   That holds even if one order came from a survey and the other from a full run.
-- An order is a whole number of lots. It meets the tolerance in the simulated winters unless another
-  lot wouldn't fit, and one lot less wouldn't meet it.
-- The risks are the exact counts for the order that's placed, and every simulated winter that needs
-  emergency fuel is counted in one or both.
-- A warning level is the lowest that lasts in all but the tolerated share of winters, from the first
-  of its month until the ship that it has to wait for. It's the same for any lot.
-- The typical levels and the three winters' books are those of plain runs. Only one plan meets all of
-  these rules, so a survey's plan is a full run's.
-
-For a survey, that covers all that comes after an estimate: no winter is lost or counted twice, and
-each rank and count is exact. Most plans come from a survey, so most rest on the next line.
+- An order is a whole number of lots. It keeps the risk after the ship within the tolerance, unless
+  another lot wouldn't fit. One lot less wouldn't be enough.
+- The risks are exact counts of winters, for the order that's placed. Every winter that needs emergency
+  fuel is counted before the ship, after it, or both.
+- Every month that begins after the reading, and before next year's ship is due, has a warning level.
+- A warning level is the lowest that lasts until the ship, in all but the `--warn-risk` share of
+  winters. From the day that this year's ship is due, that means next year's. The lot doesn't change it.
+- The typical levels and the three winters' books are those of plain runs.
+- A survey gives the same plan as a full run.
 
 **Proved of every check:**
 
-- The report is given one check for each school, from its own tank, thermostat and timetable, the fit
-  that's shown, and its community's climate and ship.
-- A school has figures just if its latest reading is after `arrived`, and after last year's ship could
-  have come. (For a ship that's due in the year 0, only that a reading on or before `arrived` gets none.)
-- Risk, Warn below, Deliver, By and the risk with the delivery are exactly those of plain runs, as
-  defined above. A school is warned just when its Risk is above `--warn-risk`. The lot changes neither
-  Risk, Warn below nor who is warned.
-- A delivery is a whole number of lots, and fits the free space. If it comes by the morning of its date,
-  no more of the simulated winters run short than the check states.
+- Each school gets one check, from its own tank, thermostat and timetable, the fit that's shown, and its
+  community's climate and ship.
+- A school gets figures if its latest reading is after `arrived`, and after last year's ship could have
+  come. Otherwise it gets none.
+- Risk and Warn below are exactly what plain runs give, as defined above. So are a delivery, its By date
+  and the risk with it. A school with nothing to deliver has no By date, even if it's warned.
+- A school is warned if its Risk is above `--warn-risk`, and not otherwise. The lot doesn't change Risk,
+  Warn below or who is warned.
+- A delivery is a whole number of lots, and fits the free space at the reading. If it comes by the
+  morning of its date, no more winters run short than the check states.
 - Lowering either tolerance never makes a delivery smaller, for the same records, date, lot, seed and
   number of winters.
-- No simulated ship comes before DATE, before it's due, or more than `max_days_late` after that.
+- No simulated ship comes before DATE, before it's due, or more than `max_days_late` after it's due.
 - With `arrived` blank and the ship not overdue, Risk is a full run's risk before the ship, for the same
   school and fit. That an order and a check read the same school from the files is only tested.
 
 **Only tested:**
 
-- **That an estimate is within its error.** The bound is worked out by hand, in src/course.stet and
+- **That a survey's estimates hold.** Their error is worked out by hand, in src/course.stet and
   `Sieve.accuracies`, and the estimates in src/draws.stet, src/town.stet, `Sieve.new` and
   `Sieve.hand_over`. test/estimates.stet checks each estimate of 512 winters, for over 1,000 schools
   that are chosen to strain the bound. src/quick_plan.tests and test/same_plans.stet compare whole
   plans with a full run's.
 - That a survey plans ordinary schools itself. One that always gave up would only be slow.
-- Each winter's luck, which the lanes and the plain run share: its weather, its thirst and how likely
-  a ship is to be late, including the proportions of an overdue ship's delays.
+- What the lanes and the plain run share, where a slip would change both: each day's open hours and
+  normal temperature, each winter's weather and thirst, and how likely each of a ship's delays is, even
+  if it's overdue.
 - The fits find the true numbers of a made-up Arctic, and an order is as safe as stated in its new
   years. They also match plain versions to the last bit. A fit's error allows for the seasons that
   its readings missed.
@@ -282,7 +282,9 @@ each rank and count is exact. Most plans come from a survey, so most rest on the
   with its page.
 - Reading `arrived`, and that orders ignore it. A check's mistakes, its flags and `AT RISK` lines, the
   order of its schools, and its text.
-- That a run ends without a panic. The proofs above are about the runs that give a plan or a check.
+- The rules about last year's ship, if this year's is due in the year 0.
+- That sound records aren't refused, and that a run doesn't crash. The proofs above are about the runs
+  that give a plan or a check.
 
 **Checked as it runs:** the range of each number in the files, and that no winter burns more than 16
 million liters, near where a lane would stop counting whole liters. A survey checks the estimates of
