@@ -622,3 +622,43 @@ test "a delivery leaves off a lot that wouldn't fit, even its only one" with sce
     )
   })
 }
+
+const thirstier_report: [u8] = embed "../test/thirstier.txt"
+const thirstier_check: [u8] = embed "../test/check_thirstier.txt"
+
+// Its rows in readings.csv, if it burned each of these amounts in turn, and had them made up.
+fn rows_of_burns(school: Steady, days_apart: Int, burns: [Int]) -> Text {
+  first_day = date(school.read_on).day_number() - days_apart * burns.size
+  rows = List.filled_by(burns.size + 1, at => {
+    day = Date.from_day_number(first_day + days_apart * at)
+    "{school.name},{day},{school.levels[3]},{if at == 0 { 0 } else { burns[at - 1] }}\n"
+  })
+
+  rows.join("")
+}
+
+// Each now burns 12,200 L between readings. That's just over 5% above Skua's mean, and just under
+// 5% above Gull's.
+test "a school that has grown thirstier is ordered for by its recent readings" with scenarios {
+  used_to_burn = [("Tern", 9760), ("Skua", 11_407), ("Gull", 11_468), ("Loon", 14_640)]
+  schools =
+    used_to_burn.map(((name, _)) => Steady { name, read_on: "2027-08-01", levels: [10_000; 4] })
+  rows = List.filled_by(schools.size, at => {
+    rows_of_burns(schools[at], 122, List.filled(9, used_to_burn[at].1) + List.filled(3, 12_200))
+  })
+
+  with_board(() => {
+    write_steady(schools, awaited_in_august, 3650)
+    write_rows(:readings, rows.join(""))
+    expect_output("", thirstier_report)
+  })
+}
+
+test "a check goes by recent readings too, and yearly ones take three years" with scenarios {
+  tern = Steady { name: "Tern", read_on: "2028-01-15", levels: [20_000; 4] }
+  with_board(() => {
+    write_steady([tern], arrived_in_august, 2200)
+    write_rows(:readings, rows_of_burns(tern, 365, List.filled(3, 25_550) + List.filled(3, 36_500)))
+    expect_output("--check 2028-01-15", thirstier_check)
+  })
+}
