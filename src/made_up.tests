@@ -92,6 +92,15 @@ pub fn with_extra_load(taken: [Reading], daily_liters: Int) -> List<Reading> {
   })
 }
 
+// The same readings, if it had burned only this percentage as much until `changed_on`.
+pub fn with_old_thirst(taken: [Reading], percent: Int, changed_on: Int) -> List<Reading> {
+  List.filled_by(taken.size, at => {
+    burned = if at == 0 { 0 } else { heating.burned_between(taken[at - 1], taken[at]) }
+    scaled = if taken[at].day <= changed_on { burned * percent / 100 } else { burned }
+    Reading { ..taken[at], level: 40_000, delivered: i32(scaled) }
+  })
+}
+
 pub fn ship() -> Ship {
   Ship { due: date("2027-09-10"), late_percent: 30, max_days_late: 40 }
 }

@@ -1,4 +1,6 @@
 import random
+import ./check
+import ./heating { Heating }
 import ./made_up { date }
 import ./plain
 
@@ -110,4 +112,33 @@ test "readings from the depth of one winter don't hide the risk of a year's hot 
   least = make(Site.new(all_year), Settings { ..few_winters, tolerance: 5, winters: 200 })
   made = make(Site.new(one_winter), Settings { ..few_winters, tolerance: 1, winters: 200 })
   expect made.order.liters >= least.order.liters
+}
+
+const eight_years = made_up.weather("2019-07-01", "2027-06-30", seed: 2)
+
+// What this burns in a year of normal weather, as a share of what the made-up building does.
+fn share_of_true_burn(fitted: Heating, local: Climate) -> F64 {
+  var liters = 0.0, true_liters = 0.0
+  for day in date("2026-01-01").through(date("2026-12-31")) {
+    burned = made_up.liters_burned(day, local.normal(day).mean)
+    liters += fitted.base_load + fitted.heat_loss * (burned - 25.0) / 9.0
+    true_liters += burned
+  }
+
+  liters / true_liters
+}
+
+test "whatever a school used to burn, no report's winters miss more than a 5% rise" (seed: Int) {
+  var rng = random.new(seed)
+  taken = made_up.readings(eight_years, days_apart: rng.between(1, 120))
+  changed_on = taken[taken.size - 1].day - rng.between(480, 2500)
+  readings = made_up.with_old_thirst(taken, rng.between(40, 130), changed_on)
+  tank = Tank { capacity: 200_000, level: 40_000 }
+  school = School { ..made_up.school(eight_years, tank), readings }
+  checked = check.make(school, school.read_on, Settings { ..few_winters, winters: 1 }).found
+    else panic("its reading is fresh")
+  for demand in [Site.new(school).ahead.demand, checked.ahead.demand] {
+    share = share_of_true_burn(demand.heating, school.community.climate)
+    expect share * 1.05 > 0.999  // A reading is only exact to a liter.
+  }
 }
