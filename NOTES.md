@@ -23,6 +23,7 @@
 17. Every stated risk, typical level and winter's books are for the amount that's printed.
 18. Warning levels, and which schools are warned, don't depend on the lot.
 19. Without `--lot`, both reports are those for lots of 1 L, and take no longer for the option.
+20. A school that's cautioned for burning more than it used to has exactly the figures that its recent readings alone would give.
 
 ## Other rules
 - One mistake in the records stops the whole run, and no orders or checks are printed.
@@ -32,7 +33,7 @@
 - Staff should warn when the chance of running short passes a second tolerance, which is higher by default.
 - For an order, a latest reading from after the ship is due is a mistake in the records. For a check, one from after the day of the check is. The line that's named is the school's latest reading.
 - The liters that an `AT RISK` line says are lacking are those by which the whole lots that would meet the tolerance pass the free space.
-- A school whose readings can't be fitted stops a check, even if its reading is stale.
+- A school whose readings can't be fitted stops a check, even if its reading is stale. It stops either report even if its recent readings alone could be fitted.
 - Only `arrived` says that the ship has come, since a delivery in the readings may have been flown in.
 - A check refuses a wrong `arrived` even in a community that has no school. A school that's flagged `READ THE TANK` still counts as awaiting its ship.
 - `arrived` may be before `due`, or more than `max_days_late` after it.

@@ -48,14 +48,24 @@ Then each school has a page:
 An order is the least that keeps the risk after the ship within the tolerance, or the tank's free
 space if that's less. With `--lot`, it's in whole lots. No order can change the risk before the ship.
 
-A school whose figures are rough is marked `CAUTION`, and its page says why. A caution changes no
-figure or exit code. example/ has four years of weather, so its schools all get the first of these.
+A school whose figures are rough is marked `CAUTION`, and its page says why. A caution changes no exit
+code, and only the last goes with a change of figures. example/ has four years of weather, so its
+schools all get the first of these.
 
 | Caution | When it applies |
 |-|-|
 | Under 10 years of weather | Its community has a temperature for fewer than 3,650 days. Blank and missing days don't count. |
 | Under a year of readings | Its Fit line shows fewer than 365 days of readings. Days that lack weather don't count. |
 | The fit is poor | Its Fit line shows an error of 10.0% or more. |
+| It burns more than it used to | Only its recent readings are used, from the date that's given. |
+
+A school's *recent readings* are the fewest of its latest ones that can be fitted from 365 days or
+more. If their fit burns at least 5% more in a year of normal weather than the fit of all its readings,
+both reports use them alone. Older readings are still checked for mistakes.
+
+**A smaller rise is missed. So is a change that the readings don't show yet,** such as a new thermostat
+setting or timetable. The files' settings are taken to have held in the past too, so changing one hardly
+changes the order. Allow for such a change yourself.
 
 | Option | Default | |
 |-|-|-|
@@ -169,8 +179,8 @@ latest reading can't be seen, so read the tank again after any other delivery.
 - A building burns a base load, plus its heat loss for each degree-day below the thermostat. The
   fit's error makes some winters thirstier than others. Wind and sun aren't modeled. Readings from
   just one season can leave a large error, and so a large order.
-- The fit doesn't allow for a building's thirst changing from year to year. If whole years differ by
-  5%, a stated 1% is really about 2%.
+- Beyond a rise that its recent readings show, the fit doesn't allow for a building's thirst changing
+  from year to year. If whole years differ by 5%, a stated 1% can really be about 2%.
 - A day's temperature is the season's normal, plus a spell that fades over days, plus an offset for
   the whole year. All three come from the community's record.
 - An order's winter runs from the latest reading until next year's ship. Either ship may be late.

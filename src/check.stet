@@ -16,9 +16,9 @@ pub data Finding { tank: Tank, fit: Fit, days_of_weather: Size, ahead: Wait, fig
 pub fn make(school: School, check_on: Date, settings: Settings) -> Check {
   claim if succeeds { check_rules.is_check_of(result, school, check_on, settings) }
 
-  // Its fit is the one for all of the school's own records.
+  // Its fit is made from the school's own records.
   claim if succeeds and result.found is some(own) {
-    heating.fit(
+    heating.current_fit(
       school.building, school.readings, school.community.weather, school.community.climate,
     ) returned (own.fit)
   }
@@ -26,8 +26,7 @@ pub fn make(school: School, check_on: Date, settings: Settings) -> Check {
   (place, read_on, tank) = (school.community, school.read_on, school.tank)
 
   // Readings that can't be fitted are a mistake, however old they are.
-  // allow(slow-guard): the order of the readings is checked once for each school.
-  fit = heating.fit(school.building, school.readings, place.weather, place.climate)
+  fit = heating.current_fit(school.building, school.readings, place.weather, place.climate)
   if is_stale(read_on, place.ship) { return Check { name: school.name, read_on, found: none } }
 
   ahead = Wait.new(read_on, check_on, place.ship, school.building, fit.heating, place.climate)

@@ -75,7 +75,7 @@ fn page(name: Str, found: Finding, settings: Settings) -> Text {
   rows.push(["Warn below", "{liters(figures.warn_below)} L"])
   rows.push(["Risk", risks(figures)])
   for alert in alerts(figures, tank, settings) { rows.push(["AT RISK", alert]) }
-  for caution in report.cautions(fit, days_of_weather) { rows.push(["CAUTION", caution.message]) }
+  for caution in report.cautions(fit, days_of_weather) { rows.push(["CAUTION", caution.message()]) }
   unicode.format_table(rows, [])
 }
 

@@ -26,8 +26,14 @@ pub data Heating {
   error: F64,      // the standard error of a year's burn, as a share of it
 } where not (heat_loss < 0.0 or base_load < 0.0)
 
-// `days_skipped` lie between readings, but had too little weather to be used.
-pub data Fit { heating: Heating, days_used: Int, days_skipped: Int }
+fn Heating.daily_liters(self, daily_cold: F64) -> F64 { @base_load + @heat_loss * daily_cold }
+
+pub data Fit {
+  heating: Heating,
+  days_used: Int,
+  days_skipped: Int,          // they lie between readings, but had too little weather to be used
+  recent_from: Date? = none,  // the first reading that's used, if the older ones burned too little
+}
 
 pub table Unfit    | message: Str {
   too_few_readings | "it needs four readings at least four weeks apart, with the weather between them"
@@ -45,6 +51,12 @@ const max_percent_missing = 10
 
 // The base load can only be told from heat loss if the periods differ by about this many degrees.
 const min_seasonal_spread = 3.0
+
+// A school's recent readings are the fewest of its latest that can be fitted from this many days.
+const min_recent_days = 365
+
+// They're used alone if they burn 5% more. Rounding mustn't hide a rise of exactly that.
+const min_rise = 1.05 - 1e-9
 
 pub fn Building.open_share(self, date: Date) -> F64 {
   F64(timetable.open_hours(@sessions, date)) / 24.0
@@ -80,6 +92,10 @@ fn Period.add(edit self, other: Period) {
 fn Period.daily_cold(self) -> F64 { @degree_days / F64(@days) }
 fn Period.daily_liters(self) -> F64 { F64(@liters) / F64(@days) }
 
+inline fn lacks_weather(days: Int, days_known: Int) -> Bool {
+  (days - days_known) * 100 > days * max_percent_missing
+}
+
 // The periods that are long enough, the days that are left over after them, and the days skipped.
 data Periods { periods: List<Period>, pool: Period, days_skipped: Int }
 
@@ -99,7 +115,7 @@ simd fn periods_of(
     // Its weather runs from `next` for `known` days.
     if at == 1 { next = weather.partition_point(daily => daily.day < start) }
     known = weather[next..].first_items(days).count(daily => daily.day < end)
-    if (days - known) * 100 > days * max_percent_missing {
+    if lacks_weather(days, known) {
       days_skipped += days
       next += known
       continue
@@ -127,8 +143,73 @@ simd fn periods_of(
   Periods { periods, pool, days_skipped }
 }
 
+// The fit that both reports go by. It's that of all the readings, unless the school burns more than
+// it used to.
+pub fn current_fit(
+  building: Building,
+  readings: [Reading],
+  weather: [Daily],
+  local: Climate,
+) -> Fit {
+  // Either no reading is left out, or just those before the date that's given.
+  claim if succeeds {
+    match result.recent_from {
+      none => fit(building, readings, weather, local) returns whole and identical(result, whole)
+      some(day) => any first in 0..readings.size {
+        readings[first].date() == day
+          and fit(building, readings[first..], weather, local) returns recent
+          and identical(result, Fit { ..recent, recent_from: day })
+      }
+    }
+  }
+
+  // allow(slow-guard): the order of the readings is checked once for each school.
+  whole = fit(building, readings, weather, local)
+  (first, recent) = fit_recent(building, readings, weather, local) else return whole
+  cold = normal_daily_cold(building, local)
+  if recent.heating.daily_liters(cold) >= min_rise * whole.heating.daily_liters(cold) {
+    Fit { ..recent, recent_from: readings[first].date() }
+  } else {
+    whole
+  }
+}
+
+// Returns where the recent readings start, and their fit.
+fn fit_recent(
+  building: Building,
+  readings: [Reading],
+  weather: [Daily],
+  local: Climate,
+) -> (Size, Fit)? {
+  claim if result is some((first, recent)) {
+    first < readings.size
+      and fit(building, readings[first..], weather, local) returns own
+      and identical(recent, own)
+  }
+
+  // Trying a fit from every reading would be slow after years with no weather, or with a stuck
+  // gauge. So it's only tried once there are enough days, and some fuel was burned in them.
+  var days_used = 0, has_burned = false
+  for first in reverse 0..readings.size - 1 {
+    (earlier, later) = (readings[first], readings[first + 1])
+    days = Int(later.day) - earlier.day
+    known = weather.partition_point(daily => daily.day < later.day)
+      - weather.partition_point(daily => daily.day < earlier.day)
+    if lacks_weather(days, known) { continue }
+    days_used += days
+    has_burned = has_burned or burned_between(earlier, later) > 0
+    if days_used < min_recent_days or not has_burned { continue }
+
+    // allow(slow-guard): checking the order of the readings takes less than fitting them.
+    recent = fit(building, readings[first..], weather, local) catch Unfit(_) { continue }
+    return (first, recent)
+  }
+
+  none
+}
+
 // The weather has to be in order too.
-pub fn fit(building: Building, readings: [Reading], weather: [Daily], local: Climate) -> Fit {
+fn fit(building: Building, readings: [Reading], weather: [Daily], local: Climate) -> Fit {
   require every at in 1..readings.size { readings[at - 1].day < readings[at].day }
 
   found = periods_of(building, readings, weather, local)

@@ -178,3 +178,75 @@ test "the periods are the plain ones to the last bit, whatever is missing" (seed
   expect periods_of(building, readings, made_up.record(weather), local)
     == plain_periods(building, readings, weather, local)
 }
+
+// The plain way, which tries the latest readings in every number.
+fn plain_recent(readings: [Reading], weather: [Daily]) -> (Size, Fit)? {
+  for first in reverse 0..readings.size {
+    found = fit(made_up.building(), readings[first..], weather, its_climate) catch _ { continue }
+    if found.days_used >= 365 { return (first, found) }
+  }
+
+  none
+}
+
+// Any stretch of its weather may be missing, and its gauge may have stuck.
+fn any_records(seed: Int) -> (List<Reading>, List<Daily>) {
+  var rng = random.new(seed)
+  (changed_on, stuck_on) = (rng.between(19_500, 21_000), rng.between(20_000, 22_500))
+  taken = made_up.readings(on_record, days_apart: rng.between(5, 200), gauge_spread: 100.0)
+  readings = made_up.with_old_thirst(taken, rng.between(50, 110), changed_on).map(reading => {
+    if reading.day > stuck_on { Reading { ..reading, delivered: 0 } } else { reading }
+  })
+
+  (gap, gap_days) = (rng.between(19_500, 21_500), rng.below(600))
+  (
+    readings,
+    its_weather.filter(daily => not (gap <= daily.day < gap + gap_days) and rng.chance(0.95)),
+  )
+}
+
+test "recent readings are the fewest that can be fitted from 365 days" (seed: Int) {
+  (readings, weather) = any_records(seed)
+  expect fit_recent(made_up.building(), readings, weather, its_climate)
+    == plain_recent(readings, weather)
+}
+
+test "a thirstier school has the fit that its recent readings alone would get" (seed: Int) {
+  (readings, weather) = any_records(seed)
+  found = current_fit(made_up.building(), readings, weather, its_climate) catch _ { return }
+  since = found.recent_from else return
+  recent = readings.filter(reading => reading.date() >= since)
+  expect current_fit(made_up.building(), recent, weather, its_climate)
+    == Fit { ..found, recent_from: none }
+}
+
+// It's -20 outside, and each reading is `days_apart` after the one before.
+fn fit_of_burns(days_apart: Int, burns: [Int]) -> Fit {
+  readings = List.filled_by(burns.size + 1, at => Reading {
+    day: i32(20_000 + days_apart * at),
+    level: 500,
+    delivered: i32(if at == 0 { 0 } else { burns[at - 1] }),
+  })
+
+  weather = List.filled_by(2000, at => Daily.on(Date.from_day_number(20_000 + at), -20.0))
+  current_fit(
+    Building { ..made_up.building(), night_celsius: 21.0 },
+    readings,
+    weather,
+    its_climate,
+  )
+}
+
+test "a rise of exactly 5% over 365 days counts, and a liter less doesn't" {
+  unit = each(60..90)
+  before = List.filled(5, 95 * unit)
+  expect fit_of_burns(73, before + List.filled(5, 105 * unit)).recent_from
+    == Date.from_day_number(20_365)
+  expect fit_of_burns(73, before + List.filled(4, 105 * unit) + [105 * unit - 1])
+    is Fit { recent_from: none, days_used: 730, .. }
+}
+
+test "364 days aren't enough to be recent readings" {
+  expect fit_of_burns(91, List.filled(8, 5000) + List.filled(4, 9000)).days_used == 455
+  expect fit_of_burns(91, [1000, 9000, 9000, 9000]) is Fit { recent_from: none, days_used: 364, .. }
+}

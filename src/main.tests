@@ -662,3 +662,26 @@ test "a check goes by recent readings too, and yearly ones take three years" wit
     expect_output("--check 2028-01-15", thirstier_check)
   })
 }
+
+test "a thirstier school's report is that of its recent readings, but for a caution"
+    with scenarios {
+  tern = Steady { name: "Tern", read_on: "2027-08-01", levels: [2000; 4] }
+  command = "board --winters 1000 {each("", "--check 2027-08-10")}"
+  rough_year = [12_200, 18_000, 6400]
+  with_board(() => {
+    write_steady([tern], awaited_in_august, 1500)
+    write_rows(:readings, rows_of_burns(tern, 122, rough_year))
+    alone = run_command(command).stdout.lines().map(line => "{line}")
+    write_rows(:readings, rows_of_burns(tern, 122, List.filled(9, 9760) + rough_year))
+    lines = run_command(command).stdout.lines().map(line => "{line}")
+    at = lines.find_last_where(line => line.starts_with("CAUTION")) else panic("it has some")
+    expect lines[at].ends_with(
+      " it burns more than it used to, so readings before 2026-07-31 aren't used"
+    )
+    expect lines[at - 1].ends_with(" the fit is poor, so check the readings before ordering")
+    expect lines[..at] + lines[at + 1..] == alone
+
+    write_file("board/readings.csv", read_back(:readings) + "Tern,2020-01-01,80001,\n")
+    expect_refusal(command, 1, "readings.csv: line 15: the tank only holds 80000 liters")
+  })
+}

@@ -66,17 +66,16 @@ pub fn Site.new(school: School) -> Site {
   proved require is_current(school)
   claim if succeeds { is_site_of(result, school) and simulates(result, school) }
 
-  // Its fit is the one for all of the school's own records.
+  // Its fit is made from the school's own records.
   claim if succeeds {
-    heating.fit(
+    heating.current_fit(
       school.building, school.readings, school.community.weather, school.community.climate,
     ) returned (result.fit)
   }
 
   place = school.community
 
-  // allow(slow-guard): the order of the readings is checked once for each school.
-  fit = heating.fit(school.building, school.readings, place.weather, place.climate)
+  fit = heating.current_fit(school.building, school.readings, place.weather, place.climate)
   ahead = Outlook.new(school.read_on, place.ship, school.building, fit.heating, place.climate)
   Site { name: school.name, tank: school.tank, fit, days_of_weather: place.weather.size, ahead }
 }

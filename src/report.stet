@@ -79,10 +79,16 @@ pub fn lack_of_room(wanted: Liters, tank: Tank, settings: Settings) -> Text {
   "a {percent(settings.tolerance)} risk takes {more.with_commas()} L more than the free space"
 }
 
-pub table Caution | message: Str {
-  little_weather  | "under 10 years of weather, so the true risk may be well above the stated one"
-  few_readings    | "under a year of readings, so the true risk may be well above the stated one"
-  poor_fit        | "the fit is poor, so check the readings before ordering"
+pub type Caution = little_weather | few_readings | poor_fit | thirstier(Date)
+
+pub fn Caution.message(self) -> Text {
+  match self {
+    :little_weather =>
+      "under 10 years of weather, so the true risk may be well above the stated one"
+    :few_readings => "under a year of readings, so the true risk may be well above the stated one"
+    :poor_fit => "the fit is poor, so check the readings before ordering"
+    :thirstier(since) => "it burns more than it used to, so readings before {since} aren't used"
+  }
 }
 
 const enough_days_of_weather = 3650
@@ -91,11 +97,12 @@ const poor_error_percent = 10.0
 
 // Says why a school's figures may be rougher than they look.
 pub fn cautions(fit: Fit, days_of_weather: Size) -> List<Caution> {
-  Caution.all.filter(caution => match caution {
-    :little_weather => days_of_weather < enough_days_of_weather
-    :few_readings => fit.days_used < enough_days_of_readings
-    :poor_fit => is_poor(fit)
-  })
+  var found = List<Caution>()
+  if days_of_weather < enough_days_of_weather { found.push(:little_weather) }
+  if fit.days_used < enough_days_of_readings { found.push(:few_readings) }
+  if is_poor(fit) { found.push(:poor_fit) }
+  if fit.recent_from is some(since) { found.push(:thirstier(since)) }
+  found
 }
 
 // It goes by the error as it's printed, so that 9.96% counts as 10.0%.
@@ -123,7 +130,7 @@ fn facts(site: Site, made: Plan, settings: Settings) -> Text {
     "{stated(placed.risk_before_ship)} before the ship, {stated(placed.risk_after_ship)} after",
   ])
   for alert in alerts(placed, site.tank, settings) { rows.push(["AT RISK", alert]) }
-  for caution in cautions(fit, site.days_of_weather) { rows.push(["CAUTION", caution.message]) }
+  for caution in cautions(fit, site.days_of_weather) { rows.push(["CAUTION", caution.message()]) }
   unicode.format_table(rows, [])
 }
 
