@@ -685,3 +685,17 @@ test "a thirstier school's report is that of its recent readings, but for a caut
     expect_refusal(command, 1, "readings.csv: line 15: the tank only holds 80000 liters")
   })
 }
+
+const empty_tank_check: [u8] = embed "../test/check_empty_tank.txt"
+
+// Auk's reading would be stale if last year's ship were given the extra week too.
+test "an empty tank is warned of on the last day that the board gave its ship" with scenarios {
+  schools = [
+    Steady { name: "Auk", read_on: "2026-08-31", levels: [76_600, 64_400, 52_200, 40_000] },
+    Steady { name: "Tern", read_on: "2027-08-30", levels: [36_600, 24_400, 12_200, 0] },
+  ]
+  with_board(() => {
+    write_steady(schools, "Cape,2027-08-25,0,5,")
+    expect_output("--check 2027-08-30", empty_tank_check)
+  })
+}

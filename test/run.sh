@@ -102,6 +102,12 @@ AT RISK     the tank may be dry already
 CAUTION     under 10 years of weather, so the true risk may be well above the stated one
 END
 
+# An empty tank is at risk even on the last day that the board gave its ship.
+cp -R "$example" empty
+echo 'Aurora School,2027-09-29,0,' >> empty/readings.csv
+expect_exit 0 "$PROGRAM" empty --check 2027-09-29
+grep -q '^Aurora School .* 76.88%  *1,444  2027-09-29  WARN' out || { cat out; exit 1; }
+
 # Until a ship is overdue, a check's risks are those before the ship, which a survey found.
 expect_exit 0 "$PROGRAM" "$example" --check 2027-08-25
 sed -n 's/^Risk  *\(.*\) as it is.*/\1/p' out > checked
