@@ -17,6 +17,11 @@ pub type Wait {
 } where check_day <= demand.days.size and demand.days.size == due_day + ship.max_days_late
   claim @due_day == days_from(@read_on, @due) and @due_day < i32.max_value() - 364
 
+  // An overdue ship may take another week, up to 364 days late.
+  claim if @check_day > @due_day {
+    @due_day + @ship.max_days_late >= min(@check_day + 7, @due_day + 364)
+  }
+
 pub fn Wait.new(
   start: Date,
   check_on: Date,

@@ -1,4 +1,5 @@
 import ./made_up { date, true_outlook, true_wait }
+import ./outlook { DaysLate }
 import ./risk { Percent }
 
 test "schools await this year's ship until it has arrived, and then next year's" {
@@ -43,4 +44,20 @@ test "a wait can end on the calendar's last days" {
   today = date("9999-12-30")
   ahead = true_wait(date(each("9997-01-01", "9999-12-30")), today, ship)
   expect ahead.luck(1, 0).ship_day == ahead.check_day
+}
+
+test "however overdue a ship is, some winters wait another week for it" (
+  max_days_late: DaysLate,
+  late_percent: Percent,
+  days_to_spare: u8,
+) {
+  days_overdue = max_days_late - each(0, 6, Int(days_to_spare))
+  if days_overdue < 1 { return }
+  arrived = each<Date?>(none, date("2027-09-12"))
+  ship = Ship { due: date("2027-09-10"), late_percent, max_days_late, arrived }
+  today = ship.awaited_due().plus_days(days_overdue) else panic("it's in range")
+  ahead = true_wait(today, today, ship)
+  delays = List.filled_by(500, winter => ahead.luck(1, winter).ship_day - ahead.due_day)
+  expect delays.any(delay => delay >= min(days_overdue + 7, 364))
+  expect delays.all(delay => days_overdue <= delay <= 364)
 }
