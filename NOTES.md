@@ -24,6 +24,7 @@
 18. Warning levels, and which schools are warned, don't depend on the lot.
 19. Without `--lot`, both reports are those for lots of 1 L, and take no longer for the option.
 20. A school that's cautioned for burning more than it used to has exactly the figures that its recent readings alone would give.
+21. A check allows for an overdue ship taking another week, up to 364 days late.
 
 ## Other rules
 - One mistake in the records stops the whole run, and no orders or checks are printed.

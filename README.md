@@ -129,6 +129,11 @@ Schools await this year's ship, or next year's once ships.csv says that this yea
 DATE is after the awaited ship is due, it's `OVERDUE`. It then comes on DATE or later, and the delays
 that are still possible keep their usual proportions, whatever `late_percent` is.
 
+An overdue ship may take at least another week. Its schools get the figures that they would if
+`max_days_late` were the days overdue plus 7 (364 at most), where that's more than the board gave.
+**The week is a guess,** so raise `max_days_late` if you know that the ship may take longer. The board's
+own figure still decides which readings are stale, and what's refused.
+
 **Fill in `arrived` as soon as the ship comes.** Until then a check looks no further than that ship,
 and so says nothing of the winter after it. A delivery in the readings doesn't count as the ship, since
 it may have been flown in.
@@ -266,7 +271,9 @@ it's only tested that its estimates hold, which means that each is within its er
   morning of its date, no more winters run short than the check states.
 - Lowering either tolerance never makes a delivery smaller, for the same records, date, lot, seed and
   number of winters.
-- No simulated ship comes before DATE, before it's due, or more than `max_days_late` after it's due.
+- No simulated ship comes before DATE, or before it's due. The latest that it may come is
+  `max_days_late` after it's due. If it's overdue, that's a week after DATE where that's later, up to 364
+  days late. That some winters do wait so long is only tested.
 - With `arrived` blank and the ship not overdue, Risk is a full run's risk before the ship, for the same
   school and fit. That an order and a check read the same school from the files is only tested.
 

@@ -23,16 +23,16 @@ test "until the ship is overdue, a check has an order's winters" (seed: Int, win
 }
 
 test "an overdue ship's delays keep their usual proportions, however often it's late" {
-  ship = Ship { due: date("2027-09-10"), late_percent: each<Percent>(0, 30, 100), max_days_late: 5 }
-  days_overdue = each(1, 3, 5)
+  ship = Ship { due: date("2027-09-10"), late_percent: each<Percent>(0, 30, 100), max_days_late: 9 }
+  (days_overdue, latest) = each((1, 9), (2, 9), (3, 10), (9, 16))
   today = ship.due.plus_days(days_overdue) else panic("it's in 2027")
   ahead = true_wait(each(date("2027-09-01"), today), today, ship)
   delays = List.filled_by(4000, winter => ahead.luck(1, winter).ship_day - ahead.due_day)
-  expect delays.all(delay => days_overdue <= delay <= 5)
+  expect delays.all(delay => days_overdue <= delay <= latest)
 
-  // Of 25 late ships, this many are usually late by each number of days.
-  usual = [0, 9, 7, 5, 3, 1]
-  for days in days_overdue..=5 {
+  // The odds of each delay are usually 1 for the longest, and then 3, 5 and so on.
+  usual = List.filled_by(latest + 1, days => 2 * (latest - days) + 1)
+  for days in days_overdue..=latest {
     expected = 4000 * usual[days] / usual[days_overdue..].sum()
     expect (delays.count(delay => delay == days) - expected).abs() < 90
   }
@@ -60,4 +60,23 @@ test "however overdue a ship is, some winters wait another week for it" (
   delays = List.filled_by(500, winter => ahead.luck(1, winter).ship_day - ahead.due_day)
   expect delays.any(delay => delay >= min(days_overdue + 7, 364))
   expect delays.all(delay => days_overdue <= delay <= 364)
+}
+
+test "an overdue ship is awaited just as if the board had given it the week" {
+  (given, days_overdue, allowed) = each<(DaysLate, Int, DaysLate)>(
+    (3, -1, 3),
+    (3, 0, 3),
+    (3, 1, 8),
+    (35, 28, 35),
+    (35, 29, 36),
+    (35, 35, 42),
+    (360, 356, 363),
+    (360, 360, 364),
+  )
+  arrived = each<Date?>(none, date("2027-09-12"))
+  ship = Ship { ..made_up.ship(), max_days_late: given, arrived }
+  today = ship.awaited_due().plus_days(days_overdue) else panic("it's in range")
+  ahead = true_wait(date("2027-09-05"), today, ship)
+  expect ahead.ship.max_days_late == allowed
+  expect ahead == true_wait(date("2027-09-05"), today, Ship { ..ship, max_days_late: allowed })
 }
