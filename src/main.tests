@@ -699,3 +699,24 @@ test "an empty tank is warned of on the last day that the board gave its ship" w
     expect_output("--check 2027-08-30", empty_tank_check)
   })
 }
+
+test "a slip in the arrived heading stops a check, and no order" with scenarios {
+  tern = Steady { name: "Tern", read_on: "2027-09-15", levels: [44_400, 32_200, 20_000, 20_000] }
+  heading = each("Arrived", "arived")
+  with_board(() => {
+    write_steady([tern], arrived_in_august)
+    expect run_command("board --winters 1000 --check 2027-09-20").stdout
+      .contains("100.00% as it is")
+    write_file("board/ships.csv", read_back(:ships).replace("arrived", heading))
+    expect_refusal(
+      "board --winters 1000 --check 2027-09-20",
+      1,
+      "ships.csv: line 1: there are more than four columns and none is arrived, "
+        + "so add or correct that heading",
+    )
+
+    write_steady([before_the_ship("Tern", 10_400)], awaited_in_august)
+    write_file("board/ships.csv", read_back(:ships).replace("arrived", heading))
+    expect_output("", lots_of_one_report)
+  })
+}
