@@ -3,13 +3,15 @@ import ./made_up { date }
 
 const sample = made_up.files()
 
-fn with_sheet(sheet: Sheet, change: fn(Str) -> Text) -> Files {
+fn with_sheet(sheet: Sheet, change: fn(Str) -> Text) -> Files { changed(sample, sheet, change) }
+
+fn changed(files: Files, sheet: Sheet, change: fn(Str) -> Text) -> Files {
   match sheet {
-    :schools => Files { ..sample, schools: change(sample.schools) }
-    :timetables => Files { ..sample, timetables: change(sample.timetables) }
-    :readings => Files { ..sample, readings: change(sample.readings) }
-    :weather => Files { ..sample, weather: change(sample.weather) }
-    :ships => Files { ..sample, ships: change(sample.ships) }
+    :schools => Files { ..files, schools: change(files.schools) }
+    :timetables => Files { ..files, timetables: change(files.timetables) }
+    :readings => Files { ..files, readings: change(files.readings) }
+    :weather => Files { ..files, weather: change(files.weather) }
+    :ships => Files { ..files, ships: change(files.ships) }
   }
 }
 
@@ -328,4 +330,31 @@ test "a check takes any latest reading up to its own date" {
 
   stale = Files { ..sample, ships: sample.ships.replace("2027", "2028") }
   expect mistake_in(stale, date("2028-01-15")) == "none"
+}
+
+fn with_slip(heading: Str) -> Text {
+  at = sim.one_of([0, Sim.below(heading.size), heading.size - 1])
+  stray = sim.one_of([" ", "\t", "\n", "\u{c}", "\u{a0}", "_", "s"])
+  slipped = match Sim.below(6) {
+    0 => ""
+    1 => "{heading[..at]}{heading[at + 1..]}"
+    2 => "{heading[..at]}{heading[at..=at].upper_ascii()}{heading[at + 1..]}"
+    3 => "{heading[..at]}{stray}{heading[at..]}"
+    else => "{heading}{stray}"
+  }
+
+  "\"{slipped}\""
+}
+
+test "a slip in any heading of any file is refused by a check, or changes nothing" (_run: u8) {
+  (sound, today) = (with_arrivals("2027-09-12"), date("2027-09-20"))
+  files = changed(sound, each(Sheet.all), text => {
+    (header, some(rows)) = text.cut('\n') else panic("it has a header")
+    var headings = header.split(',').map(heading => "{heading}")
+    at = sim.one_of([Sim.below(headings.size), headings.size - 1])
+    headings[at] = with_slip(headings[at])
+    "{headings.join(",")}\n{rows}"
+  })
+
+  if mistake_in(files, today) == "none" { expect read(files, today) == read(sound, today) }
 }
