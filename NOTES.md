@@ -18,7 +18,7 @@
 12. A delivery fits the free space. If it comes by its date, no more winters run short than the check states.
 13. A lower tolerance of either kind never makes a delivery smaller.
 14. With `arrived` blank and the ship not overdue, a check's Risk is exactly the order report's risk before the ship.
-15. `arrived` changes no order, whatever it holds.
+15. `arrived` changes no order, whatever it holds and however it's headed.
 16. Every order and delivery is a whole number of lots, and a total is the sum of them.
 17. Every stated risk, typical level and winter's books are for the amount that's printed.
 18. Warning levels, and which schools are warned, don't depend on the lot.
@@ -36,6 +36,7 @@
 - The liters that an `AT RISK` line says are lacking are those by which the whole lots that would meet the tolerance pass the free space.
 - A school whose readings can't be fitted stops a check, even if its reading is stale. It stops either report even if its recent readings alone could be fitted.
 - Only `arrived` says that the ship has come, since a delivery in the readings may have been flown in.
+- A column with a blank heading counts toward the four that ships.csv may have without `arrived`. Spaces and tabs around a heading are ignored.
 - A check refuses a wrong `arrived` even in a community that has no school. A school that's flagged `READ THE TANK` still counts as awaiting its ship.
 - `arrived` may be before `due`, or more than `max_days_late` after it.
 - Short records get a caution and aren't refused, down to two years of weather and four readings.

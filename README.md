@@ -154,6 +154,7 @@ Cautions are as for an order. So are the mistakes in the records, except that a 
 stale, or after `due`. These stop a check too:
 
 - A reading after DATE.
+- A ships.csv that has more than four columns, none of them headed `arrived`.
 - An `arrived` that isn't a date, is after DATE, or is no later than last year's ship could have come.
 - A DATE more than `max_days_late` after the awaited ship is due, in a community that has a school.
 
@@ -171,7 +172,7 @@ filling line.
 | timetables.csv | `school,from,to,days,opens,closes` | Such as `Aurora School,08-17,12-18,mon-fri,8,17`, in whole hours. A school may have many rows, which repeat every year. |
 | readings.csv | `school,date,level_liters,delivered_liters` | The level that morning, and any fuel put in since the reading before. It takes four readings, at least four weeks apart. |
 | weather.csv | `community,date,mean_c` | At least two years of daily means. Days may be missing or blank. |
-| ships.csv | `community,due,late_percent,max_days_late` | When this year's ship is due, how often a ship is late, and by how much at worst. It may also have `arrived`, the day that this year's ship came, which only a check reads. Fill it in as soon as the ship comes. |
+| ships.csv | `community,due,late_percent,max_days_late` | When this year's ship is due, how often a ship is late, and by how much at worst. It may also have `arrived`, the day that this year's ship came, which only a check reads. Fill it in as soon as the ship comes. A check needs that column, even if it's blank, if the file has any others beyond these four. |
 
 A school's latest reading gives its free space, so take it as late as you can, up to the day that the
 ship is due. It has to be after the last day that last year's ship could have come. That's `due` a

@@ -311,9 +311,13 @@ fn school_from(
   }
 }
 
+fn rows_of(sheet: Sheet, text: Str) -> csv.Reader {
+  csv.named_reader(text, ',') catch e { fail Mistake { sheet, message: "{e}" } }
+}
+
 fn each_row<T: csv.Csv + Owned>(sheet: Sheet, text: Str, handle: fn(Int, T) fails Mistake) {
   options = csv.RecordOptions { trim_cells: true, allow_missing: ["arrived"] }
-  var rows = csv.named_reader(text, ',') catch e { fail Mistake { sheet, message: "{e}" } }
+  var rows = rows_of(sheet, text)
   while (rows.next() catch e { fail Mistake { sheet, message: "{e}" } }) {
     if is_empty_row(rows.row) { continue }
     row = rows.decode<T>(options) catch e { fail sheet.mistake(e.line, "{e.column}: {e.message}") }
@@ -457,6 +461,7 @@ fn fit_communities(
 }
 
 fn read_ships(text: Str, listed: Listed, check_on: Date?) -> Map<Text, Ship> {
+  if check_on is not none { check_arrived_heading(rows_of(:ships, text).names) }
   var ships = Map<Text, Ship>()
   each_row<ShipRow>(:ships, text, (line, row) => {
     ShipRow { community, due, late_percent, max_days_late } = row
@@ -482,6 +487,19 @@ fn read_ships(text: Str, listed: Listed, check_on: Date?) -> Map<Text, Ship> {
   })
 
   ships
+}
+
+// What `trim_cells` removes from around a heading.
+const padding = ascii_set(" \t")
+
+// The column may be left out, so a slip in its heading would read as though no ship had come.
+fn check_arrived_heading(headings: [Text]) {
+  if headings.size > 4 and not headings.any(heading => heading.trim_chars(padding) == "arrived") {
+    fail Sheet.ships.mistake(
+      1,
+      "there are more than four columns and none is arrived, so add or correct that heading",
+    )
+  }
 }
 
 fn check_arrival(line: Int, ship: Ship, check_on: Date) {

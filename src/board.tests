@@ -358,3 +358,21 @@ test "a slip in any heading of any file is refused by a check, or changes nothin
 
   if mistake_in(files, today) == "none" { expect read(files, today) == read(sound, today) }
 }
+
+test "a check needs arrived among any further columns, wherever it is, and orders don't" {
+  (headings, cells, is_refused) = each(
+    ("notes", "barge", true),
+    ("", "", true),
+    ("Arrived,notes", "2027-09-12,barge", true),
+    ("notes,arrived", "barge,", false),
+    ("Arrived, arrived\t", "soon,", false),
+  )
+  ships = each(
+    "community,due,late_percent,max_days_late,{headings}\nCape,2027-09-10,30,40,{cells}\n",
+    "\u{feff}{headings},community,due,late_percent,max_days_late\r\n{cells},Cape,2027-09-10,30,40",
+  )
+  files = Files { ..sample, ships }
+  expect read(files) == read(sample)
+  expect mistake_in(files, date("2027-09-20"))
+    .starts_with(if is_refused { "ships.csv: line 1: " } else { "none" })
+}
