@@ -720,3 +720,21 @@ test "a slip in the arrived heading stops a check, and no order" with scenarios 
     expect_output("", lots_of_one_report)
   })
 }
+
+const late_arrival_check: [u8] = embed "../test/check_late_arrival.txt"
+
+test "a check takes a ship that came 180 days late, and doubts the due of a later one"
+    with scenarios {
+  tern = Steady { name: "Tern", read_on: "2028-03-01", levels: [34_400, 22_200, 10_000, 10_000] }
+  with_board(() => {
+    write_steady([tern], "Cape,2027-08-25,0,35,2028-02-21")
+    expect_output("--check 2028-03-01", late_arrival_check)
+
+    write_steady([tern], "Cape,2027-08-25,0,35,2028-02-22")
+    expect_refusal(
+      "board --winters 1000 --check 2028-03-01",
+      1,
+      "ships.csv: line 2: arrived is 181 days after due, so due may be last year's",
+    )
+  })
+}

@@ -108,6 +108,17 @@ echo 'Aurora School,2027-09-29,0,' >> empty/readings.csv
 expect_exit 0 "$PROGRAM" empty --check 2027-09-29
 grep -q '^Aurora School .* 76.88%  *1,444  2027-09-29  WARN' out || { cat out; exit 1; }
 
+# Ptarmigan's ship has come, and left too little. A due that's last year's mustn't hide that.
+cp -R "$example" came
+echo 'Ptarmigan Elementary,2027-08-22,20000,12500' >> came/readings.csv
+sed '1s/$/,arrived/; 2s/$/,2027-08-20/; 3s/$/,/' "$example/ships.csv" > ships.csv
+cp ships.csv came
+expect_exit 0 "$PROGRAM" came --check 2027-08-23
+grep -q '^Ptarmigan Elementary .* 100.00% .* WARN' out || { cat out; exit 1; }
+sed 's/2027-08-25/2026-08-25/' ships.csv > came/ships.csv
+expect_exit 1 "$PROGRAM" came --check 2027-08-23
+expect_text err "ships.csv: line 2: arrived is 360 days after due, so due may be last year's"
+
 # Until a ship is overdue, a check's risks are those before the ship, which a survey found.
 expect_exit 0 "$PROGRAM" "$example" --check 2027-08-25
 sed -n 's/^Risk  *\(.*\) as it is.*/\1/p' out > checked
