@@ -376,3 +376,18 @@ test "a check needs arrived among any further columns, wherever it is, and order
   expect mistake_in(files, date("2027-09-20"))
     .starts_with(if is_refused { "ships.csv: line 1: " } else { "none" })
 }
+
+// The ship may have come five months early, or later than the board said it could.
+test "a check takes this year's due with an arrival, and no earlier year's" (_run: u16) {
+  due = date("2027-12-01").plus_days(Sim.below(1500)) else panic("it's in range")
+  max_days_late = sim.one_of([0, 35, Sim.below(200)])
+  delay = sim.one_of([-150, 0, max_days_late, 180, Sim.below(330) - 150])
+  arrived = due.plus_days(delay) else panic("it's in range")
+  today = arrived.plus_days(Sim.below(100)) else panic("it's in range")
+  years_old = each(0, 1, 2)
+  written = due.plus_months(-12 * years_old) else panic("it's in range")
+  ships = "community,due,late_percent,max_days_late,arrived\n"
+    + "Cape,{written},0,{max_days_late},{arrived}\n"
+  mistake = mistake_in(Files { ..sample, ships }, today)
+  expect mistake.starts_with(if years_old == 0 { "none" } else { "ships.csv: line 2: " })
+}
