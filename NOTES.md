@@ -38,7 +38,7 @@
 - Only `arrived` says that the ship has come, since a delivery in the readings may have been flown in.
 - A column with a blank heading counts toward the four that ships.csv may have without `arrived`. Spaces and tabs around a heading are ignored.
 - A check refuses a wrong `arrived` even in a community that has no school. A school that's flagged `READ THE TANK` still counts as awaiting its ship.
-- `arrived` may be before `due`, or more than `max_days_late` after it.
+- `arrived` may be before `due`, or more than `max_days_late` after it if that's within 180 days.
 - Short records get a caution and aren't refused, down to two years of weather and four readings.
 - Only spaces count as empty in a row that's skipped, so a row with a tab in it is partly filled. Two columns with one name are refused, and so is a file that's linked from outside the folder.
 - A school has at most one reading a day. A level can't be above the tank's size, or rise by more than 2% of it with no delivery.

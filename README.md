@@ -156,6 +156,8 @@ stale, or after `due`. These stop a check too:
 - A reading after DATE.
 - A ships.csv that has more than four columns, none of them headed `arrived`.
 - An `arrived` that isn't a date, is after DATE, or is no later than last year's ship could have come.
+- An `arrived` that's more than 180 days after `due`, and more than `max_days_late`, since `due` may
+  then be last year's.
 - A DATE more than `max_days_late` after the awaited ship is due, in a community that has a school.
 
 ## The board's folder

@@ -502,6 +502,9 @@ fn check_arrived_heading(headings: [Text]) {
   }
 }
 
+// A later arrival is more likely that of the ship a year on, unless the board allows for it.
+const max_likely_days_late = 180
+
 fn check_arrival(line: Int, ship: Ship, check_on: Date) {
   arrived = ship.arrived else return
   if arrived > check_on {
@@ -512,6 +515,14 @@ fn check_arrival(line: Int, ship: Ship, check_on: Date) {
     fail Sheet.ships.mistake(
       line,
       "arrived may be the day of last year's ship, which could have come as late as {last_day}",
+    )
+  }
+
+  days_late = time.days_between(ship.due, arrived)
+  if days_late > max(max_likely_days_late, ship.max_days_late) {
+    fail Sheet.ships.mistake(
+      line,
+      "arrived is {days_late} days after due, so due may be last year's",
     )
   }
 }

@@ -282,7 +282,8 @@ fn with_arrivals(cape: Str, cove: Str = "") -> Files {
 }
 
 test "orders ignore arrived, whatever it holds" {
-  expect read(with_arrivals(each("", "soon", "2027-09-01", "1999-01-01"))) == read(sample)
+  expect read(with_arrivals(each("", "soon", "2027-09-01", "1999-01-01", "2028-09-01")))
+    == read(sample)
 }
 
 test "a check reads arrived, which may be blank or absent" {
@@ -390,4 +391,20 @@ test "a check takes this year's due with an arrival, and no earlier year's" (_ru
     + "Cape,{written},0,{max_days_late},{arrived}\n"
   mistake = mistake_in(Files { ..sample, ships }, today)
   expect mistake.starts_with(if years_old == 0 { "none" } else { "ships.csv: line 2: " })
+}
+
+test "an arrival may be 180 days late, or max_days_late, with or without a school" {
+  (max_days_late, last_day, too_late, days) = each(
+    (0, "2028-03-08", "2028-03-09", 181),
+    (180, "2028-03-08", "2028-03-09", 181),
+    (181, "2028-03-09", "2028-03-10", 182),
+    (364, "2028-09-08", "2028-09-09", 365),
+  )
+  (community, other) = each(("Cape", "Cove"), ("Cove", "Cape"))
+  ships = "community,due,late_percent,max_days_late,arrived\n{other},2028-09-10,0,0,\n"
+    + "{community},2027-09-10,0,{max_days_late},"
+  today = date("2028-09-09")
+  expect mistake_in(Files { ..sample, ships: ships + last_day }, today) == "none"
+  expect mistake_in(Files { ..sample, ships: ships + too_late }, today)
+    == "ships.csv: line 3: arrived is {days} days after due, so due may be last year's"
 }
