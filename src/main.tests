@@ -738,3 +738,29 @@ test "a check takes a ship that came 180 days late, and doubts the due of a late
     )
   })
 }
+
+const no_room_check: [u8] = embed "../test/check_no_room.txt"
+
+test "a warned school with no room for a lot has a date, and is listed by it" with scenarios {
+  schools = [
+    Steady { name: "Auk", read_on: "2028-01-15", levels: [46_700, 34_500, 34_500, 22_300] },
+    Steady { ..tern_in_january(), name: "Loon" },
+    Steady { name: "Brant", read_on: "2028-01-15", levels: [20_000; 4], tank: 20_900 },
+    Steady { name: "Tern", read_on: "2028-01-15", levels: [15_000; 4], tank: 15_900 },
+  ]
+  with_board(() => {
+    write_steady(schools, arrived_in_august)
+    expect_output("--check 2028-01-15 --lot 1000", no_room_check)
+  })
+}
+
+test "a warned school whose risk is tolerated has a date too" with scenarios {
+  with_board(() => {
+    write_steady([tern_in_january()], arrived_in_august, 3650)
+    lines = run_command("board --winters 1000 --check 2028-01-15 --risk 100").stdout
+      .lines()
+      .map(line => "{line}")
+    expect lines.has("Tern    2028-01-15  20,000  100.00%        0  2028-08-02  WARN")
+    expect lines.has("Risk        100.00% as it is, with fuel needed by 2028-08-02")
+  })
+}
