@@ -61,9 +61,8 @@ pub spec fn is_delivery_for(sent: Delivery, tank: Tank, ahead: Wait, settings: S
     and sent.risk.winters == settings.winters
     and sent.may_be_dry == not all_last_until(ahead.check_day, tank.level, ahead, settings)
     and match sent.deadline {
-      some(date) =>
-        sent.liters > 0 and is_deadline(days_from(ahead.read_on, date), tank.level, ahead, settings)
-      none => sent.liters == 0
+      some(date) => is_deadline(days_from(ahead.read_on, date), tank.level, ahead, settings)
+      none => false
     }
 }
 

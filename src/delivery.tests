@@ -72,7 +72,7 @@ test "a check's figures are those of plain runs" (seed: Int) {
 
   // It's as safe on any morning up to its deadline.
   last_day = max(first_short_days.min() else panic("it was warned"), today)
-  expect sent.deadline == if sent.liters > 0 { ahead.read_on.plus_days(last_day) } else { none }
+  expect sent.deadline == ahead.read_on.plus_days(last_day)
   for day in [today, (today + last_day) / 2, last_day] {
     short = runs.count(run => not short_days(run, tank, sent.liters, day).is_empty())
     expect sent.risk == Risk { short, winters: count }
