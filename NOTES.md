@@ -1,7 +1,7 @@
 # Notes
 
 ## Open questions
-- Rounding up to whole lots can pass the tank's free space, which rule 1 forbids. An order or a delivery is then the most whole lots that fit, which may be none, and the risk is stated for that. Is that what the board wants, or would a supplier pump part of a last lot?
+None.
 
 ## Rules that must always hold
 1. An order never exceeds the tank's free space.
@@ -25,6 +25,7 @@
 19. Without `--lot`, both reports are those for lots of 1 L, and take no longer for the option.
 20. A school that's cautioned for burning more than it used to has exactly the figures that its recent readings alone would give.
 21. A check allows for an overdue ship taking another week, up to 364 days late.
+22. A school has a By date if it's warned, and not otherwise.
 
 ## Other rules
 - One mistake in the records stops the whole run, and no orders or checks are printed.
@@ -34,6 +35,7 @@
 - Staff should warn when the chance of running short passes a second tolerance, which is higher by default.
 - For an order, a latest reading from after the ship is due is a mistake in the records. For a check, one from after the day of the check is. The line that's named is the school's latest reading.
 - The liters that an `AT RISK` line says are lacking are those by which the whole lots that would meet the tolerance pass the free space.
+- A warned school has nothing to deliver if no lot fits, or if its risk from the day of the check on is within `--risk`. Either way, its page says by when fuel is needed.
 - A school whose readings can't be fitted stops a check, even if its reading is stale. It stops either report even if its recent readings alone could be fitted.
 - Only `arrived` says that the ship has come, since a delivery in the readings may have been flown in.
 - A column with a blank heading counts toward the four that ships.csv may have without `arrived`. Spaces and tabs around a heading are ignored.

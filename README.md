@@ -98,7 +98,9 @@ and which schools are warned, don't depend on the lot.
 
 **A lot that wouldn't fit the free space is left off,** as Ptarmigan's 47th is. So a school that lacks
 room gets the most whole lots that fit, which may be none, and its risk can be higher than without
-`--lot`. Its `AT RISK` line says how much more room the lots that meet the tolerance would take.
+`--lot`. Its `AT RISK` line says how much more room the lots that meet the tolerance would take. No part
+of a lot is pumped. If a check finds no room for a lot, it still says when fuel is needed, so read the
+tank and check again well before then.
 
 ## Checking the tanks
 
@@ -146,7 +148,7 @@ even if weather.csv has them, so a fresh reading gives the best check.
 | Risk | The share of winters that run short, as it is. |
 | Warn below | The lowest level at that reading that keeps Risk within `--warn-risk`. A school under it is `WARN`. |
 | Deliver | For a warned school, the least that, put in on DATE, keeps the risk from then on within `--risk`, or the reading's free space if that's less. With `--lot`, it's in whole lots. |
-| By | The first day during which any winter runs short, or DATE if that's later. The fuel has to be in that morning. Schools with a delivery are listed first, earliest first. |
+| By | For a warned school, even with nothing to deliver, the first day during which any winter runs short, or DATE if that's later. The fuel has to be in that morning. Warned schools are listed first, earliest first, and ties keep the order of schools.csv. |
 | `AT RISK` | A warned school's risk with its delivery is above `--risk`. That risk includes the winters that ran short before DATE. Its page says if the tank may be dry already, or lacks room. |
 | `READ THE TANK` | The latest reading is on or before `arrived`, or could be from before last year's ship. The school gets no figures and no page. |
 
@@ -267,7 +269,7 @@ it's only tested that its estimates hold, which means that each is within its er
 - A school gets figures if its latest reading is after `arrived`, and after last year's ship could have
   come. Otherwise it gets none.
 - Risk and Warn below are exactly what plain runs give, as defined above. So are a delivery, its By date
-  and the risk with it. A school with nothing to deliver has no By date, even if it's warned.
+  and the risk with it. A school has a By date if it's warned, and not otherwise.
 - A school is warned if its Risk is above `--warn-risk`, and not otherwise. The lot doesn't change Risk,
   Warn below or who is warned.
 - A delivery is a whole number of lots, and fits the free space at the reading. If it comes by the

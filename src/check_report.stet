@@ -82,6 +82,6 @@ fn page(name: Str, found: Finding, settings: Settings) -> Text {
 fn risks(figures: Figures) -> Text {
   as_it_is = "{stated(figures.risk)} as it is"
   sent = figures.delivery else return as_it_is
-  deadline = sent.deadline else return as_it_is
-  "{as_it_is}, {stated(sent.risk)} with {liters(sent.liters)} L by {deadline}"
+  if sent.liters == 0 { return "{as_it_is}, with fuel needed by {sent.deadline}" }
+  "{as_it_is}, {stated(sent.risk)} with {liters(sent.liters)} L by {sent.deadline}"
 }

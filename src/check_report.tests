@@ -35,5 +35,6 @@ test "a school that isn't warned isn't at risk, even above the tolerance" {
 
 test "the risk with a delivery is stated only if there's one to make" {
   expect risks(warned(enough)) == "50.00% as it is, 1.50% with 500 L by 2028-03-01"
-  expect risks(warned(Delivery { ..enough, liters: 0, deadline: none })) == "50.00% as it is"
+  expect risks(warned(Delivery { ..enough, liters: 0 }))
+    == "50.00% as it is, with fuel needed by 2028-03-01"
 }

@@ -60,10 +60,7 @@ pub spec fn is_delivery_for(sent: Delivery, tank: Tank, ahead: Wait, settings: S
     and sent.risk.short == short_with(sent.liters, ahead.check_day, tank, ahead, settings)
     and sent.risk.winters == settings.winters
     and sent.may_be_dry == not all_last_until(ahead.check_day, tank.level, ahead, settings)
-    and match sent.deadline {
-      some(date) => is_deadline(days_from(ahead.read_on, date), tank.level, ahead, settings)
-      none => false
-    }
+    and is_deadline(days_from(ahead.read_on, sent.deadline), tank.level, ahead, settings)
 }
 
 // No tolerance goes into the winters, so every tolerance gets the same ones.
@@ -138,9 +135,15 @@ pub proof fn shortages_are_counted(
     == all_last_until(ahead.check_day, tank.level, ahead, settings)
 }
 
-pub proof fn a_need_is_a_shortage(wanted: Int, tank: Tank, ahead: Wait, settings: Settings) {
-  require wanted > 0, is_least_enough(wanted, needs(tank, ahead, settings), settings.tolerance)
-  claim not all_last_until(ahead.demand.days.size, tank.level, ahead, settings)
+pub proof fn a_warning_is_a_shortage(
+  level: Liters,
+  warn_below: Int,
+  ahead: Wait,
+  settings: Settings,
+) {
+  require level < warn_below
+  require is_least_enough(warn_below, totals(ahead, settings), settings.warning_tolerance)
+  claim not all_last_until(ahead.demand.days.size, level, ahead, settings)
 }
 
 // A delivery is whole lots that fit the free space. If it comes by its date, no more winters run
@@ -153,13 +156,11 @@ pub proof fn a_delivery_in_time_is_as_safe_as_stated(
   day: Int,
 ) {
   require is_delivery_for(sent, tank, ahead, settings)
-  require sent.deadline is some(date) and day <= days_from(ahead.read_on, date)
+  require day <= days_from(ahead.read_on, sent.deadline)
   claim sent.liters % settings.lot == 0 and tank.level + sent.liters <= tank.capacity
   claim short_with(sent.liters, day, tank, ahead, settings) <= sent.risk.short
 
-  if sent.deadline is some(date) {
-    meters_never_fall(day, days_from(ahead.read_on, date), ahead, settings)
-  }
+  meters_never_fall(day, days_from(ahead.read_on, sent.deadline), ahead, settings)
 }
 
 // Either tolerance may be lower, or both.

@@ -18,7 +18,7 @@ pub data Figures { risk: Risk, warn_below: Liters, delivery: Delivery? }
 pub data Delivery {
   liters: Liters,
   wanted: Liters,    // the least that meets the tolerance, whatever the lot and the tank's room
-  deadline: Date?,   // none if there are no liters to deliver
+  deadline: Date,    // when fuel is needed, even if there are no liters to deliver yet
   risk: Risk,        // with the delivery, including the winters that ran short before the check
   may_be_dry: Bool,  // whether there are any of those
 }
@@ -33,6 +33,7 @@ pub fn figures(tank: Tank, ahead: Wait, settings: Settings) -> Figures {
     risk: risk.with_liters(tank.level, by_ship),
     warn_below,
     delivery: if tank.level < warn_below {
+      proof check_rules.a_warning_is_a_shortage(tank.level, warn_below, ahead, settings)
       decide(tank, ahead, lucks, by_ship, settings)
     } else {
       none
@@ -69,6 +70,7 @@ fn decide(
 ) -> Delivery {
   proved require are_lucks_of(lucks, ahead, settings),
     by_ship == check_rules.totals(ahead, settings)
+  proved require not check_rules.all_last_until(ahead.demand.days.size, tank.level, ahead, settings)
   claim if succeeds { check_rules.is_delivery_for(result, tank, ahead, settings) }
 
   by_check = burned_by(ahead.check_day, ahead, lucks)
@@ -86,14 +88,11 @@ fn decide(
   placed = order.decide(tank, burns, settings.tolerance, settings.lot)
   short = burns.count(burn => tank.balance(placed.liters, burn).emergency > 0)
   proof check_rules.shortages_are_counted(burns, placed.liters, tank, ahead, settings)
-  proof if placed.liters > 0 {
-    check_rules.a_need_is_a_shortage(placed.wanted, tank, ahead, settings)
-  }
 
   Delivery {
     liters: placed.liters,
     wanted: placed.wanted,
-    deadline: if placed.liters > 0 { deadline(tank.level, ahead, lucks, settings) } else { none },
+    deadline: deadline(tank.level, ahead, lucks, settings),
     risk: Risk { short, winters: burns.size },
     may_be_dry: placed.risk_before_ship.short > 0,
   }

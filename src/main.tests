@@ -386,7 +386,8 @@ test "a check sizes a delivery that lasts until next year's ship" with scenarios
   })
 }
 
-test "a check lists the earliest deliveries first, and the rest in their order" with scenarios {
+test "a check lists warned schools first, by their dates, and the rest in their order"
+    with scenarios {
   schools = [
     Steady { name: "Auk", read_on: "2028-01-15", levels: [46_700, 34_500, 34_500, 22_300] },
     Steady { name: "Gull", read_on: "2027-08-27", levels: [45_600, 33_400, 21_200, 9000] },
@@ -613,12 +614,13 @@ test "a delivery leaves off a lot that wouldn't fit, even its only one" with sce
 
     one_lot = run_command("board --winters 1000 --check 2028-01-15 --lot 2500").stdout
     expect one_lot.lines()[4..7] == [
+      "Tern    2028-01-15  20,000  100.00%        0  2028-08-02  WARN, AT RISK, CAUTION",
       "Auk     2028-01-15  20,000  100.00%    2,500  2028-08-02  WARN, CAUTION",
-      "Tern    2028-01-15  20,000  100.00%        0              WARN, AT RISK, CAUTION",
       "Total                                  2,500",
     ]
     expect one_lot.contains(
-      "Risk        100.00% as it is\nAT RISK     a 1% risk takes 100 L more than the free space\n"
+      "Risk        100.00% as it is, with fuel needed by 2028-08-02\n"
+        + "AT RISK     a 1% risk takes 100 L more than the free space\n"
     )
   })
 }
