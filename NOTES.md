@@ -1,7 +1,7 @@
 # Notes
 
 ## Open questions
-None.
+- A ship isn't overdue until the day after it's due, so the extra week doesn't apply on the day itself. An empty tank that's read and checked that morning has a risk of about `late_percent`, and may not be warned. Rule 14 asks for that. Should an empty tank always be warned?
 
 ## Rules that must always hold
 1. An order never exceeds the tank's free space.

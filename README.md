@@ -241,6 +241,8 @@ about the simulated winters. That those are like real ones is only tested, on a 
   year's is due.
 - Each school gets one plan. Its winters use its own thermostat and timetable, the fit that's shown, and
   its community's climate and ship.
+- That fit is the one for all of its readings, or else for just those from the date in its caution that it
+  burns more. The same goes for a check. Choosing that date, and whether to use it, is only tested.
 - A winter that's run in full, in a SIMD lane, burns exactly the liters that a plain run does.
 - A winter's fuel balances in whole liters, as if the tank were drawn on day by day. No day makes
   fuel, and nothing spills.
@@ -296,14 +298,16 @@ it's only tested that its estimates hold, which means that each is within its er
 - The fits find the true numbers of a made-up Arctic, and an order is as safe as stated in its new
   years. They also match plain versions to the last bit. A fit's error allows for the seasons that
   its readings missed.
+- Which readings are recent, and whether they burn 5% more. The search is compared with one that tries
+  every reading, and a thirstier school's reports with those from its recent readings alone.
 - That each fit is given all of the right rows, and that each climate and ship is filed under the
   right community. A school's page is compared with the one that it gets alone.
 - Turning the files into rows, skipping the empty ones, and turning the plans into text, with their
   total and `AT RISK` lines. The quick reader for simple CSV is compared with the library's.
 - That a school has just the cautions that its records call for, and that the opening table agrees
   with its page.
-- Reading `arrived`, and that orders ignore it. A check's mistakes, its flags and `AT RISK` lines, the
-  order of its schools, and its text.
+- Reading `arrived` and its heading, and that orders ignore both. A check's mistakes, its flags and
+  `AT RISK` lines, the order of its schools, and its text.
 - The rules about last year's ship, if this year's is due in the year 0.
 - That sound records aren't refused, and that a run doesn't crash. The proofs above are about the runs
   that give a plan or a check.

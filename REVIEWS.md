@@ -1,5 +1,8 @@
 # Reviews
 
+The owner has since settled gaps 1 to 3, 11 and 12, which are mended. The last lot in 4 stays as it is,
+and README.md now warns of 9.
+
 ## 2027-01-08, after `--lot` was added
 
 **No bug was found.** These were tried, on the built program:
