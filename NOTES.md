@@ -1,31 +1,19 @@
 # Notes
 
-## Open questions
-- A ship isn't overdue until the day after it's due, so the extra week doesn't apply on the day itself. An empty tank that's read and checked that morning has a risk of about `late_percent`, and may not be warned. Rule 14 asks for that. Should an empty tank always be warned?
-
 ## Rules that must always hold
-1. An order never exceeds the tank's free space.
-2. Any remaining risk of running short is stated, and never as less than the simulation found.
+1. An order or a delivery is a whole number of lots, and never exceeds the tank's free space. A total is the sum of them.
+2. Any remaining risk of running short is stated, and never as less than the simulation found. Every risk, typical level and winter's books are for the amount that's printed.
 3. Fuel balances in whole liters: none appears, and none goes missing.
-4. Every winter comes out as it would in a plain run, one winter and one day at a time.
-5. A lower tolerance for risk never produces a smaller order.
+4. Every figure is the one that plain runs of all the winters give, one winter and one day at a time. An estimate may pick which winters to run, but never supplies a figure.
+5. A lower tolerance for risk never produces a smaller order, and a lower tolerance of either kind never produces a smaller delivery.
 6. An order is enough to meet the tolerance if the tank has room for that in whole lots, and one lot less wouldn't be. So is a warned school's delivery, for the risk from the day of the check on.
-7. A tank that's at or above its warning level lasts until the ship, in all but the tolerated share of winters.
-8. A plan is exactly the one that running every winter in full gives. An estimate may pick which winters to run, but never supplies a figure.
+7. A tank that's at or above its warning level lasts until the ship, in all but the tolerated share of winters. Warning levels, and which schools are warned, don't depend on the lot.
+8. A school has a By date if it's warned, and not otherwise. If its delivery comes by then, no more winters run short than the check states.
 9. No order or check rests on a reading that could be from before last year's ship, and no check on one that's on or before `arrived`.
-10. A school has just the cautions that its own records call for, and the opening table agrees with its page.
-11. Empty rows change no plan.
-12. A delivery fits the free space. If it comes by its date, no more winters run short than the check states.
-13. A lower tolerance of either kind never makes a delivery smaller.
-14. With `arrived` blank and the ship not overdue, a check's Risk is exactly the order report's risk before the ship.
-15. `arrived` changes no order, whatever it holds and however it's headed.
-16. Every order and delivery is a whole number of lots, and a total is the sum of them.
-17. Every stated risk, typical level and winter's books are for the amount that's printed.
-18. Warning levels, and which schools are warned, don't depend on the lot.
-19. Without `--lot`, both reports are those for lots of 1 L, and take no longer for the option.
-20. A school that's cautioned for burning more than it used to has exactly the figures that its recent readings alone would give.
-21. A check allows for an overdue ship taking another week, up to 364 days late.
-22. A school has a By date if it's warned, and not otherwise.
+10. With `arrived` blank and the ship not overdue, a check's Risk is exactly the order report's risk before the ship.
+11. A check allows for an overdue ship taking another week, up to 364 days late.
+12. A school has just the cautions that its own records call for, and the opening table agrees with its page. One that's cautioned for burning more than it used to has exactly the figures that its recent readings alone would give.
+13. Empty rows change no plan. Nor does `arrived` change an order, whatever it holds and however it's headed.
 
 ## Other rules
 - One mistake in the records stops the whole run, and no orders or checks are printed.
@@ -37,6 +25,7 @@
 - The liters that an `AT RISK` line says are lacking are those by which the whole lots that would meet the tolerance pass the free space.
 - A warned school has nothing to deliver if no lot fits, or if its risk from the day of the check on is within `--risk`. Either way, its page says by when fuel is needed.
 - A school whose readings can't be fitted stops a check, even if its reading is stale. It stops either report even if its recent readings alone could be fitted.
+- A ship isn't overdue until the day after it's due. On the day itself it's taken to unload that morning unless it's late, so an empty tank may not be warned.
 - Only `arrived` says that the ship has come, since a delivery in the readings may have been flown in.
 - A column with a blank heading counts toward the four that ships.csv may have without `arrived`. Spaces and tabs around a heading are ignored.
 - A check refuses a wrong `arrived` even in a community that has no school. A school that's flagged `READ THE TANK` still counts as awaiting its ship.
