@@ -408,3 +408,15 @@ test "an arrival may be 180 days late, or max_days_late, with or without a schoo
   expect mistake_in(Files { ..sample, ships: ships + too_late }, today)
     == "ships.csv: line 3: arrived is {days} days after due, so due may be last year's"
 }
+
+test "a check names any other mistake in ships.csv before the first in arrived" {
+  (rows, message) = each(
+    ("Cove,2027-09-10,5,0,\n", "line 3: max_days_late is 0, but late_percent isn't"),
+    ("Cove,2027-09-10\n", "a row has a different number of cells than the header, on line 3"),
+    ("Cove,2027-09-10,0,0,never\n", "line 2: arrived"),
+  )
+  ships = "community,due,late_percent,max_days_late,arrived\n"
+    + "Cape,2027-09-10,30,40,{each("soon", "2027-09-21")}\n{rows}"
+  expect mistake_in(Files { ..sample, ships }, date("2027-09-20"))
+    .starts_with("ships.csv: {message}")
+}

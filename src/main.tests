@@ -766,3 +766,80 @@ test "a warned school whose risk is tolerated has a date too" with scenarios {
     expect lines.has("Risk        100.00% as it is, with fuel needed by 2028-08-02")
   })
 }
+
+const setback_report: [u8] = embed "../test/setback_and_gap.txt"
+
+// It burns 3 L a degree-day. Friday's two sessions overlap, and four days of September lack
+// weather.
+test "a fit allows for setbacks and overlapping sessions, and counts the days it skips"
+    with scenarios {
+  tern = Steady { name: "Tern", read_on: "2027-08-01", levels: [10_000; 4] }
+  burns = [2907, 2880, 2988, 3060, 3078, 3110, 3109, 3101, 3110, 3110, 3060, 3078, 2943, 2880]
+  gap = [5, 6, 7, 8].map(day => "Cape,2026-09-0{day},-20\n").join("")
+  with_board(() => {
+    write_steady([tern], awaited_in_august, 1200)
+    write_rows(:schools, "Tern,Cape,80000,20,12\n")
+    write_rows(:timetables, "Tern,08-20,06-10,mon-fri,8,17\nTern,11-01,03-31,fri-sat,15,20\n")
+    write_rows(:readings, rows_of_burns(tern, 30, burns))
+    write_file("board/weather.csv", read_back(:weather).replace(gap, ""))
+    expect_output("", setback_report)
+  })
+}
+
+const small_tank_report: [u8] = embed "../test/small_tank.txt"
+
+test "a tank that's too small has its warning levels pointed out" with scenarios {
+  levels = [22_200, 22_200, 22_200, 10_000]
+  with_board(() => {
+    write_steady(
+      [Steady { name: "Tern", read_on: "2027-08-01", levels, tank: 30_500 }],
+      awaited_in_august,
+    )
+    expect run_command("board --winters 999 --seed 2 --lot 2000")
+      == CommandResult { stdout: small_tank_report.utf8_lossy() }
+  })
+}
+
+const due_day_check: [u8] = embed "../test/check_on_due_day.txt"
+
+test "on its due day a ship isn't overdue, so an empty tank may not be warned" with scenarios {
+  with_board(() => {
+    write_steady(
+      [Steady { ..before_the_ship("Tern", 0), read_on: "2027-08-25" }],
+      awaited_in_august,
+    )
+    expect_output("--check 2027-08-25", due_day_check)
+  })
+}
+
+const tolerated_check: [u8] = embed "../test/check_tolerated.txt"
+
+test "a warned school with nothing to deliver is still listed first" with scenarios {
+  auk = Steady { name: "Auk", read_on: "2028-01-15", levels: [46_700, 34_500, 34_500, 22_300] }
+  with_board(() => {
+    write_steady([auk, tern_in_january()], arrived_in_august)
+    expect_output("--check 2028-01-15 --risk 100", tolerated_check)
+  })
+}
+
+test "a rise of over 2% of the tank needs a delivery" with scenarios {
+  with_board(() => {
+    write_steady([before_the_ship("Tern", 10_000)], awaited_in_august)
+    write_file("board/readings.csv", read_back(:readings) + "Tern,2027-08-02,11601,\n")
+    expect_refusal(
+      "board",
+      1,
+      "readings.csv: line 6: no delivery explains a rise of 1601 liters since line 5",
+    )
+  })
+}
+
+test "a folder that lacks one file exits with 2, and names it" with scenarios {
+  with_board(() => {
+    for sheet in Sheet.all.filter(sheet => sheet != :weather) {
+      write_file("partial/{sheet.name}.csv", read_back(sheet))
+    }
+
+    expect_refusal("partial", 2, `"partial/weather.csv": no such file or folder`)
+  })
+}

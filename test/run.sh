@@ -20,32 +20,9 @@ expect_text() {
 
 example=$(dirname "$0")/../example
 
-# The orders are those that README.md shows.
+# README.md shows parts of this report.
 expect_exit 0 "$PROGRAM" "$example"
-head -n 8 out > orders
-diff - orders <<'END'
-Fuel orders in liters, tolerating a 1% risk of running short
-Winters simulated for each school: 100,000 (seed 1)
-
-School                  Order  Free space  Risk before ship  Risk after
-Aurora School          75,882     128,020         none seen       1.00%  CAUTION
-Ptarmigan Elementary   46,950      46,950         none seen       7.78%  AT RISK, CAUTION
-Sila Bay High         147,203     170,560             6.58%       1.00%  AT RISK, CAUTION
-Total                 270,035
-END
-
-# So is the page of a school whose tank is too small, which has to say so.
-grep -A 7 '^School     Ptarmigan' out > page
-diff - page <<'END'
-School     Ptarmigan Elementary
-Order      46,950 L, on the ship that's due 2027-08-25
-Tank       11,050 of 58,000 L on 2027-07-01
-Heat loss  4.05 L a degree-day, plus 12 L a day
-Fit        1.5% error, from 1461 days of readings
-Risk       none seen before the ship, 7.78% after
-AT RISK    a 1% risk takes 2,486 L more than the free space
-CAUTION    under 10 years of weather, so the true risk may be well above the stated one
-END
+diff "$(dirname "$0")/example_orders.txt" out
 
 # A spreadsheet's empty row changes nothing.
 mv out usual
