@@ -2,7 +2,11 @@
 import csv
 import parallel
 import time { Date }
-import ./climate { Celsius, Daily }
+import ./board/schools_csv { Listed, Listing }
+import ./board/sheets { Mistake, Name, Numbered, Sheet, each_row, piece_text, rows_of }
+import ./board/timetables_csv
+import ./board/weather_csv
+import ./climate { Daily }
 import ./fuel { Liters, Tank }
 import ./heating { Building, Reading }
 import ./outlook { DaysLate, DueDate, Ship }
@@ -10,54 +14,19 @@ import ./pieces { ByName }
 import ./plan { Community, School }
 import ./risk { Percent }
 import ./simple_csv
-import ./timetable { Hours, MonthDay, Session, Weekdays }
-
-pub type Sheet = schools | timetables | readings | weather | ships
+import ./timetable { Session }
 
 // The text of each file.
 pub data Files { schools: Text, timetables: Text, readings: Text, weather: Text, ships: Text }
 
-pub data Mistake { sheet: Sheet, message: Text }
-
-pub Mistake is Shown {
-  fn text(self) -> Text { "{@sheet.name}.csv: {@message}" }
-}
-
-fn Sheet.mistake(self, line: Int, message: Str) -> Mistake {
-  Mistake { sheet: self, message: "line {line}: {message}" }
-}
-
 // A level may seem to rise by this share of the tank, from a poor gauge or fuel that has warmed up.
 const gauge_error_percent = 2
 
-type Name = Text where not it.is_empty(), "can't be blank"
-
-data SchoolRow {
-  school: Name,
-  community: Name,
-  tank_liters: Liters,
-  day_c: Celsius,
-  night_c: Celsius,
-}
-
-data SessionRow {
-  school: Name,
-  from: MonthDay,
-  to: MonthDay,
-  days: Weekdays,
-  opens: Hours,
-  closes: Hours,
-}
-
 data ReadingRow { school: Name, date: Date, level_liters: Liters, delivered_liters: Liters? }
-data WeatherRow { community: Name, date: Date, mean_c: Celsius? }
 data ShipRow { community: Name, due: DueDate, late_percent: Percent, max_days_late: DaysLate }
 data ArrivalRow { community: Name, arrived: Date? }  // also in ships.csv
 
-SchoolRow is csv.Csv
-SessionRow is csv.Csv
 ReadingRow is csv.Csv
-WeatherRow is csv.Csv
 ShipRow is csv.Csv
 ArrivalRow is csv.Csv
 
@@ -65,16 +34,10 @@ fn ReadingRow.reading(self) -> Reading {
   Reading.on(@date, @level_liters, @delivered_liters else 0)
 }
 
-// Something from a file, with its line number for messages.
-pub data Numbered<T> { line: Int, row: T }
-
-type Listed = Map<Text, Numbered<SchoolRow>>
-type Listing = MapEntry<Text, Numbered<SchoolRow>>
-
 spec fn are_as_read(listed: Listed, timetables: ByName<Session>, ships: Map<Text, Ship>) -> Bool {
-  last read_schools returned school_rows
+  last schools_csv.read returned school_rows
     and identical(listed, school_rows)
-    and last read_timetables returned session_rows
+    and last timetables_csv.read returned session_rows
     and identical(timetables, session_rows)
     and last read_ships returned ship_rows
     and identical(ships, ship_rows)
@@ -99,11 +62,11 @@ pub fn read(files: Files, check_on: Date? = none) -> List<School> {
 
   claim if succeeds { are_as_put_together(result) }
 
-  listed = read_schools(files.schools)
-  timetables = read_timetables(files.timetables, listed)
+  listed = schools_csv.read(files.schools)
+  timetables = timetables_csv.read(files.timetables, listed)
   readings = read_readings(files.readings, listed)
   ships = read_ships(files.ships, listed, check_on)
-  put_together(listed, timetables, readings, ships, read_weather(files.weather), check_on)
+  put_together(listed, timetables, readings, ships, weather_csv.read(files.weather), check_on)
 }
 
 // The same, if the two long files have been read in pieces. Those lose their line numbers, so it
@@ -126,12 +89,12 @@ pub fn read_with_pieces(
 
   claim if result is some(found) { are_as_put_together(found) }
 
-  listed = read_schools(schools) catch _ { return none }
+  listed = schools_csv.read(schools) catch _ { return none }
   if readings.any((school, _) => not listed.has(school)) { return none }
-  if has_a_day_twice(weather) { return none }
+  if weather_csv.has_a_day_twice(weather) { return none }
   put_together(
     listed,
-    read_timetables(timetables, listed),
+    timetables_csv.read(timetables, listed),
     readings,
     read_ships(ships, listed, check_on),
     weather,
@@ -139,14 +102,6 @@ pub fn read_with_pieces(
   ) catch _ {
     none
   }
-}
-
-fn has_a_day_twice(weather: ByName<Daily>) -> Bool {
-  var records = List<[Daily]>()
-  for _, days in weather { records.push(days) }
-  parallel.find_where(records, days => {
-    not climate.is_in_order(days) and not climate.is_in_order(climate.in_order(days))
-  }) is not none
 }
 
 pub fn readings_in_piece(header: [u8], lines: [u8]) -> ByName<Numbered<Reading>>? {
@@ -179,38 +134,6 @@ fn any_readings(header: [u8], lines: [u8]) -> ByName<Numbered<Reading>>? {
   }
 
   readings
-}
-
-pub fn weather_in_piece(header: [u8], lines: [u8]) -> ByName<Daily>? {
-  simple_weather(header, lines) else any_weather(header, lines)
-}
-
-fn simple_weather(header: [u8], lines: [u8]) -> ByName<Daily>? {
-  simple_csv.read<Daily, 2>(header, lines, "community", ["date", "mean_c"], cells => {
-    date = Date.parse(cells[0]) else return :unusual
-    if cells[1].is_empty() { return :nothing }
-    number = simple_csv.decimal(cells[1]) else return :unusual
-    :row(Daily.on(date, Celsius.of(number) else return :unusual))
-  })
-}
-
-fn any_weather(header: [u8], lines: [u8]) -> ByName<Daily>? {
-  var records = ByName<Daily>()
-  each_row<WeatherRow>(:weather, try piece_text(header, lines), (_, row) => {
-    celsius = row.mean_c else return
-    records.get_or_insert(row.community, []).push(Daily.on(row.date, celsius))
-  }) catch _ {
-    return none
-  }
-
-  records
-}
-
-// Returns none unless the file's first line is all of its header.
-fn piece_text(header: [u8], lines: [u8]) -> Text? {
-  top = csv.named_reader(try header.utf8(), ',') catch _ { return none }
-  if top.names.is_empty() { return none }
-  concat([header, lines]).into_text()
 }
 
 // The tank that limits a school's order has the size that it's listed with, and the level and the
@@ -309,53 +232,6 @@ fn school_from(
     tank: Tank { capacity: row.tank_liters, level: latest.row.level },
     read_on: latest.row.date(),
   }
-}
-
-fn rows_of(sheet: Sheet, text: Str) -> csv.Reader {
-  csv.named_reader(text, ',') catch e { fail Mistake { sheet, message: "{e}" } }
-}
-
-fn each_row<T: csv.Csv + Owned>(sheet: Sheet, text: Str, handle: fn(Int, T) fails Mistake) {
-  options = csv.RecordOptions { trim_cells: true, allow_missing: ["arrived"] }
-  var rows = rows_of(sheet, text)
-  while (rows.next() catch e { fail Mistake { sheet, message: "{e}" } }) {
-    if is_empty_row(rows.row) { continue }
-    row = rows.decode<T>(options) catch e { fail sheet.mistake(e.line, "{e.column}: {e.message}") }
-
-    handle(rows.line, row)
-  }
-}
-
-// A spreadsheet saves one as `,,,`. The reader has already refused any row of the wrong width.
-fn is_empty_row(cells: [Text]) -> Bool { cells.all(cell => cell.bytes.all(byte => byte == ' ')) }
-
-fn read_schools(text: Str) -> Listed {
-  sheet = Sheet.schools
-  var listed: Listed = Map()
-  each_row<SchoolRow>(sheet, text, (line, row) => {
-    if listed.has(row.school) { fail sheet.mistake(line, "{row.school} is listed twice") }
-    if row.night_c > row.day_c { fail sheet.mistake(line, "night_c is above day_c") }
-    listed[row.school] = Numbered { line, row }
-  })
-
-  if listed.is_empty() { fail Mistake { sheet, message: "it lists no schools" } }
-  listed
-}
-
-fn read_timetables(text: Str, listed: Listed) -> ByName<Session> {
-  sheet = Sheet.timetables
-  var timetables = ByName<Session>()
-  each_row<SessionRow>(sheet, text, (line, row) => {
-    SessionRow { school, from, to, days, opens, closes } = row
-    if not listed.has(school) { fail sheet.mistake(line, "{school} isn't in schools.csv") }
-    if closes <= opens {
-      fail sheet.mistake(line, "closes isn't after opens, on a 24-hour clock")
-    }
-
-    timetables.get_or_insert(school, []).push(Session { from, to, days, opens, closes })
-  })
-
-  timetables
 }
 
 fn read_readings(text: Str, listed: Listed) -> ByName<Numbered<Reading>> {
@@ -536,20 +412,4 @@ fn check_awaited(line: Int, ship: Ship, check_on: Date) {
       "the ship that was due {due} is more than max_days_late overdue on {check_on}",
     )
   }
-}
-
-fn read_weather(text: Str) -> ByName<Daily> {
-  var records = ByName<Daily>(), seen = Map<Text, Set<Date>>()
-  each_row<WeatherRow>(:weather, text, (line, row) => {
-    celsius = row.mean_c else return
-    edit days = seen.get_or_insert(row.community, Set())
-    if days.has(row.date) {
-      fail Sheet.weather.mistake(line, "{row.community} has {row.date} twice")
-    }
-
-    days.add(row.date)
-    records.get_or_insert(row.community, []).push(Daily.on(row.date, celsius))
-  })
-
-  records
 }

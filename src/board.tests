@@ -1,4 +1,5 @@
 import sim
+import ./board/weather_csv { any_weather, simple_weather }
 import ./made_up { date }
 
 const sample = made_up.files()
@@ -25,7 +26,7 @@ fn in_pieces(files: Files, check_on: Date? = none) -> List<School>? {
     files.timetables,
     files.ships,
     try readings_in_piece(readings_header, readings),
-    try weather_in_piece(weather_header, weather),
+    try weather_csv.read_piece(weather_header, weather),
     check_on,
   )
 }

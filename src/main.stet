@@ -4,7 +4,9 @@ import io
 import parallel
 import system
 import time { Date }
-import ./board { Sheet }
+import ./board
+import ./board/sheets { Mistake, Sheet }
+import ./board/weather_csv
 import ./check { Check }
 import ./check_report
 import ./check_rules
@@ -75,7 +77,7 @@ fn read_in_pieces(folder: Path, check_on: Date?) -> List<School>? {
       read_sheet(folder, :timetables),
       read_sheet(folder, :ships),
       try pieces.read(path_of(folder, :readings), board.readings_in_piece),
-      try pieces.read(path_of(folder, :weather), board.weather_in_piece),
+      try pieces.read(path_of(folder, :weather), weather_csv.read_piece),
       check_on,
     )
   } catch _ {
@@ -307,7 +309,7 @@ fn main() -> u8 {
     if options.check is some(day) { run_check(options, day) } else { run(options) }
   } catch failure {
     return match failure {
-      board.Mistake(mistake) => complain(1, "{mistake}")
+      Mistake(mistake) => complain(1, "{mistake}")
       CannotPlan(e) => complain(1, "{e.school}: {e.reason}")
       io.Error(e) => complain(2, "{e}")
     }

@@ -1,0 +1,44 @@
+// What the board's five files have in common: how a row is read, and how a mistake is reported.
+import csv
+
+pub type Sheet = schools | timetables | readings | weather | ships
+
+pub data Mistake { sheet: Sheet, message: Text }
+
+pub Mistake is Shown {
+  fn text(self) -> Text { "{@sheet.name}.csv: {@message}" }
+}
+
+pub fn Sheet.mistake(self, line: Int, message: Str) -> Mistake {
+  Mistake { sheet: self, message: "line {line}: {message}" }
+}
+
+pub type Name = Text where not it.is_empty(), "can't be blank"
+
+// Something from a file, with its line number for messages.
+pub data Numbered<T> { line: Int, row: T }
+
+pub fn rows_of(sheet: Sheet, text: Str) -> csv.Reader {
+  csv.named_reader(text, ',') catch e { fail Mistake { sheet, message: "{e}" } }
+}
+
+pub fn each_row<T: csv.Csv + Owned>(sheet: Sheet, text: Str, handle: fn(Int, T) fails Mistake) {
+  options = csv.RecordOptions { trim_cells: true, allow_missing: ["arrived"] }
+  var rows = rows_of(sheet, text)
+  while (rows.next() catch e { fail Mistake { sheet, message: "{e}" } }) {
+    if is_empty_row(rows.row) { continue }
+    row = rows.decode<T>(options) catch e { fail sheet.mistake(e.line, "{e.column}: {e.message}") }
+
+    handle(rows.line, row)
+  }
+}
+
+// A spreadsheet saves one as `,,,`. The reader has already refused any row of the wrong width.
+fn is_empty_row(cells: [Text]) -> Bool { cells.all(cell => cell.bytes.all(byte => byte == ' ')) }
+
+// Returns none unless the file's first line is all of its header.
+pub fn piece_text(header: [u8], lines: [u8]) -> Text? {
+  top = csv.named_reader(try header.utf8(), ',') catch _ { return none }
+  if top.names.is_empty() { return none }
+  concat([header, lines]).into_text()
+}
