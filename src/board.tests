@@ -1,6 +1,8 @@
 import sim
+import ./board/readings_csv { any_readings, refuse_unless_between_ships, simple_readings }
 import ./board/weather_csv { any_weather, simple_weather }
 import ./made_up { date }
+import ./risk { Percent }
 
 const sample = made_up.files()
 
@@ -25,7 +27,7 @@ fn in_pieces(files: Files, check_on: Date? = none) -> List<School>? {
     files.schools,
     files.timetables,
     files.ships,
-    try readings_in_piece(readings_header, readings),
+    try readings_csv.read_piece(readings_header, readings),
     try weather_csv.read_piece(weather_header, weather),
     check_on,
   )
@@ -150,18 +152,21 @@ test "a latest reading has to be after the last day that last year's ship could 
     ("0000-12-31", 1, "0000-01-01"),
   )
   ship = Ship { due: date(due), late_percent: each<Percent>(0, 30), max_days_late }
-  expect check_latest(reading_on(date(last_day)), ship) fails Mistake {
+  expect refuse_unless_between_ships(reading_on(date(last_day)), ship) fails Mistake {
     sheet: :readings,
     message: "line 7: the latest reading may be from before last year's ship, "
       + "which could have come as late as {last_day}",
   }
 
-  check_latest(reading_on(date(last_day).plus_days(1) else panic("it's in range")), ship)
+  refuse_unless_between_ships(
+    reading_on(date(last_day).plus_days(1) else panic("it's in range")),
+    ship,
+  )
 }
 
 test "no reading is from before a ship that came before the calendar starts" {
   ship = Ship { due: date("0000-12-31"), late_percent: 0, max_days_late: 0 }
-  check_latest(reading_on(date("0000-01-01")), ship)
+  refuse_unless_between_ships(reading_on(date("0000-01-01")), ship)
 }
 
 fn reading_on(day: Date) -> Numbered<Reading> { Numbered { line: 7, row: Reading.on(day, 0, 0) } }

@@ -5,6 +5,7 @@ import parallel
 import system
 import time { Date }
 import ./board
+import ./board/readings_csv
 import ./board/sheets { Mistake, Sheet }
 import ./board/weather_csv
 import ./check { Check }
@@ -76,7 +77,7 @@ fn read_in_pieces(folder: Path, check_on: Date?) -> List<School>? {
       read_sheet(folder, :schools),
       read_sheet(folder, :timetables),
       read_sheet(folder, :ships),
-      try pieces.read(path_of(folder, :readings), board.readings_in_piece),
+      try pieces.read(path_of(folder, :readings), readings_csv.read_piece),
       try pieces.read(path_of(folder, :weather), weather_csv.read_piece),
       check_on,
     )
