@@ -1,6 +1,8 @@
 import sim
 import ./board/readings_csv { any_readings, refuse_unless_between_ships, simple_readings }
+import ./board/sheets { Mistake, Sheet }
 import ./board/weather_csv { any_weather, simple_weather }
+import ./fuel { Tank }
 import ./made_up { date }
 import ./risk { Percent }
 
