@@ -37,7 +37,7 @@ pub fn read_piece(header: [u8], lines: [u8]) -> ByName<Numbered<Reading>>? {
   simple_readings(header, lines) else any_readings(header, lines)
 }
 
-pub fn simple_readings(header: [u8], lines: [u8]) -> ByName<Numbered<Reading>>? {
+fn simple_readings(header: [u8], lines: [u8]) -> ByName<Numbered<Reading>>? {
   columns = ["date", "level_liters", "delivered_liters"]
   simple_csv.read<Numbered<Reading>, 3>(header, lines, "school", columns, cells => {
     date = Date.parse(cells[0]) else return :unusual
@@ -54,7 +54,7 @@ pub fn simple_readings(header: [u8], lines: [u8]) -> ByName<Numbered<Reading>>? 
 
 fn simple_liters(cell: [u8]) -> Liters? { Liters.of(try cell.parse_digits(10)) }
 
-pub fn any_readings(header: [u8], lines: [u8]) -> ByName<Numbered<Reading>>? {
+fn any_readings(header: [u8], lines: [u8]) -> ByName<Numbered<Reading>>? {
   var readings = ByName<Numbered<Reading>>()
   each_row<ReadingRow>(:readings, try piece_text(header, lines), (_, row) => {
     readings.get_or_insert(row.school, []).push(Numbered { line: 0, row: row.reading() })

@@ -32,7 +32,7 @@ pub fn read_piece(header: [u8], lines: [u8]) -> ByName<Daily>? {
   simple_weather(header, lines) else any_weather(header, lines)
 }
 
-pub fn simple_weather(header: [u8], lines: [u8]) -> ByName<Daily>? {
+fn simple_weather(header: [u8], lines: [u8]) -> ByName<Daily>? {
   simple_csv.read<Daily, 2>(header, lines, "community", ["date", "mean_c"], cells => {
     date = Date.parse(cells[0]) else return :unusual
     if cells[1].is_empty() { return :nothing }
@@ -41,7 +41,7 @@ pub fn simple_weather(header: [u8], lines: [u8]) -> ByName<Daily>? {
   })
 }
 
-pub fn any_weather(header: [u8], lines: [u8]) -> ByName<Daily>? {
+fn any_weather(header: [u8], lines: [u8]) -> ByName<Daily>? {
   var records = ByName<Daily>()
   each_row<WeatherRow>(:weather, try piece_text(header, lines), (_, row) => {
     celsius = row.mean_c else return
