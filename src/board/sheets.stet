@@ -18,19 +18,37 @@ pub type Name = Text where not it.is_empty(), "can't be blank"
 // Something from a file, with its line number for messages.
 pub data Numbered<T> { line: Int, row: T }
 
-pub fn rows_of(sheet: Sheet, text: Str) -> csv.Reader {
-  csv.named_reader(text, ',') catch e { fail Mistake { sheet, message: "{e}" } }
+// Goes through a file's rows after its header, and skips the empty ones.
+pub type Rows { sheet: Sheet, reader: csv.Reader }
+
+pub fn Rows.new(sheet: Sheet, text: Str) -> Rows {
+  Rows {
+    sheet,
+    reader: csv.named_reader(text, ',') catch e { fail Mistake { sheet, message: "{e}" } },
+  }
+}
+
+pub fn Rows.headings(self) -> [Text] { @reader.names }
+
+pub fn Rows.line(self) -> Int { @reader.line }
+
+// Moves to the next row, or returns false at the end of the file.
+pub fn Rows.next(edit self) -> Bool {
+  while (@reader.next() catch e { fail Mistake { sheet: @sheet, message: "{e}" } }) {
+    if not is_empty_row(@reader.row) { return true }
+  }
+
+  false
+}
+
+pub fn Rows.decode<T: csv.Csv + Owned>(self, optional_columns: [Str] = []) -> T {
+  options = csv.RecordOptions { trim_cells: true, allow_missing: optional_columns }
+  @reader.decode<T>(options) catch e { fail @sheet.mistake(e.line, "{e.column}: {e.message}") }
 }
 
 pub fn each_row<T: csv.Csv + Owned>(sheet: Sheet, text: Str, handle: fn(Int, T) fails Mistake) {
-  options = csv.RecordOptions { trim_cells: true, allow_missing: ["arrived"] }
-  var rows = rows_of(sheet, text)
-  while (rows.next() catch e { fail Mistake { sheet, message: "{e}" } }) {
-    if is_empty_row(rows.row) { continue }
-    row = rows.decode<T>(options) catch e { fail sheet.mistake(e.line, "{e.column}: {e.message}") }
-
-    handle(rows.line, row)
-  }
+  var rows = Rows.new(sheet, text)
+  while rows.next() { handle(rows.line(), rows.decode<T>()) }
 }
 
 // A spreadsheet saves one as `,,,`. The reader has already refused any row of the wrong width.

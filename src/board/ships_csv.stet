@@ -4,21 +4,26 @@ import time { Date }
 import ../outlook { DaysLate, DueDate, Ship }
 import ../risk { Percent }
 import ./schools_csv { Listed }
-import ./sheets { Name, Sheet, each_row, rows_of }
+import ./sheets { Mistake, Name, Rows, Sheet }
 
 data ShipRow { community: Name, due: DueDate, late_percent: Percent, max_days_late: DaysLate }
 
-data ArrivalRow { community: Name, arrived: Date? }
+data ArrivalRow { arrived: Date? }
 
 ShipRow is csv.Csv
 
 ArrivalRow is csv.Csv
 
+// `arrived` is only read for a check. Orders ignore it, even if it isn't a date.
 pub fn read(text: Str, listed: Listed, check_on: Date?) -> Map<Text, Ship> {
-  if check_on is not none { refuse_doubtful_headings(rows_of(:ships, text).names) }
-  var ships = Map<Text, Ship>()
-  each_row<ShipRow>(:ships, text, (line, row) => {
-    ShipRow { community, due, late_percent, max_days_late } = row
+  var rows = Rows.new(:ships, text)
+  if check_on is not none { refuse_doubtful_headings(rows.headings()) }
+
+  with_schools = Set.of(listed.map((_, entry) => entry.row.community))
+  var ships = Map<Text, Ship>(), check_mistakes = List<Mistake>()
+  while rows.next() {
+    ShipRow { community, due, late_percent, max_days_late } = rows.decode<ShipRow>()
+    line = rows.line()
     if ships.has(community) {
       fail Sheet.ships.mistake(line, "{community} is listed twice")
     }
@@ -27,19 +32,22 @@ pub fn read(text: Str, listed: Listed, check_on: Date?) -> Map<Text, Ship> {
       fail Sheet.ships.mistake(line, "max_days_late is 0, but late_percent isn't")
     }
 
-    ships[community] = Ship { due, late_percent, max_days_late }
-  })
+    var ship = Ship { due, late_percent, max_days_late }
+    if check_on is some(day) {
+      {
+        ship.arrived = rows.decode<ArrivalRow>(optional_columns: ["arrived"]).arrived
+        refuse_doubtful_arrival(line, ship, day)
+        if with_schools.has(community) { refuse_if_too_overdue(line, ship, day) }
+      } catch mistake {
+        check_mistakes.push(mistake)
+      }
+    }
 
-  // Orders ignore `arrived`, even if it isn't a date.
-  day = check_on else return ships
-  with_schools = Set.of(listed.map((_, entry) => entry.row.community))
-  each_row<ArrivalRow>(:ships, text, (line, row) => {
-    edit ship = ships.get(row.community) else panic("its row was read")
-    ship.arrived = row.arrived
-    refuse_doubtful_arrival(line, ship, day)
-    if with_schools.has(row.community) { refuse_if_too_overdue(line, ship, day) }
-  })
+    ships[community] = ship
+  }
 
+  // A mistake that would stop the orders too is named first, whatever its line.
+  if check_mistakes.first() is some(mistake) { fail mistake }
   ships
 }
 
