@@ -1,9 +1,9 @@
 // Turns the board's five CSV files into its schools. Each file's own rules are in board/.
 import time { Date }
 import ./board/assembly { put_together }
+import ./board/history { Flaw }
 import ./board/readings_csv
 import ./board/schools_csv { Listed }
-import ./board/sheets { Numbered }
 import ./board/ships_csv
 import ./board/timetables_csv
 import ./board/weather_csv
@@ -40,16 +40,19 @@ pub fn read(files: Files, check_on: Date? = none) -> List<School> {
   claim before put_together(listed, timetables, readings, ships, _, _) {
     are_as_read(listed, timetables, ships)
       and last readings_csv.read returned rows
-      and identical(readings, rows)
+      and identical(readings, rows.readings)
   }
 
   claim if succeeds { are_as_put_together(result) }
 
   listed = schools_csv.read(files.schools)
   timetables = timetables_csv.read(files.timetables, listed)
-  readings = readings_csv.read(files.readings, listed)
+  whole = readings_csv.read(files.readings, listed)
   ships = ships_csv.read(files.ships, listed, check_on)
-  put_together(listed, timetables, readings, ships, weather_csv.read(files.weather), check_on)
+  weather = weather_csv.read(files.weather)
+  put_together(listed, timetables, whole.readings, ships, weather, check_on) catch Flaw(flaw) {
+    fail whole.mistake(flaw)
+  }
 }
 
 // The same, if the two long files have been read in pieces. Those lose their line numbers, so it
@@ -58,7 +61,7 @@ pub fn read_with_pieces(
   schools: Str,
   timetables: Str,
   ships: Str,
-  readings: ByName<Numbered<Reading>>,
+  readings: ByName<Reading>,
   take weather: ByName<Daily>,
   check_on: Date? = none,
 ) -> List<School>? {

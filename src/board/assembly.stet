@@ -9,23 +9,19 @@ import ../pieces { ByName }
 import ../plan { Community, School }
 import ../timetable { Session }
 import ./communities { fit_communities }
-import ./readings_csv
+import ./history
 import ./schools_csv { Listed, Listing }
-import ./sheets { Numbered, Sheet }
+import ./sheets { Sheet }
 
 // The tank that limits a school's order has the size that it's listed with, and the level and the
 // date of that school's latest reading.
-spec fn is_as_recorded(
-  school: School,
-  listing: Listing,
-  readings: ByName<Numbered<Reading>>,
-) -> Bool {
+spec fn is_as_recorded(school: School, listing: Listing, readings: ByName<Reading>) -> Bool {
   last_day = time.epoch_day(school.read_on)
   school.name == listing.key
     and school.tank.capacity == listing.value.row.tank_liters
     and readings.get(listing.key) is some(own)
-    and own.all(reading => reading.row.day <= last_day)
-    and own.any(reading => reading.row.day == last_day and reading.row.level == school.tank.level)
+    and own.all(reading => reading.day <= last_day)
+    and own.any(reading => reading.day == last_day and reading.level == school.tank.level)
 }
 
 // Its building and its community are the ones that its own rows give.
@@ -46,7 +42,7 @@ spec fn has_own_records(
 pub fn put_together(
   listed: Listed,
   timetables: ByName<Session>,
-  readings: ByName<Numbered<Reading>>,
+  readings: ByName<Reading>,
   ships: Map<Text, Ship>,
   take weather: ByName<Daily>,
   check_on: Date?,
@@ -73,7 +69,7 @@ pub fn put_together(
 fn school_from(
   listing: Listing,
   timetables: ByName<Session>,
-  readings: ByName<Numbered<Reading>>,
+  readings: ByName<Reading>,
   communities: Map<Text, Frozen<Community>>,
   check_on: Date?,
 ) -> School {
@@ -88,25 +84,15 @@ fn school_from(
   unsorted =
     readings.get(name) else fail Sheet.schools.mistake(entry.line, "{name} isn't in readings.csv")
   community = communities.get(row.community) else panic("each school's community was read")
-  history = unsorted.sorted_by(reading => reading.row.day)
-  latest = history[history.size - 1]
-  readings_csv.refuse_impossible_history(history, row.tank_liters)
-  match check_on {
-    none => readings_csv.refuse_unless_between_ships(latest, community.ship)
-    some(day) => if latest.row.date() > day {
-      fail Sheet.readings.mistake(
-        latest.line,
-        "the latest reading is after the check's date, {day}",
-      )
-    }
-  }
-
+  by_date = unsorted.sorted_by(reading => reading.day)
+  latest = by_date[by_date.size - 1]
+  history.refuse_flaws(name, by_date, row.tank_liters, community.ship, check_on)
   School {
     name,
     community,
     building: Building { day_celsius: row.day_c, night_celsius: row.night_c, sessions },
-    readings: history.map(reading => reading.row),
-    tank: Tank { capacity: row.tank_liters, level: latest.row.level },
-    read_on: latest.row.date(),
+    readings: by_date,
+    tank: Tank { capacity: row.tank_liters, level: latest.level },
+    read_on: latest.date(),
   }
 }

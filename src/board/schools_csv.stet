@@ -2,7 +2,7 @@
 import csv
 import ../climate { Celsius }
 import ../fuel { Liters }
-import ./sheets { Mistake, Name, Numbered, Sheet, each_row }
+import ./sheets { Mistake, Name, Sheet, each_row }
 
 pub data SchoolRow {
   school: Name,
@@ -14,9 +14,11 @@ pub data SchoolRow {
 
 SchoolRow is csv.Csv
 
-pub type Listed = Map<Text, Numbered<SchoolRow>>
+// A school's row, with its line number for messages.
+pub data Numbered { line: Int, row: SchoolRow }
 
-pub type Listing = MapEntry<Text, Numbered<SchoolRow>>
+pub type Listed = Map<Text, Numbered>
+pub type Listing = MapEntry<Text, Numbered>
 
 pub fn read(text: Str) -> Listed {
   sheet = Sheet.schools

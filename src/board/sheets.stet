@@ -15,9 +15,6 @@ pub fn Sheet.mistake(self, line: Int, message: Str) -> Mistake {
 
 pub type Name = Text where not it.is_empty(), "can't be blank"
 
-// Something from a file, with its line number for messages.
-pub data Numbered<T> { line: Int, row: T }
-
 // Goes through a file's rows after its header, and skips the empty ones.
 pub type Rows { sheet: Sheet, reader: csv.Reader }
 
