@@ -21,16 +21,26 @@ fn with_board(scene: fn()) {
   )
 }
 
+const reports = embed "../test/expected/"
+
+// What a run gives if it prints this file of test/expected.
+fn printing(name: Str) -> CommandResult {
+  found =
+    reports.first_where(((file, _)) => file == "{name}.txt") else panic("there's no {name}.txt")
+  CommandResult { stdout: found.1.utf8_lossy() }
+}
+
+fn expect_output(options: Str, name: Str) {
+  expect run_command("board --winters 1000 {options}") == printing(name)
+}
+
 test "--help says what the folder holds" with scenarios {
   with_board(() => { expect run_command("--help").stdout.contains("ships.csv") })
 }
 
-const expected_report: [u8] = embed "../test/one_school.txt"
-
 test "prints the orders, the books and the warning levels" with scenarios {
   with_board(() => {
-    expect run_command("board --winters 100 --risk 10 --warn-risk 20")
-      == CommandResult { stdout: expected_report.utf8_lossy() }
+    expect run_command("board --winters 100 --risk 10 --warn-risk 20") == printing("one_school")
   })
 }
 
@@ -104,8 +114,7 @@ test "output that's lost exits with 3" with scenarios {
 test "a file that can't be read in pieces is read whole" with scenarios {
   with_board(() => {
     write_file("board/weather.csv", "\n" + sample.weather)
-    expect run_command("board --winters 100 --risk 10 --warn-risk 20")
-      == CommandResult { stdout: expected_report.utf8_lossy() }
+    expect run_command("board --winters 100 --risk 10 --warn-risk 20") == printing("one_school")
   })
 }
 
@@ -192,8 +201,6 @@ const steady_year = [
   ("2027-07-01", 10_000),
 ]
 
-const empty_rows_report: [u8] = embed "../test/empty_rows.txt"
-
 test "a spreadsheet's empty rows change no plan" with scenarios {
   with_board(() => {
     write_tern(50_000, "2027-08-25,0,35", 731, steady_year)
@@ -204,7 +211,7 @@ test "a spreadsheet's empty rows change no plan" with scenarios {
       write_rows(sheet, "{empty}\n{rows}{empty.replace(",", " ,")}\n{empty}\n")
     }
 
-    expect usual == CommandResult { stdout: empty_rows_report.utf8_lossy() }
+    expect usual == printing("empty_rows")
     expect run_command("board --winters 1000") == usual
   })
 }
@@ -217,14 +224,6 @@ test "an empty row counts as a line, and a partly filled one is a mistake" with 
   })
 }
 
-const sound_report: [u8] = embed "../test/sound_records.txt"
-const thin_report: [u8] = embed "../test/thin_records.txt"
-const poor_fit_report: [u8] = embed "../test/poor_fit.txt"
-
-fn expect_report(expected: [u8]) {
-  expect run_command("board --winters 1000") == CommandResult { stdout: expected.utf8_lossy() }
-}
-
 test "records that are just long enough, and just late enough, get no caution" with scenarios {
   readings = [
     ("2025-09-30", 76_500),
@@ -234,7 +233,7 @@ test "records that are just long enough, and just late enough, get no caution" w
   ]
   with_board(() => {
     write_tern(80_000, "2027-08-25,0,35", 3650, readings)
-    expect_report(sound_report)
+    expect_output("", "sound_records")
   })
 }
 
@@ -250,7 +249,7 @@ test "a day less of weather and of readings gets a caution for each" with scenar
     write_tern(50_000, "2027-08-25,0,35", 3650, readings)
     weather = read_back(:weather).replace("Cape,2024-10-04,-20\n", day_without_weather)
     write_file("board/weather.csv", weather)
-    expect_report(thin_report)
+    expect_output("", "thin_records")
   })
 }
 
@@ -263,7 +262,7 @@ test "rough readings get a caution" with scenarios {
   ]
   with_board(() => {
     write_tern(80_000, "2027-08-25,0,35", 731, readings)
-    expect_report(poor_fit_report)
+    expect_output("", "poor_fit")
   })
 }
 
@@ -309,8 +308,8 @@ test "each school has just its own cautions, and the opening table agrees" with 
     write_every_mix()
     parts = run_command("board --winters 1").stdout.split_text("\n\n\n").list()
     for n in 0..16 {
-      expected = in_order.filter(((bit, _)) => has_bit(n, bit)).map(((_, line)) => line)
-      expect parts[1 + n].cut_text("\n\n").0.lines()[6..] == expected
+      own = in_order.filter(((bit, _)) => has_bit(n, bit)).map(((_, line)) => line)
+      expect parts[1 + n].cut_text("\n\n").0.lines()[6..] == own
 
       row = parts[0].lines().first_where(line => line.starts_with("S{n} ")) else panic("it's there")
       expect row.contains("AT RISK") == has_bit(n, 3)
@@ -356,11 +355,6 @@ fn write_steady(schools: [Steady], ships: Str, days: Int = 800) {
   write_file("board/ships.csv", "community,due,late_percent,max_days_late,arrived\n{ships}\n")
 }
 
-fn expect_output(options: Str, expected: [u8]) {
-  expect run_command("board --winters 1000 {options}")
-    == CommandResult { stdout: expected.utf8_lossy() }
-}
-
 fn tern_in_january() -> Steady {
   Steady { name: "Tern", read_on: "2028-01-15", levels: [44_400, 32_200, 32_200, 20_000] }
 }
@@ -370,11 +364,6 @@ fn auk_in_august() -> Steady {
 }
 
 const arrived_in_august = "Cape,2027-08-25,0,35,2027-08-27"
-const one_school_check: [u8] = embed "../test/check_one_school.txt"
-const urgency_check: [u8] = embed "../test/check_by_urgency.txt"
-const overdue_check: [u8] = embed "../test/check_overdue.txt"
-const before_ship_check: [u8] = embed "../test/check_before_ship.txt"
-const arrived_ignored_report: [u8] = embed "../test/arrived_ignored.txt"
 
 test "a check sizes a delivery that lasts until next year's ship" with scenarios {
   with_board(() => {
@@ -382,7 +371,7 @@ test "a check sizes a delivery that lasts until next year's ship" with scenarios
 
     // A blank line has the file read whole.
     write_file("board/weather.csv", each("", "\n") + read_back(:weather))
-    expect_output("--check 2028-01-15", one_school_check)
+    expect_output("--check 2028-01-15", "check_one_school")
   })
 }
 
@@ -399,7 +388,7 @@ test "a check lists warned schools first, by their dates, and the rest in their 
   ]
   with_board(() => {
     write_steady(schools, arrived_in_august)
-    expect_output("--check 2028-01-15", urgency_check)
+    expect_output("--check 2028-01-15", "check_by_urgency")
   })
 }
 
@@ -416,7 +405,7 @@ test "a check waits for an overdue ship, and says when a tank may be dry" with s
   ]
   with_board(() => {
     write_steady(schools, "Cape,2027-08-25,0,5,\nBay,2027-08-25,0,5,2027-08-22")
-    expect_output("--check 2027-08-28 --warn-risk 20", overdue_check)
+    expect_output("--check 2027-08-28 --warn-risk 20", "check_overdue")
   })
 }
 
@@ -431,7 +420,7 @@ test "a check needs no arrived column, and asks for a stale tank to be read" wit
       "board/ships.csv",
       "community,due,late_percent,max_days_late\nCape,2027-08-25,100,1\n",
     )
-    expect_output("--check 2027-07-10 --risk 5", before_ship_check)
+    expect_output("--check 2027-07-10 --risk 5", "check_before_ship")
   })
 }
 
@@ -466,7 +455,7 @@ test "orders are printed whatever arrived holds" with scenarios {
   tern = Steady { name: "Tern", read_on: "2027-08-01", levels: [46_600, 34_400, 22_200, 10_000] }
   with_board(() => {
     write_steady([tern], "Cape,2027-08-25,0,35,soon")
-    expect_output("", arrived_ignored_report)
+    expect_output("", "arrived_ignored")
   })
 }
 
@@ -508,11 +497,6 @@ test "a check of nothing but stale tanks has no pages, and says if it has too fe
   })
 }
 
-const by_ship_report: [u8] = embed "../test/lots_by_ship.txt"
-const drums_report: [u8] = embed "../test/lots_of_drums.txt"
-const lots_of_one_report: [u8] = embed "../test/lots_of_one.txt"
-const drums_check: [u8] = embed "../test/check_in_drums.txt"
-const lots_check: [u8] = embed "../test/check_in_lots.txt"
 const awaited_in_august = "Cape,2027-08-25,0,35,"
 
 // It wants 39,000 L less its level, to last until next year's ship.
@@ -525,7 +509,7 @@ test "orders are rounded up to whole lots, and the total is of those" with scena
   levels = [("Tern", 10_400), ("Auk", 10_000), ("Loon", 9999), ("Skua", 40_000)]
   with_board(() => {
     write_steady(levels.map(((name, level)) => before_the_ship(name, level)), awaited_in_august)
-    expect_output("--lot 1000", by_ship_report)
+    expect_output("--lot 1000", "lots_by_ship")
   })
 }
 
@@ -533,14 +517,14 @@ test "the books and the typical levels are those of the rounded order" with scen
   gull = Steady { ..before_the_ship("Gull", 12_100), read_on: "2027-07-15" }
   with_board(() => {
     write_steady([gull], awaited_in_august, 3650)
-    expect_output("--lot 205", drums_report)
+    expect_output("--lot 205", "lots_of_drums")
   })
 }
 
 test "a lot of one liter changes nothing" with scenarios {
   with_board(() => {
     write_steady([before_the_ship("Tern", 10_400)], awaited_in_august)
-    expect_output(each("--lot 1", ""), lots_of_one_report)
+    expect_output(each("--lot 1", ""), "lots_of_one")
   })
 }
 
@@ -554,14 +538,14 @@ test "deliveries are rounded up to whole lots, and the same schools are warned" 
   ]
   with_board(() => {
     write_steady(schools, arrived_in_august)
-    expect_output("--check 2028-01-15 --lot 205", drums_check)
+    expect_output("--check 2028-01-15 --lot 205", "check_in_drums")
   })
 }
 
 test "a check's risk with its delivery is that of the rounded amount" with scenarios {
   with_board(() => {
     write_steady([tern_in_january()], "Cape,2027-08-25,30,1,2027-08-27")
-    expect_output("--check 2028-01-15 --risk 50 --lot 1000", lots_check)
+    expect_output("--check 2028-01-15 --risk 50 --lot 1000", "check_in_lots")
   })
 }
 
@@ -625,9 +609,6 @@ test "a delivery leaves off a lot that wouldn't fit, even its only one" with sce
   })
 }
 
-const thirstier_report: [u8] = embed "../test/thirstier.txt"
-const thirstier_check: [u8] = embed "../test/check_thirstier.txt"
-
 // Its rows in readings.csv, if it burned each of these amounts in turn, and had them made up.
 fn rows_of_burns(school: Steady, days_apart: Int, burns: [Int]) -> Text {
   first_day = date(school.read_on).day_number() - days_apart * burns.size
@@ -652,7 +633,7 @@ test "a school that has grown thirstier is ordered for by its recent readings" w
   with_board(() => {
     write_steady(schools, awaited_in_august, 3650)
     write_rows(:readings, rows.join(""))
-    expect_output("", thirstier_report)
+    expect_output("", "thirstier")
   })
 }
 
@@ -661,7 +642,7 @@ test "a check goes by recent readings too, and yearly ones take three years" wit
   with_board(() => {
     write_steady([tern], arrived_in_august, 2200)
     write_rows(:readings, rows_of_burns(tern, 365, List.filled(3, 25_550) + List.filled(3, 36_500)))
-    expect_output("--check 2028-01-15", thirstier_check)
+    expect_output("--check 2028-01-15", "check_thirstier")
   })
 }
 
@@ -688,8 +669,6 @@ test "a thirstier school's report is that of its recent readings, but for a caut
   })
 }
 
-const empty_tank_check: [u8] = embed "../test/check_empty_tank.txt"
-
 // Auk's reading would be stale if last year's ship were given the extra week too.
 test "an empty tank is warned of on the last day that the board gave its ship" with scenarios {
   schools = [
@@ -698,7 +677,7 @@ test "an empty tank is warned of on the last day that the board gave its ship" w
   ]
   with_board(() => {
     write_steady(schools, "Cape,2027-08-25,0,5,")
-    expect_output("--check 2027-08-30", empty_tank_check)
+    expect_output("--check 2027-08-30", "check_empty_tank")
   })
 }
 
@@ -719,18 +698,16 @@ test "a slip in the arrived heading stops a check, and no order" with scenarios 
 
     write_steady([before_the_ship("Tern", 10_400)], awaited_in_august)
     write_file("board/ships.csv", read_back(:ships).replace("arrived", heading))
-    expect_output("", lots_of_one_report)
+    expect_output("", "lots_of_one")
   })
 }
-
-const late_arrival_check: [u8] = embed "../test/check_late_arrival.txt"
 
 test "a check takes a ship that came 180 days late, and doubts the due of a later one"
     with scenarios {
   tern = Steady { name: "Tern", read_on: "2028-03-01", levels: [34_400, 22_200, 10_000, 10_000] }
   with_board(() => {
     write_steady([tern], "Cape,2027-08-25,0,35,2028-02-21")
-    expect_output("--check 2028-03-01", late_arrival_check)
+    expect_output("--check 2028-03-01", "check_late_arrival")
 
     write_steady([tern], "Cape,2027-08-25,0,35,2028-02-22")
     expect_refusal(
@@ -741,8 +718,6 @@ test "a check takes a ship that came 180 days late, and doubts the due of a late
   })
 }
 
-const no_room_check: [u8] = embed "../test/check_no_room.txt"
-
 test "a warned school with no room for a lot has a date, and is listed by it" with scenarios {
   schools = [
     Steady { name: "Auk", read_on: "2028-01-15", levels: [46_700, 34_500, 34_500, 22_300] },
@@ -752,7 +727,7 @@ test "a warned school with no room for a lot has a date, and is listed by it" wi
   ]
   with_board(() => {
     write_steady(schools, arrived_in_august)
-    expect_output("--check 2028-01-15 --lot 1000", no_room_check)
+    expect_output("--check 2028-01-15 --lot 1000", "check_no_room")
   })
 }
 
@@ -767,8 +742,6 @@ test "a warned school whose risk is tolerated has a date too" with scenarios {
   })
 }
 
-const setback_report: [u8] = embed "../test/setback_and_gap.txt"
-
 // It burns 3 L a degree-day. Friday's two sessions overlap, and four days of September lack
 // weather.
 test "a fit allows for setbacks and overlapping sessions, and counts the days it skips"
@@ -782,11 +755,9 @@ test "a fit allows for setbacks and overlapping sessions, and counts the days it
     write_rows(:timetables, "Tern,08-20,06-10,mon-fri,8,17\nTern,11-01,03-31,fri-sat,15,20\n")
     write_rows(:readings, rows_of_burns(tern, 30, burns))
     write_file("board/weather.csv", read_back(:weather).replace(gap, ""))
-    expect_output("", setback_report)
+    expect_output("", "setback_and_gap")
   })
 }
-
-const small_tank_report: [u8] = embed "../test/small_tank.txt"
 
 test "a tank that's too small has its warning levels pointed out" with scenarios {
   levels = [22_200, 22_200, 22_200, 10_000]
@@ -795,12 +766,9 @@ test "a tank that's too small has its warning levels pointed out" with scenarios
       [Steady { name: "Tern", read_on: "2027-08-01", levels, tank: 30_500 }],
       awaited_in_august,
     )
-    expect run_command("board --winters 999 --seed 2 --lot 2000")
-      == CommandResult { stdout: small_tank_report.utf8_lossy() }
+    expect run_command("board --winters 999 --seed 2 --lot 2000") == printing("small_tank")
   })
 }
-
-const due_day_check: [u8] = embed "../test/check_on_due_day.txt"
 
 test "on its due day a ship isn't overdue, so an empty tank may not be warned" with scenarios {
   with_board(() => {
@@ -808,17 +776,15 @@ test "on its due day a ship isn't overdue, so an empty tank may not be warned" w
       [Steady { ..before_the_ship("Tern", 0), read_on: "2027-08-25" }],
       awaited_in_august,
     )
-    expect_output("--check 2027-08-25", due_day_check)
+    expect_output("--check 2027-08-25", "check_on_due_day")
   })
 }
-
-const tolerated_check: [u8] = embed "../test/check_tolerated.txt"
 
 test "a warned school with nothing to deliver is still listed first" with scenarios {
   auk = Steady { name: "Auk", read_on: "2028-01-15", levels: [46_700, 34_500, 34_500, 22_300] }
   with_board(() => {
     write_steady([auk, tern_in_january()], arrived_in_august)
-    expect_output("--check 2028-01-15 --risk 100", tolerated_check)
+    expect_output("--check 2028-01-15 --risk 100", "check_tolerated")
   })
 }
 

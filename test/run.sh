@@ -22,7 +22,7 @@ example=$(dirname "$0")/../example
 
 # README.md shows parts of this report.
 expect_exit 0 "$PROGRAM" "$example"
-diff "$(dirname "$0")/example_orders.txt" out
+diff "$(dirname "$0")/expected/example_orders.txt" out
 
 # A spreadsheet's empty row changes nothing.
 mv out usual
