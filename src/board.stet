@@ -9,9 +9,9 @@ import ./board/timetables_csv
 import ./board/weather_csv
 import ./climate { Daily }
 import ./heating { Reading }
-import ./outlook { Ship }
 import ./pieces { ByName }
-import ./plan { School }
+import ./school { School, is_current }
+import ./ship { Ship }
 import ./timetable { Session }
 
 // The text of each file.
@@ -34,7 +34,7 @@ pub spec fn are_as_put_together(schools: List<School>) -> Bool {
 // Returns the schools in the order of schools.csv, or fails with the first mistake. They're read
 // for a tank check if it's given the day of one, and otherwise for orders.
 pub fn read(files: Files, check_on: Date? = none) -> List<School> {
-  claim if succeeds and check_on is none { result.all(school => plan.is_current(school)) }
+  claim if succeeds and check_on is none { result.all(school => is_current(school)) }
 
   // The schools are put together from the rows just as they were read, and aren't changed after.
   claim before put_together(listed, timetables, readings, ships, _, _) {
@@ -65,9 +65,7 @@ pub fn read_with_pieces(
   take weather: ByName<Daily>,
   check_on: Date? = none,
 ) -> List<School>? {
-  claim if result is some(found) and check_on is none {
-    found.all(school => plan.is_current(school))
-  }
+  claim if result is some(found) and check_on is none { found.all(school => is_current(school)) }
 
   claim before put_together(listed, all_sessions, all_readings, all_ships, _, _) {
     are_as_read(listed, all_sessions, all_ships) and identical(all_readings, readings)

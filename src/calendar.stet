@@ -1,4 +1,4 @@
-// Finds a day's place in its year from its number, quickly if it's near the day before.
+// Counts days, and finds a day's place in its year, quickly if it's near the day before.
 import time { Date, DayNumber }
 
 pub const days_in_leap_year = 366
@@ -8,6 +8,8 @@ pub type DayOfYear = Int where 0 <= it < days_in_leap_year
 
 // Counted from zero, on Monday. Day 0 was a Thursday.
 pub inline fn weekday(day: DayNumber) -> Int { (day + 3).floor_mod(7) }
+
+pub spec fn days_from(since: Date, to: Date) -> Int { time.epoch_day(to) - time.epoch_day(since) }
 
 // It remembers the year of the last day that it was asked about.
 pub type Years { first_day: Int = 0, length: Int = 365 }

@@ -4,8 +4,9 @@ import ./check_rules
 import ./delivery { Figures }
 import ./fuel { Tank }
 import ./heating { Fit }
-import ./outlook { Ship }
-import ./plan { School, Settings }
+import ./school { School }
+import ./settings { Settings }
+import ./ship { Ship, is_after_ships }
 import ./wait { Wait }
 
 // Nothing is found if the tank has to be read again.
@@ -37,10 +38,10 @@ pub fn make(school: School, check_on: Date, settings: Settings) -> Check {
 
 // A ship may have filled the tank since a reading on this day.
 fn is_stale(read_on: Date, ship: Ship) -> Bool {
-  claim result or check_rules.is_after_ships(read_on, ship)
+  claim result or is_after_ships(read_on, ship)
 
   // No other reading is set aside.
-  claim if result and ship.due.year > 0 { not check_rules.is_after_ships(read_on, ship) }
+  claim if result and ship.due.year > 0 { not is_after_ships(read_on, ship) }
 
   (ship.arrived is some(arrived) and read_on <= arrived)
     or (ship.last_year_at_latest() is some(last_day) and read_on <= last_day)

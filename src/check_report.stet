@@ -4,8 +4,8 @@ import unicode
 import ./check { Check, Finding }
 import ./delivery { Figures }
 import ./fuel { Tank }
-import ./plan { Settings }
 import ./report { liters, percent, stated }
+import ./settings { Settings }
 
 pub fn write(checks: [Check], check_on: Date, settings: Settings) -> Text {
   // The sort is stable, so schools that are as urgent keep their order.

@@ -1,15 +1,19 @@
 // What a school's check has to be, in terms of plain runs of its winters, and what follows from
 // that. Nothing here is built.
 import time { Date }
+import ./calendar { days_from }
 import ./check { Check, Finding }
 import ./delivery { Delivery, Figures }
 import ./demand { Demand, Luck }
 import ./fuel { Burn, Liters, Lot, Tank }
-import ./outlook { Outlook, Ship, days_from }
+import ./outlook { Outlook }
 import ./plain_run { Winter }
-import ./plan { Plan, School, Settings, Site }
+import ./plan { Plan, Site }
 import ./risk { is_least_enough }
 import ./rules
+import ./school { School }
+import ./settings { Settings }
+import ./ship { is_after_ships }
 import ./wait { Wait }
 
 pub spec fn is_check_of(made: Check, school: School, check_on: Date, settings: Settings) -> Bool {
@@ -22,13 +26,6 @@ pub spec fn is_check_of(made: Check, school: School, check_on: Date, settings: S
       and are_figures_for(found.figures, found.tank, found.ahead, settings)
     none => ship.due.year == 0 or not is_after_ships(school.read_on, ship)
   }
-}
-
-// Last year's ship had come before this day, however late it was, and so had this year's if it has
-// arrived.
-pub spec fn is_after_ships(day: Date, ship: Ship) -> Bool {
-  plan.is_after_last_ship(day, ship)
-    and if ship.arrived is some(arrived) { days_from(arrived, day) > 0 }
 }
 
 // Its winters are those of this school's building, climate and ship, by the fit that's shown.

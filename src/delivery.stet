@@ -1,14 +1,14 @@
 // Works out a tank check's figures from one school's winters: its risk, its warning level and any
 // emergency delivery.
 import time { Date }
+import ./calendar { days_from }
 import ./check_rules
 import ./demand { Luck }
 import ./fuel { Burn, Liters, Tank }
 import ./order
-import ./outlook { days_from }
 import ./plain_run { Winter }
-import ./plan { Settings }
 import ./risk { Risk }
+import ./settings { Settings }
 import ./wait { Wait }
 import ./winters { Stretch }
 

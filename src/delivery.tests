@@ -1,9 +1,9 @@
 import sim
 import ./fuel
 import ./made_up { date, true_outlook, true_wait }
-import ./outlook { Ship }
 import ./plain
 import ./risk { Percent }
+import ./ship { Ship }
 
 // The days during which a plain run is short, if these liters are put in on the morning of `day`.
 fn short_days(daily_liters: [Int], tank: Tank, liters: Int = 0, day: Int = 0) -> List<Int> {

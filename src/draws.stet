@@ -1,7 +1,8 @@
 // The random numbers of a block of winters. Every school gets the same ones from `Outlook.luck`,
 // and only scales them, so here they're drawn once for many schools.
 import random
-import ./outlook { DaysLate, Outlook, Ship }
+import ./outlook { Outlook }
+import ./ship { DaysLate, Ship }
 import ./winters
 
 // A block is worked on as rows of lanes, and has enough rows to keep the processor busy.

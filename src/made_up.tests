@@ -6,8 +6,9 @@ import ./board
 import ./climate { Anomalies, Celsius, Climate, Daily, Normal, Weather }
 import ./fuel { Tank }
 import ./heating { Building, Heating, Reading }
-import ./outlook { Outlook, Ship }
-import ./plan { Community, School }
+import ./outlook { Outlook }
+import ./school { Community, School }
+import ./ship { Ship }
 import ./timetable { Hours, MonthDay, Session, Weekdays }
 import ./wait { Wait }
 

@@ -14,11 +14,14 @@ import ./check_rules
 import ./fuel { Lot }
 import ./heating
 import ./pieces
-import ./plan { Plan, School, Settings, Site }
+import ./plan { Plan, Site }
 import ./quick_plan
 import ./report
 import ./risk { Percent, Winters }
 import ./rules
+import ./school { School, is_current }
+import ./settings { Settings }
+import ./ship { is_between_ships }
 import ./survey { Tuning }
 import ./winters
 
@@ -67,7 +70,7 @@ fn read_sheet(folder: Path, sheet: Sheet) -> Text { io.read_text(path_of(folder,
 // Returns none if anything is wrong or unusual.
 fn read_in_pieces(folder: Path, check_on: Date?) -> List<School>? {
   claim if result is some(schools) and check_on is none {
-    schools.all(school => plan.is_current(school))
+    schools.all(school => is_current(school))
   }
 
   claim if result is some(schools) { board.are_as_put_together(schools) }
@@ -87,7 +90,7 @@ fn read_in_pieces(folder: Path, check_on: Date?) -> List<School>? {
 }
 
 fn read_board(folder: Path, check_on: Date?) -> List<School> {
-  claim if succeeds and check_on is none { result.all(school => plan.is_current(school)) }
+  claim if succeeds and check_on is none { result.all(school => is_current(school)) }
   claim if succeeds { board.are_as_put_together(result) }
 
   read_in_pieces(folder, check_on) else board.read(
@@ -106,7 +109,7 @@ type Fitted = site(Site) | unfit(CannotPlan)
 
 // Returns the sites before the first school that can't be fitted, and why that one can't.
 fn fit_all(take schools: List<School>) -> (List<Site>, CannotPlan?) {
-  proved require schools.all(school => plan.is_current(school))
+  proved require schools.all(school => is_current(school))
 
   // Each site is its own school's, and none is left out without a reason.
   claim result.0.size <= schools.size and (result.1 is none) == (result.0.size == schools.size)
@@ -234,7 +237,7 @@ fn run(options: Options) -> Text {
 
   // No order rests on a reading that could be from before last year's ship.
   claim before report.write(sites, _, _) {
-    every site in sites { plan.is_between_ships(site.ahead.read_on, site.ahead.ship) }
+    every site in sites { is_between_ships(site.ahead.read_on, site.ahead.ship) }
   }
 
   // The sites are just as they were fitted to those schools.

@@ -2,67 +2,13 @@
 // from that reading.
 import random
 import time { Date }
+import ./calendar { days_from }
 import ./climate { Climate }
 import ./demand { Demand, Luck, date_after }
 import ./heating { Building, Heating }
-import ./risk { Percent }
-
-// However late this year's ship is, it comes before next year's.
-pub type DaysLate = Int where 0 <= it <= 364
-
-// The calendar has to have room for next year's ship to be late.
-pub type DueDate = Date where it.year <= 9997, "must be before the year 9998"
-
-// Next year's ship is due on the same date, and is as likely to be late.
-pub data Ship {
-  due: DueDate,
-  late_percent: Percent,
-  max_days_late: DaysLate,
-  arrived: Date? = none,  // the day that this year's came, which is only read for a check
-}
-
-pub fn Ship.next_due(self) -> Date {
-  claim 365 <= days_from(@due, result) <= 366
-
-  proof time.year_length(@due.year)
-  @due.plus_months(12) else panic("a DueDate leaves room")
-}
-
-// When the ship that its schools are waiting for is due.
-pub fn Ship.awaited_due(self) -> Date {
-  if @arrived is none { @due } else { @next_due() }
-}
-
-// The last day that last year's ship could have come, or none if that's before the year 0.
-pub fn Ship.last_year_at_latest(self) -> Date? {
-  days_since_due = match @due.plus_months(-12) {
-    some(last_due) => time.days_between(last_due, @due)
-    none => 365 + Int(@due.day_of_year() > 31 + 28)  // The year 0 is a leap year.
-  }
-
-  @due.plus_days(@max_days_late - days_since_due)
-}
-
-// A short delay is likelier than a long one.
-pub fn Ship.draw_delay(self, edit rng: random.Rng) -> DaysLate {
-  if @max_days_late == 0 or rng.below(10_000) >= @late_percent.units { return 0 }
-  @draw_delay_of_at_least(1, edit rng)
-}
-
-// A delay is the shorter of two even draws, so it's this long just when both of them are. Leaving
-// out the shorter draws therefore keeps the longer delays in their usual proportions.
-pub fn Ship.draw_delay_of_at_least(self, days: DaysLate, edit rng: random.Rng) -> DaysLate {
-  require 1 <= days <= @max_days_late
-  claim days <= result <= @max_days_late
-
-  choices = @max_days_late - days + 1
-  days + min(rng.below(choices), rng.below(choices))
-}
+import ./ship { DueDate, Ship, max_days_to_ship }
 
 pub data MonthStart { date: Date, day: Size }
-
-// A school's latest reading comes after last year's ship, so this year's is due within a year.
-pub const max_days_to_ship = 366
 
 pub type Outlook {
   pub demand: Demand,  // with enough days for the latest that next year's ship can be
@@ -81,8 +27,6 @@ pub type Outlook {
   }
 
   claim are_months_until(@month_starts, @next_due_day)
-
-pub spec fn days_from(since: Date, to: Date) -> Int { time.epoch_day(to) - time.epoch_day(since) }
 
 // They're in order between day 0 and `end`, and none of those is over a month from the next.
 pub spec fn are_months_until(months: [MonthStart], end: Int) -> Bool {

@@ -1,27 +1,15 @@
 // Puts one school's plan together: its fit, its order, its warning levels and some sample winters.
 import time { Date }
-import ./climate { Climate, Weather }
-import ./fuel { Balance, Burn, Liters, Lot, Tank }
-import ./heating { Building, Fit, Reading }
+import ./fuel { Balance, Burn, Liters, Tank }
+import ./heating { Fit }
 import ./order { Order }
-import ./outlook { Outlook, Ship }
+import ./outlook { Outlook }
 import ./plain_run
-import ./risk { Percent, Winters }
+import ./risk { Percent }
 import ./rules
+import ./school { School, is_current }
+import ./settings { Settings }
 import ./winters { Meters }
-
-// The weather is in order of date.
-pub data Community { ship: Ship, weather: Weather, climate: Climate }
-
-// `readings` are in order of date, and `tank` is as the last of them found it, on `read_on`.
-pub data School {
-  name: Text,
-  community: Frozen<Community>,
-  building: Building,
-  readings: List<Reading>,
-  tank: Tank,
-  read_on: Date,
-}
 
 // All that's needed of a school once it's been fitted, so that its records can be dropped.
 pub data Site { name: Text, tank: Tank, fit: Fit, days_of_weather: Size, ahead: Outlook }
@@ -41,27 +29,6 @@ pub spec fn simulates(site: Site, school: School) -> Bool {
   )
 }
 
-// No ship can fill the tank between a reading on this day and the order's own delivery: last year's
-// had come, however late it was, and this year's hadn't.
-pub spec fn is_between_ships(read_on: Date, ship: Ship) -> Bool {
-  is_after_last_ship(read_on, ship)
-    and 0 <= outlook.days_from(read_on, ship.due) <= outlook.max_days_to_ship
-}
-
-pub spec fn is_after_last_ship(read_on: Date, ship: Ship) -> Bool {
-  due = ship.due
-  day = if due.month == 2 and due.day == 29 { 28 } else { due.day }
-
-  // The year before 0 has no dates to speak of.
-  due.year == 0
-    or outlook.days_from(Date { year: due.year - 1, month: due.month, day }, read_on)
-      > ship.max_days_late
-}
-
-pub spec fn is_current(school: School) -> Bool {
-  is_between_ships(school.read_on, school.community.ship)
-}
-
 pub fn Site.new(school: School) -> Site {
   proved require is_current(school)
   claim if succeeds { is_site_of(result, school) and simulates(result, school) }
@@ -78,14 +45,6 @@ pub fn Site.new(school: School) -> Site {
   fit = heating.current_fit(school.building, school.readings, place.weather, place.climate)
   ahead = Outlook.new(school.read_on, place.ship, school.building, fit.heating, place.climate)
   Site { name: school.name, tank: school.tank, fit, days_of_weather: place.weather.size, ahead }
-}
-
-pub data Settings {
-  tolerance: Percent,
-  warning_tolerance: Percent,
-  winters: Winters,
-  seed: Int,
-  lot: Lot = 1,
 }
 
 // Staff should raise a warning if the tank holds less than `warn_below` at the start of this day.

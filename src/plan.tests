@@ -1,5 +1,6 @@
 import random
 import ./check
+import ./climate { Climate }
 import ./heating { Heating }
 import ./made_up { date }
 import ./plain

@@ -3,14 +3,16 @@
 part proofs/quick_plan
 
 import parallel
-import ./bracket { Answer, Target }
+import ./bracket { Answer }
+import ./calendar { days_from }
 import ./fuel { Balance, Burn, Liters, Tank }
 import ./order { Order }
 import ./outlook { MonthStart, Outlook }
 import ./plain_run
-import ./plan { Month, Plan, Sample, Settings, Site }
+import ./plan { Month, Plan, Sample, Site }
 import ./risk { Percent, Risk, Winters, winters_short }
 import ./rules
+import ./settings { Settings }
 import ./survey { Inquiry, Question, Tuning }
 import ./winters { End, Stretch }
 
@@ -191,7 +193,7 @@ fn Answered.month(self, at: Size, ordered: Liters) -> Month {
 }
 
 spec fn is_ahead(month: MonthStart, ahead: Outlook) -> Bool {
-  month.day == outlook.days_from(ahead.read_on, month.date) and month.day < ahead.next_due_day
+  month.day == days_from(ahead.read_on, month.date) and month.day < ahead.next_due_day
 }
 
 fn Answered.warning_level(self, month: MonthStart) -> Liters {

@@ -1,7 +1,8 @@
 import sim
 import ./made_up { date }
-import ./outlook { Ship }
-import ./plan { Community, School }
+import ./plan
+import ./school { Community, School }
+import ./ship { Ship }
 
 const two_years = made_up.weather("2025-07-01", "2027-06-30", seed: 2)
 const small = Tuning { first_round: 128, caution: 20.0, is_strict: true }

@@ -5,8 +5,9 @@ import unicode
 import ./fuel { Liters, Lot, Tank }
 import ./heating { Fit }
 import ./order { Order }
-import ./plan { Month, Plan, Settings, Site }
+import ./plan { Month, Plan, Site }
 import ./risk { Percent, Risk }
+import ./settings { Settings }
 
 pub fn write(sites: [Site], plans: [Plan], settings: Settings) -> Text {
   require plans.size == sites.size

@@ -1,12 +1,13 @@
 // What a school's plan has to be, in terms of plain runs of its winters, and what follows from
 // that. A full run and a survey are both held to `is_plan_for`. Nothing here is built.
 import time { Date }
-import ./fuel { Balance, Burn, Liters, Lot, Tank }
+import ./calendar { days_from }
+import ./fuel { Balance, Burn, Liters, Lot }
 import ./order { is_tolerated, winters_short }
-import ./outlook { days_from }
-import ./plain_run { Winter }
-import ./plan { Month, Plan, Sample, Settings, Site }
-import ./risk { Percent, is_least_enough }
+import ./plain_run
+import ./plan { Month, Plan, Sample, Site }
+import ./risk { is_least_enough }
+import ./settings { Settings }
 
 pub spec fn is_plan_for(made: Plan, site: Site, settings: Settings) -> Bool {
   order.is_decided(made.order, site.tank, burns(site, settings), settings.tolerance, settings.lot)

@@ -13,9 +13,10 @@ import ./draws { Draws, block_size }
 import ./fuel { max_liters }
 import ./guesses { Guess }
 import ./haul { Finds, Haul, all_above, all_sifted }
-import ./outlook { Outlook, Ship }
+import ./outlook { Outlook }
 import ./plain_run
 import ./risk { Winters }
+import ./ship { Ship }
 import ./sieve { Sieve }
 import ./sifted { as_ints }
 import ./town { Town }

@@ -1,9 +1,9 @@
 import ./draws { block_size }
-import ./made_up { date, true_outlook }
-import ./outlook { DaysLate, Ship }
-import ./risk { Percent }
-import ./winters
 import ./heating
+import ./made_up { date, true_outlook }
+import ./risk { Percent }
+import ./ship { DaysLate, Ship }
+import ./winters
 
 // Returns the largest error that any of the courses allows.
 fn expect_estimates_within_errors(outlooks: [Outlook], warm: F32, seed: Int) -> F64 {

@@ -2,10 +2,11 @@
 // awaits. Days are counted from that reading.
 import random
 import time { Date }
+import ./calendar { days_from }
 import ./climate { Climate }
 import ./demand { Demand, Luck }
 import ./heating { Building, Heating }
-import ./outlook { Ship, days_from }
+import ./ship { Ship }
 
 pub type Wait {
   pub demand: Demand,  // with enough days for the latest that the ship can be

@@ -1,6 +1,6 @@
 import ./made_up { date, true_outlook, true_wait }
-import ./outlook { DaysLate }
 import ./risk { Percent }
+import ./ship { DaysLate }
 
 test "schools await this year's ship until it has arrived, and then next year's" {
   (arrived, check_on, due_day, is_overdue) = each<(Date?, Str, Int, Bool)>(

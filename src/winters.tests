@@ -1,6 +1,6 @@
 import ./made_up { date, true_outlook }
-import ./outlook { DaysLate, Ship }
 import ./plain
+import ./ship { DaysLate, Ship }
 
 fn plain_meters(ahead: Outlook, count: Winters, seed: Int) -> Meters {
   lucks = List.filled_by(count, winter => ahead.luck(seed, winter))

@@ -6,10 +6,12 @@ import time { Date }
 import /src/climate { Anomalies, Climate, Normal }
 import /src/fuel { Tank, max_liters }
 import /src/heating { Building, Fit, Heating }
-import /src/outlook { Outlook, Ship }
-import /src/plan { Settings, Site }
+import /src/outlook { Outlook }
+import /src/plan { Site }
 import /src/quick_plan
 import /src/risk { Percent }
+import /src/settings { Settings }
+import /src/ship { Ship }
 import /src/survey { Tuning }
 import /src/timetable { MonthDay, Session, Weekdays }
 

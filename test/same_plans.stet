@@ -7,10 +7,12 @@ import time { Date }
 import /src/climate { Anomalies, Climate, Normal }
 import /src/fuel { Tank }
 import /src/heating { Building, Fit, Heating }
-import /src/outlook { Outlook, Ship }
-import /src/plan { Settings, Site }
+import /src/outlook { Outlook }
+import /src/plan { Site }
 import /src/quick_plan
 import /src/risk { Percent }
+import /src/settings { Settings }
+import /src/ship { Ship }
 import /src/timetable { MonthDay, Session, Weekdays }
 
 fn between(edit rng: random.Rng, low: F64, high: F64) -> F64 { low + (high - low) * rng.float() }

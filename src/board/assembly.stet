@@ -4,9 +4,9 @@ import time { Date }
 import ../climate { Daily }
 import ../fuel { Tank }
 import ../heating { Building, Reading }
-import ../outlook { Ship }
 import ../pieces { ByName }
-import ../plan { Community, School }
+import ../school { Community, School, is_current }
+import ../ship { Ship }
 import ../timetable { Session }
 import ./communities { fit_communities }
 import ./history
@@ -48,7 +48,7 @@ pub fn put_together(
   check_on: Date?,
 ) -> List<School> {
   claim if succeeds { result.size == listed.size }
-  claim if succeeds and check_on is none { result.all(school => plan.is_current(school)) }
+  claim if succeeds and check_on is none { result.all(school => is_current(school)) }
 
   claim if succeeds {
     every at, school in result { is_as_recorded(school, listed.entry_list()[at], readings) }
@@ -74,7 +74,7 @@ fn school_from(
   check_on: Date?,
 ) -> School {
   claim if succeeds { is_as_recorded(result, listing, readings) }
-  claim if succeeds and check_on is none { plan.is_current(result) }
+  claim if succeeds and check_on is none { is_current(result) }
   claim if succeeds { has_own_records(result, listing, timetables, communities) }
 
   MapEntry { key: name, value: entry } = listing

@@ -1,9 +1,9 @@
 // Fits each community's climate to its weather, and files that with its ship.
 import parallel
 import ../climate { Daily }
-import ../outlook { Ship }
 import ../pieces { ByName }
-import ../plan { Community }
+import ../school { Community }
+import ../ship { Ship }
 import ./schools_csv { Listed }
 import ./sheets { Mistake, Sheet }
 

@@ -3,8 +3,7 @@
 import time { Date }
 import ../fuel { Liters }
 import ../heating { Reading }
-import ../outlook { Ship }
-import ../plan
+import ../ship { Ship, is_between_ships }
 
 pub data Flaw { school: Text, at: Size, problem: Problem }
 
@@ -26,7 +25,7 @@ pub fn refuse_flaws(
 ) {
   require history.size > 0
   claim if succeeds and check_on is none {
-    plan.is_between_ships(history[history.size - 1].date(), ship)
+    is_between_ships(history[history.size - 1].date(), ship)
   }
 
   for at, reading in history {
@@ -59,10 +58,10 @@ fn problem_with(reading: Reading, previous: Reading?, capacity: Liters) -> Probl
 // The free space is taken from the latest reading, so no ship may come between it and this one. The
 // files don't say when last year's came, so it's taken to have been as late as a ship can be.
 fn problem_for_order(read_on: Date, ship: Ship) -> Problem? {
-  claim if result is none { plan.is_between_ships(read_on, ship) }
+  claim if result is none { is_between_ships(read_on, ship) }
 
   // No other reading is refused.
-  claim if result is not none and ship.due.year > 0 { not plan.is_between_ships(read_on, ship) }
+  claim if result is not none and ship.due.year > 0 { not is_between_ships(read_on, ship) }
 
   if time.days_between(read_on, ship.due) < 0 { return :after_due(ship.due) }
   if ship.last_year_at_latest() is some(last_day) and time.days_between(last_day, read_on) <= 0 {

@@ -3,7 +3,7 @@ import sim
 import time { Date }
 import ../board { Files }
 import ../made_up
-import ../plan { School }
+import ../school { School }
 import ./readings_csv
 import ./sheets { Sheet }
 import ./weather_csv

@@ -1,8 +1,8 @@
 // Reads ships.csv, which says when each community's ship is due, and whether it has come.
 import csv
 import time { Date }
-import ../outlook { DaysLate, DueDate, Ship }
 import ../risk { Percent }
+import ../ship { DaysLate, DueDate, Ship }
 import ./schools_csv { Listed }
 import ./sheets { Mistake, Name, Rows, Sheet }
 

@@ -1,0 +1,81 @@
+// A community's yearly ship: when it's due, how late it may be, and which days it may have come on.
+import random
+import time { Date }
+import ./calendar { days_from }
+import ./risk { Percent }
+
+// However late this year's ship is, it comes before next year's.
+pub type DaysLate = Int where 0 <= it <= 364
+
+// The calendar has to have room for next year's ship to be late.
+pub type DueDate = Date where it.year <= 9997, "must be before the year 9998"
+
+// Next year's ship is due on the same date, and is as likely to be late.
+pub data Ship {
+  due: DueDate,
+  late_percent: Percent,
+  max_days_late: DaysLate,
+  arrived: Date? = none,  // the day that this year's came, which is only read for a check
+}
+
+pub fn Ship.next_due(self) -> Date {
+  claim 365 <= days_from(@due, result) <= 366
+
+  proof time.year_length(@due.year)
+  @due.plus_months(12) else panic("a DueDate leaves room")
+}
+
+// When the ship that its schools are waiting for is due.
+pub fn Ship.awaited_due(self) -> Date {
+  if @arrived is none { @due } else { @next_due() }
+}
+
+// The last day that last year's ship could have come, or none if that's before the year 0.
+pub fn Ship.last_year_at_latest(self) -> Date? {
+  days_since_due = match @due.plus_months(-12) {
+    some(last_due) => time.days_between(last_due, @due)
+    none => 365 + Int(@due.day_of_year() > 31 + 28)  // The year 0 is a leap year.
+  }
+
+  @due.plus_days(@max_days_late - days_since_due)
+}
+
+// A short delay is likelier than a long one.
+pub fn Ship.draw_delay(self, edit rng: random.Rng) -> DaysLate {
+  if @max_days_late == 0 or rng.below(10_000) >= @late_percent.units { return 0 }
+  @draw_delay_of_at_least(1, edit rng)
+}
+
+// A delay is the shorter of two even draws, so it's this long just when both of them are. Leaving
+// out the shorter draws therefore keeps the longer delays in their usual proportions.
+pub fn Ship.draw_delay_of_at_least(self, days: DaysLate, edit rng: random.Rng) -> DaysLate {
+  require 1 <= days <= @max_days_late
+  claim days <= result <= @max_days_late
+
+  choices = @max_days_late - days + 1
+  days + min(rng.below(choices), rng.below(choices))
+}
+
+// A school's latest reading comes after last year's ship, so this year's is due within a year.
+pub const max_days_to_ship = 366
+
+// No ship can fill the tank between a reading on this day and the order's own delivery: last year's
+// had come, however late it was, and this year's hadn't.
+pub spec fn is_between_ships(read_on: Date, ship: Ship) -> Bool {
+  is_after_last_ship(read_on, ship) and 0 <= days_from(read_on, ship.due) <= max_days_to_ship
+}
+
+pub spec fn is_after_last_ship(read_on: Date, ship: Ship) -> Bool {
+  due = ship.due
+  day = if due.month == 2 and due.day == 29 { 28 } else { due.day }
+
+  // The year before 0 has no dates to speak of.
+  due.year == 0
+    or days_from(Date { year: due.year - 1, month: due.month, day }, read_on) > ship.max_days_late
+}
+
+// Last year's ship had come before this day, however late it was, and so had this year's if it has
+// arrived.
+pub spec fn is_after_ships(day: Date, ship: Ship) -> Bool {
+  is_after_last_ship(day, ship) and if ship.arrived is some(arrived) { days_from(arrived, day) > 0 }
+}
