@@ -1,11 +1,14 @@
 // Writes a tank check for people to read: every school first, and then a page for each.
 import time { Date }
 import unicode
+import ./caution { cautions }
 import ./check { Check, Finding }
 import ./delivery { Figures }
 import ./fuel { Tank }
-import ./report { liters, percent, stated }
 import ./settings { Settings }
+import ./wording {
+  building_rows, in_lots, lack_of_room, liters, percent, stated, winters_simulated,
+}
 
 pub fn write(checks: [Check], check_on: Date, settings: Settings) -> Text {
   // The sort is stable, so schools that are as urgent keep their order.
@@ -28,8 +31,8 @@ fn summary(checks: [Check], check_on: Date, settings: Settings) -> Text {
   total = checks.sum(one => Int(one.found?.figures.delivery?.liters else 0))
   rows.push(["Total", "", "", "", total.with_commas()])
   "Tank check on {check_on}, warning above a {percent(settings.warning_tolerance)} risk "
-    + "and delivering for {percent(settings.tolerance)}{report.in_lots(settings.lot)}\n"
-    + "{report.winters_simulated(settings)}\n"
+    + "and delivering for {percent(settings.tolerance)}{in_lots(settings.lot)}\n"
+    + "{winters_simulated(settings)}\n"
     + unicode.format_table(rows, [:left, :left, :right, :right, :right])
 }
 
@@ -52,7 +55,7 @@ fn flags(found: Finding, settings: Settings) -> List<Str> {
   if found.figures.delivery is not none { raised.push("WARN") }
   if not alerts(found.figures, found.tank, settings).is_empty() { raised.push("AT RISK") }
   if found.ahead.is_overdue() { raised.push("OVERDUE") }
-  if not report.cautions(found.fit, found.days_of_weather).is_empty() { raised.push("CAUTION") }
+  if not cautions(found.fit, found.days_of_weather).is_empty() { raised.push("CAUTION") }
   raised
 }
 
@@ -62,7 +65,7 @@ fn alerts(figures: Figures, tank: Tank, settings: Settings) -> List<Text> {
   sent = figures.delivery else return lines
   if sent.risk.percent() <= settings.tolerance { return lines }
   if sent.may_be_dry { lines.push("the tank may be dry already") }
-  if sent.wanted > sent.liters { lines.push(report.lack_of_room(sent.wanted, tank, settings)) }
+  if sent.wanted > sent.liters { lines.push(lack_of_room(sent.wanted, tank, settings)) }
 
   lines
 }
@@ -71,11 +74,11 @@ fn page(name: Str, found: Finding, settings: Settings) -> Text {
   Finding { tank, fit, days_of_weather, ahead, figures } = found
   overdue = if ahead.is_overdue() { ", overdue" } else { "" }
   var rows: List<List<Text>> = [["School", name], ["Ship", "due {ahead.due}{overdue}"]]
-  rows.append(report.building_rows(tank, ahead.read_on, fit))
+  rows.append(building_rows(tank, ahead.read_on, fit))
   rows.push(["Warn below", "{liters(figures.warn_below)} L"])
   rows.push(["Risk", risks(figures)])
   for alert in alerts(figures, tank, settings) { rows.push(["AT RISK", alert]) }
-  for caution in report.cautions(fit, days_of_weather) { rows.push(["CAUTION", caution.message()]) }
+  for caution in cautions(fit, days_of_weather) { rows.push(["CAUTION", caution.message()]) }
   unicode.format_table(rows, [])
 }
 

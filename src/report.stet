@@ -1,13 +1,15 @@
 // Writes the plans for people to read: every order first, and then a page for each school.
 import parallel
-import time { Date }
 import unicode
-import ./fuel { Liters, Lot, Tank }
-import ./heating { Fit }
+import ./caution { cautions }
+import ./fuel { Liters, Tank }
 import ./order { Order }
 import ./plan { Month, Plan, Site }
-import ./risk { Percent, Risk }
+import ./risk { Risk }
 import ./settings { Settings }
+import ./wording {
+  building_rows, in_lots, lack_of_room, liters, percent, stated, winters_simulated,
+}
 
 pub fn write(sites: [Site], plans: [Plan], settings: Settings) -> Text {
   require plans.size == sites.size
@@ -44,24 +46,6 @@ fn summary(sites: [Site], plans: [Plan], settings: Settings) -> Text {
     + unicode.format_table(rows, [:left, :right, :right, :right, :right])
 }
 
-pub fn in_lots(lot: Lot) -> Text {
-  if lot > 1 { ", in lots of {lot.with_commas()} L" } else { "" }
-}
-
-pub fn winters_simulated(settings: Settings) -> Text {
-  "Winters simulated for each school: {settings.winters.with_commas()} (seed {settings.seed})\n"
-    + too_few_winters(settings)
-}
-
-// A risk that rests on fewer short winters than this is mostly chance.
-const min_short_winters = 10
-
-fn too_few_winters(settings: Settings) -> Str {
-  smallest = min(settings.tolerance, settings.warning_tolerance)
-  if settings.winters * smallest.units >= min_short_winters * 10_000 { return "" }
-  "That's too few to measure so small a risk, so the true risk may be well above it.\n"
-}
-
 // Says why each risk that's above the tolerance couldn't be brought within it.
 fn alerts(placed: Order, tank: Tank, settings: Settings) -> List<Text> {
   var lines = List<Text>()
@@ -73,45 +57,6 @@ fn alerts(placed: Order, tank: Tank, settings: Settings) -> List<Text> {
 
   lines
 }
-
-// The liters that are wanted may fit, and yet not the whole lots that they come in.
-pub fn lack_of_room(wanted: Liters, tank: Tank, settings: Settings) -> Text {
-  more = Int(wanted).round_up(settings.lot) - tank.free_space()
-  "a {percent(settings.tolerance)} risk takes {more.with_commas()} L more than the free space"
-}
-
-pub type Caution = little_weather | few_readings | poor_fit | thirstier(Date)
-
-pub fn Caution.message(self) -> Text {
-  match self {
-    :little_weather =>
-      "under 10 years of weather, so the true risk may be well above the stated one"
-    :few_readings => "under a year of readings, so the true risk may be well above the stated one"
-    :poor_fit => "the fit is poor, so check the readings before ordering"
-    :thirstier(since) => "it burns more than it used to, so readings before {since} aren't used"
-  }
-}
-
-const enough_days_of_weather = 3650
-const enough_days_of_readings = 365
-const poor_error_percent = 10.0
-
-// Says why a school's figures may be rougher than they look.
-pub fn cautions(fit: Fit, days_of_weather: Size) -> List<Caution> {
-  var found = List<Caution>()
-  if days_of_weather < enough_days_of_weather { found.push(:little_weather) }
-  if fit.days_used < enough_days_of_readings { found.push(:few_readings) }
-  if is_poor(fit) { found.push(:poor_fit) }
-  if fit.recent_from is some(since) { found.push(:thirstier(since)) }
-  found
-}
-
-// It goes by the error as it's printed, so that 9.96% counts as 10.0%.
-fn is_poor(fit: Fit) -> Bool {
-  not (error_percent(fit).to_float() is some(shown) and shown < poor_error_percent)
-}
-
-fn error_percent(fit: Fit) -> Text { (100.0 * fit.heating.error).to_fixed(1) }
 
 fn page(site: Site, made: Plan, settings: Settings) -> Text {
   "{facts(site, made, settings)}\n{balances(made)}\n"
@@ -133,16 +78,6 @@ fn facts(site: Site, made: Plan, settings: Settings) -> Text {
   for alert in alerts(placed, site.tank, settings) { rows.push(["AT RISK", alert]) }
   for caution in cautions(fit, site.days_of_weather) { rows.push(["CAUTION", caution.message()]) }
   unicode.format_table(rows, [])
-}
-
-pub fn building_rows(tank: Tank, read_on: Date, fit: Fit) -> List<List<Text>> {
-  skipped = if fit.days_skipped > 0 { " ({fit.days_skipped} more lack weather)" } else { "" }
-  (heat_loss, base_load) = (fit.heating.heat_loss.to_fixed(2), fit.heating.base_load.to_fixed(0))
-  [
-    ["Tank", "{liters(tank.level)} of {liters(tank.capacity)} L on {read_on}"],
-    ["Heat loss", "{heat_loss} L a degree-day, plus {base_load} L a day"],
-    ["Fit", "{error_percent(fit)}% error, from {fit.days_used} days of readings{skipped}"],
-  ]
 }
 
 fn balances(made: Plan) -> Text {
@@ -179,13 +114,4 @@ fn warning_levels(months: [Month], capacity: Liters) -> Text {
   }
 
   unicode.format_table(rows, [:left, :right, :right])
-}
-
-pub fn liters(amount: Liters) -> Text { Int(amount).with_commas() }
-
-pub fn percent(share: Percent) -> Text { "{share.text().without_trailing_zeros()}%" }
-
-// No number of simulated winters can show that a risk is zero.
-pub fn stated(found: Risk) -> Text {
-  if found.short == 0 { "none seen" } else { "{found.percent()}%" }
 }

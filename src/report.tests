@@ -1,11 +1,4 @@
-import ./fuel
-import ./heating { Heating }
 import ./made_up { date }
-
-test "a risk is only called unseen if no winter ran short" {
-  expect stated(Risk { short: 0, winters: 1_000_000 }) == "none seen"
-  expect stated(Risk { short: 1, winters: 1_000_000 }) == "0.01%"
-}
 
 test "each risk above the tolerance gets an alert" {
   (within, above) = (Risk { short: 15, winters: 1000 }, Risk { short: 16, winters: 1000 })
@@ -17,12 +10,6 @@ test "each risk above the tolerance gets an alert" {
     == ["the tank may run dry before the ship comes, whatever is ordered"]
   expect alerts(Order { ..safe, wanted: 2000, risk_after_ship: above }, tank, settings)
     == ["a 1.5% risk takes 1,500 L more than the free space"]
-}
-
-test "the room that's lacking is for whole lots, even past the largest tank" {
-  settings = Settings { tolerance: 1, warning_tolerance: 10, winters: 1000, seed: 1, lot: 99_999 }
-  expect lack_of_room(fuel.max_liters, Tank { capacity: 0, level: 0 }, settings)
-    == "a 1% risk takes 16,099,839 L more than the free space"
 }
 
 test "a warning level that a school is unlikely to keep is pointed out" {
@@ -37,19 +24,4 @@ test "the report says when there are too few winters for a tolerance" {
   expect not summary([], [], enough).contains("too few")
   expect summary([], [], Settings { ..enough, winters: 999 }).contains("too few")
   expect summary([], [], Settings { ..enough, warning_tolerance: 0 }).contains("too few")
-}
-
-test "a fit is poor from the error that's printed as 10.0%" {
-  (error, shown, is_cautioned) = each(
-    (0.0, "0.0", false),
-    (0.0994999, "9.9", false),
-    (0.0995001, "10.0", true),
-    (0.1, "10.0", true),
-    (1.5, "150.0", true),
-    (F64.infinity(), "Infinity", true),
-  )
-  fitted = Heating { heat_loss: 9.0, base_load: 0.0, error }
-  fit = Fit { heating: fitted, days_used: 365, days_skipped: 0 }
-  expect error_percent(fit) == shown
-  expect cautions(fit, 3650) == if is_cautioned { [:poor_fit] } else { [] }
 }
