@@ -23,8 +23,8 @@ pub spec fn estimates_held(sites: [Site], at: Int, settings: Settings, tuning: T
   inquiries = inquiries_for(sites, settings, tuning)
   inquiry = inquiries.get(at) else return true
   found = survey.answer(inquiries, settings.winters, settings.seed, tuning).get(at) else return true
-  finding = found else return true
-  finding.estimates_held(inquiry, settings.winters, settings.seed)
+  response = found else return true
+  response.estimates_held(inquiry, settings.winters, settings.seed)
 }
 
 // A school gets none if a survey can't plan it. `plan.make` then can, or says why not.
@@ -72,9 +72,9 @@ fn inquiries_for(sites: [Site], settings: Settings, tuning: Tuning) -> List<Inqu
 fn rounded_orders(sites: [Site], settings: Settings, tuning: Tuning) -> List<Liters?> {
   if settings.lot > 1 and tolerated_rank(settings.tolerance, settings.winters) is some(rank) {
     needs = sites.map(site => Inquiry { ahead: site.ahead, questions: [need_at(rank, site.tank)] })
-    findings = survey.answer(needs, settings.winters, settings.seed, tuning)
+    responses = survey.answer(needs, settings.winters, settings.seed, tuning)
     return List.filled_by(sites.size, at => {
-      findings[at].map(
+      responses[at].map(
         found => sites[at].tank.order_for(max(found.answers[0].liters, 0), settings.lot)
       )
     })

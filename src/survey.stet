@@ -32,7 +32,7 @@ pub data Inquiry { ahead: read Outlook, questions: List<Question> }
 pub spec data Estimates { guesses: List<Guess>, accuracy: Accuracy }
 
 // Item by item, an inquiry's answers and what they were found from.
-pub data Finding { answers: List<Answer>, estimates: ProofOnly<List<Estimates>> }
+pub data Response { answers: List<Answer>, estimates: ProofOnly<List<Estimates>> }
 
 // What a plain run of each winter burns in a stretch.
 pub spec fn amounts(ahead: Outlook, stretch: Stretch, count: Int, seed: Int) -> List<Int> {
@@ -41,7 +41,7 @@ pub spec fn amounts(ahead: Outlook, stretch: Stretch, count: Int, seed: Int) -> 
 
 // This is all that the proofs of a survey take on trust: each estimate that it made was within its
 // error of what a plain run burns. The errors are worked out by hand in course.stet, and tested.
-pub spec fn Finding.estimates_held(self, inquiry: Inquiry, count: Int, seed: Int) -> Bool {
+pub spec fn Response.estimates_held(self, inquiry: Inquiry, count: Int, seed: Int) -> Bool {
   @estimates.size == inquiry.questions.size and every at, question in inquiry.questions {
     made = @estimates[at]
     made.accuracy.allows_all(made.guesses, amounts(inquiry.ahead, question.stretch, count, seed))
@@ -55,15 +55,15 @@ pub spec fn are_exact(answers: [Answer], inquiry: Inquiry, count: Int, seed: Int
 }
 
 // Each question had one estimate of each winter, and if those held, its answer is exact.
-pub spec fn Finding.is_sound(self, inquiry: Inquiry, count: Int, seed: Int) -> Bool {
+pub spec fn Response.is_sound(self, inquiry: Inquiry, count: Int, seed: Int) -> Bool {
   @estimates.size == inquiry.questions.size
     and @estimates.all(made => guesses.cover(made.guesses, count))
     and (not @estimates_held(inquiry, count, seed) or are_exact(@answers, inquiry, count, seed))
 }
 
-spec fn are_sound(findings: [Finding?], inquiries: [Inquiry], count: Int, seed: Int) -> Bool {
-  findings.size == inquiries.size and every at, found in findings {
-    if found is some(finding) { finding.is_sound(inquiries[at], count, seed) }
+spec fn are_sound(responses: [Response?], inquiries: [Inquiry], count: Int, seed: Int) -> Bool {
+  responses.size == inquiries.size and every at, found in responses {
+    if found is some(response) { response.is_sound(inquiries[at], count, seed) }
   }
 }
 
@@ -83,10 +83,10 @@ pub fn answer(
   count: Winters,
   seed: Int,
   tuning: Tuning = Tuning {},
-) -> List<Finding?> {
+) -> List<Response?> {
   claim are_sound(result, inquiries, count, seed)
 
-  var findings = List<Finding?>.filled(inquiries.size, none)
+  var responses = List<Response?>.filled(inquiries.size, none)
   var hauls = List<Haul>()
   var open = List.filled_by(inquiries.size, at => at)
   open.sort_by(at => {
@@ -96,20 +96,20 @@ pub fn answer(
 
   // A school whose bracket missed gets one more try, with wider ones.
   for caution in [tuning.caution, 2.0 * tuning.caution] {
-    invariant are_sound(findings, inquiries, count, seed)
+    invariant are_sound(responses, inquiries, count, seed)
 
     if open.is_empty() { break }
     var missed = List<Int>()
     for members in open.chunks(open.size.ceil_div(open.size.ceil_div(tuning.max_group))) {
-      invariant are_sound(findings, inquiries, count, seed)
+      invariant are_sound(responses, inquiries, count, seed)
 
       var group = Group.new(inquiries, members, count, Tuning { ..tuning, caution })
       group.run(inquiries, count, seed, Tuning { ..tuning, caution }, edit hauls)
       for (at, outcome) in group.settle(inquiries, count, seed) {
-        invariant are_sound(findings, inquiries, count, seed)
+        invariant are_sound(responses, inquiries, count, seed)
 
         match outcome {
-          :answered(found) => findings[at] = found
+          :answered(found) => responses[at] = found
           :missed => missed.push(at)
           :hopeless => {}
         }
@@ -119,7 +119,7 @@ pub fn answer(
     open = missed
   }
 
-  findings
+  responses
 }
 
 // One school's part of a survey.
@@ -481,7 +481,7 @@ fn Case.give_up(edit self) {
   @brackets.clear()
 }
 
-type Outcome = answered(Finding) | missed | hopeless
+type Outcome = answered(Response) | missed | hopeless
 
 fn Group.settle(self, inquiries: [Inquiry], count: Winters, seed: Int) -> List<(Size, Outcome)> {
   proved require @cases.all(case => case.has_seen(count))
@@ -503,7 +503,7 @@ fn Case.settle(self, inquiry: Inquiry, towns: [Town], count: Winters, seed: Int)
 
   if @is_hopeless { return :hopeless }
   accuracies = @accuracies(towns) else return :hopeless
-  var found = Finding { answers: [], estimates: proof_only([]) }
+  var found = Response { answers: [], estimates: proof_only([]) }
   for at, question in inquiry.questions {
     invariant found.answers.size == at and found.estimates.size == at
 

@@ -48,7 +48,7 @@ fn answers_to(
   seed: Int,
   tuning: Tuning,
 ) -> List<List<Answer>?> {
-  answer(inquiries, winters, seed, tuning).map(found => found.map(finding => finding.answers))
+  answer(inquiries, winters, seed, tuning).map(found => found.map(response => response.answers))
 }
 
 test "schools in several towns and groups get the answers of running every winter" {
