@@ -1,6 +1,7 @@
 // Says why a school's figures may be rougher than they look, in either report.
 import time { Date }
 import ./heating { Fit }
+import ./school { Basis }
 
 pub type Caution = little_weather | few_readings | poor_fit | thirstier(Date)
 
@@ -18,7 +19,8 @@ const enough_days_of_weather = 3650
 const enough_days_of_readings = 365
 const poor_error_percent = 10.0
 
-pub fn cautions(fit: Fit, days_of_weather: Size) -> List<Caution> {
+pub fn cautions(basis: Basis) -> List<Caution> {
+  Basis { fit, days_of_weather } = basis
   var found = List<Caution>()
   if days_of_weather < enough_days_of_weather { found.push(:little_weather) }
   if fit.days_used < enough_days_of_readings { found.push(:few_readings) }

@@ -12,5 +12,6 @@ test "a fit is poor from the error that's printed as 10.0%" {
   fitted = Heating { heat_loss: 9.0, base_load: 0.0, error }
   fit = Fit { heating: fitted, days_used: 365, days_skipped: 0 }
   expect error_percent(fit) == shown
-  expect cautions(fit, 3650) == if is_cautioned { [:poor_fit] } else { [] }
+  expect cautions(Basis { fit, days_of_weather: 3650 })
+    == if is_cautioned { [:poor_fit] } else { [] }
 }

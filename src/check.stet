@@ -3,8 +3,7 @@ import time { Date }
 import ./check_rules
 import ./delivery { Figures }
 import ./fuel { Tank }
-import ./heating { Fit }
-import ./school { School }
+import ./school { Basis, School }
 import ./settings { Settings }
 import ./ship { Ship, is_after_ships }
 import ./wait { Wait }
@@ -12,27 +11,21 @@ import ./wait { Wait }
 // Nothing is found if the tank has to be read again.
 pub data Check { name: Text, read_on: Date, found: Finding? }
 
-pub data Finding { tank: Tank, fit: Fit, days_of_weather: Size, ahead: Wait, figures: Figures }
+pub data Finding { tank: Tank, basis: Basis, ahead: Wait, figures: Figures }
 
 pub fn make(school: School, check_on: Date, settings: Settings) -> Check {
   claim if succeeds { check_rules.is_check_of(result, school, check_on, settings) }
-
-  // Its fit is made from the school's own records.
-  claim if succeeds and result.found is some(own) {
-    heating.current_fit(
-      school.building, school.readings, school.community.weather, school.community.climate,
-    ) returned (own.fit)
-  }
+  claim if succeeds and result.found is some(own) { School.fit(school) returned (own.basis) }
 
   (place, read_on, tank) = (school.community, school.read_on, school.tank)
 
   // Readings that can't be fitted are a mistake, however old they are.
-  fit = heating.current_fit(school.building, school.readings, place.weather, place.climate)
+  basis = school.fit()
   if is_stale(read_on, place.ship) { return Check { name: school.name, read_on, found: none } }
 
-  ahead = Wait.new(read_on, check_on, place.ship, school.building, fit.heating, place.climate)
+  ahead = Wait.new(read_on, check_on, place.ship, school.building, basis.fit.heating, place.climate)
   figures = delivery.figures(tank, ahead, settings)
-  found = Finding { tank, fit, days_of_weather: place.weather.size, ahead, figures }
+  found = Finding { tank, basis, ahead, figures }
   Check { name: school.name, read_on, found }
 }
 

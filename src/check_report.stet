@@ -55,7 +55,7 @@ fn flags(found: Finding, settings: Settings) -> List<Str> {
   if found.figures.delivery is not none { raised.push("WARN") }
   if not alerts(found.figures, found.tank, settings).is_empty() { raised.push("AT RISK") }
   if found.ahead.is_overdue() { raised.push("OVERDUE") }
-  if not cautions(found.fit, found.days_of_weather).is_empty() { raised.push("CAUTION") }
+  if not cautions(found.basis).is_empty() { raised.push("CAUTION") }
   raised
 }
 
@@ -71,14 +71,14 @@ fn alerts(figures: Figures, tank: Tank, settings: Settings) -> List<Text> {
 }
 
 fn page(name: Str, found: Finding, settings: Settings) -> Text {
-  Finding { tank, fit, days_of_weather, ahead, figures } = found
+  Finding { tank, basis, ahead, figures } = found
   overdue = if ahead.is_overdue() { ", overdue" } else { "" }
   var rows: List<List<Text>> = [["School", name], ["Ship", "due {ahead.due}{overdue}"]]
-  rows.append(building_rows(tank, ahead.read_on, fit))
+  rows.append(building_rows(tank, ahead.read_on, basis.fit))
   rows.push(["Warn below", "{liters(figures.warn_below)} L"])
   rows.push(["Risk", risks(figures)])
   for alert in alerts(figures, tank, settings) { rows.push(["AT RISK", alert]) }
-  for caution in cautions(fit, days_of_weather) { rows.push(["CAUTION", caution.message()]) }
+  for caution in cautions(basis) { rows.push(["CAUTION", caution.message()]) }
   unicode.format_table(rows, [])
 }
 

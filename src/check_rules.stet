@@ -32,13 +32,13 @@ pub spec fn is_check_of(made: Check, school: School, check_on: Date, settings: S
 pub spec fn is_finding_of(found: Finding, school: School, check_on: Date) -> Bool {
   (ahead, place) = (found.ahead, school.community)
   found.tank == school.tank
-    and found.days_of_weather == place.weather.size
+    and found.basis.days_of_weather == place.weather.size
     and ahead.read_on == school.read_on
     and ahead.allows_for(place.ship)
     and ahead.due
       == (if place.ship.arrived is none { place.ship.due } else { place.ship.next_due() })
     and ahead.check_day == days_from(school.read_on, check_on)
-    and ahead.demand.is_for(school.read_on, school.building, found.fit.heating, place.climate)
+    and ahead.demand.is_for(school.read_on, school.building, found.basis.fit.heating, place.climate)
 }
 
 pub spec fn are_figures_for(found: Figures, tank: Tank, ahead: Wait, settings: Settings) -> Bool {
@@ -230,7 +230,7 @@ pub proof fn the_risk_is_an_orders(
   require school.community.ship.arrived is none, days_from(check_on, school.community.ship.due) >= 0
   require plan.is_site_of(site, school), plan.simulates(site, school)
   require rules.is_plan_for(planned, site, settings)
-  require is_finding_of(found, school, check_on), identical(found.fit, site.fit)
+  require is_finding_of(found, school, check_on), identical(found.basis.fit, site.basis.fit)
   require are_figures_for(found.figures, found.tank, found.ahead, settings)
   claim found.figures.risk == planned.order.risk_before_ship
 

@@ -12,14 +12,13 @@ import ./check { Check }
 import ./check_report
 import ./check_rules
 import ./fuel { Lot }
-import ./heating
 import ./pieces
 import ./plan { Plan, Site }
 import ./quick_plan
 import ./report
 import ./risk { Percent, Winters }
 import ./rules
-import ./school { School, is_current }
+import ./school { CannotPlan, School, burns_too_much, is_current }
 import ./settings { Settings }
 import ./ship { is_between_ships }
 import ./survey { Tuning }
@@ -60,8 +59,6 @@ claim before io.write_stdout(bytes) {
   (last run returned orders and bytes == orders.bytes)
     or (last run_check returned checks and bytes == checks.bytes)
 }
-
-data CannotPlan { school: Text, reason: Text }
 
 fn path_of(folder: Path, sheet: Sheet) -> Path { "{folder}/{sheet.name}.csv" }
 
@@ -117,9 +114,7 @@ fn fit_all(take schools: List<School>) -> (List<Site>, CannotPlan?) {
   claim every at, site in result.0 { plan.simulates(site, schools[at]) }
 
   fitted = parallel.map(schools, school => {
-    Fitted.site(Site.new(school) catch unfit {
-      return Fitted.unfit(CannotPlan { school: school.name, reason: unfit.message })
-    })
+    Fitted.site(Site.new(school) catch why { return Fitted.unfit(why) })
   })
 
   var sites = List<Site>()
@@ -138,11 +133,6 @@ fn plan_for(site: Site, settings: Settings) -> Plan {
   claim if succeeds { rules.is_plan_for(result, site, settings) }
 
   plan.make(site, settings) catch winters.TooMuchFuel(_) { fail burns_too_much(site.name) }
-}
-
-fn burns_too_much(school: Str) -> CannotPlan {
-  reason = "by its readings, it could burn over {fuel.max_liters.with_commas()} liters"
-  CannotPlan { school, reason }
 }
 
 // With fewer winters than this, it's quicker to run them all.
@@ -260,11 +250,8 @@ fn run(options: Options) -> Text {
 fn check_for(school: School, check_on: Date, settings: Settings) -> Check {
   claim if succeeds { check_rules.is_check_of(result, school, check_on, settings) }
 
-  check.make(school, check_on, settings) catch failure {
-    fail match failure {
-      heating.Unfit(unfit) => CannotPlan { school: school.name, reason: unfit.message }
-      winters.TooMuchFuel(_) => burns_too_much(school.name)
-    }
+  check.make(school, check_on, settings) catch winters.TooMuchFuel(_) {
+    fail burns_too_much(school.name)
   }
 }
 

@@ -1,23 +1,22 @@
 // Puts one school's plan together: its fit, its order, its warning levels and some sample winters.
 import time { Date }
 import ./fuel { Balance, Burn, Liters, Tank }
-import ./heating { Fit }
 import ./order { Order }
 import ./outlook { Outlook }
 import ./plain_run
 import ./risk { Percent }
 import ./rules
-import ./school { School, is_current }
+import ./school { Basis, School, is_current }
 import ./settings { Settings }
 import ./winters { Meters }
 
 // All that's needed of a school once it's been fitted, so that its records can be dropped.
-pub data Site { name: Text, tank: Tank, fit: Fit, days_of_weather: Size, ahead: Outlook }
+pub data Site { name: Text, tank: Tank, basis: Basis, ahead: Outlook }
 
 pub spec fn is_site_of(site: Site, school: School) -> Bool {
   site.name == school.name
     and site.tank == school.tank
-    and site.days_of_weather == school.community.weather.size
+    and site.basis.days_of_weather == school.community.weather.size
     and site.ahead.read_on == school.read_on
     and site.ahead.ship == school.community.ship
 }
@@ -25,26 +24,18 @@ pub spec fn is_site_of(site: Site, school: School) -> Bool {
 // Its winters are those of this school's building and climate, by the fit that the report shows.
 pub spec fn simulates(site: Site, school: School) -> Bool {
   site.ahead.demand.is_for(
-    school.read_on, school.building, site.fit.heating, school.community.climate,
+    school.read_on, school.building, site.basis.fit.heating, school.community.climate,
   )
 }
 
 pub fn Site.new(school: School) -> Site {
   proved require is_current(school)
   claim if succeeds { is_site_of(result, school) and simulates(result, school) }
+  claim if succeeds { School.fit(school) returned (result.basis) }
 
-  // Its fit is made from the school's own records.
-  claim if succeeds {
-    heating.current_fit(
-      school.building, school.readings, school.community.weather, school.community.climate,
-    ) returned (result.fit)
-  }
-
-  place = school.community
-
-  fit = heating.current_fit(school.building, school.readings, place.weather, place.climate)
-  ahead = Outlook.new(school.read_on, place.ship, school.building, fit.heating, place.climate)
-  Site { name: school.name, tank: school.tank, fit, days_of_weather: place.weather.size, ahead }
+  (place, basis) = (school.community, school.fit())
+  ahead = Outlook.new(school.read_on, place.ship, school.building, basis.fit.heating, place.climate)
+  Site { name: school.name, tank: school.tank, basis, ahead }
 }
 
 // Staff should raise a warning if the tank holds less than `warn_below` at the start of this day.

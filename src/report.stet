@@ -35,7 +35,7 @@ fn summary(sites: [Site], plans: [Plan], settings: Settings) -> Text {
     ]
     var flags = List<Str>()
     if not alerts(placed, site.tank, settings).is_empty() { flags.push("AT RISK") }
-    if not cautions(site.fit, site.days_of_weather).is_empty() { flags.push("CAUTION") }
+    if not cautions(site.basis).is_empty() { flags.push("CAUTION") }
     if not flags.is_empty() { row.push(flags.join(", ")) }
     rows.push(row)
   }
@@ -65,18 +65,18 @@ fn page(site: Site, made: Plan, settings: Settings) -> Text {
 }
 
 fn facts(site: Site, made: Plan, settings: Settings) -> Text {
-  (fit, placed) = (site.fit, made.order)
+  placed = made.order
   var rows: List<List<Text>> = [
     ["School", site.name],
     ["Order", "{liters(placed.liters)} L, on the ship that's due {site.ahead.ship.due}"],
   ]
-  rows.append(building_rows(site.tank, site.ahead.read_on, fit))
+  rows.append(building_rows(site.tank, site.ahead.read_on, site.basis.fit))
   rows.push([
     "Risk",
     "{stated(placed.risk_before_ship)} before the ship, {stated(placed.risk_after_ship)} after",
   ])
   for alert in alerts(placed, site.tank, settings) { rows.push(["AT RISK", alert]) }
-  for caution in cautions(fit, site.days_of_weather) { rows.push(["CAUTION", caution.message()]) }
+  for caution in cautions(site.basis) { rows.push(["CAUTION", caution.message()]) }
   unicode.format_table(rows, [])
 }
 

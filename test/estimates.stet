@@ -10,6 +10,7 @@ import /src/outlook { Outlook }
 import /src/plan { Site }
 import /src/quick_plan
 import /src/risk { Percent }
+import /src/school { Basis }
 import /src/settings { Settings }
 import /src/ship { Ship }
 import /src/survey { Tuning }
@@ -69,8 +70,10 @@ fn odd_site(edit rng: random.Rng, local: Climate, ship: Ship) -> Site {
   Site {
     name: "{size}",
     tank: Tank { capacity: max_liters, level: i32(level) },
-    fit: Fit { heating: fitted, days_used: 1000, days_skipped: 0 },
-    days_of_weather: 1000,
+    basis: Basis {
+      fit: Fit { heating: fitted, days_used: 1000, days_skipped: 0 },
+      days_of_weather: 1000,
+    },
     ahead: Outlook.new(read_on, ship, building, fitted, local),
   }
 }

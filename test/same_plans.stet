@@ -11,6 +11,7 @@ import /src/outlook { Outlook }
 import /src/plan { Site }
 import /src/quick_plan
 import /src/risk { Percent }
+import /src/school { Basis }
 import /src/settings { Settings }
 import /src/ship { Ship }
 import /src/timetable { MonthDay, Session, Weekdays }
@@ -69,8 +70,10 @@ fn any_site(edit rng: random.Rng, local: Climate, ship: Ship) -> Site {
   Site {
     name: "{heat_loss}",
     tank: Tank { capacity: i32(capacity), level: i32(rng.below(capacity / [1, 4][rng.below(2)])) },
-    fit: Fit { heating: fitted, days_used: 1000, days_skipped: 0 },
-    days_of_weather: 1000,
+    basis: Basis {
+      fit: Fit { heating: fitted, days_used: 1000, days_skipped: 0 },
+      days_of_weather: 1000,
+    },
     ahead: Outlook.new(read_on, ship, building, fitted, local),
   }
 }
