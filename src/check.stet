@@ -5,7 +5,6 @@ import ./delivery { Figures }
 import ./fuel { Tank }
 import ./school { Basis, School }
 import ./settings { Settings }
-import ./ship { Ship, is_after_ships }
 import ./wait { Wait }
 
 // Nothing is found if the tank has to be read again.
@@ -21,21 +20,12 @@ pub fn make(school: School, check_on: Date, settings: Settings) -> Check {
 
   // Readings that can't be fitted are a mistake, however old they are.
   basis = school.fit()
-  if is_stale(read_on, place.ship) { return Check { name: school.name, read_on, found: none } }
+  if place.ship.may_have_come_since(read_on) {
+    return Check { name: school.name, read_on, found: none }
+  }
 
   ahead = Wait.new(read_on, check_on, place.ship, school.building, basis.fit.heating, place.climate)
   figures = delivery.figures(tank, ahead, settings)
   found = Finding { tank, basis, ahead, figures }
   Check { name: school.name, read_on, found }
-}
-
-// A ship may have filled the tank since a reading on this day.
-fn is_stale(read_on: Date, ship: Ship) -> Bool {
-  claim result or is_after_ships(read_on, ship)
-
-  // No other reading is set aside.
-  claim if result and ship.due.year > 0 { not is_after_ships(read_on, ship) }
-
-  (ship.arrived is some(arrived) and read_on <= arrived)
-    or (ship.last_year_at_latest() is some(last_day) and read_on <= last_day)
 }

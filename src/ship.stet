@@ -31,13 +31,34 @@ pub fn Ship.awaited_due(self) -> Date {
 }
 
 // The last day that last year's ship could have come, or none if that's before the year 0.
-pub fn Ship.last_year_at_latest(self) -> Date? {
+fn Ship.last_year_at_latest(self) -> Date? {
   days_since_due = match @due.plus_months(-12) {
     some(last_due) => time.days_between(last_due, @due)
     none => 365 + Int(@due.day_of_year() > 31 + 28)  // The year 0 is a leap year.
   }
 
   @due.plus_days(@max_days_late - days_since_due)
+}
+
+// If last year's ship could still have come on this day or after it, returns the last day that it
+// could. The files don't say when it came, so it's taken to have been as late as a ship can be.
+pub fn Ship.last_years_possible_until(self, day: Date) -> Date? {
+  claim if result is none { is_after_last_ship(day, self) }
+  claim if result is not none and @due.year > 0 { not is_after_last_ship(day, self) }
+
+  last_day = try @last_year_at_latest()
+  if day <= last_day { last_day } else { none }
+}
+
+// A ship may have filled the tank since a reading on this day.
+pub fn Ship.may_have_come_since(self, read_on: Date) -> Bool {
+  claim result or is_after_ships(read_on, self)
+
+  // No other reading is set aside.
+  claim if result and @due.year > 0 { not is_after_ships(read_on, self) }
+
+  (@arrived is some(arrived) and read_on <= arrived)
+    or @last_years_possible_until(read_on) is not none
 }
 
 // A short delay is likelier than a long one.

@@ -55,8 +55,7 @@ fn problem_with(reading: Reading, previous: Reading?, capacity: Liters) -> Probl
   if rise * 100 > Int(capacity) * gauge_error_percent { :unexplained_rise(rise) } else { none }
 }
 
-// The free space is taken from the latest reading, so no ship may come between it and this one. The
-// files don't say when last year's came, so it's taken to have been as late as a ship can be.
+// The free space is taken from the latest reading, so no ship may come between it and this one.
 fn problem_for_order(read_on: Date, ship: Ship) -> Problem? {
   claim if result is none { is_between_ships(read_on, ship) }
 
@@ -64,7 +63,7 @@ fn problem_for_order(read_on: Date, ship: Ship) -> Problem? {
   claim if result is not none and ship.due.year > 0 { not is_between_ships(read_on, ship) }
 
   if time.days_between(read_on, ship.due) < 0 { return :after_due(ship.due) }
-  if ship.last_year_at_latest() is some(last_day) and time.days_between(last_day, read_on) <= 0 {
+  if ship.last_years_possible_until(read_on) is some(last_day) {
     return :before_last_ship(last_day)
   }
 

@@ -73,7 +73,7 @@ fn refuse_doubtful_arrival(line: Int, ship: Ship, check_on: Date) {
     fail Sheet.ships.mistake(line, "arrived is after the check's date, {check_on}")
   }
 
-  if ship.last_year_at_latest() is some(last_day) and arrived <= last_day {
+  if ship.last_years_possible_until(arrived) is some(last_day) {
     fail Sheet.ships.mistake(
       line,
       "arrived may be the day of last year's ship, which could have come as late as {last_day}",
