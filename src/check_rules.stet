@@ -34,7 +34,7 @@ pub spec fn is_finding_of(found: Finding, school: School, check_on: Date) -> Boo
   found.tank == school.tank
     and found.basis.days_of_weather == place.weather.size
     and ahead.read_on == school.read_on
-    and ahead.allows_for(place.ship)
+    and ahead.ship == place.ship
     and ahead.due
       == (if place.ship.arrived is none { place.ship.due } else { place.ship.next_due() })
     and ahead.check_day == days_from(school.read_on, check_on)

@@ -5,7 +5,9 @@ import ./calendar { days_from }
 import ./risk { Percent }
 
 // However late this year's ship is, it comes before next year's.
-pub type DaysLate = Int where 0 <= it <= 364
+pub const days_late_limit = 364
+
+pub type DaysLate = Int where 0 <= it <= days_late_limit
 
 // The calendar has to have room for next year's ship to be late.
 pub type DueDate = Date where it.year <= 9997, "must be before the year 9998"
@@ -14,8 +16,8 @@ pub type DueDate = Date where it.year <= 9997, "must be before the year 9998"
 pub data Ship {
   due: DueDate,
   late_percent: Percent,
-  max_days_late: DaysLate,
-  arrived: Date? = none,  // the day that this year's came, which is only read for a check
+  max_days_late: DaysLate,  // always the board's figure
+  arrived: Date? = none,    // the day that this year's came, which is only read for a check
 }
 
 pub fn Ship.next_due(self) -> Date {
@@ -61,24 +63,35 @@ pub fn Ship.may_have_come_since(self, read_on: Date) -> Bool {
     or @last_years_possible_until(read_on) is not none
 }
 
+// This is a guess. Without it, a ship would be sure to come on the last day that the board gave it.
+const more_days_if_overdue = 7
+
+// The longest delay that a check allows for, this many days after the ship was due.
+pub fn Ship.longest_delay(self, days_overdue: Int) -> DaysLate {
+  if days_overdue <= 0 { return @max_days_late }
+  max(@max_days_late, min(days_overdue + more_days_if_overdue, days_late_limit))
+}
+
 // A short delay is likelier than a long one.
 pub fn Ship.draw_delay(self, edit rng: random.Rng) -> DaysLate {
   if @max_days_late == 0 or rng.below(10_000) >= @late_percent.units { return 0 }
-  @draw_delay_of_at_least(1, edit rng)
+  draw_delay_between(1, @max_days_late, edit rng)
 }
 
-// A delay is the shorter of two even draws, so it's this long just when both of them are. Leaving
-// out the shorter draws therefore keeps the longer delays in their usual proportions.
-pub fn Ship.draw_delay_of_at_least(self, days: DaysLate, edit rng: random.Rng) -> DaysLate {
-  require 1 <= days <= @max_days_late
-  claim days <= result <= @max_days_late
+// A delay is the shorter of two even draws, so it's at least `shortest` just when both of them are.
+// Leaving out the shorter draws therefore keeps the longer delays in their usual proportions.
+pub fn draw_delay_between(shortest: DaysLate, longest: DaysLate, edit rng: random.Rng) -> DaysLate {
+  require 1 <= shortest <= longest
+  claim shortest <= result <= longest
 
-  choices = @max_days_late - days + 1
-  days + min(rng.below(choices), rng.below(choices))
+  choices = longest - shortest + 1
+  shortest + min(rng.below(choices), rng.below(choices))
 }
 
 // A school's latest reading comes after last year's ship, so this year's is due within a year.
 pub const max_days_to_ship = 366
+
+// The rest is for claims. It says the rules over again on purpose, so that no slip changes both.
 
 // No ship can fill the tank between a reading on this day and the order's own delivery: last year's
 // had come, however late it was, and this year's hadn't.

@@ -1,6 +1,5 @@
 import ./made_up { date, true_outlook, true_wait }
 import ./risk { Percent }
-import ./ship { DaysLate }
 
 test "schools await this year's ship until it has arrived, and then next year's" {
   (arrived, check_on, due_day, is_overdue) = each<(Date?, Str, Int, Bool)>(
@@ -77,6 +76,8 @@ test "an overdue ship is awaited just as if the board had given it the week" {
   ship = Ship { ..made_up.ship(), max_days_late: given, arrived }
   today = ship.awaited_due().plus_days(days_overdue) else panic("it's in range")
   ahead = true_wait(date("2027-09-05"), today, ship)
-  expect ahead.ship.max_days_late == allowed
-  expect ahead == true_wait(date("2027-09-05"), today, Ship { ..ship, max_days_late: allowed })
+  if_given = true_wait(date("2027-09-05"), today, Ship { ..ship, max_days_late: allowed })
+  expect ahead.longest_delay == allowed and ahead.ship == ship
+  expect Wait { ..ahead, ship: if_given.ship } == if_given
+  for winter in 0..100 { expect ahead.luck(1, winter) == if_given.luck(1, winter) }
 }
