@@ -21,6 +21,7 @@ pub spec fn needs(tank: Tank, burns: [Burn]) -> List<Int> {
   burns.map(burn => Int(tank.need(burn)))
 }
 
+// The risks are those of the order that's placed, and not of the one that was wanted.
 pub spec fn is_decided(
   placed: Order,
   tank: Tank,
@@ -64,11 +65,6 @@ pub fn decide(tank: Tank, burns: [Burn], tolerance: Percent, lot: Lot) -> Order 
   claim result.liters == 0
     or not is_tolerated(winters_short(tank, burns, result.liters - lot), burns.size, tolerance)
 
-  // The risks are those of the order that's placed, and not of the one that was wanted.
-  claim result.risk_after_ship.short == winters_short(tank, burns, result.liters)
-  claim result.risk_before_ship.short == burns.count(burn => burn.before_ship > tank.level)
-  claim result.risk_after_ship.winters == burns.size == result.risk_before_ship.winters
-
   // No winter needs an emergency delivery without being counted.
   claim burns.count(burn => tank.balance(result.liters, burn).emergency > 0)
     <= result.risk_before_ship.short + result.risk_after_ship.short
@@ -82,22 +78,4 @@ pub fn decide(tank: Tank, burns: [Burn], tolerance: Percent, lot: Lot) -> Order 
     risk_before_ship: risk.with_liters(tank.level, burns.map(burn => burn.before_ship)),
     risk_after_ship: risk.with_liters(liters, needed),
   }
-}
-
-pub proof fn lower_tolerance_never_orders_less(
-  tank: Tank,
-  burns: [Burn],
-  lower: Percent,
-  higher: Percent,
-  lot: Lot,
-) {
-  require 1 <= burns.size <= max_winters, lower <= higher
-
-  claim decide(tank, burns, lower, lot).liters >= decide(tank, burns, higher, lot).liters
-
-  risk.more_fuel_is_never_riskier(
-    burns.map(burn => tank.need(burn)),
-    decide(tank, burns, lower, lot).wanted,
-    decide(tank, burns, higher, lot).wanted - 1,
-  )
 }

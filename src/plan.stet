@@ -113,20 +113,10 @@ fn month_from(meters: Meters, at: Size, ordered: Liters, site: Site, settings: S
 // The lowest level that lasts until the ship, given each winter's meter now and when it comes.
 fn warning_level(so_far: [Liters], at_ship: [Liters], tolerance: Percent) -> Liters {
   require 1 <= so_far.size <= risk.max_winters, at_ship.size == so_far.size
-
-  spec tolerated = tolerance.units * so_far.size
-  claim winters_run_dry(result, so_far, at_ship) * 10_000 <= tolerated
-  claim result == 0 or winters_run_dry(result - 1, so_far, at_ship) * 10_000 > tolerated
   claim risk.is_least_enough(result, differences(so_far, at_ship), tolerance)
 
   still_to_burn = List.filled_by(so_far.size, winter => Liters(at_ship[winter] - so_far[winter]))
   risk.least_enough(still_to_burn, tolerance)
-}
-
-spec fn winters_run_dry(level: Int, so_far: [Liters], at_ship: [Liters]) -> Int {
-  require at_ship.size == so_far.size
-
-  range_list(0, so_far.size).count(winter => so_far[winter] + level < at_ship[winter])
 }
 
 spec fn differences(so_far: [Liters], later: [Liters]) -> List<Int> {
