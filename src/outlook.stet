@@ -49,13 +49,11 @@ proof fn tomorrow_follows(start: Date, day: Int) {
   spec tomorrow = date_after(start, day + 1)
   claim tomorrow.day == today.day + 1 or (tomorrow.day == 1 and today.day >= 28)
 
-  time.date_round_trip_from_day(time.epoch_day(start) + day)
   if today.day < time.month_length(today.year, today.month) {
     time.epoch_day_round_trip(Date { ..today, day: today.day + 1 })
   } else if today.month < 12 {
     time.epoch_day_round_trip(Date { year: today.year, month: today.month + 1, day: 1 })
   } else {
-    time.year_length(today.year)
     time.epoch_day_round_trip(Date { year: today.year + 1, month: 1, day: 1 })
   }
 }

@@ -252,7 +252,6 @@ fn Answered.books(self, sample: Sample, ordered: Liters) -> Balance {
   proof the_meter_starts_at_zero(@site, @settings)
   spec totals = rules.totals(@site, @settings)
   prove amounts(question.stretch, @site, @settings) == totals
-  proof if @is_exact() { a_rank_is_least_enough(liters, totals, sample.burn_more) }
   burn = Burn { before_ship: measured[0], after_ship: liters - measured[0] }
   prove if @is_exact() {
     burn == plain_run.winter(@site.ahead, @settings.seed, winter).burn()

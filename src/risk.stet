@@ -67,8 +67,10 @@ pub fn least_enough(needs: [Liters], tolerance: Percent) -> Liters {
 
   var low: Liters = 0, high: Liters = max_liters
   while low < high {
-    // The answer is always from low to high.
+    // The answer is always from low to high, since high is enough,
     invariant low <= high and is_enough(high, needs, tolerance)
+
+    // and nothing below low is.
     invariant low == 0 or not is_enough(low - 1, needs, tolerance)
 
     middle = (low + high) / 2

@@ -205,18 +205,9 @@ inline fn Sieve.list_masks(
 
   in_use = [low_bits(min(used, half)), low_bits(max(used - half, 0))]
   for question, gauge in @gauges {
-    invariant every spot: Spot {
-      times_in(list.waiting, spot) == Int(spot.question < question and view.is_on(:inside, spot))
-    }
-
-    invariant every at, count in counts {
-      count == (old counts)[at] + if at < question { view.lanes_on(:over, at).size } else { 0 }
-    }
-
     (start, end, low, high) = (meters[gauge.start], meters[gauge.end], gauge.low, gauge.high)
     var above = 0
     for side in 0..2 {
-      invariant list.is_in_step() and list.count <= 2 * question + side
       invariant above == view.count_over(question, side * half)
       invariant every spot: Spot {
         is_done =

@@ -505,8 +505,6 @@ fn Case.settle(self, inquiry: Inquiry, towns: [Town], count: Winters, seed: Int)
   accuracies = @accuracies(towns) else return :hopeless
   var found = Response { answers: [], estimates: proof_only([]) }
   for at, question in inquiry.questions {
-    invariant found.answers.size == at and found.estimates.size == at
-
     (own, accuracy) = (@brackets[at], accuracies[at])
     found.answers.push(
       settle_question(own, accuracy, inquiry.ahead, question, count, seed) else return :missed
