@@ -17,13 +17,15 @@ pub data Planned { sites: List<Site>, plans: List<Plan> }
 pub fn make(take schools: List<School>, settings: Settings) -> Planned {
   proved require schools.all(school => is_current(school))
 
-  // Every school has its own site, just as it was fitted, and its own plan.
+  // Every school has its own site and its own plan.
   claim if succeeds { are_sites_of(result.sites, schools) }
+  claim if succeeds { are_plans_for(result.plans, result.sites, settings) }
+
+  // The schools are fitted as they were given, and their sites aren't changed after.
+  claim before fit_all(given) { identical(given, schools) }
   claim if succeeds {
     last fit_all returned fitted and identical(result.sites, fitted)
   }
-
-  claim if succeeds { are_plans_for(result.plans, result.sites, settings) }
 
   sites = fit_all(schools) catch stopped {
     // An earlier school may burn too much, and only its winters can show that.
