@@ -20,7 +20,7 @@ expect_text() {
 
 example=$(dirname "$0")/../example
 
-# README.md shows parts of this report.
+# README.md shows the start of this report.
 expect_exit 0 "$PROGRAM" "$example"
 diff "$(dirname "$0")/expected/example_orders.txt" out
 
@@ -54,7 +54,7 @@ test ! -s out
 expect_text err "readings.csv: line 89: the latest reading may be from before last year's ship, \
 which could have come as late as 2026-09-29"
 
-# The check is the one that README.md shows.
+# README.md shows the start of this check.
 expect_exit 0 "$PROGRAM" "$example" --check 2027-09-20
 head -n 19 out > check
 diff - check <<'END'
@@ -102,7 +102,7 @@ sed -n 's/^Risk  *\(.*\) as it is.*/\1/p' out > checked
 sed -n 's/^Risk  *\(.*\) before the ship.*/\1/p' usual | diff - checked
 expect_text checked 6.58%
 
-# The orders in lots are those that README.md shows. Ptarmigan has no room for a 47th.
+# Ptarmigan has no room for a 47th lot, which README.md gives as a limit.
 expect_exit 0 "$PROGRAM" "$example" --lot 1000
 head -n 8 out > orders
 diff - orders <<'END'
